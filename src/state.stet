@@ -1,0 +1,31 @@
+// The stored data, and the rules that every change to it has to pass.
+import time { Date }
+import server/saved_state { Tx }
+import server/store
+import ./record_ids { RecordId }
+
+pub type Title = Text where it.size <= 1_000
+
+// A record that's waiting for disposal. `id` is spelled as the team entered it.
+pub data Record { id: RecordId, title: Title, due: Date }
+
+// Each table's key is the `record_ids.key` of a record's id.
+pub type State { pub records: store.Table<Text, Record> = store.Table() }
+pub State is store.Tables
+
+pub const database = saved_state.Database<State>.new()
+
+pub State is saved_state.Stored {
+  keeps_members = true
+
+  fn rules(before: State, after: State, edit tx: Tx) {
+    State { records } = after  // A new table won't compile until it's listed here.
+
+    // Holds are looked up by key, so a record under another key would escape its hold.
+    under_own_key = records.all_changes(before.records, (key, _, row) => {
+      if row is some(record) { key == record_ids.key(record.id) } else { true }
+    })
+
+    tx.guard_rule("a record is stored under its own id", under_own_key)
+  }
+}
