@@ -15,6 +15,13 @@ pub fn log_in(name: Str) -> TestClient {
 
 pub fn admin() -> TestClient { log_in("ada") }
 
+// Has the admin add an account with this role, and logs in to it.
+pub fn hire(name: Str, role: Str) -> TestClient {
+  account = json.object().put("name", name).put("password", "{name} password").put("role", role)
+  expect admin().post("/accounts", account.finish()).status() == 201
+  log_in(name)
+}
+
 pub fn post_record(client: TestClient, id: Str, due: Str) -> Reply {
   client.post("/records", json.object().put("id", id).put("due", due).finish())
 }

@@ -3,6 +3,7 @@ import time { Date }
 import server/saved_state { Tx }
 import server/store
 import ./record_ids { RecordId }
+import ./roles { Role }
 
 pub type Title = Text where it.size <= 1_000
 
@@ -27,5 +28,8 @@ pub State is saved_state.Stored {
     })
 
     tx.guard_rule("a record is stored under its own id", under_own_key)
+
+    by_clerk = records.all_changes(before.records, (_, _, _) => tx.role >= Role.clerk.level)
+    tx.guard_rule("only a clerk changes records", by_clerk)
   }
 }

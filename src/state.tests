@@ -11,10 +11,21 @@ fn broken_rule(before: State, take tx: Tx, make_edit: fn(edit State)) -> Text {
   if tx.broken_rule is some(failure) { "{failure.text()}" } else { "" }
 }
 
-fn clerk() -> Tx { saved_state.fake_tx("cleo", Moment.epoch()) }
+fn clerk() -> Tx {
+  saved_state.fake_tx("cleo", Moment.epoch(), Role.clerk.level)
+}
+
+fn auditor() -> Tx {
+  saved_state.fake_tx("aud", Moment.epoch(), Role.auditor.level)
+}
 
 test "a record is stored under its own id" {
   expect broken_rule(State {}, clerk(), state => state.records.put("a", record)) == ""
   expect broken_rule(State {}, clerk(), state => state.records.put("A", record))
     == "a record is stored under its own id"
+}
+
+test "only a clerk changes records" {
+  expect broken_rule(State {}, auditor(), state => state.records.put("a", record))
+    == "only a clerk changes records"
 }

@@ -1,0 +1,20 @@
+// Who may do what. A role includes the ones below it.
+import json { Json }
+import server/http
+import server/verbs
+
+// `level` is saved with each account, so it mustn't change.
+pub table Role | level: Int {
+  auditor      | 0  // reads everything
+  clerk        | 1  // also keeps the records
+  admin        | 2  // also manages accounts and the robot's keys
+}
+
+pub Role is Json
+
+// A handler takes one of these as its caller.
+pub type Auditor = http.SignedIn<Text>
+pub type Clerk = verbs.HasRole<Text, 1>
+pub type Admin = http.Staff<Text>
+
+expect Role.clerk.level == 1  // as in Clerk, whose type needs a plain number
