@@ -1,20 +1,34 @@
 // The ids by which the team and counsel's system both name a record.
 import unicode
 
-pub type RecordId = Text where is_valid(it), "must be 1 to 500 bytes of printable text"
+pub type RecordId = Text
+  where is_readable(it), "must be 1 to 500 bytes of printable text",
+    fits_in_path(it), "can't have . or .. as a whole part"
 
-fn is_valid(id: Str) -> Bool {
-  id.size <= 500
-    and not unicode.trim(id).is_empty()
-    and not id.chars.any(char => char.is_unsafe_to_print())
+fn is_readable(id: Str) -> Bool {
+  id.size <= 500 and not key(id).is_empty() and not id.chars.any(char => char.is_unsafe_to_print())
 }
 
-// Returns the key of this id's rows, in every table. People type ids into both systems, so a hold
-// on "hr-7 " has to protect "HR-7".
-pub fn key(id: Str) -> Text { unicode.name_key(id) }
+// The server refuses such a path, so the record could never be corrected.
+fn fits_in_path(id: Str) -> Bool {
+  not id.replace("\\", "/").split('/').any(part => part == "." or part == "..")
+}
+
+// Returns the key of this id's rows, in every table. People type and paste ids into both systems,
+// so a hold on "hr-7 " has to protect "HR-7", even if it has an invisible character too.
+pub fn key(id: Str) -> Text {
+  var visible = ""
+  for char in id.chars {
+    if not unicode.is_default_ignorable(char) { visible.push_char(char) }
+  }
+
+  unicode.name_key(visible)
+}
 
 expect key(" hr-7\u{a0}") == key("HR-7")
 expect key("Cafe\u{301}") == key("CAFÉ")
+expect key("\u{feff}HR\u{200b}-7") == key("HR-7")
 expect key("HR-7") != key("HR-70")
-expect is_valid("HR/2019/box 7") and is_valid("a".repeat(500))
-expect not is_valid(each("", " ", "a\nb", "a\u{0}", "a".repeat(501)))
+expect is_readable("HR/2019/box 7") and is_readable("a".repeat(500))
+expect not is_readable(each("", " ", "a\nb", "a\u{0}", "\u{200b}", "a".repeat(501)))
+expect not fits_in_path(each(".", "..", "a/../b", `a\.`))

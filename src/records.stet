@@ -2,13 +2,26 @@
 import error
 import json { Json }
 import time { Date }
-import server/http { Created, Reply, Request, Response, SignedIn }
+import server/http { Created, Reply, Request, Response, WithSlashes }
 import server/verbs { Verbs }
+import ./paging
 import ./record_ids { RecordId }
-import ./roles { Clerk }
+import ./roles { Auditor, Clerk }
 import ./state { Record, Title, database }
 
-pub fn add_routes(edit router: http.Router<Text>) { router.write("POST /records", create) }
+pub fn add_routes(edit router: http.Router<Text>) {
+  router.write("POST /records", create)
+  router.read("GET /records", list)
+  router.read("GET /records/:id*", show)
+  router.write("PATCH /records/:id*", correct)
+  router.write("DELETE /records/:id*", remove)
+}
+
+data RecordView is Json { id: Text, title: Text, due: Date }
+
+fn view(record: Record) -> RecordView {
+  RecordView { id: record.id, title: record.title, due: record.due }
+}
 
 data NewRecord is Json { id: RecordId, title: Title = "", due: Date }
 
@@ -16,7 +29,46 @@ fn create(clerk: Clerk, request: Request, new: NewRecord) -> Response {
   key = record_ids.key(new.id)
   database.write(request, clerk.caller, (state, _) => {
     if state.records.has(key) { fail error.conflict("That id is in use.", code: "id_taken") }
-    state.records.insert(key, Record { id: new.id, title: new.title, due: new.due })
-    Created(new).respond()
+    record = Record { id: new.id, title: new.title, due: new.due }
+    state.records.insert(key, record)
+    Created(view(record)).respond()
+  })
+}
+
+data RecordList { records: List<RecordView>, next: Text? }
+RecordList is Json { writes_null = true }
+
+fn list(_: Auditor, request: Request, wanted: paging.Wanted) -> RecordList {
+  database.read(request, state => {
+    page = state.records.all().page(wanted.from, wanted.limit, (_, record) => view(record))
+    RecordList { records: page.items, next: page.next }
+  })
+}
+
+fn show(_: Auditor, id: WithSlashes) -> RecordView {
+  view(error.found(database.state().records.get(record_ids.key(id.text))))
+}
+
+data Correction { title: Title?, due: Date? }
+Correction is Json { null_is_none = false }
+
+fn correct(clerk: Clerk, request: Request, id: WithSlashes, correction: Correction) -> Response {
+  key = record_ids.key(id.text)
+  database.write(request, clerk.caller, (state, _) => {
+    var record = error.found(state.records.get(key))
+    if correction.title is some(title) { record.title = title }
+    if correction.due is some(due) { record.due = due }
+    state.records.put(key, record)
+    http.json_of(200, view(record))
+  })
+}
+
+// For a record that was entered by mistake.
+fn remove(clerk: Clerk, request: Request, id: WithSlashes) -> Response {
+  key = record_ids.key(id.text)
+  database.write(request, clerk.caller, (state, _) => {
+    _ = error.found(state.records.get(key))
+    state.records.remove(key)
+    http.empty(204)
   })
 }

@@ -21,6 +21,7 @@ test "a record needs a sign-in, an id and a real date" {
     ada = admin()
     expect post_record(anonymous(), "A", "2027-02-01").status() == 401
     expect post_record(ada, " ", "2027-02-01").text_at("field") == "id"
+    expect post_record(ada, "a/../b", "2027-02-01").text_at("field") == "id"
     expect post_record(ada, "A", "2027-02-30").text_at("field") == "due"
   })
 }
@@ -33,5 +34,41 @@ test "when two people add the same id, only one succeeds" {
       () => tasks.map_index(2, _ => post_record(ada, "A", "2027-02-01").status()),
     )
     expect statuses.sorted() == [201, 409]
+  })
+}
+
+test "records are listed in pages, in the order of their ids" {
+  with_server(() => {
+    ada = admin()
+    for id in ["c", "A", "b"] { add_record(ada, id) }
+    first = ada.get("/records?limit=2")
+    expect first.text_at("records.0.id") == "A" and first.text_at("records.1.id") == "b"
+    last = ada.get("/records?limit=2&from={first.text_at("next")}")
+    expect last.text_at("records.0.id") == "c" and last.json_at("next") == "null"
+  })
+}
+
+test "a correction keeps what it leaves out" {
+  with_server(() => {
+    ada = admin()
+    expect ada.post("/records", `{"id":"A","title":"Payroll","due":"2027-02-01"}`).status() == 201
+    expect ada.patch("/records/a", `{"due":"2031-05-06"}`).text_at("title") == "Payroll"
+    expect ada.patch("/records/a", `{"title":"Wages"}`).text_at("due") == "2031-05-06"
+    expect ada.patch("/records/a", `{"due":null}`).status() == 400
+    expect ada.patch("/records/b", `{"title":"Wages"}`).status() == 404
+    expect ada.get("/records/A").text_at("title") == "Wages"
+  })
+}
+
+test "any id can be reached by its path, and removed" {
+  with_server(() => {
+    ada = admin()
+    for id in ["HR/2019/box 7", "Ärende #4?", "50%", `a\b`, "/a//b/", "..."] {
+      add_record(ada, id)
+      path = "/records/{id.percent_encode()}"
+      expect ada.get(path).text_at("id") == id
+      expect ada.delete(path).status() == 204
+      expect ada.get(path).status() == 404 and ada.delete(path).status() == 404
+    }
   })
 }
