@@ -1,0 +1,91 @@
+// The decision on whether a record may be destroyed. It's a pure function of what's stored and the
+// time.
+import json { Json }
+import time { Date }
+
+// How long a good pull vouches for the snapshot. It runs out if the service itself has been down,
+// or its pulls have stalled, so that no failure was recorded.
+pub const max_silence = 15m
+
+// What identifies a stored snapshot. They're numbered from 1, in the order that they were stored.
+pub data Snapshot is Json { number: Int, taken_at: Moment, stored_at: Moment, hold_count: Int }
+
+// Why a pull gave no snapshot to rely on.
+pub table Fault | explanation: Str {
+  upstream_down | "counsel's system didn't answer with a snapshot"
+  garbage       | "the answer wasn't a snapshot"
+  incomplete    | "the snapshot was incomplete"
+  from_future   | "the snapshot is dated in the future"
+  older         | "the snapshot is older than the stored one"
+  contradictory | "the snapshot has the stored one's date, and other holds"
+}
+
+pub Fault is Json
+
+// The last pull that ended. It went well if it has no fault.
+pub data Pull is Json { ended_at: Moment, fault: Fault? = none }
+
+// What we know of counsel's system, apart from the holds themselves.
+pub data Mirror { snapshot: Snapshot? = none, last_pull: Pull? = none }
+
+// Returns the stored snapshot, or none while clearances are stopped.
+pub fn Mirror.in_force(self, now: Moment) -> Snapshot? {
+  claim result == if @is_vouched_for(now) { @snapshot } else { none }
+
+  pull = try @last_pull
+  if pull.fault is not none { return none }
+
+  // If the clock has been set back, there's no telling how old the pull is.
+  if now < pull.ended_at or now - pull.ended_at > max_silence { return none }
+  @snapshot
+}
+
+pub spec fn Mirror.is_vouched_for(self, now: Moment) -> Bool {
+  @last_pull is some(pull) and pull.fault is none and 0s <= now - pull.ended_at <= 15m
+}
+
+pub table Refusal   | explanation: Str {
+  on_hold           | "The record is under a legal hold."
+  not_due           | "The record's due date hasn't ended."
+  stopped           | "Clearances have stopped until a pull from counsel's system succeeds."
+  awaiting_snapshot | "No snapshot has been taken since the record's due date."
+}
+
+pub Refusal is Json
+
+pub type Verdict = cleared(by: Snapshot) | refused(Refusal)
+
+// `is_held` says whether the stored snapshot names the record.
+pub fn Mirror.verdict(self, due: Date, is_held: Bool, now: Moment) -> Verdict {
+  claim (result is :cleared(_)) == @clears(due, is_held, now)
+  claim if result is :cleared(by) { @snapshot == some(by) }
+
+  // The harms. Whatever date a snapshot gives itself, no record goes while its due date lasts. And
+  // none goes while it's held, or after a pull has failed.
+  claim if result is :cleared(_) { now - due.start_of_day() >= 24h }
+  claim if is_held or @last_pull?.fault is not none { result is :refused(_) }
+
+  if is_held { return :refused(:on_hold) }
+  if not has_ended(due, now) { return :refused(:not_due) }
+  snapshot = @in_force(now) else return :refused(:stopped)
+
+  // Counsel's clock may be a little ahead, but a snapshot can't have been taken after we stored it.
+  taken_at = min(snapshot.taken_at, snapshot.stored_at)
+  if not has_ended(due, taken_at) { return :refused(:awaiting_snapshot) }
+  :cleared(snapshot)
+}
+
+fn has_ended(day: Date, at: Moment) -> Bool { at >= day.start_of_day() + 24h }
+
+// The rule in the spec's words, for claims. The code mustn't share it.
+pub spec fn Mirror.clears(self, due: Date, is_held: Bool, now: Moment) -> Bool {
+  @snapshot is some(snapshot)
+    and day_number(snapshot.taken_at) > due.day_number()
+    and day_number(snapshot.stored_at) > due.day_number()
+    and not is_held
+    and day_number(now) > due.day_number()
+    and @is_vouched_for(now)
+}
+
+// The day in UTC, counting from 1970-01-01.
+spec fn day_number(moment: Moment) -> Int { moment.ms().floor_div(86_400_000) }
