@@ -15,6 +15,7 @@ pub table Fault | explanation: Str {
   upstream_down | "counsel's system didn't answer with a snapshot"
   garbage       | "the answer wasn't a snapshot"
   incomplete    | "the snapshot was incomplete"
+  too_large     | "the answer was too large to read"
   from_future   | "the snapshot is dated in the future"
   older         | "the snapshot is older than the stored one"
   contradictory | "the snapshot has the stored one's date, and other holds"

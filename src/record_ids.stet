@@ -6,8 +6,16 @@ pub type RecordId = Text
     fits_in_path(it), "can't have . or .. as a whole part"
 
 fn is_readable(id: Str) -> Bool {
-  id.size <= 500 and not key(id).is_empty() and not id.chars.any(char => char.is_unsafe_to_print())
+  id.size <= 500 and not id.chars.any(is_unreadable) and is_readable_key(key(id))
 }
+
+// An id's key may be longer than the id, since some letters grow as their case is folded.
+pub fn is_readable_key(id_key: Str) -> Bool {
+  1 <= id_key.size <= 2_000 and not id_key.chars.any(is_unreadable)
+}
+
+// U+FFFD is what's left of a letter that was read in the wrong encoding.
+fn is_unreadable(char: Char) -> Bool { char.is_unsafe_to_print() or char == '\u{fffd}' }
 
 // The server refuses such a path, so the record could never be corrected.
 fn fits_in_path(id: Str) -> Bool {

@@ -1,0 +1,65 @@
+// Counsel's system, and the format of its snapshots:
+//
+//     {"taken_at": "2027-03-01T09:00:00Z", "count": 2, "holds": ["HR-7", "FIN-12"]}
+import json { Json }
+import settings
+import web
+import ./clearance { Fault }
+import ./record_ids
+
+const max_answer_bytes = 16 << 20
+
+// A whole snapshot, with the key of each id that it names. Only this module can make one, so no
+// other can store a part of one.
+pub type HoldList { pub readonly taken_at: Moment, pub readonly keys: Set<Text> }
+
+pub type Answer = whole(HoldList) | unusable(Fault)
+
+// HOLDS_URL is the snapshot's whole address. HOLDS_TOKEN, if it's set, is sent as a bearer token.
+pub fn configured_client() -> web.Client {
+  url = settings.url("HOLDS_URL") else fail settings.invalid("HOLDS_URL", "it isn't set")
+  var client = web.Client { site: web.site(url), timeout: 30s }
+  if settings.has("HOLDS_TOKEN") { client.auth = web.bearer_from_env("HOLDS_TOKEN", url) }
+  client
+}
+
+// Asks for the newest snapshot. Returns none if this task was canceled, as at a shutdown, since
+// that says nothing about counsel's system.
+pub fn fetch(client: web.Client) -> Answer? {
+  // A cache on the way mustn't answer for a system that's down.
+  call = web.Request { headers: [("cache-control", "no-cache")], max_body: max_answer_bytes }
+  match client.send("/", call) {
+    :response(response) if response.status == 200 => parse(response.body)
+    :truncated(200, _) => :unusable(:incomplete)
+    :too_large(200, _) => :unusable(:too_large)
+    :canceled(_) => none
+    else => :unusable(:upstream_down)
+  }
+}
+
+// No field has a default, since a missing list mustn't be read as "nothing is held".
+data Document is Json { taken_at: Moment, count: Int, holds: List<Text> }
+
+pub fn parse(body: [u8]) -> Answer {
+  document = json.decode<Document>(body) catch _ { return :unusable(:garbage) }
+  check_document(document)
+}
+
+fn check_document(document: Document) -> Answer {
+  claim if result is :whole(list) {
+    document.count == document.holds.size and list.taken_at == document.taken_at
+  }
+
+  // No hold is dropped.
+  claim if result is :whole(list) {
+    every id in document.holds { list.keys.has(record_ids.key(id)) }
+  }
+
+  if document.holds.size < document.count { return :unusable(:incomplete) }
+  if document.holds.size > document.count { return :unusable(:garbage) }
+
+  // There's no telling which record an unreadable hold is on.
+  keys = document.holds.map(id => record_ids.key(id))
+  if not keys.all(key => record_ids.is_readable_key(key)) { return :unusable(:garbage) }
+  :whole(HoldList { taken_at: document.taken_at, keys: Set.of(keys) })
+}
