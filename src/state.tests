@@ -29,3 +29,47 @@ test "only a clerk changes records" {
   expect broken_rule(State {}, auditor(), state => state.records.put("a", record))
     == "only a clerk changes records"
 }
+
+fn puller() -> Tx { saved_state.fake_tx("", Moment.epoch()) }
+
+const snapshot = clearance.Snapshot {
+  number: 1,
+  taken_at: Moment.from_seconds(1_800_000_000),
+  stored_at: Moment.from_seconds(1_800_000_000),
+  hold_count: 1,
+}
+
+// Record A is due, and B is held.
+fn mirrored() -> State {
+  var state = State {
+    mirror: Mirror { snapshot, last_pull: clearance.Pull { ended_at: snapshot.stored_at } },
+  }
+
+  state.records.put("a", record)
+  state.records.put("b", Record { ..record, id: "B" })
+  state.holds.put("b", Hold {})
+  state
+}
+
+fn move_snapshot(edit state: State, by: Duration) {
+  state.mirror.snapshot = clearance.Snapshot {
+    ..snapshot,
+    number: 2,
+    taken_at: snapshot.taken_at + by,
+  }
+}
+
+test "only a newer snapshot replaces the stored one" {
+  rule = "only a newer snapshot replaces the stored one"
+  expect broken_rule(mirrored(), puller(), state => move_snapshot(edit state, 1ms)) == ""
+  expect broken_rule(mirrored(), puller(), state => move_snapshot(edit state, each(0s, -1ms)))
+    == rule
+  expect broken_rule(mirrored(), puller(), state => { state.mirror.snapshot = none }) == rule
+  expect broken_rule(mirrored(), puller(), state => state.holds.remove("b")) == rule
+}
+
+test "no caller changes the mirror" {
+  rule = "no caller changes the mirror"
+  expect broken_rule(mirrored(), clerk(), state => move_snapshot(edit state, 1ms)) == rule
+  expect broken_rule(mirrored(), clerk(), state => { state.mirror.last_pull = none }) == rule
+}

@@ -1,0 +1,93 @@
+// How the answer to a pull changes what's stored. It's all done in one change, so a crash leaves
+// either the old snapshot or the new one.
+import ./clearance { Fault, Pull, Snapshot }
+import ./state { Hold, State }
+import ./upstream { Answer, HoldList }
+
+// How far counsel's clock may be ahead of ours. A snapshot that's dated later than that would make
+// every honest one after it look older.
+const max_clock_skew = 5m
+
+// Returns the pull's fault, if it has one.
+pub fn record_pull(edit state: State, answer: Answer, now: Moment) -> Fault? {
+  claim state.mirror.last_pull == some(Pull { ended_at: now, fault: result })
+  claim if answer is :unusable(fault) { result == some(fault) }
+
+  // A bad pull leaves the snapshot as it was.
+  claim if result is not none {
+    state.mirror.snapshot == (old state).mirror.snapshot
+      and identical(state.holds, (old state).holds)
+  }
+
+  // After a good one, what's stored is exactly what counsel sent.
+  claim if result is none {
+    answer is :whole(list)
+      and state.mirror.snapshot?.taken_at == some(list.taken_at)
+      and every key: Text { (state.holds.row(key) is not none) == list.keys.has(key) }
+  }
+
+  // An older snapshot is always refused. A newer one never is, unless it's from the future.
+  claim if answer is :whole(list) and (old state).mirror.snapshot is some(stored) {
+    if list.taken_at < stored.taken_at { result is not none }
+  }
+
+  claim if answer is :whole(list) and list.taken_at <= now {
+    if (old state).mirror.snapshot is some(stored) {
+      if list.taken_at > stored.taken_at { result is none }
+    } else {
+      result is none
+    }
+  }
+
+  fault: Fault? = match answer {
+    :whole(list) => offer(edit state, list, now)
+    :unusable(reason) => reason
+  }
+
+  state.mirror.last_pull = Pull { ended_at: now, fault }
+  fault
+}
+
+// Stores this snapshot if it's newer. The stored one may come again, and then changes nothing.
+fn offer(edit state: State, list: HoldList, now: Moment) -> Fault? {
+  if list.taken_at > now + max_clock_skew { return :from_future }
+  if state.mirror.snapshot is some(stored) {
+    if list.taken_at < stored.taken_at { return :older }
+    if list.taken_at == stored.taken_at {
+      return if has_same_holds(state, list) { none } else { :contradictory }
+    }
+  }
+
+  state.mirror.snapshot = Snapshot {
+    number: (state.mirror.snapshot?.number else 0) + 1,
+    taken_at: list.taken_at,
+    stored_at: now,
+    hold_count: list.keys.size,
+  }
+
+  replace_holds(edit state, list)
+  none
+}
+
+fn has_same_holds(state: State, list: HoldList) -> Bool {
+  list.keys.all(key => state.holds.has(key))
+    and state.holds.all().keys().all(key => list.keys.has(key))
+}
+
+// Only the differences are written, since most snapshots are much like the one before.
+fn replace_holds(edit state: State, list: HoldList) {
+  claim every key: Text { (state.holds.row(key) is not none) == list.keys.has(key) }
+
+  stored_keys = state.holds.all().keys()
+  for done, key in stored_keys {
+    invariant every other: Text {
+      if state.holds.row(other) is not none { list.keys.has(other) or stored_keys[done..].has(other) }
+    }
+
+    if not list.keys.has(key) { state.holds.remove(key) }
+  }
+
+  for key in list.keys {
+    if not state.holds.has(key) { state.holds.insert(key, Hold {}) }
+  }
+}
