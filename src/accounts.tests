@@ -1,7 +1,7 @@
-import server/scenarios { anonymous, as_user }
-import ./scenes { admin, hire, post_record, with_server }
+import server/scenarios { Peers, anonymous, as_user }
+import ./scenes { Counsel, admin, hire, post_record, with_server }
 
-with scenarios
+with scenarios, Peers = Counsel {}
 
 test "a clerk adds records, an auditor doesn't, and neither adds accounts" {
   with_server(() => {

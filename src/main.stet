@@ -1,22 +1,27 @@
 // A service that mirrors legal holds from counsel's system, and says which records a robot may
 // destroy. NOTES.md lists what must always hold, and state.stet enforces that on every change.
 
+import client
 import cores
 import settings
 import system
+import web
 import server/auth
 import server/config
 import server/http
 import server/members
 import server/saved_state
 import ./accounts
+import ./pulls
 import ./records
 import ./roles { Role }
 import ./state { database }
+import ./upstream
 
-fn add_routes(edit router: http.Router<Text>) {
+fn add_routes(edit router: http.Router<Text>, counsel: web.Client, pull_interval: Duration) {
   accounts.add_routes(edit router)
   records.add_routes(edit router)
+  pulls.add_routes(edit router, counsel, pull_interval)
   router.health("/healthz", () => true)
 }
 
@@ -28,6 +33,8 @@ fn main() {
   system.private_file_modes()  // so that this machine's other users can't read what it saves
   host = settings.host("HOST") else "127.0.0.1"
   port = settings.port("PORT") else 8080
+  counsel = upstream.configured_client()
+  pull_interval = pulls.configured_interval()
   http_config = http.Config {
     max_body: 65_536,
     logged_params: ["id"],
@@ -39,15 +46,17 @@ fn main() {
   with saved_state.Store = database.open() {
     members.add_admin_from_env("ADMIN_NAME", "ADMIN_PASSWORD", database, Role.admin.level)
     cores.each(config.core_count(port), _ => {
-      http.serve(
-        host,
-        port,
-        http_config,
-        sign_in,
-        http.coded_errors,
-        add_routes,
-        store: database.upkeep(),
-      )
+      with Http = client.new_pool() {
+        http.serve(
+          host,
+          port,
+          http_config,
+          sign_in,
+          http.coded_errors,
+          router => add_routes(edit router, counsel, pull_interval),
+          store: database.upkeep(),
+        )
+      }
     })
   }
 }

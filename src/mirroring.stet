@@ -81,7 +81,9 @@ fn replace_holds(edit state: State, list: HoldList) {
   stored_keys = state.holds.all().keys()
   for done, key in stored_keys {
     invariant every other: Text {
-      if state.holds.row(other) is not none { list.keys.has(other) or stored_keys[done..].has(other) }
+      if state.holds.row(other) is not none {
+        list.keys.has(other) or stored_keys[done..].has(other)
+      }
     }
 
     if not list.keys.has(key) { state.holds.remove(key) }

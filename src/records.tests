@@ -1,8 +1,8 @@
 import tasks
-import server/scenarios { anonymous, kill, start }
-import ./scenes { add_record, admin, post_record, with_server }
+import server/scenarios { Peers, anonymous, kill, start }
+import ./scenes { Counsel, add_record, admin, post_record, with_server }
 
-with scenarios
+with scenarios, Peers = Counsel {}
 
 test "an id is used once, however it's spelled, even after a crash" {
   with_server(() => {

@@ -1,12 +1,46 @@
 // What the scenario tests share. A scene runs the real server on a simulated network, disk and
 // clock, and begins on 2027-03-01 just after 09:00 UTC.
 import json
-import server/scenarios { Reply, TestClient, anonymous, as_user }
+import server/scenarios {
+  FakeResponse, PeerRequest, Peers, Reply, TestClient, anonymous, as_user, peer_address, wait,
+}
 import ./main
 
-pub fn with_server(scene: fn()) {
-  scenarios.run(main.main, settings: ["ADMIN_NAME=ada", "ADMIN_PASSWORD=ada password"], scene)
+// Counsel's system on a good day. Each snapshot is taken as it's asked for, unless `taken_at` is
+// set.
+pub shared type Counsel { pub holds: List<Text> = [], pub taken_at: Text? = none }
+
+pub Counsel is Peers {
+  fn respond(edit self, request: PeerRequest) -> FakeResponse {
+    expect request.route == ["GET", "holds"]
+    expect request.header("authorization") == "Bearer counsel-token"
+    taken_at = @taken_at else "{request.at}"
+    snapshot =
+      json.object().put("taken_at", taken_at).put("count", @holds.size).put("holds", @holds)
+    FakeResponse { body: snapshot.finish() }
+  }
 }
+
+pub fn Counsel.set_holds(edit self, take holds: List<Text>) { @holds = holds }
+
+pub fn Counsel.set_taken_at(edit self, take taken_at: Text?) { @taken_at = taken_at }
+
+// Runs the scene once the first pull has ended.
+pub fn with_server(scene: fn()) {
+  settings: [Str] = [
+    "ADMIN_NAME=ada",
+    "ADMIN_PASSWORD=ada password",
+    "HOLDS_URL={peer_address("counsel")}/holds",
+    "HOLDS_TOKEN=counsel-token",
+  ]
+
+  scenarios.run(main.main, settings: settings, () => {
+    wait(1s)
+    scene()
+  })
+}
+
+pub fn wait_for_pull() { wait(61s) }
 
 pub fn log_in(name: Str) -> TestClient {
   as_user(name)

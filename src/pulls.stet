@@ -1,0 +1,63 @@
+// The background task that pulls snapshots, and the route that says how it's going. It's the only
+// puller, so a slow answer can't overtake a later one.
+import json { Json }
+import logging
+import settings
+import tasks
+import web
+import server/http
+import server/rules
+import server/verbs { Verbs }
+import ./clearance { Pull, Snapshot }
+import ./mirroring
+import ./roles { Auditor }
+import ./state { database }
+import ./upstream
+
+// Returns the wait between pulls. It's well inside `clearance.max_silence`, or clearances would
+// stop between two good pulls.
+pub fn configured_interval() -> Duration {
+  interval = settings.duration("PULL_EVERY") else 1m
+  if not (1s <= interval <= 10m) {
+    fail settings.invalid("PULL_EVERY", "it has to be 1s to 10m")
+  }
+
+  interval
+}
+
+pub fn add_routes(edit router: http.Router<Text>, counsel: web.Client, interval: Duration) {
+  router.read("GET /mirror", show)
+  router.background(() => keep_pulling(counsel, interval))
+}
+
+fn keep_pulling(counsel: web.Client, interval: Duration) {
+  loop {
+    pull(counsel)
+    if tasks.sleep(interval) is not :woke { return }
+  }
+}
+
+// A pull that a shutdown cuts off saves nothing, so the previous snapshot stays in force.
+fn pull(counsel: web.Client) {
+  answer = upstream.fetch(counsel) else return
+  fault = database.change(rules.no_caller(), (state, tx) => {
+    mirroring.record_pull(edit state, answer, tx.now)
+  })
+
+  if fault is some(reason) {
+    logging.warn("clearances are stopped", [("fault", "{reason}")])
+  }
+}
+
+data MirrorView { is_stopped: Bool, snapshot: Snapshot?, last_pull: Pull?, problem: Text? }
+MirrorView is Json { writes_null = true }
+
+fn show(_: Auditor) -> MirrorView {
+  mirror = database.state().mirror
+  MirrorView {
+    is_stopped: mirror.in_force(Clock.now()) is none,
+    snapshot: mirror.snapshot,
+    last_pull: mirror.last_pull,
+    problem: mirror.last_pull?.fault.map(fault => copy fault.explanation),
+  }
+}

@@ -1,0 +1,97 @@
+import server/scenarios {
+  Behavior, Peers, TestClient, checkpoint, kill, power_loss, send_sigterm, set_peer,
+  set_peer_behavior, start, wait,
+}
+import ./scenes { Counsel, admin, wait_for_pull, with_server }
+
+with scenarios, Peers = Counsel { holds: ["A"] }
+
+// Returns "stopped" or "clearing", with the stored snapshot's number and its count of holds.
+fn summary(client: TestClient) -> Text {
+  mirror = client.get("/mirror")
+  mode = if mirror.json_at("is_stopped") == "true" { "stopped" } else { "clearing" }
+  "{mode} #{mirror.int_at("snapshot.number")} of {mirror.int_at("snapshot.hold_count")}"
+}
+
+test "a snapshot is pulled at the start, and then each minute" {
+  with_server(() => {
+    ada = admin()
+    expect summary(ada) == "clearing #1 of 1"
+    Peers.set_holds(["A", "B"])
+    wait_for_pull()
+    expect summary(ada) == "clearing #2 of 2"
+  })
+}
+
+test "an outage stops clearances, even through a restart, until a good pull" {
+  with_server(() => {
+    ada = admin()
+    set_peer("counsel", each(:down, :drop, :stall, :status(500), :status(401)))
+    wait(91s)  // A stalled pull takes 30 s to time out.
+    expect summary(ada) == "stopped #1 of 1"
+    expect ada.get("/mirror").text_at("last_pull.fault") == "upstream_down"
+
+    set_peer("counsel", :stall)
+    power_loss()
+    start([])
+    expect summary(ada) == "stopped #1 of 1"
+
+    set_peer("counsel", :ok)
+    wait(91s)
+    expect summary(ada) == "clearing #2 of 1"
+  })
+}
+
+test "a bad answer stops clearances, and doesn't replace the snapshot" {
+  (body, fault) = each(
+    ("<html>Back soon</html>", "garbage"),
+    (`{"taken_at":"2027-03-01T09:01:00Z","count":1,"holds":[]}`, "incomplete"),
+    (`{"taken_at":"2027-03-01T08:00:00Z","count":0,"holds":[]}`, "older"),
+    (`{"taken_at":"2072-03-01T09:01:00Z","count":0,"holds":[]}`, "from_future"),
+  )
+
+  with_server(() => {
+    (ada, since) = (admin(), checkpoint())
+    set_peer_behavior("counsel", Behavior { body })
+    wait_for_pull()
+    expect summary(ada) == "stopped #1 of 1"
+    expect ada.get("/mirror").text_at("last_pull.fault") == fault and since.was_logged(fault)
+  })
+}
+
+test "a shutdown or a crash in the middle of a pull leaves the previous snapshot in force" {
+  with_server(() => {
+    (ada, since) = (admin(), checkpoint())
+    Peers.set_holds(["A", "B"])
+    set_peer_behavior("counsel", Behavior { send_duration: 20s })
+    wait(70s)  // Half of the second snapshot has arrived.
+    expect since.outgoing_calls("GET").size == 1
+
+    match each("shutdown", "crash", "power") {
+      "shutdown" => {
+        send_sigterm()
+        expect since.exit_codes() == [0]
+      }
+      "crash" => kill()
+      else => power_loss()
+    }
+
+    start([])
+    expect summary(ada) == "clearing #1 of 1"
+    wait(21s)
+    expect summary(ada) == "clearing #2 of 2"
+  })
+}
+
+test "after a long stop, clearances wait for a new pull" {
+  with_server(() => {
+    ada = admin()
+    send_sigterm()
+    wait(16m)
+    set_peer("counsel", :slow(5s))
+    start([])
+    expect summary(ada) == "stopped #1 of 1"
+    wait(6s)
+    expect summary(ada) == "clearing #2 of 1"
+  })
+}
