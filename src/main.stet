@@ -12,8 +12,10 @@ import server/http
 import server/members
 import server/saved_state
 import ./accounts
+import ./disposal
 import ./pulls
 import ./records
+import ./robot_keys
 import ./roles { Role }
 import ./state { database }
 import ./upstream
@@ -21,6 +23,8 @@ import ./upstream
 fn add_routes(edit router: http.Router<Text>, counsel: web.Client, pull_interval: Duration) {
   accounts.add_routes(edit router)
   records.add_routes(edit router)
+  robot_keys.add_routes(edit router)
+  disposal.add_routes(edit router)
   pulls.add_routes(edit router, counsel, pull_interval)
   router.health("/healthz", () => true)
 }

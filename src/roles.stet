@@ -17,4 +17,7 @@ pub type Auditor = http.SignedIn<Text>
 pub type Clerk = verbs.HasRole<Text, 1>
 pub type Admin = http.Staff<Text>
 
+// The robot's key has no role, and is refused by any route that isn't in a group like this.
+pub const people_and_robot = http.Options { caller_kinds: ["_", "team_key"] }
+
 expect Role.clerk.level == 1  // as in Clerk, whose type needs a plain number

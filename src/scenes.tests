@@ -56,6 +56,27 @@ pub fn hire(name: Str, role: Str) -> TestClient {
   log_in(name)
 }
 
+pub fn new_key() -> Reply {
+  admin().post("/robot/keys", `{"label":"shredder","password":"ada password"}`)
+}
+
+pub fn robot_with(key: Reply) -> TestClient {
+  as_user("robot").with_header("authorization", "Bearer {key.text_at("key")}")
+}
+
+pub fn new_robot() -> TestClient { robot_with(new_key()) }
+
+// Returns the ids on the cleared list, from all of its pages.
+pub fn cleared(client: TestClient) -> List<Text> {
+  var ids = List<Text>(), from = ""
+  loop {
+    page = client.get("/cleared?limit=2&from={from}")
+    for i in 0..page.int_at("records.size") { ids.push(page.text_at("records.{i}.id")) }
+    if page.json_at("next") == "null" { return ids }
+    from = page.text_at("next")
+  }
+}
+
 pub fn post_record(client: TestClient, id: Str, due: Str) -> Reply {
   client.post("/records", json.object().put("id", id).put("due", due).finish())
 }

@@ -11,12 +11,18 @@ pub type Title = Text where it.size <= 1_000
 // A record that's waiting for disposal. `id` is spelled as the team entered it.
 pub data Record { id: RecordId, title: Title, due: Date }
 
+pub data RecordIndexes { due: store.Index<Date> }
+
+pub RecordIndexes is store.Indexes<Text, Record> {
+  fn add_keys(edit self, _key: Text, record: Record) { @due.add(record.due) }
+}
+
 // The stored snapshot names this id. It needn't be one of our records.
 pub data Hold {}
 
 // Each table's key is the `record_ids.key` of a record's id.
 pub type State {
-  pub records: store.Table<Text, Record> = store.Table(),
+  pub records: store.Table<Text, Record, store.InMemory, RecordIndexes> = store.Table(),
   pub mirror: Mirror = Mirror {},
   pub holds: store.Table<Text, Hold> = store.Table(),
 }
