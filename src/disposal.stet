@@ -1,16 +1,19 @@
 // The disposal robot's routes.
+import error
 import json { Json }
 import time { Date }
-import server/http { Request, SignedIn }
-import server/saved_state
+import server/http { Created, Request, SignedIn }
+import server/saved_state { Tx }
 import server/verbs { Verbs }
 import ./clearance { Mirror, Snapshot }
 import ./paging
+import ./record_ids
 import ./roles
-import ./state { State, database }
+import ./state { Destruction, State, database }
 
 pub fn add_routes(edit router: http.Router<Text>) {
   router.with(roles.people_and_robot, group => { group.read("GET /cleared", list) })
+  router.with(roles.robot_only, group => { group.write("POST /destructions", report) })
 }
 
 data ClearedRecord is Json { id: Text, title: Text, due: Date }
@@ -52,4 +55,36 @@ fn cleared_page(state: State, now: Moment, wanted: paging.Wanted) -> ClearedList
   })
 
   ClearedList { is_stopped: false, snapshot, records: page.items, next: page.next }
+}
+
+data Report is Json { id: Text }
+data Receipt is Json { id: Text, reported_at: Moment, cleared_by: Snapshot }
+
+// This needs no idempotency key, since a report that's sent again gets `already_destroyed`.
+fn report(robot: SignedIn<Text>, given: Report) -> Created<Receipt> {
+  key = record_ids.key(given.id)
+  destruction = database.change(robot, (state, tx) => destroy(edit state, tx, key))
+  Created(Receipt {
+    id: destruction.record.id,
+    reported_at: destruction.reported_at,
+    cleared_by: destruction.cleared_by,
+  })
+}
+
+// The record is judged again here, as the list that the robot fetched may be out of date.
+fn destroy(edit state: State, tx: Tx, key: Text) -> Destruction {
+  if state.destructions.has(key) {
+    fail error.conflict("That record has already been reported.", code: "already_destroyed")
+  }
+
+  record = error.found(state.records.get(key))
+  match state.mirror.verdict(record.due, state.holds.has(key), tx.now) {
+    :cleared(cleared_by) => {
+      destruction = Destruction { record, reported_at: tx.now, reported_by: tx.user_id, cleared_by }
+      state.records.remove(key)
+      state.destructions.insert(key, destruction)
+      destruction
+    }
+    :refused(reason) => fail error.conflict("That record isn't cleared.", code: "{reason}")
+  }
 }

@@ -1,5 +1,9 @@
-import server/scenarios { Peers, anonymous, move_clock, set_peer }
-import ./scenes { Counsel, add_record, admin, cleared, new_robot, wait_for_pull, with_server }
+import tasks
+import server/scenarios { Peers, anonymous, move_clock, power_loss, set_peer, start }
+import ./scenes {
+  Counsel, add_record, admin, cleared, new_robot, post_record, send_report, wait_for_pull,
+  with_server,
+}
 
 with scenarios, Peers = Counsel { holds: ["held", "not-ours"] }
 
@@ -57,5 +61,69 @@ test "the list is empty while counsel's system is down" {
     set_peer("counsel", :ok)
     wait_for_pull()
     expect cleared(robot) == ["A"]
+  })
+}
+
+test "a report names the snapshot that cleared it, and is final" {
+  with_server(() => {
+    (ada, robot) = (admin(), new_robot())
+    add_record(ada, "A")
+    wait_for_pull()
+    receipt = send_report(robot, "A")
+    expect receipt.status() == 201 and receipt.is_time_near("reported_at", 0s)
+    expect receipt.json_at("cleared_by") == ada.get("/mirror").json_at("snapshot")
+
+    power_loss()
+    start([])
+    expect cleared(robot).is_empty()
+    expect send_report(robot, "a").text_at("error") == "already_destroyed"
+    expect post_record(ada, "a", "2030-01-01").text_at("error") == "id_taken"
+    expect ada.delete("/records/A").status() == 404
+  })
+}
+
+test "a report is refused unless the record is cleared at that moment" {
+  with_server(() => {
+    (ada, robot) = (admin(), new_robot())
+    for id in ["A", "B", "C"] { add_record(ada, id) }
+    expect cleared(robot) == ["A", "B", "C"]
+
+    Peers.set_holds(["A"])
+    expect ada.patch("/records/B", `{"due":"2027-03-01"}`).status() == 200
+    wait_for_pull()
+    expect send_report(robot, "A").text_at("error") == "on_hold"
+    expect send_report(robot, "B").text_at("error") == "not_due"
+    expect send_report(robot, "unknown").status() == 404
+
+    set_peer("counsel", :down)
+    wait_for_pull()
+    expect send_report(robot, "C").text_at("error") == "stopped"
+    expect ada.get("/records").int_at("records.size") == 3
+  })
+}
+
+test "not even an admin can report a destruction" {
+  with_server(() => {
+    ada = admin()
+    add_record(ada, "A")
+    expect send_report(ada, "A").status() == 401 and cleared(ada) == ["A"]
+  })
+}
+
+test "of two reports and a later due date, only one takes effect" {
+  with_server(() => {
+    (ada, robot) = (admin(), new_robot())
+    add_record(ada, "A")
+    statuses = simulate(only: [], () => tasks.map_index(3, i => {
+      reply = if i == 0 {
+        ada.patch("/records/A", `{"due":"2030-01-01"}`)
+      } else {
+        send_report(robot, "A")
+      }
+
+      reply.status()
+    }))
+
+    expect statuses.sorted() == [200, 409, 409] or statuses.sorted() == [201, 404, 409]
   })
 }

@@ -28,7 +28,10 @@ data NewRecord is Json { id: RecordId, title: Title = "", due: Date }
 fn create(clerk: Clerk, request: Request, new: NewRecord) -> Response {
   key = record_ids.key(new.id)
   database.write(request, clerk.caller, (state, _) => {
-    if state.records.has(key) { fail error.conflict("That id is in use.", code: "id_taken") }
+    if state.records.has(key) or state.destructions.has(key) {
+      fail error.conflict("That id is in use.", code: "id_taken")
+    }
+
     record = Record { id: new.id, title: new.title, due: new.due }
     state.records.insert(key, record)
     Created(view(record)).respond()

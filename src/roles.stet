@@ -19,5 +19,9 @@ pub type Admin = http.Staff<Text>
 
 // The robot's key has no role, and is refused by any route that isn't in a group like this.
 pub const people_and_robot = http.Options { caller_kinds: ["_", "team_key"] }
+pub const robot_only = http.Options { caller_kinds: ["team_key"] }
+
+// The library gives this prefix to a team's keys alone, and the robot is the only team.
+pub fn is_robot(caller_id: Str) -> Bool { caller_id.starts_with("key:") }
 
 expect Role.clerk.level == 1  // as in Clerk, whose type needs a plain number

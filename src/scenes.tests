@@ -66,6 +66,10 @@ pub fn robot_with(key: Reply) -> TestClient {
 
 pub fn new_robot() -> TestClient { robot_with(new_key()) }
 
+pub fn send_report(robot: TestClient, id: Str) -> Reply {
+  robot.post("/destructions", json.object().put("id", id).finish())
+}
+
 // Returns the ids on the cleared list, from all of its pages.
 pub fn cleared(client: TestClient) -> List<Text> {
   var ids = List<Text>(), from = ""

@@ -2,7 +2,7 @@
 import time { Date }
 import server/saved_state { Tx }
 import server/store
-import ./clearance { Mirror }
+import ./clearance { Mirror, Snapshot }
 import ./record_ids { RecordId }
 import ./roles { Role }
 
@@ -20,11 +20,29 @@ pub RecordIndexes is store.Indexes<Text, Record> {
 // The stored snapshot names this id. It needn't be one of our records.
 pub data Hold {}
 
-// Each table's key is the `record_ids.key` of a record's id.
+// A record that has been destroyed, as it was then. `reported_by` is the robot's id as a caller.
+// The snapshot is copied here, since the mirror only keeps the newest.
+pub data Destruction {
+  record: Record,
+  reported_at: Moment,
+  reported_by: Text,
+  cleared_by: Snapshot,
+}
+
+pub data DestructionIndexes { reported_at: store.Index<Moment> }
+
+pub DestructionIndexes is store.Indexes<Text, Destruction> {
+  fn add_keys(edit self, _key: Text, row: Destruction) { @reported_at.add(row.reported_at) }
+}
+
+// Each table's key is the `record_ids.key` of a record's id. A record moves from `records` to
+// `destructions` when it's reported.
 pub type State {
   pub records: store.Table<Text, Record, store.InMemory, RecordIndexes> = store.Table(),
   pub mirror: Mirror = Mirror {},
   pub holds: store.Table<Text, Hold> = store.Table(),
+  pub destructions: store.Table<Text, Destruction, store.InMemory, DestructionIndexes> =
+    store.Table(),
 }
 
 pub State is store.Tables
@@ -36,7 +54,7 @@ pub State is saved_state.Stored {
 
   fn rules(before: State, after: State, edit tx: Tx) {
     // A new table won't compile until it's listed here. Give it a rule.
-    State { records, mirror, holds } = after
+    State { records, mirror, holds, destructions } = after
 
     // Holds are looked up by key, so a record under another key would escape its hold.
     under_own_key = records.all_changes(before.records, (key, _, row) => {
@@ -45,7 +63,10 @@ pub State is saved_state.Stored {
 
     tx.guard_rule("a record is stored under its own id", under_own_key)
 
-    by_clerk = records.all_changes(before.records, (_, _, _) => tx.role >= Role.clerk.level)
+    by_clerk = records.all_changes(before.records, (key, _, _) => {
+      tx.role >= Role.clerk.level or destructions.has(key)
+    })
+
     tx.guard_rule("only a clerk changes records", by_clerk)
 
     is_newer = match (before.mirror.snapshot, mirror.snapshot) {
@@ -63,5 +84,35 @@ pub State is saved_state.Stored {
     // A pull has no caller.
     by_pull = tx.user_id == "" or (is_same and mirror == before.mirror)
     tx.guard_rule("no caller changes the mirror", by_pull)
+
+    was_cleared = destructions.all_changes(before.destructions, (key, _, row) => {
+      destruction = row else return true
+      verdict = before.mirror.verdict(destruction.record.due, before.holds.has(key), tx.now)
+      before.records.get(key) == some(destruction.record)
+        and verdict == :cleared(destruction.cleared_by)
+        and destruction.reported_at == tx.now
+    })
+
+    kept_was_cleared = tx.keeps_rule("a record was cleared when it was reported", was_cleared)
+    proved require kept_was_cleared
+
+    history_is_fixed = destructions.all_old_rows(before.destructions, _ => false)
+    kept_history = tx.keeps_rule("a destruction is never changed or dropped", history_is_fixed)
+    proved require kept_history
+
+    stays_destroyed = destructions.all_changes(
+      before.destructions,
+      (key, _, _) => not records.has(key),
+    )
+      and records.all_changes(
+        before.records,
+        (key, _, row) => row is none or not destructions.has(key),
+      )
+
+    tx.guard_rule("a destroyed record isn't waiting too", stays_destroyed)
+
+    by_robot =
+      destructions.all_changes(before.destructions, (_, _, _) => roles.is_robot(tx.user_id))
+    tx.guard_rule("only the robot reports a destruction", by_robot)
   }
 }

@@ -32,10 +32,10 @@ test "only a clerk changes records" {
 
 fn puller() -> Tx { saved_state.fake_tx("", Moment.epoch()) }
 
-const snapshot = clearance.Snapshot {
+const snapshot = Snapshot {
   number: 1,
-  taken_at: Moment.from_seconds(1_800_000_000),
-  stored_at: Moment.from_seconds(1_800_000_000),
+  taken_at: Moment.from_seconds(1_810_000_000),
+  stored_at: Moment.from_seconds(1_810_000_000),
   hold_count: 1,
 }
 
@@ -52,11 +52,7 @@ fn mirrored() -> State {
 }
 
 fn move_snapshot(edit state: State, by: Duration) {
-  state.mirror.snapshot = clearance.Snapshot {
-    ..snapshot,
-    number: 2,
-    taken_at: snapshot.taken_at + by,
-  }
+  state.mirror.snapshot = Snapshot { ..snapshot, number: 2, taken_at: snapshot.taken_at + by }
 }
 
 test "only a newer snapshot replaces the stored one" {
@@ -72,4 +68,61 @@ test "no caller changes the mirror" {
   rule = "no caller changes the mirror"
   expect broken_rule(mirrored(), clerk(), state => move_snapshot(edit state, 1ms)) == rule
   expect broken_rule(mirrored(), clerk(), state => { state.mirror.last_pull = none }) == rule
+}
+
+fn robot() -> Tx { saved_state.fake_tx("key:1", snapshot.stored_at) }
+
+const destruction = Destruction {
+  record,
+  reported_at: snapshot.stored_at,
+  reported_by: "key:1",
+  cleared_by: snapshot,
+}
+
+fn destroy(edit state: State, row: Destruction) {
+  key = record_ids.key(row.record.id)
+  state.records.remove(key)
+  state.destructions.put(key, row)
+}
+
+// Record A has been destroyed.
+fn after_disposal() -> State {
+  var state = mirrored()
+  destroy(edit state, destruction)
+  state
+}
+
+test "a record was cleared when it was reported" {
+  rule = "a record was cleared when it was reported"
+  expect broken_rule(mirrored(), robot(), state => destroy(edit state, destruction)) == ""
+  for wrong in [
+    Destruction { ..destruction, record: Record { ..record, id: "B" } },
+    Destruction { ..destruction, record: Record { ..record, id: "unknown" } },
+    Destruction { ..destruction, record: Record { ..record, due: record.due.with_day(2) } },
+    Destruction { ..destruction, cleared_by: Snapshot { ..snapshot, number: 2 } },
+    Destruction { ..destruction, reported_at: destruction.reported_at - 1s },
+  ] {
+    expect broken_rule(mirrored(), robot(), state => destroy(edit state, wrong)) == rule
+  }
+
+  var stopped = mirrored()
+  stopped.mirror.last_pull = clearance.Pull { ended_at: snapshot.stored_at, fault: :garbage }
+  expect broken_rule(stopped, robot(), state => destroy(edit state, destruction)) == rule
+}
+
+test "a destruction is never changed or dropped" {
+  expect broken_rule(after_disposal(), robot(), state => state.destructions.remove("a"))
+    == "a destruction is never changed or dropped"
+}
+
+test "a destroyed record isn't waiting too" {
+  rule = "a destroyed record isn't waiting too"
+  expect broken_rule(after_disposal(), clerk(), state => state.records.put("a", record)) == rule
+  expect broken_rule(mirrored(), robot(), state => state.destructions.put("a", destruction)) == rule
+}
+
+test "only the robot reports a destruction" {
+  person = saved_state.fake_tx("ada", snapshot.stored_at, Role.admin.level)
+  expect broken_rule(mirrored(), person, state => destroy(edit state, destruction))
+    == "only the robot reports a destruction"
 }
