@@ -12,6 +12,7 @@ import server/http
 import server/members
 import server/saved_state
 import ./accounts
+import ./audit
 import ./disposal
 import ./pulls
 import ./records
@@ -25,6 +26,7 @@ fn add_routes(edit router: http.Router<Text>, counsel: web.Client, pull_interval
   records.add_routes(edit router)
   robot_keys.add_routes(edit router)
   disposal.add_routes(edit router)
+  audit.add_routes(edit router)
   pulls.add_routes(edit router, counsel, pull_interval)
   router.health("/healthz", () => true)
 }

@@ -1,7 +1,7 @@
 // How the answer to a pull changes what's stored. It's all done in one change, so a crash leaves
 // either the old snapshot or the new one.
 import ./clearance { Fault, Pull, Snapshot }
-import ./state { Hold, State }
+import ./state { Flag, Hold, State }
 import ./upstream { Answer, HoldList }
 
 // How far counsel's clock may be ahead of ours. A snapshot that's dated later than that would make
@@ -58,14 +58,15 @@ fn offer(edit state: State, list: HoldList, now: Moment) -> Fault? {
     }
   }
 
-  state.mirror.snapshot = Snapshot {
+  snapshot = Snapshot {
     number: (state.mirror.snapshot?.number else 0) + 1,
     taken_at: list.taken_at,
     stored_at: now,
     hold_count: list.keys.size,
   }
 
-  replace_holds(edit state, list)
+  state.mirror.snapshot = snapshot
+  replace_holds(edit state, list, snapshot)
   none
 }
 
@@ -75,7 +76,7 @@ fn has_same_holds(state: State, list: HoldList) -> Bool {
 }
 
 // Only the differences are written, since most snapshots are much like the one before.
-fn replace_holds(edit state: State, list: HoldList) {
+fn replace_holds(edit state: State, list: HoldList, snapshot: Snapshot) {
   claim every key: Text { (state.holds.row(key) is not none) == list.keys.has(key) }
 
   stored_keys = state.holds.all().keys()
@@ -90,6 +91,13 @@ fn replace_holds(edit state: State, list: HoldList) {
   }
 
   for key in list.keys {
-    if not state.holds.has(key) { state.holds.insert(key, Hold {}) }
+    if not state.holds.has(key) { add_hold(edit state, key, snapshot) }
+  }
+}
+
+fn add_hold(edit state: State, key: Text, snapshot: Snapshot) {
+  state.holds.insert(key, Hold {})
+  if state.destructions.has(key) and not state.flags.has(key) {
+    state.flags.insert(key, Flag { named_by: snapshot })
   }
 }

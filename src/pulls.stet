@@ -40,12 +40,18 @@ fn keep_pulling(counsel: web.Client, interval: Duration) {
 // A pull that a shutdown cuts off saves nothing, so the previous snapshot stays in force.
 fn pull(counsel: web.Client) {
   answer = upstream.fetch(counsel) else return
-  fault = database.change(rules.no_caller(), (state, tx) => {
-    mirroring.record_pull(edit state, answer, tx.now)
+  (fault, new_flags) = database.change(rules.no_caller(), (state, tx) => {
+    flags_before = state.flags.size()
+    outcome = mirroring.record_pull(edit state, answer, tx.now)
+    (outcome, state.flags.size() - flags_before)
   })
 
   if fault is some(reason) {
     logging.warn("clearances are stopped", [("fault", "{reason}")])
+  }
+
+  if new_flags > 0 {
+    logging.warn("destroyed records are under a hold", [("count", "{new_flags}")])
   }
 }
 

@@ -35,6 +35,9 @@ pub DestructionIndexes is store.Indexes<Text, Destruction> {
   fn add_keys(edit self, _key: Text, row: Destruction) { @reported_at.add(row.reported_at) }
 }
 
+// A destroyed record turned out to be held. `named_by` is the first snapshot that said so.
+pub data Flag { named_by: Snapshot }
+
 // Each table's key is the `record_ids.key` of a record's id. A record moves from `records` to
 // `destructions` when it's reported.
 pub type State {
@@ -43,6 +46,7 @@ pub type State {
   pub holds: store.Table<Text, Hold> = store.Table(),
   pub destructions: store.Table<Text, Destruction, store.InMemory, DestructionIndexes> =
     store.Table(),
+  pub flags: store.Table<Text, Flag> = store.Table(),
 }
 
 pub State is store.Tables
@@ -54,7 +58,7 @@ pub State is saved_state.Stored {
 
   fn rules(before: State, after: State, edit tx: Tx) {
     // A new table won't compile until it's listed here. Give it a rule.
-    State { records, mirror, holds, destructions } = after
+    State { records, mirror, holds, destructions, flags } = after
 
     // Holds are looked up by key, so a record under another key would escape its hold.
     under_own_key = records.all_changes(before.records, (key, _, row) => {
@@ -114,5 +118,24 @@ pub State is saved_state.Stored {
     by_robot =
       destructions.all_changes(before.destructions, (_, _, _) => roles.is_robot(tx.user_id))
     tx.guard_rule("only the robot reports a destruction", by_robot)
+
+    // A record can come to be both held and destroyed by a change to either table.
+    is_flagged = holds.all_changes(before.holds, (key, _, _) => not after.lacks_flag(key))
+      and destructions.all_changes(before.destructions, (key, _, _) => not after.lacks_flag(key))
+
+    kept_flagged = tx.keeps_rule("a destroyed record that's held is flagged", is_flagged)
+    proved require kept_flagged
+
+    flags_stay = flags.all_old_rows(before.flags, _ => false)
+    kept_flags = tx.keeps_rule("a flag is never changed or dropped", flags_stay)
+    proved require kept_flags
+
+    has_cause =
+      flags.all_changes(before.flags, (key, _, _) => holds.has(key) and destructions.has(key))
+    tx.guard_rule("only a destroyed record that's held is flagged", has_cause)
   }
+}
+
+fn State.lacks_flag(self, key: Text) -> Bool {
+  @holds.has(key) and @destructions.has(key) and not @flags.has(key)
 }

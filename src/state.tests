@@ -126,3 +126,28 @@ test "only the robot reports a destruction" {
   expect broken_rule(mirrored(), person, state => destroy(edit state, destruction))
     == "only the robot reports a destruction"
 }
+
+fn hold_destroyed(edit state: State) {
+  move_snapshot(edit state, 1ms)
+  state.holds.put("a", Hold {})
+}
+
+fn flag(edit state: State, key: Text) { state.flags.put(key, Flag { named_by: snapshot }) }
+
+test "a destroyed record that's held is flagged, and no other is" {
+  expect broken_rule(after_disposal(), puller(), state => hold_destroyed(edit state))
+    == "a destroyed record that's held is flagged"
+  expect broken_rule(after_disposal(), puller(), state => flag(edit state, each("a", "b")))
+    == "only a destroyed record that's held is flagged"
+  expect broken_rule(after_disposal(), puller(), state => {
+    hold_destroyed(edit state)
+    flag(edit state, "a")
+  }) == ""
+}
+
+test "a flag is never changed or dropped" {
+  var flagged = after_disposal()
+  flag(edit flagged, "a")
+  expect broken_rule(flagged, puller(), state => state.flags.remove("a"))
+    == "a flag is never changed or dropped"
+}
