@@ -1,13 +1,67 @@
 // What auditors read.
+import csv
 import json { Json }
+import server/exports
 import server/http { Request }
+import server/sheets
 import server/verbs { Verbs }
 import ./clearance { Snapshot }
 import ./paging
 import ./roles { Auditor }
-import ./state { database }
+import ./state { Destruction, Flag, database }
 
-pub fn add_routes(edit router: http.Router<Text>) { router.read("GET /flags", list_flags) }
+pub fn add_routes(edit router: http.Router<Text>) {
+  router.read("GET /flags", list_flags)
+  router.with(exports.long, group => { group.stream("GET /history.csv", send_history) })
+}
+
+const history_columns: List<Text> = [
+  "record",
+  "title",
+  "due",
+  "reported_at",
+  "reported_by",
+  "snapshot",
+  "snapshot_taken_at",
+  "flagged_by_snapshot",
+  "flagged_by_snapshot_taken_at",
+]
+
+fn history_row(destruction: Destruction, flag: Flag?) -> List<Text> {
+  Destruction { record, reported_at, reported_by, cleared_by } = destruction
+  [
+    record.id,
+    record.title,
+    "{record.due}",
+    "{reported_at}",
+    reported_by,
+    "{cleared_by.number}",
+    "{cleared_by.taken_at}",
+    flag.map(it => "{it.named_by.number}") else "",
+    flag.map(it => "{it.named_by.taken_at}") else "",
+  ]
+}
+
+// Sends a row for each destroyed record, oldest first.
+fn send_history(caller: Auditor, edit out: http.Stream) {
+  // With :codes, every id that has a digit would get a ', and no longer match counsel's list.
+  var sheet = csv.Writer.for_people(',', [:words, :words])
+  sheet.write_row(history_columns)
+  sheets.send(
+    database.upload_folder().path,
+    caller.id,
+    exports.File { name: "history.csv" },
+    sheet,
+    database.state(),
+    (state, rows) => {
+      rows.of(state.destructions.all_by(it => it.reported_at), (key, destruction, cells) => {
+        for cell in history_row(destruction, state.flags.get(key)) { cells.write_cell(cell) }
+      })
+    },
+    () => database.members().get(caller.id) is some(member) and not member.disabled,
+    edit out,
+  )
+}
 
 data FlagView is Json { id: Text, reported_at: Moment, cleared_by: Snapshot, named_by: Snapshot }
 

@@ -1,6 +1,7 @@
 import server/scenarios { Peers, checkpoint, power_loss, start }
 import ./scenes {
-  Counsel, add_record, admin, hire, new_robot, send_report, wait_for_pull, with_server,
+  Counsel, HistoryRow, add_record, admin, hire, history, new_key, new_robot, robot_with,
+  send_report, wait_for_pull, with_server,
 }
 
 with scenarios, Peers = Counsel {}
@@ -29,5 +30,50 @@ test "a destroyed record that a later snapshot names is flagged, and stays so" {
     }
 
     expect since.log_lines().count(line => line.contains("destroyed records are under a hold")) == 1
+  })
+}
+
+test "the history shows which snapshot cleared each record, oldest first" {
+  with_server(() => {
+    (ada, aud, key) = (admin(), hire("aud", "auditor"), new_key())
+    expect history(aud).is_empty()
+    for id in ["A", "Waiting"] { add_record(ada, id) }
+    expect ada.post("/records", `{"id":"Z","title":"Löhne, \"alt\"","due":"2020-05-06"}`).status()
+      == 201
+
+    first = send_report(robot_with(key), "Z")
+    Peers.set_holds(["Z"])
+    Peers.set_taken_at("2027-03-01T09:00:30Z")
+    wait_for_pull()
+    expect send_report(robot_with(key), "A").status() == 201
+
+    [z, a] = history(aud) else panic("two records were destroyed")
+    expect z == HistoryRow {
+      record: "Z",
+      title: `Löhne, "alt"`,
+      due: "2020-05-06",
+      reported_at: first.text_at("reported_at"),
+      reported_by: "key:{key.text_at("id")}",
+      snapshot: 1,
+      snapshot_taken_at: first.text_at("cleared_by.taken_at"),
+      flagged_by_snapshot: 2,
+      flagged_by_snapshot_taken_at: "2027-03-01T09:00:30.000Z",
+    }
+
+    expect a.record == "A" and a.snapshot == 2 and a.flagged_by_snapshot is none
+    expect aud.get("/history.csv").header("content-disposition").contains("history.csv")
+    expect robot_with(key).get("/history.csv").status() == 401
+  })
+}
+
+test "a spreadsheet doesn't run an id as a formula, or read it as a number" {
+  with_server(() => {
+    (ada, robot) = (admin(), new_robot())
+    for id in ["007", "=1+1", "HR-7"] {
+      add_record(ada, id)
+      expect send_report(robot, id).status() == 201
+    }
+
+    expect history(ada).map(row => row.record) == ["'007", "'=1+1", "HR-7"]
   })
 }

@@ -1,5 +1,6 @@
 // What the scenario tests share. A scene runs the real server on a simulated network, disk and
 // clock, and begins on 2027-03-01 just after 09:00 UTC.
+import csv
 import json
 import server/scenarios {
   FakeResponse, PeerRequest, Peers, Reply, TestClient, anonymous, as_user, peer_address, wait,
@@ -68,6 +69,25 @@ pub fn new_robot() -> TestClient { robot_with(new_key()) }
 
 pub fn send_report(robot: TestClient, id: Str) -> Reply {
   robot.post("/destructions", json.object().put("id", id).finish())
+}
+
+// A row of the history, as a spreadsheet reads it.
+pub data HistoryRow is csv.Csv {
+  record: Text,
+  title: Text,
+  due: Text,
+  reported_at: Text,
+  reported_by: Text,
+  snapshot: Int,
+  snapshot_taken_at: Text,
+  flagged_by_snapshot: Int?,
+  flagged_by_snapshot_taken_at: Text?,
+}
+
+pub fn history(client: TestClient) -> List<HistoryRow> {
+  sheet = client.get("/history.csv")
+  expect sheet.status() == 200
+  csv.decode<HistoryRow>(sheet.body, ',')
 }
 
 // Returns the ids on the cleared list, from all of its pages.
