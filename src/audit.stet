@@ -5,13 +5,14 @@ import server/exports
 import server/http { Request }
 import server/sheets
 import server/verbs { Verbs }
-import ./clearance { Snapshot }
+import ./clearance { Refusal, Snapshot }
 import ./paging
 import ./roles { Auditor }
 import ./state { Destruction, Flag, database }
 
 pub fn add_routes(edit router: http.Router<Text>) {
   router.read("GET /flags", list_flags)
+  router.read("GET /refused-reports", list_refused_reports)
   router.with(exports.long, group => { group.stream("GET /history.csv", send_history) })
 }
 
@@ -81,5 +82,25 @@ fn list_flags(_: Auditor, request: Request, wanted: paging.Wanted) -> FlagList {
     })
 
     FlagList { flags: page.items, next: page.next }
+  })
+}
+
+data RefusedReportView is Json { id: Text, reported_at: Moment, reported_by: Text, reason: Refusal }
+
+data RefusedReportList { reports: List<RefusedReportView>, next: Text? }
+RefusedReportList is Json { writes_null = true }
+
+fn list_refused_reports(_: Auditor, request: Request, wanted: paging.Wanted) -> RefusedReportList {
+  database.read(request, state => {
+    page = state.refused_reports.all().page(wanted.from, wanted.limit, (_, row) => {
+      RefusedReportView {
+        id: row.record.id,
+        reported_at: row.reported_at,
+        reported_by: row.reported_by,
+        reason: row.reason,
+      }
+    })
+
+    RefusedReportList { reports: page.items, next: page.next }
   })
 }

@@ -77,3 +77,21 @@ test "a spreadsheet doesn't run an id as a formula, or read it as a number" {
     expect history(ada).map(row => row.record) == ["'007", "'=1+1", "HR-7"]
   })
 }
+
+test "a refused report is kept once, and isn't a destruction" {
+  with_server(() => {
+    (ada, aud, robot) = (admin(), hire("aud", "auditor"), new_robot())
+    add_record(ada, "A")
+    Peers.set_holds(["A"])
+    wait_for_pull()
+    for _ in 0..2 { expect send_report(robot, "A").status() == 409 }
+
+    expect ada.delete("/records/A").status() == 204
+    power_loss()
+    start([])
+    refused = aud.get("/refused-reports")
+    expect refused.int_at("reports.size") == 1 and history(aud).is_empty()
+    expect refused.text_at("reports.0.id") == "A"
+      and refused.text_at("reports.0.reason") == "on_hold"
+  })
+}

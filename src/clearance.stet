@@ -45,12 +45,12 @@ pub spec fn Mirror.is_vouched_for(self, now: Moment) -> Bool {
   @last_pull is some(pull) and pull.fault is none and 0s <= now - pull.ended_at <= 15m
 }
 
-pub table Refusal   | explanation: Str {
-  on_hold           | "The record is under a legal hold."
-  not_due           | "The record's due date hasn't ended."
-  stopped           | "Clearances have stopped until a pull from counsel's system succeeds."
-  awaiting_snapshot | "No snapshot has been taken since the record's due date."
-}
+// Why a record isn't cleared.
+pub type Refusal =
+  | on_hold
+  | not_due            // Its due date hasn't ended.
+  | stopped            // No snapshot is in force.
+  | awaiting_snapshot  // None has been taken since its due date.
 
 pub Refusal is Json
 

@@ -5,11 +5,11 @@ import time { Date }
 import server/http { Created, Request, SignedIn }
 import server/saved_state { Tx }
 import server/verbs { Verbs }
-import ./clearance { Mirror, Snapshot }
+import ./clearance { Refusal, Snapshot }
 import ./paging
 import ./record_ids
 import ./roles
-import ./state { Destruction, State, database }
+import ./state { Destruction, RefusedReport, State, database }
 
 pub fn add_routes(edit router: http.Router<Text>) {
   router.with(roles.people_and_robot, group => { group.read("GET /cleared", list) })
@@ -60,31 +60,49 @@ fn cleared_page(state: State, now: Moment, wanted: paging.Wanted) -> ClearedList
 data Report is Json { id: Text }
 data Receipt is Json { id: Text, reported_at: Moment, cleared_by: Snapshot }
 
-// This needs no idempotency key, since a report that's sent again gets `already_destroyed`.
+type Outcome = accepted(Receipt) | refused(Refusal)
+
+// This isn't a `database.write`, which would discard the note of a refusal along with its 409. It
+// needs no idempotency key, since a report that's sent again gets `already_destroyed`.
 fn report(robot: SignedIn<Text>, given: Report) -> Created<Receipt> {
   key = record_ids.key(given.id)
-  destruction = database.change(robot, (state, tx) => destroy(edit state, tx, key))
-  Created(Receipt {
-    id: destruction.record.id,
-    reported_at: destruction.reported_at,
-    cleared_by: destruction.cleared_by,
-  })
+  match database.change(robot, (state, tx) => record_report(edit state, tx, key)) {
+    :accepted(receipt) => Created(receipt)
+    :refused(reason) => fail error.conflict("That record isn't cleared.", code: "{reason}")
+  }
 }
 
 // The record is judged again here, as the list that the robot fetched may be out of date.
-fn destroy(edit state: State, tx: Tx, key: Text) -> Destruction {
+fn record_report(edit state: State, tx: Tx, key: Text) -> Outcome {
   if state.destructions.has(key) {
     fail error.conflict("That record has already been reported.", code: "already_destroyed")
   }
 
   record = error.found(state.records.get(key))
-  match state.mirror.verdict(record.due, state.holds.has(key), tx.now) {
+  reported_at: Moment = tx.now
+  match state.mirror.verdict(record.due, state.holds.has(key), reported_at) {
     :cleared(cleared_by) => {
-      destruction = Destruction { record, reported_at: tx.now, reported_by: tx.user_id, cleared_by }
       state.records.remove(key)
-      state.destructions.insert(key, destruction)
-      destruction
+      state.destructions.insert(key, Destruction {
+        record,
+        reported_at,
+        reported_by: tx.user_id,
+        cleared_by,
+      })
+
+      :accepted(Receipt { id: record.id, reported_at, cleared_by })
     }
-    :refused(reason) => fail error.conflict("That record isn't cleared.", code: "{reason}")
+    :refused(reason) => {
+      if not state.refused_reports.has((key, reason.name)) {
+        state.refused_reports.insert((key, reason.name), RefusedReport {
+          record,
+          reported_at,
+          reported_by: tx.user_id,
+          reason,
+        })
+      }
+
+      :refused(reason)
+    }
   }
 }

@@ -2,7 +2,7 @@
 import time { Date }
 import server/saved_state { Tx }
 import server/store
-import ./clearance { Mirror, Snapshot }
+import ./clearance { Mirror, Refusal, Snapshot }
 import ./record_ids { RecordId }
 import ./roles { Role }
 
@@ -38,6 +38,9 @@ pub DestructionIndexes is store.Indexes<Text, Destruction> {
 // A destroyed record turned out to be held. `named_by` is the first snapshot that said so.
 pub data Flag { named_by: Snapshot }
 
+// The robot reported a record that wasn't cleared. It may have destroyed it all the same.
+pub data RefusedReport { record: Record, reported_at: Moment, reported_by: Text, reason: Refusal }
+
 // Each table's key is the `record_ids.key` of a record's id. A record moves from `records` to
 // `destructions` when it's reported.
 pub type State {
@@ -47,6 +50,9 @@ pub type State {
   pub destructions: store.Table<Text, Destruction, store.InMemory, DestructionIndexes> =
     store.Table(),
   pub flags: store.Table<Text, Flag> = store.Table(),
+
+  // The key also has the reason's name, so a robot that keeps retrying adds no more rows.
+  pub refused_reports: store.Table<(Text, Text), RefusedReport> = store.Table(),
 }
 
 pub State is store.Tables
@@ -58,7 +64,7 @@ pub State is saved_state.Stored {
 
   fn rules(before: State, after: State, edit tx: Tx) {
     // A new table won't compile until it's listed here. Give it a rule.
-    State { records, mirror, holds, destructions, flags } = after
+    State { records, mirror, holds, destructions, flags, refused_reports } = after
 
     // Holds are looked up by key, so a record under another key would escape its hold.
     under_own_key = records.all_changes(before.records, (key, _, row) => {
@@ -133,6 +139,9 @@ pub State is saved_state.Stored {
     has_cause =
       flags.all_changes(before.flags, (key, _, _) => holds.has(key) and destructions.has(key))
     tx.guard_rule("only a destroyed record that's held is flagged", has_cause)
+
+    refusals_stay = refused_reports.all_old_rows(before.refused_reports, _ => false)
+    tx.guard_rule("a refused report is never changed or dropped", refusals_stay)
   }
 }
 

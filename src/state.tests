@@ -151,3 +151,17 @@ test "a flag is never changed or dropped" {
   expect broken_rule(flagged, puller(), state => state.flags.remove("a"))
     == "a flag is never changed or dropped"
 }
+
+test "a refused report is never changed or dropped" {
+  var before = mirrored()
+  refused = RefusedReport {
+    record,
+    reported_at: snapshot.stored_at,
+    reported_by: "key:1",
+    reason: :stopped,
+  }
+
+  before.refused_reports.put(("a", "stopped"), refused)
+  expect broken_rule(before, robot(), state => state.refused_reports.remove(("a", "stopped")))
+    == "a refused report is never changed or dropped"
+}
