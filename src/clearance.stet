@@ -19,6 +19,7 @@ pub table Fault | explanation: Str {
   from_future   | "the snapshot is dated in the future"
   older         | "the snapshot is older than the stored one"
   contradictory | "the snapshot has the stored one's date, and other holds"
+  not_saved     | "the pull couldn't be saved"
 }
 
 pub Fault is Json
@@ -28,6 +29,12 @@ pub data Pull is Json { ended_at: Moment, fault: Fault? = none }
 
 // What we know of counsel's system, apart from the holds themselves.
 pub data Mirror { snapshot: Snapshot? = none, last_pull: Pull? = none }
+
+// Returns the mirror as it would be if it knew of a pull that couldn't be saved, when there is one.
+pub fn Mirror.with_unsaved_pull(self, unsaved_at: Moment?) -> Mirror {
+  ended_at = unsaved_at else return self
+  Mirror { snapshot: @snapshot, last_pull: Pull { ended_at, fault: :not_saved } }
+}
 
 // Returns the stored snapshot, or none while clearances are stopped.
 pub fn Mirror.in_force(self, now: Moment) -> Snapshot? {

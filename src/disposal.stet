@@ -10,6 +10,7 @@ import ./paging
 import ./record_ids
 import ./roles
 import ./state { Destruction, RefusedReport, State, database }
+import ./unsaved_pull { UnsavedPull }
 
 pub fn add_routes(edit router: http.Router<Text>) {
   router.with(roles.people_and_robot, group => { group.read("GET /cleared", list) })
@@ -29,14 +30,22 @@ data ClearedList {
 ClearedList is Json { writes_null = true }
 
 fn list(_: SignedIn<Text>, request: Request, wanted: paging.Wanted) -> ClearedList {
+  unsaved_at = UnsavedPull.ended_at()
+
   // In this order, so that no pull that's seen has ended after `now`.
   saved = database.state()
   now = Clock.now()
-  saved_state.read(request, saved, state => cleared_page(state, now, wanted))
+  saved_state.read(request, saved, state => cleared_page(state, unsaved_at, now, wanted))
 }
 
 // The records that have been due longest come first.
-fn cleared_page(state: State, now: Moment, wanted: paging.Wanted) -> ClearedList {
+fn cleared_page(
+  state: State,
+  unsaved_at: Moment?,
+  now: Moment,
+  wanted: paging.Wanted,
+) -> ClearedList {
+  claim if unsaved_at is not none { result.records.is_empty() }
   claim every listed in result.records {
     any key: Text {
       state.records.row(key) is some(record)
@@ -45,12 +54,13 @@ fn cleared_page(state: State, now: Moment, wanted: paging.Wanted) -> ClearedList
     }
   }
 
-  snapshot = state.mirror.in_force(now)
+  mirror = state.mirror.with_unsaved_pull(unsaved_at)
+  snapshot = mirror.in_force(now)
     else return ClearedList { is_stopped: true, snapshot: none, records: [], next: none }
 
   due_so_far = state.records.all_by(it => it.due).through(time.date(now))
   page = due_so_far.page(wanted.from, wanted.limit, (key, record) => {
-    :cleared(_) = state.mirror.verdict(record.due, state.holds.has(key), now) else return none
+    :cleared(_) = mirror.verdict(record.due, state.holds.has(key), now) else return none
     ClearedRecord { id: record.id, title: record.title, due: record.due }
   })
 
@@ -66,21 +76,23 @@ type Outcome = accepted(Receipt) | refused(Refusal)
 // needs no idempotency key, since a report that's sent again gets `already_destroyed`.
 fn report(robot: SignedIn<Text>, given: Report) -> Created<Receipt> {
   key = record_ids.key(given.id)
-  match database.change(robot, (state, tx) => record_report(edit state, tx, key)) {
+  unsaved_at = UnsavedPull.ended_at()
+  match database.change(robot, (state, tx) => record_report(edit state, tx, key, unsaved_at)) {
     :accepted(receipt) => Created(receipt)
     :refused(reason) => fail error.conflict("That record isn't cleared.", code: "{reason}")
   }
 }
 
 // The record is judged again here, as the list that the robot fetched may be out of date.
-fn record_report(edit state: State, tx: Tx, key: Text) -> Outcome {
+fn record_report(edit state: State, tx: Tx, key: Text, unsaved_at: Moment?) -> Outcome {
   if state.destructions.has(key) {
     fail error.conflict("That record has already been reported.", code: "already_destroyed")
   }
 
   record = error.found(state.records.get(key))
   reported_at: Moment = tx.now
-  match state.mirror.verdict(record.due, state.holds.has(key), reported_at) {
+  match state.mirror.with_unsaved_pull(unsaved_at)
+      .verdict(record.due, state.holds.has(key), reported_at) {
     :cleared(cleared_by) => {
       state.records.remove(key)
       state.destructions.insert(key, Destruction {

@@ -19,6 +19,7 @@ import ./records
 import ./robot_keys
 import ./roles { Role }
 import ./state { database }
+import ./unsaved_pull { UnsavedPull }
 import ./upstream
 
 fn add_routes(edit router: http.Router<Text>, counsel: web.Client, pull_interval: Duration) {
@@ -49,7 +50,7 @@ fn main() {
 
   // Check the settings first, since opening the data may upgrade it, and that can't be undone.
   http_config.validate(host)
-  with saved_state.Store = database.open() {
+  with saved_state.Store = database.open(), UnsavedPull = unsaved_pull.Slot() {
     members.add_admin_from_env("ADMIN_NAME", "ADMIN_PASSWORD", database, Role.admin.level)
     cores.each(config.core_count(port), _ => {
       with Http = client.new_pool() {

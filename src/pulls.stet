@@ -12,6 +12,7 @@ import ./clearance { Pull, Snapshot }
 import ./mirroring
 import ./roles { Auditor }
 import ./state { database }
+import ./unsaved_pull { UnsavedPull }
 import ./upstream
 
 // Returns the wait between pulls. It's well inside `clearance.max_silence`, or clearances would
@@ -32,7 +33,13 @@ pub fn add_routes(edit router: http.Router<Text>, counsel: web.Client, interval:
 
 fn keep_pulling(counsel: web.Client, interval: Duration) {
   loop {
-    pull(counsel)
+    // It's isolated so that running out of memory or time counts as a failure too.
+    tasks.isolated(() => pull(counsel)) catch failure {
+      if tasks.is_canceled() { return }
+      UnsavedPull.set(Clock.now())
+      logging.warn("clearances are stopped", [("fault", "not_saved"), ("cause", "{failure}")])
+    }
+
     if tasks.sleep(interval) is not :woke { return }
   }
 }
@@ -46,6 +53,7 @@ fn pull(counsel: web.Client) {
     (outcome, state.flags.size() - flags_before)
   })
 
+  UnsavedPull.clear()
   if fault is some(reason) {
     logging.warn("clearances are stopped", [("fault", "{reason}")])
   }
@@ -59,7 +67,7 @@ data MirrorView { is_stopped: Bool, snapshot: Snapshot?, last_pull: Pull?, probl
 MirrorView is Json { writes_null = true }
 
 fn show(_: Auditor) -> MirrorView {
-  mirror = database.state().mirror
+  mirror = database.state().mirror.with_unsaved_pull(UnsavedPull.ended_at())
   MirrorView {
     is_stopped: mirror.in_force(Clock.now()) is none,
     snapshot: mirror.snapshot,

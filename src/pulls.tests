@@ -1,8 +1,10 @@
 import server/scenarios {
-  Behavior, Peers, TestClient, checkpoint, kill, power_loss, send_sigterm, set_peer,
+  Behavior, Peers, TestClient, checkpoint, kill, power_loss, send_sigterm, set_disk_fault, set_peer,
   set_peer_behavior, start, wait,
 }
-import ./scenes { Counsel, admin, wait_for_pull, with_server }
+import ./scenes {
+  Counsel, add_record, admin, cleared, new_robot, send_report, wait_for_pull, with_server,
+}
 
 with scenarios, Peers = Counsel { holds: ["A"] }
 
@@ -93,5 +95,24 @@ test "after a long stop, clearances wait for a new pull" {
     expect summary(ada) == "stopped #1 of 1"
     wait(6s)
     expect summary(ada) == "clearing #2 of 1"
+  })
+}
+
+test "a snapshot that can't be saved stops clearances, since it may have a new hold" {
+  with_server(() => {
+    (ada, robot) = (admin(), new_robot())
+    add_record(ada, "B")
+    expect cleared(robot) == ["B"]
+
+    Peers.set_holds(["A", "B"])
+    set_disk_fault(each(:full, :error))
+    wait_for_pull()
+    expect cleared(robot).is_empty()
+    expect ada.get("/mirror").text_at("last_pull.fault") == "not_saved"
+
+    set_disk_fault(:ok)
+    expect send_report(robot, "B").text_at("error") == "stopped"
+    wait_for_pull()
+    expect summary(ada) == "clearing #2 of 2"
   })
 }
