@@ -8,6 +8,7 @@ import ./paging
 import ./record_ids { RecordId }
 import ./roles { Auditor, Clerk }
 import ./state { Record, Title, database }
+import ./unsaved_pull { UnsavedPull }
 
 pub fn add_routes(edit router: http.Router<Text>) {
   router.write("POST /records", create)
@@ -48,8 +49,25 @@ fn list(_: Auditor, request: Request, wanted: paging.Wanted) -> RecordList {
   })
 }
 
-fn show(_: Auditor, id: WithSlashes) -> RecordView {
-  view(error.found(database.state().records.get(record_ids.key(id.text))))
+// `status` is "destroyed", "cleared", or the reason why the record isn't cleared.
+data RecordStatus is Json { id: Text, title: Text, due: Date, status: Text }
+
+fn with_status(record: Record, status: Str) -> RecordStatus {
+  RecordStatus { id: record.id, title: record.title, due: record.due, status }
+}
+
+fn show(_: Auditor, id: WithSlashes) -> RecordStatus {
+  (state, key) = (database.state(), record_ids.key(id.text))
+  if state.destructions.get(key) is some(destruction) {
+    return with_status(destruction.record, "destroyed")
+  }
+
+  record = error.found(state.records.get(key))
+  mirror = state.mirror.with_unsaved_pull(UnsavedPull.ended_at())
+  match mirror.verdict(record.due, state.holds.has(key), Clock.now()) {
+    :cleared(_) => with_status(record, "cleared")
+    :refused(reason) => with_status(record, reason.name)
+  }
 }
 
 data Correction { title: Title?, due: Date? }

@@ -1,6 +1,8 @@
 import tasks
-import server/scenarios { Peers, anonymous, kill, start }
-import ./scenes { Counsel, add_record, admin, post_record, with_server }
+import server/scenarios { Peers, anonymous, kill, move_clock, set_peer, start }
+import ./scenes {
+  Counsel, add_record, admin, new_robot, post_record, send_report, wait_for_pull, with_server,
+}
 
 with scenarios, Peers = Counsel {}
 
@@ -70,5 +72,35 @@ test "any id can be reached by its path, and removed" {
       expect ada.delete(path).status() == 204
       expect ada.get(path).status() == 404 and ada.delete(path).status() == 404
     }
+  })
+}
+
+test "a record says why it isn't cleared" {
+  with_server(() => {
+    (ada, robot) = (admin(), new_robot())
+    add_record(ada, "A", "2027-03-01")
+    expect ada.get("/records/A").text_at("status") == "not_due"
+
+    Peers.set_taken_at("2027-03-01T12:00:00Z")
+    move_clock(24h)
+    wait_for_pull()
+    expect ada.get("/records/A").text_at("status") == "awaiting_snapshot"
+
+    Peers.set_taken_at(none)
+    Peers.set_holds(["A"])
+    wait_for_pull()
+    expect ada.get("/records/A").text_at("status") == "on_hold"
+
+    Peers.set_holds([])
+    wait_for_pull()
+    set_peer("counsel", :down)
+    wait_for_pull()
+    expect ada.get("/records/A").text_at("status") == "stopped"
+
+    set_peer("counsel", :ok)
+    wait_for_pull()
+    expect ada.get("/records/A").text_at("status") == "cleared"
+    expect send_report(robot, "A").status() == 201
+    expect ada.get("/records/A").text_at("status") == "destroyed"
   })
 }
