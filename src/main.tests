@@ -1,0 +1,114 @@
+// Tests of the whole server under faults, races and generated requests.
+import tasks
+import server/access_test { Customer }
+import server/request_search
+import server/scenarios { Peers, power_loss, send_sigterm, set_peer, start, wait }
+import ./scenes {
+  Counsel, add_record, admin, cleared, hire, history, new_robot, send_report, with_server,
+}
+
+with scenarios, Peers = Counsel { holds: ["A", "B"] }
+
+test "whatever fails in a pull, one whole snapshot or the other is stored" {
+  set_time_limit(120s)
+  with_server(() => {
+    (ada, robot) = (admin(), new_robot())
+    for id in ["A", "B", "C", "D", "Gone"] { add_record(ada, id) }
+    expect send_report(robot, "Gone").status() == 201
+    Peers.set_holds(["C", "D", "Gone"])
+    wait(55s)
+    simulate(() => wait(10s))
+
+    // No pull can end while this looks.
+    set_peer("counsel", :stall, optional: true)
+    power_loss()
+    start([])
+    held =
+      ["A", "B", "C", "D"].filter(id => ada.get("/records/{id}").text_at("status") == "on_hold")
+    is_old = ada.get("/mirror").int_at("snapshot.number") == 1
+    expect held == if is_old { ["A", "B"] } else { ["C", "D"] }
+    expect ada.get("/flags").int_at("flags.size") == if is_old { 0 } else { 1 }
+
+    set_peer("counsel", :ok)
+    wait(91s)
+    expect cleared(robot) == ["A", "B"]
+  })
+}
+
+test "whatever fails, an accepted report is kept, and a retry doesn't add another" {
+  set_time_limit(120s)
+  with_server(() => {
+    (ada, robot) = (admin(), new_robot())
+    ids = ["C", "D"]
+    for id in ids { add_record(ada, id) }
+    replies = simulate(() => tasks.map_index(2, i => send_report(robot, ids[i])))
+
+    wait(91s)
+    kept = history(ada).map(row => row.record)
+    for i, id in ids {
+      if replies[i].end is :status(201) { expect kept.has(id) }
+      expect send_report(robot, id).status() == if kept.has(id) { 409 } else { 201 }
+    }
+
+    expect history(ada).size == 2
+  })
+}
+
+test "a report that races with a hold is refused or flagged" {
+  with_server(() => {
+    (ada, robot) = (admin(), new_robot())
+    add_record(ada, "C")
+    send_sigterm()
+    Peers.set_holds(["C"])
+    set_peer("counsel", :slow(1s))
+    start([])
+    delay = 900ms + 10ms * each(0..12)
+    status = simulate(only: [], () => {
+      wait(delay)
+      send_report(robot, "C").status()
+    })
+
+    wait(2s)
+    flags = ada.get("/flags").int_at("flags.size")
+    expect (status, flags) == (201, 1) or (status, flags) == (409, 0)
+
+    // The delays span the moment when the hold arrives.
+    if delay == 900ms { expect status == 201 }
+    if delay == 1_010ms { expect status == 409 }
+  })
+}
+
+// Everyone here shares the records, so this only keeps the roles apart. accounts.tests and
+// robot_keys.tests cover those who have lost their access.
+fn set_up_team(name: Str) -> Customer {
+  (ada, robot) = (admin(), new_robot())
+  (clerk, auditor) = (hire("{name}-clerk", "clerk"), hire("{name}-auditor", "auditor"))
+  for kind in ["gone", "held", "due", "early", "typo"] { add_record(clerk, "{name}-{kind}") }
+  _ = clerk.patch("/records/{name}-early", `{"due":"2027-03-02"}`)
+  _ = clerk.delete("/records/{name}-typo")
+  _ = send_report(robot, "{name}-gone")
+  Customer {
+    people: [ada, clerk, auditor, robot],
+    refused: [
+      (ada, "/destructions"),
+      (clerk, "/destructions"),
+      (clerk, "/accounts/*"),
+      (clerk, "/robot/*"),
+      (auditor, "/destructions"),
+      (auditor, "/accounts/*"),
+      (auditor, "/robot/*"),
+      (auditor, "POST PATCH DELETE /records/*"),
+      (robot, "/* except /cleared /destructions /login /healthz"),
+    ],
+  }
+}
+
+test "each route refuses the roles that it isn't for" {
+  set_time_limit(5m)
+  access_test.run(with_server, set_up_team, [:shared("/*")])
+}
+
+test "no sequence of requests breaks a rule" (seed: request_search.Seed) {
+  set_time_limit(5m)
+  request_search.run(with_server, seed, set_up_team)
+}
