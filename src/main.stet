@@ -46,11 +46,15 @@ fn main() {
     max_body: 65_536,
     logged_params: ["id"],
     staff_role: Role.admin.level,
+    max_background_slice: 60s,  // A snapshot is stored in one change, however large it is.
   }
+
+  // Only a pull makes a large change, and src/upstream.stet limits that.
+  store_options = saved_state.Options { max_change_bytes: system.no_limit }
 
   // Check the settings first, since opening the data may upgrade it, and that can't be undone.
   http_config.validate(host)
-  with saved_state.Store = database.open(), UnsavedPull = unsaved_pull.Slot() {
+  with saved_state.Store = database.open(store_options), UnsavedPull = unsaved_pull.Slot() {
     members.add_admin_from_env("ADMIN_NAME", "ADMIN_PASSWORD", database, Role.admin.level)
     cores.each(config.core_count(port), _ => {
       with Http = client.new_pool() {

@@ -1,6 +1,7 @@
 // Counsel's system, and the format of its snapshots:
 //
 //     {"taken_at": "2027-03-01T09:00:00Z", "count": 2, "holds": ["HR-7", "FIN-12"]}
+import cores
 import json { Json }
 import settings
 import web
@@ -8,6 +9,7 @@ import ./clearance { Fault }
 import ./record_ids
 
 const max_answer_bytes = 16 << 20
+const max_holds = 1_000_000  // Replacing this many takes a few seconds, and other writes wait.
 
 // A whole snapshot, with the key of each id that it names. Only this module can make one, so no
 // other can store a part of one.
@@ -29,7 +31,7 @@ pub fn fetch(client: web.Client) -> Answer? {
   // A cache on the way mustn't answer for a system that's down.
   call = web.Request { headers: [("cache-control", "no-cache")], max_body: max_answer_bytes }
   match client.send("/", call) {
-    :response(response) if response.status == 200 => parse(response.body)
+    :response(response) if response.status == 200 => cores.compute(() => parse(response.body))
     :truncated(200, _) => :unusable(:incomplete)
     :too_large(200, _) => :unusable(:too_large)
     :canceled(_) => none
@@ -55,6 +57,7 @@ fn check_document(document: Document) -> Answer {
     every id in document.holds { list.keys.has(record_ids.key(id)) }
   }
 
+  if document.holds.size > max_holds { return :unusable(:too_large) }
   if document.holds.size < document.count { return :unusable(:incomplete) }
   if document.holds.size > document.count { return :unusable(:garbage) }
 
