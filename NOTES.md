@@ -24,3 +24,28 @@
 6. A destruction, and the snapshot that cleared it, are never changed or dropped from the history.
 7. Only the robot reports destructions, and its key is good for nothing but that and the cleared
    list.
+
+## Other rules that a user would notice
+- Two ids are the same if they differ only in case, in spaces at either end, in invisible
+  characters, or in how an accent was typed. The robot is given an id as the team spelled it.
+- An id is 1 to 500 bytes of printable text, with no `.` or `..` as a whole part between slashes. A
+  title is up to 1,000 bytes. A destroyed record's id can't be used again.
+- Any bad pull stops clearances until a good one, even through a restart. The stored snapshot coming
+  again counts as a good one. An outage is only noticed at the next pull.
+- These are bad pulls too: an older snapshot, one with the stored one's date and other holds, one
+  that's dated over 5 minutes ahead of our clock, one with a blank or unreadable id, and one of over
+  a million holds or 16 MiB. A pull may take 30 s, and follows no redirect.
+- A pull that can't be saved, as on a full disk, stops clearances. That can't be saved either, so
+  after a restart the previous snapshot is in force until the first pull ends.
+- Clearances also stop when no pull has gone well for 15 minutes, as after the service has been
+  down, or while our clock is behind the last pull.
+- Our own clock has to agree: a snapshot clears a record only if it was also stored after the due
+  date.
+- A snapshot with no holds is believed, if its count is 0.
+- A flag names the first snapshot that held the record. The first refused report of a record is kept
+  for each reason. A report of an unknown id gets 404, and isn't kept.
+- Only the newest snapshot's holds are kept. The history has each clearing snapshot's number and
+  date.
+- In the CSV, a `'` goes before an id or a title that would run as a formula or be changed as a
+  number. A spreadsheet may still show an id such as MAR12 as a date.
+- An admin chooses a new account's first password, and can disable any account but their own.

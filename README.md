@@ -1,4 +1,90 @@
 # Hold Snapshot Gatekeeper
 
 An HTTP service that mirrors legal holds from counsel's system, and clears a record for disposal
-only when its hold snapshot was taken after its due date.
+only when the newest snapshot was taken after its due date and doesn't name it. A robot fetches the
+cleared list and reports each destruction, and auditors download the history as CSV. While counsel's
+system is down or answers with garbage, nothing is cleared. NOTES.md has the open questions.
+
+## Running it
+Build it with `stet build`, which writes tmp/main. To try it, a file can stand in for counsel's
+system:
+
+    mkdir -p tmp/counsel
+    echo '{"taken_at": "2026-12-01T09:00:00Z", "count": 1, "holds": ["HR-7"]}' > tmp/counsel/holds
+    python3 -m http.server -b 127.0.0.1 -d tmp/counsel 9000 &
+    HOLDS_URL=http://127.0.0.1:9000/holds PULL_EVERY=1s \
+      ADMIN_NAME=ada ADMIN_PASSWORD='a long password' tmp/main
+
+Then, in another shell:
+
+    api() { curl -s "127.0.0.1:8080$2" -H "Authorization: Bearer $1" ${3:+--json "$3"}; echo; }
+    field() { python3 -c "import json, sys; print(json.load(sys.stdin)['$1'])"; }
+
+    ada=$(curl -s 127.0.0.1:8080/login --json '{"name": "ada", "password": "a long password"}' | field token)
+    api $ada /records '{"id": "HR-7", "due": "2026-06-30"}'
+    api $ada /records '{"id": "HR-8", "title": "Payroll 2019", "due": "2026-06-30"}'
+    robot=$(api $ada /robot/keys '{"label": "shredder", "password": "a long password"}' | field key)
+
+    api $robot /cleared                        # only HR-8, since HR-7 is held
+    api $robot /destructions '{"id": "HR-8"}'
+    api $ada /history.csv
+
+| Setting | |
+|-|-|
+| `HOLDS_URL` | The address of counsel's snapshot, in the format above. `count` is the length of `holds`. Required |
+| `HOLDS_TOKEN` | A bearer token for that address, if it needs one |
+| `PULL_EVERY` | The wait between pulls, from `1s` to `10m`. It's `1m` by default |
+| `ADMIN_NAME`, `ADMIN_PASSWORD` | The first admin |
+| `HOST`, `PORT`, `HOSTS` | Where it listens (127.0.0.1:8080), and the names that it answers to |
+| `DATA` | The folder for its data (data/) |
+
+## Routes
+A clerk may do all that an auditor may, and an admin all that a clerk may. The robot may use only
+its own two routes.
+
+| Route | Who | What |
+|-|-|-|
+| `GET /cleared` | robot, auditor | The records that are cleared now, with the `snapshot` that cleared them. It's empty while `is_stopped` |
+| `POST /destructions` | robot | Reports `{id}` destroyed. Unless it's cleared, that gets 409 `on_hold`, `not_due`, `awaiting_snapshot`, `stopped` or `already_destroyed` |
+| `GET /history.csv` | auditor | Each destroyed record, the snapshot that cleared it, and any that flagged it |
+| `GET /flags` | auditor | Destroyed records that a later snapshot named |
+| `GET /refused-reports` | auditor | Reports of records that weren't cleared |
+| `GET /mirror` | auditor | The stored snapshot, and how the last pull went |
+| `GET /records` | auditor | The records that haven't been destroyed |
+| `GET /records/ID` | auditor | One record, with a `status` that says why it isn't cleared. Percent-encode the id |
+| `POST /records` | clerk | Adds `{id, due, title?}` |
+| `PATCH /records/ID`, `DELETE /records/ID` | clerk | Corrects `{due?, title?}`, or removes a record that was entered by mistake |
+| `POST /robot/keys`, `GET /robot/keys`, `DELETE /robot/keys/ID` | admin | Makes a key from `{label, password}`, lists them, or revokes one |
+| `POST /accounts`, `GET /accounts`, `DELETE /accounts/ID` | admin | Adds `{name, password, role}`, lists them, or disables one |
+| `POST /logout`, `POST /password` | auditor | Ends the session, or sets `{password, new_password}` |
+| `POST /login`, `GET /healthz` | anyone | Gives a token for `{name, password}`, or says that the server is up |
+
+Lists of records, flags and reports come in pages. Pass `limit` (up to 1,000), and a reply's `next`
+as `from`. A hold can arrive after the robot has fetched the list, so it should fetch a few records
+at a time, and report each at once.
+
+## What's proved
+- A record on the cleared list isn't named by the stored snapshot, that snapshot was taken after its
+  due date, and the last saved pull went well within the past 15 minutes. That the list leaves out
+  no cleared record is only tested.
+- A destruction is saved only if the record met that same rule at the time of the report, and it's
+  saved with the snapshot that was then in force.
+- Only a newer snapshot replaces the stored one. A bad pull leaves it as it was, and after a good
+  one the stored holds are exactly the ones that were read.
+- A snapshot is read only if it has as many holds as it says, and none of them is dropped.
+- A destroyed record that a stored snapshot names is flagged. No destruction or flag is ever changed
+  or dropped.
+
+The proofs take the store's word for what it saves, and treat two ids as the same if they have the
+same key.
+
+## What's checked at run time
+Each change is refused if anyone but the robot reports a destruction, if anyone below a clerk edits
+a record, if a caller edits the mirror, if a record is stored under another's key, or if a destroyed
+record comes back.
+
+## What's only tested
+- Which spellings of an id have the same key, and which answers count as garbage or as an outage.
+- Shutdowns, crashes, power cuts and a failing disk, in the middle of a pull or a report.
+- The CSV, and who may use which route.
+- The whole server against a plain model, and the built one with a million holds.
