@@ -110,16 +110,10 @@ pub State is saved_state.Stored {
     kept_history = tx.keeps_rule("a destruction is never changed or dropped", history_is_fixed)
     proved require kept_history
 
-    stays_destroyed = destructions.all_changes(
-      before.destructions,
-      (key, _, _) => not records.has(key),
-    )
-      and records.all_changes(
-        before.records,
-        (key, _, row) => row is none or not destructions.has(key),
-      )
-
-    tx.guard_rule("a destroyed record isn't waiting too", stays_destroyed)
+    is_moved = destructions.all_changes(before.destructions, (key, _, _) => not records.has(key))
+    stays_destroyed =
+      records.all_changes(before.records, (key, _, row) => row is none or not destructions.has(key))
+    tx.guard_rule("a destroyed record isn't waiting too", is_moved and stays_destroyed)
 
     by_robot =
       destructions.all_changes(before.destructions, (_, _, _) => roles.is_robot(tx.user_id))
