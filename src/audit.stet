@@ -1,8 +1,8 @@
 // What auditors read.
 import csv
 import json { Json }
-import server/exports
-import server/http { Request }
+import system
+import server/http { Request, Response }
 import server/sheets
 import server/verbs { Verbs }
 import ./clearance { Refusal, Snapshot }
@@ -13,7 +13,10 @@ import ./state { Destruction, Flag, database }
 pub fn add_routes(edit router: http.Router<Text>) {
   router.read("GET /flags", list_flags)
   router.read("GET /refused-reports", list_refused_reports)
-  router.with(exports.long, group => { group.stream("GET /history.csv", send_history) })
+
+  // The sheet is built in memory, and grows with the history, which is there too.
+  whole_history = http.Options { cpu: 60s, time_limit: 5m, memory: system.no_limit }
+  router.with(whole_history, group => { group.read("GET /history.csv", download_history) })
 }
 
 const history_columns: List<Text> = [
@@ -43,25 +46,18 @@ fn history_row(destruction: Destruction, flag: Flag?) -> List<Text> {
   ]
 }
 
-// Sends a row for each destroyed record, oldest first.
-fn send_history(caller: Auditor, edit out: http.Stream) {
-  // With :codes, every id that has a digit would get a ', and no longer match counsel's list.
-  var sheet = csv.Writer.for_people(',', [:words, :words])
-  sheet.write_row(history_columns)
-  sheets.send(
-    database.upload_folder().path,
-    caller.id,
-    exports.File { name: "history.csv" },
-    sheet,
-    database.state(),
-    (state, rows) => {
-      rows.of(state.destructions.all_by(it => it.reported_at), (key, destruction, cells) => {
-        for cell in history_row(destruction, state.flags.get(key)) { cells.write_cell(cell) }
-      })
-    },
-    () => database.members().get(caller.id) is some(member) and not member.disabled,
-    edit out,
-  )
+// A row for each destroyed record, oldest first.
+fn download_history(_: Auditor, request: Request) -> Response {
+  database.read(request, state => {
+    // With :codes, every id that has a digit would get a ', and no longer match counsel's list.
+    var sheet = csv.Writer.for_people(',', [:words, :words])
+    sheet.write_row(history_columns)
+    for row in state.destructions.all_by(it => it.reported_at) {
+      sheet.write_row(history_row(row.value(), state.flags.get(row.key())))
+    }
+
+    sheets.download("history.csv", sheet)
+  })
 }
 
 data FlagView is Json { id: Text, reported_at: Moment, cleared_by: Snapshot, named_by: Snapshot }
