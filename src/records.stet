@@ -27,8 +27,8 @@ fn view(record: Record) -> RecordView {
 data NewRecord is Json { id: RecordId, title: Title = "", due: Date }
 
 fn create(clerk: Clerk, request: Request, new: NewRecord) -> Response {
-  key = record_ids.key(new.id)
   database.write(request, clerk.caller, (state, _) => {
+    key = record_ids.key(new.id)
     if state.records.has(key) or state.destructions.has(key) {
       fail error.conflict("That id is in use.", code: "id_taken")
     }

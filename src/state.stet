@@ -113,7 +113,8 @@ pub State is saved_state.Stored {
     is_moved = destructions.all_changes(before.destructions, (key, _, _) => not records.has(key))
     stays_destroyed =
       records.all_changes(before.records, (key, _, row) => row is none or not destructions.has(key))
-    tx.guard_rule("a destroyed record isn't waiting too", is_moved and stays_destroyed)
+    is_gone = is_moved and stays_destroyed
+    tx.guard_rule("a destroyed record isn't waiting too", is_gone)
 
     by_robot =
       destructions.all_changes(before.destructions, (_, _, _) => roles.is_robot(tx.user_id))
@@ -132,12 +133,40 @@ pub State is saved_state.Stored {
 
     has_cause =
       flags.all_changes(before.flags, (key, _, _) => holds.has(key) and destructions.has(key))
-    tx.guard_rule("only a destroyed record that's held is flagged", has_cause)
+    kept_has_cause = tx.keeps_rule("only a destroyed record that's held is flagged", has_cause)
+    proved require kept_has_cause
 
     refusals_stay = refused_reports.all_old_rows(before.refused_reports, _ => false)
-    tx.guard_rule("a refused report is never changed or dropped", refusals_stay)
+    kept_refusals = tx.keeps_rule("a refused report is never changed or dropped", refusals_stay)
+    proved require kept_refusals
+
+    // The rules above that have only a guard are proved here, as they rest on the rows that are
+    // already stored. Only the tests that break a rule on purpose skip this.
+    if not tx.skips_proof {
+      proved require if before.is_valid() { after.is_valid() }
+      proved require if before.is_valid() { under_own_key and is_gone }
+    }
   }
 }
+
+// What's true of all the stored rows, from a new server on.
+pub spec fn State.is_valid(self) -> Bool {
+  every key: Text {
+    if @records.row(key) is some(record) {
+      key == record_ids.key(record.id) and @destructions.row(key) is none
+    }
+  }
+    and every key: Text {
+      if @destructions.row(key) is some(destruction) {
+        key == record_ids.key(destruction.record.id)
+          and (@holds.row(key) is none or @flags.row(key) is not none)
+      } else {
+        @flags.row(key) is none
+      }
+    }
+}
+
+pub proof fn new_state_is_valid() { claim State {}.is_valid() }
 
 fn State.lacks_flag(self, key: Text) -> Bool {
   @holds.has(key) and @destructions.has(key) and not @flags.has(key)
