@@ -85,6 +85,8 @@ fn report(robot: SignedIn<Text>, given: Report) -> Created<Receipt> {
 
 // The record is judged again here, as the list that the robot fetched may be out of date.
 fn record_report(edit state: State, tx: Tx, key: Text, unsaved_at: Moment?) -> Outcome {
+  // The route has turned anyone else away, but the store's rule is proved from this test.
+  if not roles.is_robot(tx.user_id) { fail error.forbidden() }
   if state.destructions.has(key) {
     fail error.conflict("That record has already been reported.", code: "already_destroyed")
   }

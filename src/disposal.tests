@@ -1,8 +1,8 @@
 import tasks
 import server/scenarios { Peers, anonymous, move_clock, power_loss, set_peer, start }
 import ./scenes {
-  Counsel, add_record, admin, cleared, new_robot, post_record, send_report, wait_for_pull,
-  with_server,
+  Counsel, add_record, admin, cleared, hire, new_key, new_robot, post_record, send_report,
+  wait_for_pull, with_server,
 }
 
 with scenarios, Peers = Counsel { holds: ["held", "not-ours"] }
@@ -107,6 +107,15 @@ test "not even an admin can report a destruction" {
     ada = admin()
     add_record(ada, "A")
     expect send_report(ada, "A").status() == 401 and cleared(ada) == ["A"]
+  })
+}
+
+test "an account can't pass for the robot by its name" {
+  with_server(() => {
+    (ada, key) = (admin(), new_key())
+    add_record(ada, "A")
+    impostor = hire("key:{key.text_at("id")}", "admin")
+    expect send_report(impostor, "A").status() == 401 and cleared(ada) == ["A"]
   })
 }
 

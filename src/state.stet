@@ -93,7 +93,8 @@ pub State is saved_state.Stored {
 
     // A pull has no caller.
     by_pull = tx.user_id == "" or (is_same and mirror == before.mirror)
-    tx.guard_rule("no caller changes the mirror", by_pull)
+    kept_by_pull = tx.keeps_rule("no caller changes the mirror", by_pull)
+    proved require kept_by_pull
 
     was_cleared = destructions.all_changes(before.destructions, (key, _, row) => {
       destruction = row else return true
@@ -116,9 +117,17 @@ pub State is saved_state.Stored {
     is_gone = is_moved and stays_destroyed
     tx.guard_rule("a destroyed record isn't waiting too", is_gone)
 
-    by_robot =
-      destructions.all_changes(before.destructions, (_, _, _) => roles.is_robot(tx.user_id))
-    tx.guard_rule("only the robot reports a destruction", by_robot)
+    // A refused report counts too, since auditors take it that the record may be gone.
+    is_robot = roles.is_robot(tx.user_id)
+    by_robot = destructions.all_changes(before.destructions, (_, _, row) => {
+      is_robot and row?.reported_by == tx.user_id
+    })
+      and refused_reports.all_changes(before.refused_reports, (_, _, row) => {
+        row is none or (is_robot and row?.reported_by == tx.user_id)
+      })
+
+    kept_by_robot = tx.keeps_rule("only the robot reports, and in its own name", by_robot)
+    proved require kept_by_robot
 
     // A record can come to be both held and destroyed by a change to either table.
     is_flagged = holds.all_changes(before.holds, (key, _, _) => not after.lacks_flag(key))

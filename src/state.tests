@@ -121,10 +121,35 @@ test "a destroyed record isn't waiting too" {
   expect broken_rule(mirrored(), robot(), state => state.destructions.put("a", destruction)) == rule
 }
 
-test "only the robot reports a destruction" {
-  person = saved_state.fake_tx("ada", snapshot.stored_at, Role.admin.level)
-  expect broken_rule(mirrored(), person, state => destroy(edit state, destruction))
-    == "only the robot reports a destruction"
+const refused = RefusedReport {
+  record,
+  reported_at: snapshot.stored_at,
+  reported_by: "key:1",
+  reason: :stopped,
+}
+
+fn caller(id: Str) -> Tx {
+  saved_state.fake_tx(id, snapshot.stored_at, Role.admin.level)
+}
+
+// Returns the rules that are broken by a destruction, and by a refused report, in this name.
+fn report_as(caller_id: Str, reported_by: Str) -> List<Text> {
+  [
+    broken_rule(mirrored(), caller(caller_id), state => {
+      destroy(edit state, Destruction { ..destruction, reported_by })
+    }),
+    broken_rule(mirrored(), caller(caller_id), state => {
+      state.refused_reports.put(("a", "stopped"), RefusedReport { ..refused, reported_by })
+    }),
+  ]
+}
+
+test "only the robot reports, and in its own name" {
+  rule = "only the robot reports, and in its own name"
+  expect report_as("key:1", "key:1") == ["", ""]
+  for (caller_id, reported_by) in [("ada", "ada"), ("ada", "key:1"), ("", ""), ("key:2", "key:1")] {
+    expect report_as(caller_id, reported_by) == [rule, rule]
+  }
 }
 
 fn hold_destroyed(edit state: State) {
@@ -154,13 +179,6 @@ test "a flag is never changed or dropped" {
 
 test "a refused report is never changed or dropped" {
   var before = mirrored()
-  refused = RefusedReport {
-    record,
-    reported_at: snapshot.stored_at,
-    reported_by: "key:1",
-    reason: :stopped,
-  }
-
   before.refused_reports.put(("a", "stopped"), refused)
   expect broken_rule(before, robot(), state => state.refused_reports.remove(("a", "stopped")))
     == "a refused report is never changed or dropped"
