@@ -26,6 +26,21 @@ pub fn record_pull(edit state: State, answer: Answer, now: Moment) -> Fault? {
       and every key: Text { (state.holds.row(key) is not none) == list.keys.has(key) }
   }
 
+  // A newer snapshot gets the next number and the time. The stored one keeps its own.
+  claim if result is none and answer is :whole(list) {
+    if (old state).mirror.snapshot?.taken_at == some(list.taken_at) {
+      state.mirror.snapshot == (old state).mirror.snapshot
+    } else {
+      state.mirror.snapshot is some(snapshot)
+        and snapshot.number == ((old state).mirror.snapshot?.number else 0) + 1
+        and snapshot.stored_at == now
+        and snapshot.hold_count == list.keys.size
+    }
+  }
+
+  // A snapshot that's dated over five minutes ahead can't make the honest ones after it look older.
+  claim if answer is :whole(list) and list.taken_at - now > 5m { result is not none }
+
   // An older snapshot is always refused. A newer one never is, unless it's from the future.
   claim if answer is :whole(list) and (old state).mirror.snapshot is some(stored) {
     if list.taken_at < stored.taken_at { result is not none }
@@ -37,6 +52,16 @@ pub fn record_pull(edit state: State, answer: Answer, now: Moment) -> Fault? {
     } else {
       result is none
     }
+  }
+
+  // Nor is the stored one, so clearances can resume when counsel has nothing new.
+  claim if answer is :whole(list)
+      and list.taken_at <= now
+      and (old state).mirror.snapshot?.taken_at == some(list.taken_at)
+      and every key: Text {
+        ((old state).holds.row(key) is not none) == list.keys.has(key)
+      } {
+    result is none
   }
 
   fault: Fault? = match answer {

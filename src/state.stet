@@ -96,6 +96,15 @@ pub State is saved_state.Stored {
     kept_by_pull = tx.keeps_rule("no caller changes the mirror", by_pull)
     proved require kept_by_pull
 
+    // The history tells snapshots apart by number, and a verdict relies on `stored_at`.
+    is_stamped = is_same
+      or (mirror.snapshot is some(next)
+        and next.number - 1 == (before.mirror.snapshot?.number else 0)
+        and next.stored_at == tx.now)
+
+    kept_stamped = tx.keeps_rule("a new snapshot gets the next number and the time", is_stamped)
+    proved require kept_stamped
+
     was_cleared = destructions.all_changes(before.destructions, (key, _, row) => {
       destruction = row else return true
       verdict = before.mirror.verdict(destruction.record.due, before.holds.has(key), tx.now)
@@ -145,6 +154,12 @@ pub State is saved_state.Stored {
     kept_has_cause = tx.keeps_rule("only a destroyed record that's held is flagged", has_cause)
     proved require kept_has_cause
 
+    // A flag is owed as soon as the hold arrives, and never changes. So this makes it the first.
+    names_current =
+      flags.all_changes(before.flags, (_, _, flag) => flag?.named_by == mirror.snapshot)
+    kept_names_current = tx.keeps_rule("a new flag names the snapshot that's stored", names_current)
+    proved require kept_names_current
+
     refusals_stay = refused_reports.all_old_rows(before.refused_reports, _ => false)
     kept_refusals = tx.keeps_rule("a refused report is never changed or dropped", refusals_stay)
     proved require kept_refusals
@@ -173,6 +188,23 @@ pub spec fn State.is_valid(self) -> Bool {
         @flags.row(key) is none
       }
     }
+    and @is_history_in_order()
+}
+
+// No record was cleared by a snapshot that's still to come, or flagged by the one that cleared it
+// or an earlier one.
+spec fn State.is_history_in_order(self) -> Bool {
+  every key: Text {
+    if @destructions.row(key) is some(destruction) {
+      @mirror.snapshot is some(newest)
+        and destruction.cleared_by.number <= newest.number
+        and destruction.cleared_by.taken_at <= newest.taken_at
+        and if @flags.row(key) is some(flag) {
+          flag.named_by.number > destruction.cleared_by.number
+            and flag.named_by.taken_at > destruction.cleared_by.taken_at
+        }
+    }
+  }
 }
 
 pub proof fn new_state_is_valid() { claim State {}.is_valid() }

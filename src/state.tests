@@ -30,7 +30,7 @@ test "only a clerk changes records" {
     == "only a clerk changes records"
 }
 
-fn puller() -> Tx { saved_state.fake_tx("", Moment.epoch()) }
+fn puller() -> Tx { saved_state.fake_tx("", snapshot.stored_at) }
 
 const snapshot = Snapshot {
   number: 1,
@@ -68,6 +68,22 @@ test "no caller changes the mirror" {
   rule = "no caller changes the mirror"
   expect broken_rule(mirrored(), clerk(), state => move_snapshot(edit state, 1ms)) == rule
   expect broken_rule(mirrored(), clerk(), state => { state.mirror.last_pull = none }) == rule
+}
+
+test "a new snapshot gets the next number and the time" {
+  next = Snapshot { ..snapshot, number: 2, taken_at: snapshot.taken_at + 1ms }
+  wrong = each(
+    Snapshot { ..next, number: 1 },
+    Snapshot { ..next, number: 3 },
+    Snapshot { ..next, stored_at: next.stored_at - 1ms },
+    Snapshot { ..next, stored_at: next.stored_at + 1ms },
+  )
+
+  rule = "a new snapshot gets the next number and the time"
+  expect broken_rule(mirrored(), puller(), state => { state.mirror.snapshot = next }) == ""
+  expect broken_rule(mirrored(), puller(), state => { state.mirror.snapshot = wrong }) == rule
+  expect broken_rule(State {}, puller(), state => { state.mirror.snapshot = snapshot }) == ""
+  expect broken_rule(State {}, puller(), state => { state.mirror.snapshot = next }) == rule
 }
 
 fn robot() -> Tx { saved_state.fake_tx("key:1", snapshot.stored_at) }
@@ -157,7 +173,9 @@ fn hold_destroyed(edit state: State) {
   state.holds.put("a", Hold {})
 }
 
-fn flag(edit state: State, key: Text) { state.flags.put(key, Flag { named_by: snapshot }) }
+fn flag(edit state: State, key: Text) {
+  state.flags.put(key, Flag { named_by: state.mirror.snapshot else panic("no snapshot") })
+}
 
 test "a destroyed record that's held is flagged, and no other is" {
   expect broken_rule(after_disposal(), puller(), state => hold_destroyed(edit state))
@@ -168,6 +186,13 @@ test "a destroyed record that's held is flagged, and no other is" {
     hold_destroyed(edit state)
     flag(edit state, "a")
   }) == ""
+}
+
+test "a new flag names the snapshot that's stored" {
+  expect broken_rule(after_disposal(), puller(), state => {
+    hold_destroyed(edit state)
+    state.flags.put("a", Flag { named_by: snapshot })
+  }) == "a new flag names the snapshot that's stored"
 }
 
 test "a flag is never changed or dropped" {
