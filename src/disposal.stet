@@ -17,6 +17,13 @@ pub fn add_routes(edit router: http.Router<Text>) {
   router.with(roles.robot_only, group => { group.write("POST /destructions", report) })
 }
 
+// Whether the record with this key may be destroyed now. The list and the report both answer to it.
+spec fn is_cleared(state: State, key: Text, unsaved_at: Moment?, now: Moment) -> Bool {
+  unsaved_at is none
+    and state.records.row(key) is some(record)
+    and state.mirror.clears(record.due, state.holds.row(key) is not none, now)
+}
+
 data ClearedRecord is Json { id: Text, title: Text, due: Date }
 
 // `snapshot` is the one that cleared these records. It's null while clearances are stopped.
@@ -75,6 +82,18 @@ type Outcome = accepted(Receipt) | refused(Refusal)
 // This isn't a `database.write`, which would discard the note of a refusal along with its 409. It
 // needs no idempotency key, since a report that's sent again gets `already_destroyed`.
 fn report(robot: SignedIn<Text>, given: Report) -> Created<Receipt> {
+  claim before record_report(_, _, judged, unsaved) {
+    judged == record_ids.key(given.id)
+      and any UnsavedPull.ended_at returned seen { seen == unsaved }
+  }
+
+  // The robot gets a receipt only once the change has been saved.
+  claim if succeeds {
+    any saved_state.Database<State>.change<Outcome>(_, _) returned outcome {
+      outcome is :accepted(receipt) and result == Created(receipt)
+    }
+  }
+
   key = record_ids.key(given.id)
   unsaved_at = UnsavedPull.ended_at()
   match database.change(robot, (state, tx) => record_report(edit state, tx, key, unsaved_at)) {
@@ -85,6 +104,35 @@ fn report(robot: SignedIn<Text>, given: Report) -> Created<Receipt> {
 
 // The record is judged again here, as the list that the robot fetched may be out of date.
 fn record_report(edit state: State, tx: Tx, key: Text, unsaved_at: Moment?) -> Outcome {
+  // The robot's report is accepted exactly when the record is cleared. The store's rule can't say
+  // all of that, as it doesn't know of a pull that wasn't saved.
+  claim (succeeds and result is :accepted(_))
+    == (roles.is_robot(tx.user_id)
+      and (old state).destructions.row(key) is none
+      and is_cleared(old state, key, unsaved_at, tx.now))
+
+  // It's then in the history, just as the receipt says.
+  claim if succeeds and result is :accepted(receipt) {
+    state.destructions.row(key) is some(saved)
+      and (old state).records.row(key) == some(saved.record)
+      and receipt.id == saved.record.id
+      and receipt.reported_at == saved.reported_at
+      and receipt.cleared_by == saved.cleared_by
+      and state.destructions.differs_only_at((old state).destructions, key)
+  }
+
+  // Any other report of a waiting record destroys nothing, and is kept for the auditors.
+  claim if roles.is_robot(tx.user_id)
+      and (old state).records.row(key) is not none
+      and (old state).destructions.row(key) is none {
+    succeeds
+  }
+
+  claim if succeeds and result is :refused(reason) {
+    identical(state, State { ..old state, refused_reports: state.refused_reports })
+      and state.refused_reports.row((key, reason.name)) is not none
+  }
+
   // The route has turned anyone else away, but the store's rule is proved from this test.
   if not roles.is_robot(tx.user_id) { fail error.forbidden() }
   if state.destructions.has(key) {
