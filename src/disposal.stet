@@ -4,12 +4,13 @@ import json { Json }
 import time { Date }
 import server/http { Created, Request, SignedIn }
 import server/saved_state { Tx }
+import server/store
 import server/verbs { Verbs }
 import ./clearance { Refusal, Snapshot }
 import ./paging
 import ./record_ids
 import ./roles
-import ./state { Destruction, RefusedReport, State, database }
+import ./state { Destruction, Record, RefusedReport, State, database }
 import ./unsaved_pull { UnsavedPull }
 
 pub fn add_routes(edit router: http.Router<Text>) {
@@ -37,6 +38,11 @@ data ClearedList {
 ClearedList is Json { writes_null = true }
 
 fn list(_: SignedIn<Text>, request: Request, wanted: paging.Wanted) -> ClearedList {
+  claim before cleared_page(_, unsaved, at, _) {
+    any UnsavedPull.ended_at returned seen { seen == unsaved }
+      and any Clock.now returned read_at { read_at == at }
+  }
+
   unsaved_at = UnsavedPull.ended_at()
 
   // In this order, so that no pull that's seen has ended after `now`.
@@ -56,22 +62,57 @@ fn cleared_page(
   claim every listed in result.records {
     any key: Text {
       state.records.row(key) is some(record)
-        and record.id == listed.id
-        and state.mirror.clears(record.due, state.holds.row(key) is not none, now)
+        and is_cleared(state, key, unsaved_at, now)
+        and listed == ClearedRecord { id: record.id, title: record.title, due: record.due }
     }
   }
 
-  mirror = state.mirror.with_unsaved_pull(unsaved_at)
-  snapshot = mirror.in_force(now)
+  claim result.is_stopped
+    == (unsaved_at is not none
+      or state.mirror.snapshot is none
+      or not state.mirror.is_vouched_for(now))
+
+  claim result.snapshot == if result.is_stopped { none } else { state.mirror.snapshot }
+  claim if result.is_stopped { result.records.is_empty() and result.next is none }
+
+  // The reply is the page that was asked for. `candidates` and `listing` show that every cleared
+  // record is offered to the store's paging. That it puts each on some page is only tested.
+  claim if not result.is_stopped {
+    any Candidates.page<ClearedRecord>(_, cursor, limit, _, _) returned page {
+      cursor == wanted.from
+        and limit == wanted.limit
+        and result.records == page.items
+        and result.next == page.next
+    }
+  }
+
+  snapshot = state.mirror.with_unsaved_pull(unsaved_at).in_force(now)
     else return ClearedList { is_stopped: true, snapshot: none, records: [], next: none }
 
-  due_so_far = state.records.all_by(it => it.due).through(time.date(now))
-  page = due_so_far.page(wanted.from, wanted.limit, (key, record) => {
-    :cleared(_) = mirror.verdict(record.due, state.holds.has(key), now) else return none
-    ClearedRecord { id: record.id, title: record.title, due: record.due }
-  })
-
+  page = candidates(state, now)
+    .page(wanted.from, wanted.limit, (key, record) => listing(state, key, record, now))
   ClearedList { is_stopped: false, snapshot, records: page.items, next: page.next }
+}
+
+type Candidates = store.Iter<Text, Record, store.InMemory, store.ByIndex<Moment>>
+
+// The records that are due so far.
+fn candidates(state: State, now: Moment) -> Candidates {
+  state.records.all_by(it => it.due_from).through(now)
+}
+
+pub proof fn cleared_record_is_a_candidate(state: State, key: Text, now: Moment) {
+  require is_cleared(state, key, none, now)
+  claim candidates(state, now).keys().has(key)
+}
+
+fn listing(state: State, key: Text, record: Record, now: Moment) -> ClearedRecord? {
+  claim if state.records.row(key) == some(record) {
+    (result is not none) == is_cleared(state, key, none, now)
+  }
+
+  :cleared(_) = state.mirror.verdict(record.due, state.holds.has(key), now) else return none
+  ClearedRecord { id: record.id, title: record.title, due: record.due }
 }
 
 data Report is Json { id: Text }

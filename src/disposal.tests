@@ -16,7 +16,9 @@ test "the list has each record that's past due and not held, longest due first" 
     add_record(ada, "HELD", "2020-01-01")
     add_record(ada, "Old", "1969-12-31")
     add_record(ada, "Recent", "2026-01-01")
-    expect cleared(robot) == ["Old", "Recent", "Yesterday"] and cleared(ada) == cleared(robot)
+    add_record(ada, "Oldest", "0000-01-01")
+    expect cleared(robot) == ["Oldest", "Old", "Recent", "Yesterday"]
+    expect cleared(ada) == cleared(robot)
     expect robot.get("/cleared").int_at("snapshot.number") == 1
     expect anonymous().get("/cleared").status() == 401
   })

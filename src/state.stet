@@ -11,10 +11,11 @@ pub type Title = Text where it.size <= 1_000
 // A record that's waiting for disposal. `id` is spelled as the team entered it.
 pub data Record { id: RecordId, title: Title, due: Date }
 
-pub data RecordIndexes { due: store.Index<Date> }
+// The key is the start of the due date, since a proof knows the order of times but not of dates.
+pub data RecordIndexes { due_from: store.Index<Moment> }
 
 pub RecordIndexes is store.Indexes<Text, Record> {
-  fn add_keys(edit self, _key: Text, record: Record) { @due.add(record.due) }
+  fn add_keys(edit self, _key: Text, record: Record) { @due_from.add(record.due.start_of_day()) }
 }
 
 // The stored snapshot names this id. It needn't be one of our records.
