@@ -8,4 +8,5 @@ limits src/main.stet
   may edit ($DATA or data) including $MORE_DATA
   may connect to $HOLDS_URL with HOLDS_TOKEN
   only src/pulls may use src/mirroring.stet
+  only src/pulls may use src/unsaved_pull.UnsavedPull.clear
   nobody may use saved_state.Tx.skip_proof

@@ -7,6 +7,7 @@ import tasks
 import web
 import server/http
 import server/rules
+import server/saved_state
 import server/verbs { Verbs }
 import ./clearance { Pull, Snapshot }
 import ./mirroring
@@ -46,6 +47,17 @@ fn keep_pulling(counsel: web.Client, interval: Duration) {
 
 // A pull that a shutdown cuts off saves nothing, so the previous snapshot stays in force.
 fn pull(counsel: web.Client) {
+  // Any other answer is saved, whether it's good or bad, or else this fails.
+  claim if succeeds {
+    upstream.fetch returned none or saved_state.Database.change returned _
+  }
+
+  claim before mirroring.record_pull(_, recorded, _) {
+    any upstream.fetch(_) returned fetched { identical(fetched, some(recorded)) }
+  }
+
+  claim before UnsavedPull.clear() { saved_state.Database.change returned _ }
+
   answer = upstream.fetch(counsel) else return
   (fault, new_flags) = database.change(rules.no_caller(), (state, tx) => {
     flags_before = state.flags.size()

@@ -28,6 +28,15 @@ pub fn configured_client() -> web.Client {
 // Asks for the newest snapshot. Returns none if this task was canceled, as at a shutdown, since
 // that says nothing about counsel's system.
 pub fn fetch(client: web.Client) -> Answer? {
+  // It asks, and anything but a cancel or a whole 200 is a fault.
+  claim any web.Client.send(_, _, _) returned sent {
+    sent is :canceled(_)
+      or (sent is :response(response) and response.status == 200)
+      or result is some(:unusable(_))
+  }
+
+  claim if result is some(:whole(_)) { web.Client.send never returned :canceled(_) }
+
   // A cache on the way mustn't answer for a system that's down.
   call = web.Request { headers: [("cache-control", "no-cache")], max_body: max_answer_bytes }
   match client.send("/", call) {
@@ -56,6 +65,18 @@ fn check_document(document: Document) -> Answer {
   claim if result is :whole(list) {
     every id in document.holds { list.keys.has(record_ids.key(id)) }
   }
+
+  // None is made up.
+  claim if result is :whole(list) {
+    every key in list.keys {
+      any id in document.holds { key == record_ids.key(id) }
+    }
+  }
+
+  // A complete list of readable ids is taken, up to the limit.
+  claim (result is :whole(_))
+    == (document.count == document.holds.size <= 1_000_000
+      and every id in document.holds { record_ids.is_readable_key(record_ids.key(id)) })
 
   if document.holds.size > max_holds { return :unusable(:too_large) }
   if document.holds.size < document.count { return :unusable(:incomplete) }
