@@ -38,6 +38,7 @@ data ClearedList {
 ClearedList is Json { writes_null = true }
 
 fn list(_: SignedIn<Text>, request: Request, wanted: paging.Wanted) -> ClearedList {
+  claim before saved_state.Database.state(_) { UnsavedPull.ended_at called }
   claim before cleared_page(_, unsaved, at, _) {
     any UnsavedPull.ended_at returned seen { seen == unsaved }
       and any Clock.now returned read_at { read_at == at }

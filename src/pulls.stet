@@ -79,7 +79,10 @@ data MirrorView { is_stopped: Bool, snapshot: Snapshot?, last_pull: Pull?, probl
 MirrorView is Json { writes_null = true }
 
 fn show(_: Auditor) -> MirrorView {
-  mirror = database.state().mirror.with_unsaved_pull(UnsavedPull.ended_at())
+  claim before saved_state.Database.state(_) { UnsavedPull.ended_at called }
+
+  unsaved_at = UnsavedPull.ended_at()
+  mirror = database.state().mirror.with_unsaved_pull(unsaved_at)
   MirrorView {
     is_stopped: mirror.in_force(Clock.now()) is none,
     snapshot: mirror.snapshot,

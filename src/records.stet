@@ -3,6 +3,7 @@ import error
 import json { Json }
 import time { Date }
 import server/http { Created, Reply, Request, Response, WithSlashes }
+import server/saved_state
 import server/verbs { Verbs }
 import ./paging
 import ./record_ids { RecordId }
@@ -57,13 +58,16 @@ fn with_status(record: Record, status: Str) -> RecordStatus {
 }
 
 fn show(_: Auditor, id: WithSlashes) -> RecordStatus {
+  claim before saved_state.Database.state(_) { UnsavedPull.ended_at called }
+
+  unsaved_at = UnsavedPull.ended_at()
   (state, key) = (database.state(), record_ids.key(id.text))
   if state.destructions.get(key) is some(destruction) {
     return with_status(destruction.record, "destroyed")
   }
 
   record = error.found(state.records.get(key))
-  mirror = state.mirror.with_unsaved_pull(UnsavedPull.ended_at())
+  mirror = state.mirror.with_unsaved_pull(unsaved_at)
   match mirror.verdict(record.due, state.holds.has(key), Clock.now()) {
     :cleared(_) => with_status(record, "cleared")
     :refused(reason) => with_status(record, reason.name)

@@ -5,7 +5,8 @@ pub type Slot { at: Moment? = none }
 
 pub fn Slot.new() -> Slot { Slot {} }
 
-// Returns none if the last pull was saved.
+// Returns none if the last pull was saved. Call it before you read the state. Otherwise a good pull
+// could end in between, and the old snapshot would seem to be in force.
 pub fn Slot.ended_at(self) -> Moment? { @at }
 
 pub fn Slot.set(edit self, at: Moment) { @at = at }
