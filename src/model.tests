@@ -1,126 +1,307 @@
 // Compares the server with a plain model over generated histories. The model is written from the
-// spec's words, and calls nothing of the server's. Its dates are days since 2027-03-01.
+// spec's words, and calls nothing of the server's. It counts days and times from 2027-03-01.
+import json
 import time { Date }
 import server/scenarios {
-  Behavior, Peers, move_clock, power_loss, set_peer, set_peer_behavior, start,
+  Behavior, Peers, TestClient, checkpoint, kill, move_clock, power_loss, send_sigterm,
+  set_disk_fault, set_peer, set_peer_behavior, start, wait,
 }
 import ./scenes {
-  Counsel, admin, cleared, history, new_robot, post_record, send_report, wait_for_pull, with_server,
+  Counsel, admin, cleared, history, new_robot, post_record, send_report, with_server,
 }
 
 with scenarios, Peers = Counsel {}
 
 type Name = a | b | c
 type DaysAgo = Int where -1 <= it <= 2
+type Stop = shutdown | crash | power_cut
+
+// The scene's own clock always shows about 09:00.
+table TimeOfDay | since_midnight: Duration {
+  first_moment  | 0s
+  morning       | 8h
+  last_moment   | 24h - 1ms
+}
 
 type Step =
   | add(Name, due: DaysAgo)
-  | publish(taken: DaysAgo, held: Set<Name>)
-  | go_down
-  | send_garbage
-  | next_day
+  | correct(Name, due: DaysAgo)
+  | remove(Name)
   | report(Name)
+  | publish(taken: DaysAgo, at: TimeOfDay, held: Set<Name>)
+  | hold(Set<Name>)               // Publishes a snapshot that's 1 ms newer than the stored one.
+  | cut_off(Set<Name>, by: Stop)  // The same, but the server stops while it arrives.
+  | fill_disk(Set<Name>)          // The same, but it can't be saved.
+  | send_part
+  | send_garbage
+  | go_down
+  | next_day
   | restart
 
-data Published { day: Int, held: Set<Name> }
+data Published { taken: Duration, held: Set<Name> }
+data Stored { number: Int, taken: Duration }
+
+const first_published = Published { taken: -16h, held: Set() }
 
 data Model {
   today: Int = 0,
-  published: Published? = Published { day: -1, held: Set() },  // none while counsel is failing
-  stored: Published = Published { day: -1, held: Set() },
+  published: Published? = first_published,  // none while counsel is failing
+  stored: Stored = Stored { number: 1, taken: first_published.taken },
+  held: Set<Name> = Set(),
   is_stopped: Bool = false,
-  due: Map<Name, Int> = Map(),
-  cleared_on: Map<Name, Int> = Map(),  // the day of each destroyed record's snapshot
-  flagged: Set<Name> = Set(),
+  due: Map<Name, Int> = Map(),  // of the records that are waiting
+  cleared_by: Map<Name, Stored> = Map(),
+  flagged_by: Map<Name, Stored> = Map(),
+  refused: Set<(Text, Text)> = Set(),
 }
 
-fn Model.is_cleared(self, name: Name) -> Bool {
-  due = @due.get(name) else return false
-  not @is_stopped and not @cleared_on.has(name) and @stored.day > due and not @stored.held.has(name)
+// Returns none if there's no such record.
+fn Model.status(self, name: Name) -> Text? {
+  if @cleared_by.has(name) { return "destroyed" }
+  due = try @due.get(name)
+  if @held.has(name) { return "on_hold" }
+  if @today <= due { return "not_due" }
+  if @is_stopped { return "stopped" }
+  if @stored.taken < 24h * (due + 1) { "awaiting_snapshot" } else { "cleared" }
 }
 
 fn Model.pull(edit self) {
   @is_stopped = true
   offered = copy @published else return
-  if offered.day > @today or offered.day < @stored.day { return }
-  if offered.day == @stored.day and offered.held != @stored.held { return }
+  if offered.taken > 24h * @today + 9h or offered.taken < @stored.taken { return }
+  if offered.taken == @stored.taken and offered.held != @held { return }
 
   @is_stopped = false
+  if offered.taken == @stored.taken { return }
+  @stored = Stored { number: @stored.number + 1, taken: offered.taken }
+  @held = offered.held
   for name in offered.held {
-    if @cleared_on.has(name) { @flagged.add(name) }
+    if @cleared_by.has(name) and not @flagged_by.has(name) { @flagged_by[name] = @stored }
+  }
+}
+
+const first_day = Date { year: 2027, month: 3, day: 1 }
+
+fn date(day: Int) -> Text { "{first_day.plus_days(day) else panic("too far off")}" }
+fn moment(taken: Duration) -> Text { "{first_day.start_of_day() + taken}" }
+
+fn publish(edit model: Model, taken: Duration, held: Set<Name>) {
+  model.published = Published { taken, held }
+  Peers.set_taken_at(moment(taken))
+  Peers.set_holds(held.map(name => name.name.upper_ascii()))
+  set_peer("counsel", :ok)
+}
+
+fn fail_with(edit model: Model, behavior: Behavior) {
+  model.published = none
+  set_peer_behavior("counsel", behavior, optional: true)
+}
+
+// It waits long enough for a stalled pull to time out first.
+fn pull(edit model: Model) {
+  wait(91s)
+  model.pull()
+}
+
+fn report(edit model: Model, robot: TestClient, name: Name) {
+  reply = send_report(robot, name.name)
+  match model.status(name) {
+    none => expect reply.status() == 404
+    some("destroyed") => expect reply.text_at("error") == "already_destroyed"
+    some("cleared") => {
+      expect reply.status() == 201 and reply.int_at("cleared_by.number") == model.stored.number
+      _ = model.due.swap_remove(name)
+      model.cleared_by[name] = model.stored
+    }
+    some(reason) => {
+      expect reply.status() == 409 and reply.text_at("error") == reason
+      model.refused.add((name.name, reason))
+    }
+  }
+}
+
+fn cut_off_pull(edit model: Model, held: Set<Name>, by: Stop) {
+  pull(edit model)
+  send_sigterm()
+  publish(edit model, model.stored.taken + 1ms, held)
+  set_peer_behavior("counsel", Behavior { send_duration: 20s })
+  since = checkpoint()
+  start([])
+  wait(10s)
+  expect since.outgoing_calls("GET").size == 1
+  match by {
+    :shutdown => send_sigterm()
+    :crash => kill()
+    :power_cut => power_loss()
   }
 
-  @stored = offered
+  // The next pull stalls, so the steps that follow see what the stop left.
+  fail_with(edit model, Behavior { response: :stall })
+  start([])
 }
 
-fn date(day: Int) -> Text {
-  "{Date { year: 2027, month: 3, day: 1 }.plus_days(day) else panic("too far off")}"
+fn take_step(edit model: Model, ada: TestClient, robot: TestClient, step: Step) {
+  match step {
+    :add(name, ago) => {
+      status = post_record(ada, name.name, date(model.today - ago)).status()
+      expect status == if model.status(name) is none { 201 } else { 409 }
+      if status == 201 { model.due[name] = model.today - ago }
+    }
+    :correct(name, ago) => {
+      correction = json.object().put("due", date(model.today - ago)).finish()
+      status = ada.patch("/records/{name.name.upper_ascii()}", correction).status()
+      expect status == if model.due.has(name) { 200 } else { 404 }
+      if status == 200 { model.due[name] = model.today - ago }
+    }
+    :remove(name) => {
+      status = ada.delete("/records/{name.name.upper_ascii()}").status()
+      expect status == if model.due.swap_remove(name) is none { 404 } else { 204 }
+    }
+    :report(name) => report(edit model, robot, name)
+    :publish(ago, at, held) => {
+      publish(edit model, 24h * (model.today - ago) + at.since_midnight, held)
+      pull(edit model)
+    }
+    :hold(held) => {
+      publish(edit model, model.stored.taken + 1ms, held)
+      pull(edit model)
+    }
+    :cut_off(held, by) => cut_off_pull(edit model, held, by)
+    :fill_disk(held) => {
+      publish(edit model, model.stored.taken + 1ms, held)
+      set_disk_fault(:full)
+      wait(91s)
+      fail_with(edit model, Behavior { response: :stall })
+      set_disk_fault(:ok)
+      model.is_stopped = true
+    }
+    :send_part => {
+      part = json.object().put("taken_at", moment(model.stored.taken + 1ms)).put("count", 2)
+      fail_with(edit model, Behavior { body: part.put("holds", ["A"]).finish() })
+      pull(edit model)
+    }
+    :send_garbage => {
+      fail_with(edit model, Behavior { body: `{"holds":[]}` })
+      pull(edit model)
+    }
+    :go_down => {
+      fail_with(edit model, Behavior { response: :down })
+      pull(edit model)
+    }
+    :next_day => {
+      model.today += 1
+      move_clock(24h)
+      pull(edit model)
+    }
+    :restart => {
+      power_loss()
+      start([])
+      pull(edit model)
+    }
+  }
 }
 
-fn taken_at(day: Int) -> Text { "{date(day)}T08:00:00.000Z" }
+fn expect_same_list(model: Model, ada: TestClient, robot: TestClient) {
+  expected = Name.all.filter(name => model.status(name) == "cleared")
+  expect cleared(robot) == expected.sorted_by(name => model.due[name]).map(name => "{name}")
+
+  page = robot.get("/cleared")
+  expect page.json_at("is_stopped") == "{model.is_stopped}"
+  if model.is_stopped {
+    expect page.json_at("snapshot") == "null"
+  } else {
+    expect page.int_at("snapshot.number") == model.stored.number
+    expect page.text_at("snapshot.taken_at") == moment(model.stored.taken)
+  }
+
+  for name in Name.all {
+    reply = ada.get("/records/{name}")
+    expect reply.status() == if model.status(name) is none { 404 } else { 200 }
+    if model.status(name) is some(status) { expect reply.text_at("status") == status }
+  }
+}
+
+fn expect_same_history(model: Model, ada: TestClient) {
+  rows = history(ada)
+  expect rows.map(row => row.record) == model.cleared_by.map((name, _) => "{name}")
+  for i, name in model.cleared_by.keys() {
+    (row, cleared_by, flagged_by) = (rows[i], model.cleared_by[name], model.flagged_by.get(name))
+    expect row.snapshot == cleared_by.number and row.snapshot_taken_at == moment(cleared_by.taken)
+    expect row.flagged_by_snapshot == flagged_by?.number
+    expect row.flagged_by_snapshot_taken_at == flagged_by.map(it => moment(it.taken))
+  }
+
+  flags = ada.get("/flags")
+  expect flags.int_at("flags.size") == model.flagged_by.size
+  for i, name in Name.all.filter(name => model.flagged_by.has(name)) {
+    expect flags.text_at("flags.{i}.id") == name.name
+    expect flags.int_at("flags.{i}.named_by.number") == model.flagged_by[name].number
+  }
+
+  refused = ada.get("/refused-reports")
+  expect refused.int_at("reports.size") == model.refused.size
+  for i, (id, reason) in model.refused.keys().sorted() {
+    expect refused.text_at("reports.{i}.id") == id
+    expect refused.text_at("reports.{i}.reason") == reason
+  }
+}
 
 fn play(steps: [Step]) {
-  Peers.set_taken_at(taken_at(-1))
+  Peers.set_taken_at(moment(first_published.taken))
   with_server(() => {
     (ada, robot) = (admin(), new_robot())
     var model = Model {}
     for step in steps {
-      match step {
-        :add(name, ago) => {
-          status = post_record(ada, name.name, date(model.today - ago)).status()
-          expect status == if model.due.has(name) { 409 } else { 201 }
-          if status == 201 { model.due[name] = model.today - ago }
-        }
-        :publish(ago, held) => {
-          model.published = Published { day: model.today - ago, held }
-          Peers.set_taken_at(taken_at(model.today - ago))
-          Peers.set_holds(held.map(name => name.name.upper_ascii()))
-          set_peer("counsel", :ok)
-        }
-        :go_down => {
-          model.published = none
-          set_peer("counsel", :down)
-        }
-        :send_garbage => {
-          model.published = none
-          set_peer_behavior("counsel", Behavior { body: `{"holds":[]}` })
-        }
-        :next_day => {
-          model.today += 1
-          move_clock(24h)
-        }
-        :report(name) => {
-          expect (send_report(robot, name.name).status() == 201) == model.is_cleared(name)
-          if model.is_cleared(name) { model.cleared_on[name] = model.stored.day }
-        }
-        :restart => {
-          power_loss()
-          start([])
-        }
-      }
-
-      if step is not :add(_, _) | :report(_) {
-        wait_for_pull()
-        model.pull()
-      }
-
-      expect cleared(robot).sorted()
-        == Name.all.filter(name => model.is_cleared(name)).map(name => "{name}")
+      take_step(edit model, ada, robot, step)
+      expect_same_list(model, ada, robot)
     }
 
-    rows = history(ada)
-      .map(row => (row.record, row.snapshot_taken_at, row.flagged_by_snapshot is not none))
-    expect rows
-      == model.cleared_on.map((name, day) => ("{name}", taken_at(day), model.flagged.has(name)))
+    expect_same_history(model, ada)
   })
 }
 
-// Each history begins with two records, so that short ones reach a report and a flag.
 // Its length is limited so that a session doesn't expire, and to keep it quick.
 type History = List<Step> where it.size <= 16
 
+// Each history begins with two records, so that short ones reach a report and a flag.
 test "the server agrees with a plain model" (steps: History) {
   set_time_limit(5m)
   first: List<Step> = [:add(:a, 2), :add(:b, 1)]
   play(first + steps)
+}
+
+test "it agrees after a record has been destroyed, too" (steps: History) {
+  set_time_limit(5m)
+  first: List<Step> = [:add(:a, 2), :report(:a), :add(:b, 2), :add(:c, 1)]
+  play(first + steps)
+}
+
+test "it agrees on a history that has each kind of step" {
+  play([
+    :add(:a, 2),
+    :add(:b, 1),
+    :add(:c, 2),
+    :publish(1, :last_moment, Set.of([Name.c])),
+    :report(:b),
+    :hold(Set()),  // It's taken at the first moment after B's due date.
+    :report(:b),
+    :cut_off(Set.of([Name.a, :b]), each(Stop.all)),
+    :report(:a),
+    :fill_disk(Set.of([Name.a])),
+    :report(:c),
+    :hold(Set.of([Name.b])),
+    :hold(Set.of([Name.a, :b])),
+    :send_part,
+    :hold(Set()),
+    :correct(:c, 0),
+    :send_garbage,
+    :publish(0, :last_moment, Set.of([Name.a])),  // It's from the future until the next day.
+    :next_day,
+    :go_down,
+    :restart,
+    :remove(:c),
+    :add(:c, 2),
+    :publish(0, :first_moment, Set()),
+    :report(:c),
+  ])
 }
