@@ -1,4 +1,5 @@
 // Tests of the whole server under faults, races and generated requests.
+import sim { FaultKind }
 import tasks
 import server/access_test { Customer }
 import server/request_search
@@ -9,15 +10,15 @@ import ./scenes {
 
 with scenarios, Peers = Counsel { holds: ["A", "B"] }
 
-test "whatever fails in a pull, one whole snapshot or the other is stored" {
-  set_time_limit(120s)
+// Whatever fails in a pull, one whole snapshot or the other is stored.
+fn pull_with_faults(except: [FaultKind]) {
   with_server(() => {
     (ada, robot) = (admin(), new_robot())
     for id in ["A", "B", "C", "D", "Gone"] { add_record(ada, id) }
     expect send_report(robot, "Gone").status() == 201
     Peers.set_holds(["C", "D", "Gone"])
     wait(55s)
-    simulate(() => wait(10s))
+    simulate(except: except, () => wait(10s))
 
     // No pull can end while this looks.
     set_peer("counsel", :stall, optional: true)
@@ -26,6 +27,7 @@ test "whatever fails in a pull, one whole snapshot or the other is stored" {
     held =
       ["A", "B", "C", "D"].filter(id => ada.get("/records/{id}").text_at("status") == "on_hold")
     is_old = ada.get("/mirror").int_at("snapshot.number") == 1
+    if not Sim.has_faults() { expect not is_old }
     expect held == if is_old { ["A", "B"] } else { ["C", "D"] }
     expect ada.get("/flags").int_at("flags.size") == if is_old { 0 } else { 1 }
 
@@ -33,6 +35,19 @@ test "whatever fails in a pull, one whole snapshot or the other is stored" {
     wait(91s)
     expect cleared(robot) == ["A", "B"]
   })
+}
+
+// One test can't try every fault in a pull, so these share the kinds between them.
+const stops: List<FaultKind> = [:crash, :process_crash, :power_loss, :torn_power_loss]
+
+test "a pull is all or nothing through a crash or a power cut" {
+  set_time_limit(120s)
+  pull_with_faults(except: FaultKind.all.filter(kind => not stops.has(kind)))
+}
+
+test "a pull is all or nothing through any other fault" {
+  set_time_limit(120s)
+  pull_with_faults(except: stops)
 }
 
 test "whatever fails, an accepted report is kept, and a retry doesn't add another" {
