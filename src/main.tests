@@ -3,9 +3,13 @@ import sim { FaultKind }
 import tasks
 import server/access_test { Customer }
 import server/request_search
-import server/scenarios { Peers, power_loss, send_sigterm, set_peer, start, wait }
+import server/scenarios {
+  Peers, TestClient, anonymous, fill_in_path, served_routes, power_loss, send_sigterm, set_peer,
+  start, wait,
+}
 import ./scenes {
-  Counsel, add_record, admin, cleared, hire, history, new_robot, send_report, with_server,
+  Counsel, add_record, admin, cleared, hire, history, new_key, new_robot, robot_with, send_report,
+  with_server,
 }
 
 with scenarios, Peers = Counsel { holds: ["A", "B"] }
@@ -93,8 +97,17 @@ test "a report that races with a hold is refused or flagged" {
   })
 }
 
-// Everyone here shares the records, so this only keeps the roles apart. accounts.tests and
-// robot_keys.tests cover those who have lost their access.
+// An admin whose account has been disabled, and a robot whose key has been revoked.
+fn shut_out(ada: TestClient, name: Str) -> (TestClient, TestClient) {
+  (leaver, key) = (hire("{name}-leaver", "admin"), new_key())
+  accounts = ada.get("/accounts")
+  leaver_id = accounts.text_at("accounts.{accounts.int_at("accounts.size") - 1}.id")
+  expect ada.delete("/accounts/{leaver_id}").status() == 204
+  expect ada.delete("/robot/keys/{key.text_at("id")}").status() == 204
+  (leaver, robot_with(key))
+}
+
+// Everyone here shares the records, so this only keeps the roles apart.
 fn set_up_team(name: Str) -> Customer {
   (ada, robot) = (admin(), new_robot())
   (clerk, auditor) = (hire("{name}-clerk", "clerk"), hire("{name}-auditor", "auditor"))
@@ -102,6 +115,7 @@ fn set_up_team(name: Str) -> Customer {
   _ = clerk.patch("/records/{name}-early", `{"due":"2027-03-02"}`)
   _ = clerk.delete("/records/{name}-typo")
   _ = send_report(robot, "{name}-gone")
+  (leaver, old_robot) = shut_out(ada, name)
   Customer {
     people: [ada, clerk, auditor, robot],
     refused: [
@@ -114,6 +128,8 @@ fn set_up_team(name: Str) -> Customer {
       (auditor, "/robot/*"),
       (auditor, "POST PATCH DELETE /records/*"),
       (robot, "/* except /cleared /destructions /login /healthz"),
+      (leaver, "/* except /login /healthz"),
+      (old_robot, "/* except /login /healthz"),
     ],
   }
 }
@@ -121,6 +137,30 @@ fn set_up_team(name: Str) -> Customer {
 test "each route refuses the roles that it isn't for" {
   set_time_limit(5m)
   access_test.run(with_server, set_up_team, [:shared("/*")])
+}
+
+// Returns the routes that don't answer this client with 401.
+fn open_routes(client: TestClient) -> List<Text> {
+  var open = List<Text>()
+  for (method, pattern) in served_routes() {
+    path = fill_in_path(pattern, ["x"])[0]
+    status = client.call(method, path, if method == "GET" { "" } else { "\{\}" }).status()
+    if status != 401 { open.push("{method} {pattern}") }
+  }
+
+  open.sorted()
+}
+
+test "a key opens only the robot's two routes, and a revoked key or a disabled account none" {
+  with_server(() => {
+    public: List<Text> = ["GET /healthz", "POST /login"]
+    (leaver, old_robot) = shut_out(admin(), "bea")
+    expect open_routes(new_robot()) == (public + ["GET /cleared", "POST /destructions"]).sorted()
+
+    power_loss()
+    start([])
+    for client in [anonymous(), leaver, old_robot] { expect open_routes(client) == public }
+  })
 }
 
 test "no sequence of requests breaks a rule" (seed: request_search.Seed) {
