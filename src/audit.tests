@@ -1,4 +1,4 @@
-import server/scenarios { Peers, checkpoint, power_loss, start }
+import server/scenarios { Peers, TestClient, checkpoint, power_loss, start }
 import ./scenes {
   Counsel, HistoryRow, add_record, admin, hire, history, new_key, new_robot, robot_with,
   send_report, wait_for_pull, with_server,
@@ -93,5 +93,60 @@ test "a refused report is kept once, and isn't a destruction" {
     expect refused.int_at("reports.size") == 1 and history(aud).is_empty()
     expect refused.text_at("reports.0.id") == "A"
       and refused.text_at("reports.0.reason") == "on_hold"
+  })
+}
+
+test "the first refusal is kept for each reason, and none for an unknown id" {
+  with_server(() => {
+    (ada, key) = (admin(), new_key())
+    add_record(ada, "A", "2030-01-01")
+    expect send_report(robot_with(key), "a").status() == 409
+    first = ada.get("/refused-reports")
+    expect first.text_at("reports.0.reported_by") == "key:{key.text_at("id")}"
+    expect first.is_time_near("reports.0.reported_at", 0s)
+
+    wait_for_pull()
+    expect send_report(new_robot(), "A").status() == 409
+    expect send_report(robot_with(key), "unknown").status() == 404
+    expect ada.get("/refused-reports").body == first.body
+
+    Peers.set_holds(["A"])
+    wait_for_pull()
+    expect send_report(robot_with(key), "A").status() == 409
+    expect on_each_page(ada, "/refused-reports", "reports.0.reason") == ["not_due", "on_hold"]
+  })
+}
+
+// Reads a list one item at a time, and returns this field from each page.
+fn on_each_page(client: TestClient, path: Str, field: Str) -> List<Text> {
+  var found = List<Text>(), from = ""
+  loop {
+    page = client.get("{path}?limit=1&from={from}")
+    found.push(page.text_at(field))
+    if page.json_at("next") == "null" { return found }
+    from = page.text_at("next")
+  }
+}
+
+test "no flag is lost between pages" {
+  with_server(() => {
+    (ada, robot) = (admin(), new_robot())
+    for id in ["A", "B", "C", "D"] {
+      add_record(ada, id)
+      expect send_report(robot, id).status() == 201
+    }
+
+    Peers.set_holds(["D", "B", "A"])
+    wait_for_pull()
+    expect on_each_page(ada, "/flags", "flags.0.id") == ["A", "B", "D"]
+  })
+}
+
+test "a spreadsheet doesn't run a title either" {
+  with_server(() => {
+    ada = admin()
+    expect ada.post("/records", `{"id":"A","title":"=1+1","due":"2020-05-06"}`).status() == 201
+    expect send_report(new_robot(), "A").status() == 201
+    expect history(ada).map(row => row.title) == ["'=1+1"]
   })
 }

@@ -138,3 +138,29 @@ test "of two reports and a later due date, only one takes effect" {
     expect statuses.sorted() == [200, 409, 409] or statuses.sorted() == [201, 404, 409]
   })
 }
+
+test "a robot that reports each page before it fetches the next misses no record" {
+  with_server(() => {
+    (ada, robot) = (admin(), new_robot())
+    ids = ["A", "B", "C", "D", "E", "F", "G", "H"]
+    for id in ids { add_record(ada, id) }
+    Peers.set_holds(["B", "C", "D", "H"])  // These fill more than a page, and end the list.
+    wait_for_pull()
+
+    var from = "", reported = List<Text>()
+    limit = each(1, 2, 3, 1_000)
+    loop {
+      page = robot.get("/cleared?limit={limit}&from={from}")
+      expect page.int_at("records.size") <= limit
+      for i in 0..page.int_at("records.size") {
+        reported.push(send_report(robot, page.text_at("records.{i}.id")).text_at("id"))
+      }
+
+      if page.json_at("next") == "null" { break }
+      from = page.text_at("next")
+    }
+
+    expect reported == ["A", "E", "F", "G"]
+    expect robot.get("/cleared?limit={each(0, 1_001)}").status() == 400
+  })
+}

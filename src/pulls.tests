@@ -1,6 +1,6 @@
 import server/scenarios {
-  Behavior, Peers, TestClient, checkpoint, kill, power_loss, send_sigterm, set_disk_fault, set_peer,
-  set_peer_behavior, start, wait,
+  Behavior, Peers, TestClient, checkpoint, kill, move_clock, peer_address, power_loss, send_sigterm,
+  set_disk_fault, set_peer, set_peer_behavior, start, wait,
 }
 import ./scenes {
   Counsel, add_record, admin, cleared, new_robot, send_report, wait_for_pull, with_server,
@@ -114,5 +114,79 @@ test "a snapshot that can't be saved stops clearances, since it may have a new h
     expect send_report(robot, "B").text_at("error") == "stopped"
     wait_for_pull()
     expect summary(ada) == "clearing #2 of 2"
+  })
+}
+
+test "after a restart, a pull that wasn't saved is forgotten until the next one ends" {
+  with_server(() => {
+    ada = admin()
+    set_disk_fault(:full)
+    wait_for_pull()
+    expect summary(ada) == "stopped #1 of 1"
+
+    kill()
+    set_disk_fault(:ok)
+    set_peer("counsel", :stall)
+    start([])
+    expect summary(ada) == "clearing #1 of 1"
+    wait(31s)
+    expect summary(ada) == "stopped #1 of 1"
+  })
+}
+
+test "a pull may take 30 s, even if its answer keeps trickling in" {
+  (send_duration, expected) = each((29s, "clearing #2 of 1"), (35s, "stopped #1 of 1"))
+  with_server(() => {
+    ada = admin()
+    set_peer_behavior("counsel", Behavior { send_duration })
+    wait(100s)
+    expect summary(ada) == expected
+  })
+}
+
+test "a pull follows no redirect, and lets no cache answer" {
+  with_server(() => {
+    (ada, since) = (admin(), checkpoint())
+    headers: List<(Text, Text)> = [("location", "{peer_address("counsel")}/holds")]
+    set_peer_behavior("counsel", Behavior { response: :status(each(301, 307)), headers })
+    wait_for_pull()
+    expect summary(ada) == "stopped #1 of 1"
+    [call] = since.outgoing_calls("GET") else panic("it should ask just once")
+    expect call.header("cache-control") == "no-cache"
+  })
+}
+
+test "the same snapshot is known again after a restart, however fine its time is" {
+  Peers.set_taken_at("2027-02-28T23:59:59.999999999Z")
+  with_server(() => {
+    ada = admin()
+    add_record(ada, "B", "2027-02-28")
+    power_loss()
+    start([])
+    wait_for_pull()
+    expect summary(ada) == "clearing #1 of 1"
+    expect ada.get("/records/B").text_at("status") == "awaiting_snapshot"
+  })
+}
+
+test "nothing is cleared or reported while the clock is far from the last pull" {
+  with_server(() => {
+    (ada, robot) = (admin(), new_robot())
+    add_record(ada, "B")
+    move_clock(each(-10m, 16m))
+    expect cleared(robot).is_empty() and send_report(robot, "B").text_at("error") == "stopped"
+  })
+}
+
+test "a bad pull that can't be saved stops clearances too, for the list and for a report" {
+  with_server(() => {
+    (ada, robot) = (admin(), new_robot())
+    add_record(ada, "B")
+    set_peer("counsel", :down)
+    set_disk_fault(:full)
+    wait_for_pull()
+    set_disk_fault(:ok)
+    expect cleared(robot).is_empty() and ada.get("/records/B").text_at("status") == "stopped"
+    expect send_report(robot, "B").text_at("error") == "stopped"
   })
 }

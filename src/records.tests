@@ -1,3 +1,4 @@
+import json
 import tasks
 import server/scenarios { Peers, anonymous, kill, move_clock, set_peer, start }
 import ./scenes {
@@ -102,5 +103,15 @@ test "a record says why it isn't cleared" {
     expect ada.get("/records/A").text_at("status") == "cleared"
     expect send_report(robot, "A").status() == 201
     expect ada.get("/records/A").text_at("status") == "destroyed"
+  })
+}
+
+test "a title is up to 1,000 bytes" {
+  (size, status) = each((1_000, 200), (1_001, 400))
+  with_server(() => {
+    ada = admin()
+    add_record(ada, "A")
+    correction = json.object().put("title", "t".repeat(size)).finish()
+    expect ada.patch("/records/A", correction).status() == status
   })
 }
