@@ -19,6 +19,7 @@ test "a destroyed record that a later snapshot names is flagged, and stays so" {
     expect flags.int_at("flags.size") == 1 and flags.text_at("flags.0.id") == "A"
     expect flags.int_at("flags.0.cleared_by.number") == 1
     expect flags.int_at("flags.0.named_by.number") == 2
+    expect flags.text_at("flags.0.reported_at") == history(aud)[0].reported_at
 
     // The hold is released, and then placed again.
     for holds in [List<Text>(), ["A"]] {

@@ -76,8 +76,8 @@ fn cleared_page(
   claim result.snapshot == if result.is_stopped { none } else { state.mirror.snapshot }
   claim if result.is_stopped { result.records.is_empty() and result.next is none }
 
-  // The reply is the page that was asked for. `candidates` and `listing` show that every cleared
-  // record is offered to the store's paging. That it puts each on some page is only tested.
+  // The reply is the page that was asked for. Every cleared record is among the `candidates`, and
+  // has a `listing`. That paging through those then reaches each one is only tested.
   claim if not result.is_stopped {
     any Candidates.page<ClearedRecord>(_, cursor, limit, _, _) returned page {
       cursor == wanted.from

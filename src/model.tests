@@ -293,6 +293,7 @@ test "it agrees on a history that has each kind of step" {
     :hold(Set.of([Name.a, :b])),
     :send_part,
     :hold(Set()),
+    :correct(:c, -1),
     :correct(:c, 0),
     :send_garbage,
     :publish(0, :last_moment, Set.of([Name.a])),  // It's from the future until the next day.

@@ -52,6 +52,12 @@ pub fn fetch(client: web.Client) -> Answer? {
 data Document is Json { taken_at: Moment, count: Int, holds: List<Text> }
 
 pub fn parse(body: [u8]) -> Answer {
+  claim if json.decode<Document>(body) returns document {
+    identical(result, check_document(document))
+  } else {
+    result is :unusable(_)
+  }
+
   document = json.decode<Document>(body) catch _ { return :unusable(:garbage) }
   check_document(document)
 }

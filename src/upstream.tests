@@ -81,7 +81,8 @@ fn with_length(status: Int, length: Int, body: Str) -> Text {
 test "only a 200 with all of its body is a snapshot" {
   expect fetch_from(with_length(200, good.size, good)) is some(:whole(_))
   expect fault_of(fetch_from(with_length(200, good.size + 1, good))) == :incomplete
-  expect fault_of(fetch_from(with_length(200, max_answer_bytes + 1, good))) == :too_large
+  expect fault_of(fetch_from(with_length(200, 16 << 20, good))) == :incomplete
+  expect fault_of(fetch_from(with_length(200, (16 << 20) + 1, good))) == :too_large
   expect fault_of(fetch_from("HTTP/1.0 200 X\r\n\r\n{good[..good.size - 2]}")) == :garbage
   expect fault_of(fetch_from(with_length(each(206, 302, 401, 503), good.size, good)))
     == :upstream_down
