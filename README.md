@@ -64,27 +64,58 @@ as `from`. A hold can arrive after the robot has fetched the list, so it should 
 at a time, and report each at once.
 
 ## What's proved
-- A record on the cleared list isn't named by the stored snapshot, that snapshot was taken after its
-  due date, and the last saved pull went well within the past 15 minutes. That the list leaves out
-  no cleared record is only tested.
-- A destruction is saved only if the record met that same rule at the time of the report, and it's
-  saved with the snapshot that was then in force.
-- Only a newer snapshot replaces the stored one. A bad pull leaves it as it was, and after a good
-  one the stored holds are exactly the ones that were read.
-- A snapshot is read only if it has as many holds as it says, and none of them is dropped.
-- A destroyed record that a stored snapshot names is flagged. No destruction or flag is ever changed
-  or dropped.
+A record is *cleared* if the stored snapshot doesn't name it and was both taken and stored after its
+due date, that date has ended, the last saved pull went well within the past 15 minutes, and no pull
+has been noted since as failing to save.
 
-The proofs take the store's word for what it saves, and treat two ids as the same if they have the
-same key.
+**The list**
+- Each record on it is cleared, and is shown with its own id, title and due date.
+- It says `is_stopped` exactly when there's no snapshot, or the pulls aren't going well in that
+  sense. It's then empty, and otherwise its `snapshot` is the stored one.
+- Every cleared record is among the rows that it pages through, and passes its filter. That the
+  paging then reaches each one is only tested.
+
+**Reports**
+- The robot's report is accepted exactly when its record is cleared. The record is then in the
+  history as the receipt says, with the snapshot that was in force. A refused report of a waiting
+  record destroys nothing, and the first for each reason is kept.
+- No route, even one that's added later, saves a destruction that the saved snapshot and pull don't
+  allow. The stop after a pull that couldn't be saved is proved only for today's route.
+- Only a caller whose id is an API key's can save a report, accepted or refused, and it's saved
+  under that id. That only a live robot key gets such an id is only tested.
+
+**Snapshots**
+- One is taken as whole exactly when it has as many holds as it says, up to a million, and each id
+  is readable. No hold is then dropped or made up. An answer other than a whole 200 is a fault,
+  unless the pull was canceled.
+- Only a newer snapshot replaces the stored one, and no signed-in caller changes it. It gets the
+  next number, and the time when it was stored.
+- A bad pull leaves the snapshot as it was, and after a good one the stored holds are exactly those
+  that were read. A newer snapshot, or the stored one again, is a good pull if it's not dated ahead
+  of our clock. One that's over 5 minutes ahead is a bad pull.
+
+**The stored records and the history**
+- A record, waiting or destroyed, is stored under its own id's key, which is how its hold is found.
+  None is both waiting and destroyed.
+- A destroyed record is flagged as soon as a stored snapshot names it, and only then. The flag names
+  that first snapshot, which is later than the one that cleared the record.
+- No destruction, flag or refused report is ever changed or dropped.
+
+The proofs take the store's word for what it saves and finds, and treat two ids as the same if they
+have the same key. Those about all stored rows start from an empty server, so they don't cover data
+that was edited by other means. They end at the value that a handler makes: its JSON is only tested.
 
 ## What's checked at run time
-Each change is refused if anyone but the robot reports a destruction, if anyone below a clerk edits
-a record, if a caller edits the mirror, if a record is stored under another's key, or if a destroyed
-record comes back.
+A change is refused if anyone below a clerk adds, edits or removes a record, other than by the
+robot's report. That isn't proved. The rules in src/state.stet that are proved are checked on every
+change too.
 
 ## What's only tested
-- Which spellings of an id have the same key, and which answers count as garbage or as an outage.
-- Shutdowns, crashes, power cuts and a failing disk, in the middle of a pull or a report.
-- The CSV, and who may use which route.
+- Which spellings of an id have the same key, which ids are readable, and which bodies are garbage.
+- That pulls keep coming, that one which can't be saved is noted, and the settings' ranges.
+- Shutdowns, crashes, power cuts and a failing disk, in the middle of a pull or a report. The
+  thorough run tries each single fault there, but few combinations.
+- Who may use which route, including a revoked key and a disabled account, and that no token, key or
+  password is shown, logged or saved.
+- The CSV, the auditors' lists and a record's `status`.
 - The whole server against a plain model, and the built one with a million holds.
