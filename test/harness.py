@@ -1,0 +1,113 @@
+"""What the scripts share.
+
+Each runs in an empty folder, with the program's path in PROGRAM and a free port in PORT. Counsel's
+system is played at the next port.
+"""
+import csv
+import http.client
+import http.server
+import io
+import json
+import os
+import subprocess
+import threading
+import time
+from datetime import datetime, timezone
+
+PORT = int(os.environ["PORT"])
+PASSWORD = "a long password"
+
+
+class Counsel(http.server.BaseHTTPRequestHandler):
+    body = b""
+    stalls = False  # whether it stops halfway through the body
+    has_stalled = threading.Event()
+
+    def do_GET(self):
+        body, stalls = Counsel.body, Counsel.stalls
+        self.send_response(200)
+        self.send_header("content-length", str(len(body)))
+        self.end_headers()
+        try:
+            self.wfile.write(body[: len(body) // 2] if stalls else body)
+            if stalls:
+                Counsel.has_stalled.set()
+                self.rfile.read()
+        except ConnectionError:
+            pass  # The server was stopped, or has seen that the answer is too large.
+
+    def log_message(self, *_):
+        pass
+
+
+def publish(holds):
+    taken_at = datetime.now(timezone.utc).isoformat()
+    snapshot = {"taken_at": taken_at, "count": len(holds), "holds": holds}
+    Counsel.body = json.dumps(snapshot, separators=(",", ":")).encode()
+
+
+def start_counsel():
+    counsel = http.server.ThreadingHTTPServer(("127.0.0.1", PORT + 1), Counsel)
+    threading.Thread(target=counsel.serve_forever, daemon=True).start()
+
+
+def start(**more_settings):
+    settings = {
+        "HOLDS_URL": f"http://127.0.0.1:{PORT + 1}/holds",
+        "PULL_EVERY": "1s",
+        "ADMIN_NAME": "ada",
+        "ADMIN_PASSWORD": PASSWORD,
+    }
+    process = subprocess.Popen(
+        [os.environ["PROGRAM"]],
+        env=os.environ | settings | more_settings,
+        stdout=subprocess.PIPE,
+        stderr=open("server.log", "a"),
+    )
+    assert process.stdout.readline(), "the server didn't start"
+    return process
+
+
+def call(token, method, path, body=None, status=200):
+    connection = http.client.HTTPConnection("127.0.0.1", PORT, timeout=60)
+    headers = {"content-type": "application/json"}
+    if token:
+        headers["authorization"] = f"Bearer {token}"
+    connection.request(method, path, json.dumps(body) if body else None, headers)
+    reply = connection.getresponse()
+    text = reply.read().decode("utf-8-sig")
+    connection.close()
+    assert reply.status == status, f"{method} {path}: {reply.status} {text}"
+    return text if path.endswith(".csv") else json.loads(text)
+
+
+def sign_in():
+    """Returns the admin's token, and a new key for the robot."""
+    ada = call(None, "POST", "/login", {"name": "ada", "password": PASSWORD})["token"]
+    robot = call(ada, "POST", "/robot/keys", {"label": "r", "password": PASSWORD}, 201)["key"]
+    return ada, robot
+
+
+def history(token):
+    return list(csv.DictReader(io.StringIO(call(token, "GET", "/history.csv"))))
+
+
+def wait_for_mirror(token, what, is_ready):
+    began = time.monotonic()
+    while not is_ready(mirror := call(token, "GET", "/mirror")):
+        assert time.monotonic() - began < 90, f"gave up on {what}: {mirror}"
+        time.sleep(0.1)
+    print(f"{what}: {time.monotonic() - began:.1f} s", flush=True)
+
+
+def in_force(number):
+    return lambda mirror: not mirror["is_stopped"] and mirror["snapshot"]["number"] == number
+
+
+def cleared(token):
+    ids, cursor = [], ""
+    while cursor is not None:
+        page = call(token, "GET", f"/cleared?limit=1000&from={cursor}")
+        ids += [record["id"] for record in page["records"]]
+        cursor = page["next"]
+    return ids
