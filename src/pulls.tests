@@ -117,6 +117,34 @@ test "a snapshot that can't be saved stops clearances, since it may have a new h
   })
 }
 
+test "whatever a pull took off the list, no restart puts it back once the disk works" {
+  with_server(() => {
+    (ada, robot) = (admin(), new_robot())
+    add_record(ada, "B")
+    start(["PULL_EVERY=10m"])
+    wait(1s)
+
+    // The next pull brings a new hold or fails, and the disk may refuse to save it.
+    Peers.set_holds(["B"])
+    set_peer("counsel", each(:ok, :down, :status(500)))
+    set_disk_fault(each(:ok, :full, :error))
+    wait(10m + each(1s, 3m))
+    expect cleared(robot).is_empty()
+
+    set_disk_fault(:ok)
+    wait(2s)
+    set_peer("counsel", :stall)
+    match each("shutdown", "crash", "power") {
+      "shutdown" => send_sigterm()
+      "crash" => kill()
+      else => power_loss()
+    }
+
+    start([])
+    expect cleared(robot).is_empty() and send_report(robot, "B").status() == 409
+  })
+}
+
 test "after a restart, a pull that wasn't saved is forgotten until the next one ends" {
   with_server(() => {
     ada = admin()
