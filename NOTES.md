@@ -35,9 +35,10 @@
 - These are bad pulls too: an older snapshot, one with the stored one's date and other holds, one
   that's dated over 5 minutes ahead of our clock, one with a blank or unreadable id, and one of over
   a million holds or 16 MiB. A pull may take 30 s, and follows no redirect.
-- A pull that can't be saved, as on a full disk, stops clearances. That can't be saved either, so
-  after a restart the previous snapshot is in force until the first pull ends. A report that was
-  already waiting its turn when the save failed is still judged by the previous snapshot.
+- A pull that can't be saved, as on a full disk or when it doesn't fit in memory, stops clearances.
+  The server tries each second to save that stop. If it's restarted before the disk has taken it,
+  the previous snapshot is in force until the first pull ends. A report that was already waiting
+  its turn when the save failed is still judged by the previous snapshot.
 - Clearances also stop when no pull has gone well for 15 minutes, as after the service has been
   down, or while our clock is behind the last pull.
 - Our own clock has to agree: a snapshot clears a record only if it was also stored after the due

@@ -34,15 +34,38 @@ pub fn add_routes(edit router: http.Router<Text>, counsel: web.Client, interval:
 
 fn keep_pulling(counsel: web.Client, interval: Duration) {
   loop {
+    var pause = interval
+
     // It's isolated so that running out of memory or time counts as a failure too.
     tasks.isolated(() => pull(counsel)) catch failure {
       if tasks.is_canceled() { return }
       UnsavedPull.set(Clock.now())
       logging.warn("clearances are stopped", [("fault", "not_saved"), ("cause", "{failure}")])
+
+      // A restart would forget that note, so save the stop as soon as the store takes it.
+      while not save_stop() and pause >= 1s {
+        if tasks.sleep(1s) is not :woke { return }
+        pause -= 1s
+      }
     }
 
-    if tasks.sleep(interval) is not :woke { return }
+    if tasks.sleep(pause) is not :woke { return }
   }
+}
+
+// Saves a bad pull in place of one that couldn't be saved. Returns false if that fails too.
+fn save_stop() -> Bool {
+  claim before mirroring.record_pull(_, recorded, _) { recorded is :unusable(:not_saved) }
+  claim if result { saved_state.Database.change returned _ }
+
+  database.change(rules.no_caller(), (state, tx) => {
+    tx.allow_when_full()
+    _ = mirroring.record_pull(edit state, :unusable(:not_saved), tx.now)
+  }) catch _ {
+    return false
+  }
+
+  true
 }
 
 // A pull that a shutdown cuts off saves nothing, so the previous snapshot stays in force.

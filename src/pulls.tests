@@ -145,7 +145,7 @@ test "whatever a pull took off the list, no restart puts it back once the disk w
   })
 }
 
-test "after a restart, a pull that wasn't saved is forgotten until the next one ends" {
+test "a stop that the disk never took is forgotten at a restart, until the next pull ends" {
   with_server(() => {
     ada = admin()
     set_disk_fault(:full)

@@ -1,5 +1,6 @@
-// Remembers, in memory, that the last pull couldn't be saved, as on a full disk. The store still
-// says that the one before went well, but the lost one may have brought a new hold or a fault.
+// Remembers, in memory, that the last pull couldn't be saved, as on a full disk. Until the stop
+// has been saved too, the store says that the one before went well, but the lost one may have
+// brought a new hold or a fault.
 
 pub type Slot { at: Moment? = none }
 
