@@ -104,10 +104,15 @@ def in_force(number):
     return lambda mirror: not mirror["is_stopped"] and mirror["snapshot"]["number"] == number
 
 
-def cleared(token):
+def listed(token, path, field):
+    """Returns the ids in a list, from all of its pages."""
     ids, cursor = [], ""
     while cursor is not None:
-        page = call(token, "GET", f"/cleared?limit=1000&from={cursor}")
-        ids += [record["id"] for record in page["records"]]
+        page = call(token, "GET", f"{path}?limit=1000&from={cursor}")
+        ids += [item["id"] for item in page[field]]
         cursor = page["next"]
     return ids
+
+
+def cleared(token):
+    return listed(token, "/cleared", "records")
