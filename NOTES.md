@@ -48,6 +48,8 @@
   for each reason. A report of an unknown id gets 404, and isn't kept.
 - Only the newest snapshot's holds are kept. The history has each clearing snapshot's number and
   date.
+- The CSV is sent as it's read. It has every destruction and flag from before the download began, and
+  may have later ones. A download that's cut off, as by a shutdown, ends as a broken transfer.
 - In the CSV, a `'` goes before an id or a title that would run as a formula or be changed as a
   number. A spreadsheet may still show an id such as MAR12 as a date.
 - An admin chooses a new account's first password, and can disable any account but their own.

@@ -1,22 +1,19 @@
 // What auditors read.
 import csv
 import json { Json }
-import system
-import server/http { Request, Response }
+import server/http { Request }
 import server/sheets
+import server/store
 import server/verbs { Verbs }
 import ./clearance { Refusal, Snapshot }
 import ./paging
 import ./roles { Auditor }
-import ./state { Destruction, Flag, database }
+import ./state { Destruction, Flag, State, database }
 
 pub fn add_routes(edit router: http.Router<Text>) {
   router.read("GET /flags", list_flags)
   router.read("GET /refused-reports", list_refused_reports)
-
-  // The sheet is built in memory, and grows with the history, which is there too.
-  whole_history = http.Options { cpu: 60s, time_limit: 5m, memory: system.no_limit }
-  router.with(whole_history, group => { group.read("GET /history.csv", download_history) })
+  router.stream("GET /history.csv", send_history)
 }
 
 const history_columns: List<Text> = [
@@ -46,18 +43,29 @@ fn history_row(destruction: Destruction, flag: Flag?) -> List<Text> {
   ]
 }
 
-// A row for each destroyed record, oldest first.
-fn download_history(_: Auditor, request: Request) -> Response {
-  database.read(request, state => {
-    // With :codes, every id that has a digit would get a ', and no longer match counsel's list.
-    var sheet = csv.Writer.for_people(',', [:words, :words])
-    sheet.write_row(history_columns)
-    for row in state.destructions.all_by(it => it.reported_at) {
-      sheet.write_row(history_row(row.value(), state.flags.get(row.key())))
-    }
+const rows_per_batch = 100
 
-    sheets.download("history.csv", sheet)
+// Sends a row for each destroyed record, oldest first. The history only grows, so it's read and
+// sent in batches. A destruction never changes, so none is skipped or repeated between two of them.
+fn send_history(_: Auditor, edit out: http.Stream, request: Request) {
+  out.send_with(http.user_file_download(sheets.content_type, "history.csv", []), to => {
+    to.add("\u{feff}")  // Excel needs this mark to read UTF-8.
+
+    // With :codes, every id that has a digit would get a ', and no longer match counsel's list.
+    var sheet = csv.Writer.for_people(',', [:words, :words]), from = ""
+    sheet.write_row(history_columns)
+    loop {
+      batch = database.read(request, state => history_batch(state, from))
+      for row in batch.items { sheet.write_row(row) }
+      to.add(sheet.take_text())
+      from = batch.next else break
+    }
   })
+}
+
+fn history_batch(state: State, from: Str) -> store.Page<List<Text>> {
+  oldest_first = state.destructions.all_by(it => it.reported_at)
+  oldest_first.page(from, rows_per_batch, (key, row) => history_row(row, state.flags.get(key)))
 }
 
 data FlagView is Json { id: Text, reported_at: Moment, cleared_by: Snapshot, named_by: Snapshot }

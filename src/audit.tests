@@ -67,6 +67,25 @@ test "the history shows which snapshot cleared each record, oldest first" {
   })
 }
 
+test "the history is whole when it fills a batch, or spills into the next" {
+  set_time_limit(120s)
+  ids = List.filled_by(rows_per_batch + each(0, 1), n => "Ö-{n.zero_pad(3)}")
+  with_server(() => {
+    (ada, robot) = (admin(), new_robot())
+    for id in ids {
+      add_record(ada, id)
+      expect send_report(robot, id).status() == 201
+    }
+
+    expect history(ada).map(row => row.record) == ids
+
+    sheet = ada.get("/history.csv")
+    expect sheet.header("content-type") == "text/csv; charset=utf-8"
+    expect sheet.header("content-security-policy").starts_with("sandbox")
+    expect sheet.body.starts_with("\u{feff}record,") and sheet.body.count("\u{feff}") == 1
+  })
+}
+
 test "a spreadsheet doesn't run an id as a formula, or read it as a number" {
   with_server(() => {
     (ada, robot) = (admin(), new_robot())
