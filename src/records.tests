@@ -76,6 +76,12 @@ test "any id can be reached by its path, and removed" {
   })
 }
 
+test "an id with a dot beside a semicolon is refused, since no path could reach it" {
+  with_server(() => {
+    expect post_record(admin(), each("HR-7;.", "..;v2"), "2027-02-01").status() == 400
+  })
+}
+
 test "a record says why it isn't cleared" {
   with_server(() => {
     (ada, robot) = (admin(), new_robot())
