@@ -1,6 +1,6 @@
 import json
 import tasks
-import server/scenarios { Peers, anonymous, kill, move_clock, set_peer, start }
+import server/scenarios { Peers, TestClient, anonymous, kill, move_clock, set_peer, start }
 import ./scenes {
   Counsel, add_record, admin, new_robot, post_record, send_report, wait_for_pull, with_server,
 }
@@ -72,6 +72,31 @@ test "any id can be reached by its path, and removed" {
       expect ada.get(path).text_at("id") == id
       expect ada.delete(path).status() == 204
       expect ada.get(path).status() == 404 and ada.delete(path).status() == 404
+    }
+  })
+}
+
+// If a clerk can add this id, they can read, correct and remove it. Only a dot may keep it out.
+fn expect_refused_or_reachable(clerk: TestClient, id: Str) {
+  added = post_record(clerk, id, "2027-02-01")
+  if added.status() == 400 and id.contains(".") { return }
+  expect added.status() == 201
+
+  path = "/records/{id.percent_encode()}"
+  expect clerk.get(path).text_at("id") == id
+  expect clerk.patch(path, `{"due":"2031-05-06"}`).status() == 200
+  expect clerk.delete(path).status() == 204
+}
+
+test "a record can be reached whichever sign is in its id, and wherever" {
+  set_time_limit(120s)
+  around = each("a", ".", "..")
+  with_server(() => {
+    ada = admin()
+    for sign in "!\"#$%&'()*+,-./:;<=>?@[\\]^_`\{|\}~ \u{ff0f}．".chars {
+      for id in ["{sign}{around}", "{around}{sign}", "a{sign}{around}{sign}a"] {
+        expect_refused_or_reachable(ada, id)
+      }
     }
   })
 }
