@@ -28,8 +28,8 @@
 ## Other rules that a user would notice
 - Two ids are the same if they differ only in case, in spaces at either end, in invisible
   characters, or in how an accent was typed. The robot is given an id as the team spelled it.
-- An id is 1 to 500 bytes of printable text, with no `.` or `..` as a whole part between slashes. A
-  title is up to 1,000 bytes. A destroyed record's id can't be used again.
+- An id is 1 to 500 bytes of printable text, with no `.` or `..` as a whole part between slashes or
+  semicolons. A title is up to 1,000 bytes. A destroyed record's id can't be used again.
 - Any bad pull stops clearances until a good one, even through a restart. The stored snapshot coming
   again counts as a good one. An outage is only noticed at the next pull.
 - These are bad pulls too: an older snapshot, one with the stored one's date and other holds, one

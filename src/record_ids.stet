@@ -1,9 +1,11 @@
 // The ids by which the team and counsel's system both name a record.
 import unicode
 
-pub type RecordId = Text
-  where is_readable(it), "must be 1 to 500 bytes of printable text",
-    fits_in_path(it), "can't have . or .. as a whole part"
+pub type RecordId = Text where is_readable(it), "must be 1 to 500 bytes of printable text"
+
+// An id that a clerk may add. Stored ids aren't held to this, since a row that no longer fit its
+// type would keep the data from opening.
+pub type NewRecordId = RecordId where fits_in_path(it), "can't have . or .. as a whole part"
 
 fn is_readable(id: Str) -> Bool {
   id.size <= 500 and not id.chars.any(is_unreadable) and is_readable_key(key(id))
@@ -17,9 +19,11 @@ pub fn is_readable_key(id_key: Str) -> Bool {
 // U+FFFD is what's left of a letter that was read in the wrong encoding.
 fn is_unreadable(char: Char) -> Bool { char.is_unsafe_to_print() or char == '\u{fffd}' }
 
-// The server refuses such a path, so the record could never be corrected.
+const part_separators = ascii_set(`/\;`)
+
+// The server refuses a path with such a part, so the record could never be corrected.
 fn fits_in_path(id: Str) -> Bool {
-  not id.replace("\\", "/").split('/').any(part => part == "." or part == "..")
+  not id.split_in(part_separators).any(part => part == "." or part == "..")
 }
 
 // Returns the key of this id's rows, in every table. People type and paste ids into both systems,
@@ -39,4 +43,4 @@ expect key("\u{feff}HR\u{200b}-7") == key("HR-7")
 expect key("HR-7") != key("HR-70")
 expect is_readable("HR/2019/box 7") and is_readable("a".repeat(500))
 expect not is_readable(each("", " ", "a\nb", "a\u{0}", "\u{200b}", "a".repeat(501)))
-expect not fits_in_path(each(".", "..", "a/../b", `a\.`))
+expect not fits_in_path(each(".", "..", "a/../b", `a\.`, "a;."))

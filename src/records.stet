@@ -6,7 +6,7 @@ import server/http { Created, Reply, Request, Response, WithSlashes }
 import server/saved_state
 import server/verbs { Verbs }
 import ./paging
-import ./record_ids { RecordId }
+import ./record_ids { NewRecordId }
 import ./roles { Auditor, Clerk }
 import ./state { Record, Title, database }
 import ./unsaved_pull { UnsavedPull }
@@ -25,7 +25,7 @@ fn view(record: Record) -> RecordView {
   RecordView { id: record.id, title: record.title, due: record.due }
 }
 
-data NewRecord is Json { id: RecordId, title: Title = "", due: Date }
+data NewRecord is Json { id: NewRecordId, title: Title = "", due: Date }
 
 fn create(clerk: Clerk, request: Request, new: NewRecord) -> Response {
   database.write(request, clerk.caller, (state, _) => {
