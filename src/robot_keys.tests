@@ -1,5 +1,8 @@
 import server/scenarios { Peers }
-import ./scenes { Counsel, admin, hire, new_key, new_robot, post_record, robot_with, with_server }
+import ./scenes {
+  Counsel, add_record, admin, hire, history, new_key, new_robot, post_record, robot_with,
+  send_report, with_server,
+}
 
 with scenarios, Peers = Counsel {}
 
@@ -37,5 +40,24 @@ test "the robot can't keep the records" {
     robot = new_robot()
     expect post_record(robot, "A", "2027-02-01").status() == 401
     expect robot.get("/records").status() == 401
+  })
+}
+
+test "the key that made a report stays listed, however often the key is changed" {
+  set_time_limit(120s)
+  with_server(() => {
+    (ada, first) = (admin(), new_key())
+    add_record(ada, "A")
+    expect send_report(robot_with(first), "A").status() == 201
+
+    var key = first
+    for _ in 0..120 {
+      expect ada.delete("/robot/keys/{key.text_at("id")}").status() == 204
+      key = ada.post("/robot/keys", `{"label":"spare","password":"ada password"}`)
+    }
+
+    keys = ada.get("/robot/keys")
+    expect keys.int_at("keys.size") == 121
+    expect history(ada)[0].reported_by == "key:{keys.text_at("keys.0.id")}"
   })
 }
