@@ -53,3 +53,4 @@
 - In the CSV, a `'` goes before an id or a title that would run as a formula or be changed as a
   number. A spreadsheet may still show an id such as MAR12 as a date.
 - An admin chooses a new account's first password, and can disable any account but their own.
+- A revoked robot key stays listed for good, since the history names it. There's no limit on keys.

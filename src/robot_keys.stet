@@ -1,6 +1,7 @@
 // The disposal robot's keys. They belong to no account, so revoking one touches nobody's, and one
 // outlasts the admin who made it.
 import json { Json }
+import system
 import server/account { Password }
 import server/api_keys
 import server/http { Request, Response }
@@ -30,6 +31,7 @@ fn create(caller: Admin, request: Request, new: NewKey) -> Response {
     password_grace: 0s,
     (_, _, key) => http.json_of(201, key),
     rights: :team(team),
+    max_keys: system.no_limit,  // At a limit, the library would delete the revoked ones.
     prefix: "robot_",
   )
 }
