@@ -206,6 +206,15 @@ test "nothing is cleared or reported while the clock is far from the last pull" 
   })
 }
 
+test "nor while the clock is just behind the last pull" {
+  with_server(() => {
+    (ada, robot) = (admin(), new_robot())
+    add_record(ada, "B")
+    move_clock(-30s)
+    expect cleared(robot).is_empty() and send_report(robot, "B").status() == 409
+  })
+}
+
 test "a bad pull that can't be saved stops clearances too, for the list and for a report" {
   with_server(() => {
     (ada, robot) = (admin(), new_robot())
