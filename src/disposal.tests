@@ -104,6 +104,35 @@ test "a report is refused unless the record is cleared at that moment" {
   })
 }
 
+table ClockChange | by: Duration {
+  back_a_second   | -1s
+  back_a_little   | -50s
+  back_far        | -10m
+  ahead_a_little  | 50s
+  ahead_far       | 15m
+}
+
+type ClockChanges = List<(ClockChange, Bool)> where it.size <= 6
+
+test "whatever the clock does, a report is accepted only for a record on the list" (
+  changes: ClockChanges,
+) {
+  with_server(() => {
+    (ada, robot) = (admin(), new_robot())
+    add_record(ada, "Twin")
+    for i, (change, waits_for_pull) in changes {
+      add_record(ada, "R{i}")
+      move_clock(change.by)
+      if waits_for_pull { wait_for_pull() }
+
+      // Time passes between the calls, so the list is read on both sides of the report.
+      was_listed = cleared(robot).has("R{i}")
+      is_accepted = send_report(robot, "R{i}").status() == 201
+      if is_accepted { expect was_listed or cleared(robot).has("Twin") }
+    }
+  })
+}
+
 test "not even an admin can report a destruction" {
   with_server(() => {
     ada = admin()
