@@ -124,33 +124,48 @@ type Outcome = accepted(Receipt) | refused(Refusal)
 // This isn't a `database.write`, which would discard the note of a refusal along with its 409. It
 // needs no idempotency key, since a report that's sent again gets `already_destroyed`.
 fn report(robot: SignedIn<Text>, given: Report) -> Created<Receipt> {
-  claim before record_report(_, _, judged, unsaved) {
+  claim before record_report(_, _, judged, unsaved, at) {
     judged == record_ids.key(given.id)
       and any UnsavedPull.ended_at returned seen { seen == unsaved }
+      and any Clock.now returned read_at { read_at == at }
   }
 
   // The robot gets a receipt only once the change has been saved.
   claim if succeeds {
-    any saved_state.Database<State>.change<Outcome>(_, _) returned outcome {
-      outcome is :accepted(receipt) and result == Created(receipt)
+    any saved_state.Database<State>.change<Outcome>(_, _) returned saved {
+      saved is :accepted(receipt) and result == Created(receipt)
     }
   }
 
   key = record_ids.key(given.id)
   unsaved_at = UnsavedPull.ended_at()
-  match database.change(robot, (state, tx) => record_report(edit state, tx, key, unsaved_at)) {
+  outcome = database.change(robot, (state, tx) => {
+    record_report(edit state, tx, key, unsaved_at, Clock.now())
+  })
+
+  match outcome {
     :accepted(receipt) => Created(receipt)
     :refused(reason) => fail error.conflict("That record isn't cleared.", code: "{reason}")
   }
 }
 
 // The record is judged again here, as the list that the robot fetched may be out of date.
-fn record_report(edit state: State, tx: Tx, key: Text, unsaved_at: Moment?) -> Outcome {
+//
+// It has to be cleared both at `now`, which the list goes by, and at `tx.now`, which is saved.
+// Those differ if the clock has just been set back a little, since `tx.now` then stands still.
+fn record_report(
+  edit state: State,
+  tx: Tx,
+  key: Text,
+  unsaved_at: Moment?,
+  now: Moment,
+) -> Outcome {
   // The robot's report is accepted exactly when the record is cleared. The store's rule can't say
   // all of that, as it doesn't know of a pull that wasn't saved.
   claim (succeeds and result is :accepted(_))
     == (roles.is_robot(tx.user_id)
       and (old state).destructions.row(key) is none
+      and is_cleared(old state, key, unsaved_at, now)
       and is_cleared(old state, key, unsaved_at, tx.now))
 
   // It's then in the history, just as the receipt says.
@@ -183,8 +198,10 @@ fn record_report(edit state: State, tx: Tx, key: Text, unsaved_at: Moment?) -> O
 
   record = error.found(state.records.get(key))
   reported_at: Moment = tx.now
-  match state.mirror.with_unsaved_pull(unsaved_at)
-      .verdict(record.due, state.holds.has(key), reported_at) {
+  (mirror, is_held) = (state.mirror.with_unsaved_pull(unsaved_at), state.holds.has(key))
+  var verdict = mirror.verdict(record.due, is_held, now)
+  if verdict is :cleared(_) { verdict = mirror.verdict(record.due, is_held, reported_at) }
+  match verdict {
     :cleared(cleared_by) => {
       state.records.remove(key)
       state.destructions.insert(key, Destruction {
