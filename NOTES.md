@@ -1,6 +1,12 @@
 # Notes
 
 ## Open questions about the spec
+- **Which spellings name the same record?** A hold that we don't match lets its record be destroyed,
+  with no flag. Today a hold misses if it has a no-break space or two spaces for the space in
+  `box 7`, a no-break hyphen or a dash for the hyphen in `HR-7`, full-width letters, or Turkish
+  capitals (`IŞIK` for `Işık`). Text that's pasted from a document often does. We could match those
+  too, but stored ids that then became the same would have to be merged, even in the history. If
+  people type or paste ids into counsel's system, decide this before the robot runs.
 - **What does counsel's system send?** The spec doesn't say, and the team can't change it. We assume
   one JSON document with `taken_at`, `count` and `holds`. The count is how a list that's cut short
   is told from a short list. If the real format differs, only src/upstream.stet has to change.
@@ -9,7 +15,18 @@
   date. A team for whom that matters has to enter the next day.
 - **What if the robot has already destroyed a record when its report is refused?** A hold can arrive
   between the list and the report. The spec says that a reported record was on the list, so the
-  report is refused. We also keep it for the auditors, since the record may really be gone.
+  report is refused. We also keep it for the auditors, since the record may really be gone. But
+  a later hold on it raises no flag, and it shows as `on_hold` as if it were safe. And if a clerk
+  removed it in between, the report gets 404 and nothing is kept. We could flag the first, and keep
+  the second.
+- **Should a snapshot that's refused still raise flags?** Only a stored one does. So if a whole
+  snapshot arrives out of order and names a destroyed record, clearances stop, but the record is
+  flagged only if a newer one names it too. A flag could name a snapshot that has no number.
+- **Should a snapshot that suddenly has no holds be believed?** It is, if its count is 0, and every
+  record that's due is then cleared at once. A large drop could wait for a person to confirm it.
+- **Should every start wait for a good pull?** It doesn't, as the spec keeps the previous snapshot
+  in force through a shutdown. So if the server is restarted before the disk has taken a stop, the
+  previous snapshot clears records until the first pull ends, which may take 30 s.
 - **How old may the snapshot in force be?** The spec sets no age. While counsel's system keeps
   answering with the same snapshot, that one keeps clearing the records that were due before it.
 
@@ -27,7 +44,8 @@
 
 ## Other rules that a user would notice
 - Two ids are the same if they differ only in case, in spaces at either end, in invisible
-  characters, or in how an accent was typed. The robot is given an id as the team spelled it.
+  characters, or in how an accent was typed. Case goes by Unicode's default rules, and a space of
+  any kind inside an id counts. The robot is given an id as the team spelled it.
 - An id is 1 to 500 bytes of printable text, with no `.` or `..` as a whole part between slashes or
   semicolons. A title is up to 1,000 bytes. A destroyed record's id can't be used again.
 - Any bad pull stops clearances until a good one, even through a restart. The stored snapshot coming
@@ -36,20 +54,18 @@
   that's dated over 5 minutes ahead of our clock, one with a blank or unreadable id, and one of over
   a million holds or 16 MiB. A pull may take 30 s, and follows no redirect.
 - A pull that can't be saved, as on a full disk or when it doesn't fit in memory, stops clearances.
-  The server tries each second to save that stop. If it's restarted before the disk has taken it,
-  the previous snapshot is in force until the first pull ends. A report that was already waiting
-  its turn when the save failed is still judged by the previous snapshot.
+  The server tries each second to save that stop. A report that was already waiting its turn when
+  the save failed is still judged by the previous snapshot.
 - Clearances also stop when no pull has gone well for 15 minutes, as after the service has been
   down, or while our clock is behind the last pull.
 - Our own clock has to agree: a snapshot clears a record only if it was also stored after the due
   date.
-- A snapshot with no holds is believed, if its count is 0.
 - A flag names the first snapshot that held the record. The first refused report of a record is kept
   for each reason. A report of an unknown id gets 404, and isn't kept.
 - Only the newest snapshot's holds are kept. The history has each clearing snapshot's number and
   date.
-- The CSV is sent as it's read. It has every destruction and flag from before the download began, and
-  may have later ones. A download that's cut off, as by a shutdown, ends as a broken transfer.
+- The CSV is sent as it's read. It has every destruction and flag from before the download began,
+  and may have later ones. A download that's cut off, as by a shutdown, ends as a broken transfer.
 - In the CSV, a `'` goes before an id or a title that would run as a formula or be changed as a
   number. A spreadsheet may still show an id such as MAR12 as a date.
 - An admin chooses a new account's first password, and can disable any account but their own.

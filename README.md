@@ -61,7 +61,8 @@ its own two routes.
 
 Lists of records, flags and reports come in pages. Pass `limit` (up to 1,000), and a reply's `next`
 as `from`. A hold can arrive after the robot has fetched the list, so it should fetch a few records
-at a time, and report each at once.
+at a time, and report each at once. If a report gets a 5xx or no answer, as when the disk is full,
+it should destroy nothing more, and send that report again.
 
 ## What's proved
 A record is *cleared* if the stored snapshot doesn't name it and was both taken and stored after its
@@ -76,11 +77,13 @@ has been noted since as failing to save.
   paging then reaches each one is only tested.
 
 **Reports**
-- The robot's report is accepted exactly when its record is cleared. The record is then in the
-  history as the receipt says, with the snapshot that was in force. A refused report of a waiting
-  record destroys nothing, and the first for each reason is kept.
+- The robot's report is accepted exactly when its record is cleared, both by the clock and at the
+  time that's saved with it. Those differ only just after the clock is set back. The record is then
+  in the history as the receipt says, with the snapshot that was in force. A refused report of a
+  waiting record destroys nothing, and the first for each reason is kept.
 - No route, even one that's added later, saves a destruction that the saved snapshot and pull don't
-  allow. The stop after a pull that couldn't be saved is proved only for today's route.
+  allow. A stop that hasn't been saved yet, and one for a clock that was just set back, are proved
+  only for today's route.
 - Only a caller whose id is an API key's can save a report, accepted or refused, and it's saved
   under that id. That only a live robot key gets such an id is only tested.
 
@@ -112,10 +115,13 @@ change too.
 
 ## What's only tested
 - Which spellings of an id have the same key, which ids are readable, and which bodies are garbage.
-- That pulls keep coming, that one which can't be saved is noted, and the settings' ranges.
+- That pulls keep coming, that one which can't be saved is noted and its stop outlasts a restart,
+  and the settings' ranges.
+- That any record which a clerk can add can be reached by its path.
 - Shutdowns, crashes, power cuts and a failing disk, in the middle of a pull or a report. The
   thorough run tries each single fault there, but few combinations.
 - Who may use which route, including a revoked key and a disabled account, and that no token, key or
   password is shown, logged or saved.
 - The CSV, the auditors' lists and a record's `status`.
-- The whole server against a plain model, and the built one with a million holds.
+- The whole server against a plain model, and the built one with a million holds, and with a
+  snapshot or a history that's large for its memory.
