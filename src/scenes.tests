@@ -108,3 +108,7 @@ pub fn post_record(client: TestClient, id: Str, due: Str) -> Reply {
 pub fn add_record(client: TestClient, id: Str, due: Str = "2027-02-01") {
   expect post_record(client, id, due).status() == 201
 }
+
+pub fn status(client: TestClient, id: Str) -> Text {
+  client.get("/records/{id.percent_encode()}").text_at("status")
+}
