@@ -1,7 +1,9 @@
 // Which records a hold names, when counsel and the team spell an id differently.
+import sim
 import server/scenarios { Peers }
 import ./scenes {
-  Counsel, add_record, admin, cleared, new_robot, send_report, status, wait_for_pull, with_server,
+  Counsel, add_record, admin, cleared, history, new_robot, post_record, send_report, status,
+  wait_for_pull, with_server,
 }
 
 with scenarios, Peers = Counsel { taken_at: "2026-12-01T09:00:00Z" }
@@ -64,5 +66,112 @@ test "ids with the same words stay separate, and one hold names them all" {
     expect flags.int_at("flags.size") == 1 and flags.text_at("flags.0.id") == "Box 5"
     expect flags.int_at("flags.0.cleared_by.number") == 1
     expect flags.int_at("flags.0.named_by.number") == 2
+  })
+}
+
+type Letter = i | e | accented_e | k | seven | sigma | ka
+
+// Some ways to write each letter or digit.
+fn Letter.forms(self) -> List<Text> {
+  match self {
+    :i => ["i", "I", "ı", "İ", "I\u{307}", "Ｉ", "Ｉ\u{307}", "\u{2160}", "\u{1d6a4}"]
+    :e => ["e", "E", "ｅ", "\u{2130}", "e\u{200b}", "\u{ad}E"]
+    :accented_e => ["é", "É", "e\u{301}", "Ｅ\u{301}", "e\u{200d}\u{301}"]
+    :k => ["k", "K", "\u{212a}", "ⓚ", "\u{1d40a}"]
+    :seven => ["7", "７", "⁷", "⑦"]
+    :sigma => ["σ", "ς", "Σ", "\u{3f2}"]
+    :ka => ["カ", "ｶ", "㋕"]
+  }
+}
+
+// An accent that has no letter, as when ´ is typed for an apostrophe, is a gap too.
+const gaps: List<Text> = [
+  " ",
+  "  ",
+  "\u{a0}",
+  "\u{3000}",
+  "-",
+  "\u{2011}",
+  "\u{2013}",
+  "\u{2212}",
+  "－",
+  " - ",
+  "_",
+  "/",
+  "'",
+  "\u{2019}",
+  "´",
+  "#",
+  "…",
+  "≠",
+  "📦",
+]
+
+type Word = List<Letter> where 1 <= it.size <= 3
+type Words = List<Word> where 1 <= it.size <= 3
+
+// Returns one of the many ids that have these words.
+fn spell(words: [Word]) -> Text {
+  var id = ""
+  for at, word in words {
+    if at > 0 or Sim.below(3) == 1 { id.add(sim.one_of(gaps)) }
+    for letter in word { id.add(sim.one_of(letter.forms())) }
+  }
+
+  if Sim.below(3) == 1 { id.add(sim.one_of(gaps)) }
+  id
+}
+
+// Returns these words, and others that are much like them.
+fn near(words: Words) -> List<List<Word>> {
+  first: List<Word> = [words[0]]
+  others: List<Word> = copy words[1..]
+  extra: List<Word> = [[sim.one_of(Letter.all)]]
+  [words, words.reversed(), first, extra + others, first + others + extra, split_up(words)]
+}
+
+fn split_up(words: Words) -> List<Word> {
+  var letters = List<Word>()
+  for word in words {
+    for letter in word { letters.push([letter]) }
+  }
+
+  letters
+}
+
+test "however they're spelled, a hold names just the records that have its words" (held: Words) {
+  set_time_limit(120s)
+  with_server(() => {
+    (ada, robot) = (admin(), new_robot())
+
+    // Some are destroyed before the hold arrives, and the others are still waiting.
+    var waiting = List<(Text, Bool)>(), to_flag = List<Text>()
+    for is_destroyed in [true, false] {
+      for words in near(held) {
+        id = spell(words)
+        added = post_record(ada, id, due)
+        if added.status() == 409 { continue }  // That very id has been drawn already.
+        expect added.status() == 201
+        if is_destroyed {
+          expect send_report(robot, id).status() == 201
+          if words == held { to_flag.push(id) }
+        } else {
+          waiting.push((id, words == held))
+        }
+      }
+    }
+
+    pull_second_snapshot([spell(held)])
+    flagged = history(ada).filter(row => row.flagged_by_snapshot == 2)
+    flags = ada.get("/flags")
+    flagged_ids = List.filled_by(flagged.size, at => flags.text_at("flags.{at}.id"))
+    expect flags.int_at("flags.size") == flagged.size and flagged_ids.sorted() == to_flag.sorted()
+
+    listed = cleared(robot)
+    for (id, is_held) in waiting {
+      expect listed.has(id) == not is_held
+      expect status(ada, id) == if is_held { "on_hold" } else { "cleared" }
+      expect send_report(robot, id).status() == if is_held { 409 } else { 201 }
+    }
   })
 }
