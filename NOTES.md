@@ -1,12 +1,6 @@
 # Notes
 
 ## Open questions about the spec
-- **Which spellings name the same record?** A hold that we don't match lets its record be destroyed,
-  with no flag. Today a hold misses if it has a no-break space or two spaces for the space in
-  `box 7`, a no-break hyphen or a dash for the hyphen in `HR-7`, full-width letters, or Turkish
-  capitals (`IŞIK` for `Işık`). Text that's pasted from a document often does. We could match those
-  too, but stored ids that then became the same would have to be merged, even in the history. If
-  people type or paste ids into counsel's system, decide this before the robot runs.
 - **What does counsel's system send?** The spec doesn't say, and the team can't change it. We assume
   one JSON document with `taken_at`, `count` and `holds`. The count is how a list that's cut short
   is told from a short list. If the real format differs, only src/upstream.stet has to change.
@@ -32,7 +26,8 @@
 
 ## Rules that must always hold
 1. A record is cleared only if the newest stored snapshot was taken strictly after its due date and
-   doesn't name it.
+   doesn't name it. A hold names every id that has the same words in the same order, and no record
+   that's so named is listed or has its report accepted.
 2. While counsel's system is down or answers with garbage, nothing is cleared.
 3. A snapshot that's older than the stored one, or incomplete, never replaces it. A shutdown in the
    middle of a pull leaves the previous one in force.
@@ -46,6 +41,8 @@
 - Two ids are the same if they differ only in case, in spaces at either end, in invisible
   characters, or in how an accent was typed. Case goes by Unicode's default rules, and a space of
   any kind inside an id counts. The robot is given an id as the team spelled it.
+- In a hold's words, a letter or a digit is what Unicode calls one. An accent with no letter before
+  it, such as `´`, stands between words. A dot above an `i` never counts.
 - An id is 1 to 500 bytes of printable text, with no `.` or `..` as a whole part between slashes or
   semicolons. A title is up to 1,000 bytes. A destroyed record's id can't be used again.
 - Any bad pull stops clearances until a good one, even through a restart. The stored snapshot coming

@@ -64,6 +64,18 @@ as `from`. A hold can arrive after the robot has fetched the list, so it should 
 at a time, and report each at once. If a report gets a 5xx or no answer, as when the disk is full,
 it should destroy nothing more, and send that report again.
 
+## What a hold names
+**A hold names every record whose id has the same words in the same order.** So a hold on `HR–7`
+protects `HR-7`, `hr 7` and `(HR/7)`, though those are three separate records.
+- A word is an unbroken run of letters and digits, with their accents. Whatever stands between
+  words, or at either end, doesn't count.
+- Case, invisible characters and how an accent was typed don't count either. Unicode's compatibility
+  forms, such as full-width letters, equal their plain forms. `i`, `I`, `ı` and `İ` are one letter.
+- An id with no word, such as `---`, is only named by a hold on that same id.
+
+**Other spellings still miss.** `HR7`, `HR-07` and look-alike letters of another alphabet don't name
+`HR-7`, so that record would be cleared and never flagged.
+
 ## What's proved
 A record is *cleared* if the stored snapshot doesn't name it and was both taken and stored after its
 due date, that date has ended, the last saved pull went well within the past 15 minutes, and no pull

@@ -22,7 +22,7 @@ pub fn add_routes(edit router: http.Router<Text>) {
 spec fn is_cleared(state: State, key: Text, unsaved_at: Moment?, now: Moment) -> Bool {
   unsaved_at is none
     and state.records.row(key) is some(record)
-    and state.mirror.clears(record.due, state.holds.row(key) is not none, now)
+    and state.mirror.clears(record.due, state.is_named(key), now)
 }
 
 data ClearedRecord is Json { id: Text, title: Text, due: Date }
@@ -112,7 +112,7 @@ fn listing(state: State, key: Text, record: Record, now: Moment) -> ClearedRecor
     (result is not none) == is_cleared(state, key, none, now)
   }
 
-  :cleared(_) = state.mirror.verdict(record.due, state.holds.has(key), now) else return none
+  :cleared(_) = state.mirror.verdict(record.due, state.is_held(key), now) else return none
   ClearedRecord { id: record.id, title: record.title, due: record.due }
 }
 
@@ -198,7 +198,7 @@ fn record_report(
 
   record = error.found(state.records.get(key))
   reported_at: Moment = tx.now
-  (mirror, is_held) = (state.mirror.with_unsaved_pull(unsaved_at), state.holds.has(key))
+  (mirror, is_held) = (state.mirror.with_unsaved_pull(unsaved_at), state.is_held(key))
   var verdict = mirror.verdict(record.due, is_held, now)
   if verdict is :cleared(_) { verdict = mirror.verdict(record.due, is_held, reported_at) }
   match verdict {

@@ -91,7 +91,8 @@ fn offer(edit state: State, list: HoldList, now: Moment) -> Fault? {
   }
 
   state.mirror.snapshot = snapshot
-  replace_holds(edit state, list, snapshot)
+  replace_holds(edit state, list)
+  raise_flags(edit state, list, snapshot)
   none
 }
 
@@ -101,7 +102,7 @@ fn has_same_holds(state: State, list: HoldList) -> Bool {
 }
 
 // Only the differences are written, since most snapshots are much like the one before.
-fn replace_holds(edit state: State, list: HoldList, snapshot: Snapshot) {
+fn replace_holds(edit state: State, list: HoldList) {
   claim every key: Text { (state.holds.row(key) is not none) == list.keys.has(key) }
 
   stored_keys = state.holds.all().keys()
@@ -116,13 +117,16 @@ fn replace_holds(edit state: State, list: HoldList, snapshot: Snapshot) {
   }
 
   for key in list.keys {
-    if not state.holds.has(key) { add_hold(edit state, key, snapshot) }
+    if not state.holds.has(key) { state.holds.insert(key, Hold {}) }
   }
 }
 
-fn add_hold(edit state: State, key: Text, snapshot: Snapshot) {
-  state.holds.insert(key, Hold {})
-  if state.destructions.has(key) and not state.flags.has(key) {
-    state.flags.insert(key, Flag { named_by: snapshot })
+// It goes through all the holds, and not just the new ones, since data from an earlier build may
+// lack a flag that's now owed.
+fn raise_flags(edit state: State, list: HoldList, snapshot: Snapshot) {
+  for hold in list.keys {
+    for key in state.destroyed_named_by(hold) {
+      if not state.flags.has(key) { state.flags.insert(key, Flag { named_by: snapshot }) }
+    }
   }
 }

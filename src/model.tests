@@ -12,7 +12,13 @@ import ./scenes {
 
 with scenarios, Peers = Counsel {}
 
-type Name = a | b | c
+// Counsel spells each name in a way that has the same words.
+table Name | as_held: Text {
+  a        | "A"
+  b        | "Ｂ"
+  c        | "\u{2018}c\u{2019}"
+}
+
 type DaysAgo = Int where -1 <= it <= 2
 type Stop = shutdown | crash | power_cut
 
@@ -88,7 +94,7 @@ fn moment(taken: Duration) -> Text { "{first_day.start_of_day() + taken}" }
 fn publish(edit model: Model, taken: Duration, held: Set<Name>) {
   model.published = Published { taken, held }
   Peers.set_taken_at(moment(taken))
-  Peers.set_holds(held.map(name => name.name.upper_ascii()))
+  Peers.set_holds(held.map(name => name.as_held))
   set_peer("counsel", :ok)
 }
 

@@ -26,8 +26,8 @@ fn fits_in_path(id: Str) -> Bool {
   not id.split_in(part_separators).any(part => part == "." or part == "..")
 }
 
-// Returns the key of this id's rows, in every table. People type and paste ids into both systems,
-// so a hold on "hr-7 " has to protect "HR-7", even if it has an invisible character too.
+// Returns the key of this id's rows, in every table. Two ids with one key are the same id. People
+// type and paste them, so that goes for "hr-7 " and "HR-7", even with an invisible character.
 pub fn key(id: Str) -> Text {
   var visible = ""
   for char in id.chars {
@@ -35,6 +35,38 @@ pub fn key(id: Str) -> Text {
   }
 
   unicode.name_key(visible)
+}
+
+// A hold names every id that has the same wording, which is its words in their order. An id with no
+// word is only named by itself. This starts from the key, since that's all that's stored of a hold.
+pub fn wording(id_key: Str) -> Text {
+  var words = "", last_letter: Char? = none  // It's none between words.
+  for char in plain_form(id_key).chars {
+    if unicode.is_letter(char) or unicode.is_digit(char) {
+      if last_letter is none and not words.is_empty() { words.push('-') }
+      letter = if char == 'ı' { 'i' } else { char }
+      words.push_char(letter)
+      last_letter = letter
+    } else if last_letter is not none and is_accent(char) {
+      // İ has become an i with a dot above.
+      if not (last_letter == 'i' and char == '\u{307}') { words.push_char(char) }
+    } else {
+      last_letter = none
+    }
+  }
+
+  if words.is_empty() { copy id_key } else { words }
+}
+
+// Spells out compatibility forms, and parts each accent from its letter. A form may stand for a
+// capital, as ™ does, so the case is folded again.
+fn plain_form(id_key: Str) -> Text {
+  if id_key.bytes.is_ascii() { return id_key }
+  unicode.nfkd(unicode.fold_full(unicode.nfkd(id_key)))
+}
+
+fn is_accent(char: Char) -> Bool {
+  unicode.category(char) is :nonspacing_mark | :spacing_mark | :enclosing_mark
 }
 
 expect key(" hr-7\u{a0}") == key("HR-7")

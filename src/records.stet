@@ -68,7 +68,7 @@ fn show(_: Auditor, id: WithSlashes) -> RecordStatus {
 
   record = error.found(state.records.get(key))
   mirror = state.mirror.with_unsaved_pull(unsaved_at)
-  match mirror.verdict(record.due, state.holds.has(key), Clock.now()) {
+  match mirror.verdict(record.due, state.is_held(key), Clock.now()) {
     :cleared(_) => with_status(record, "cleared")
     :refused(reason) => with_status(record, reason.name)
   }

@@ -69,6 +69,29 @@ test "ids with the same words stay separate, and one hold names them all" {
   })
 }
 
+test "the longest ids are stored and told apart, though their words take eleven times the room" {
+  long = "\u{fdfa}".repeat(166)
+  with_server(() => {
+    (ada, robot) = (admin(), new_robot())
+    for end in [" a", "-a", " b", "-b"] { add_record(ada, long + end, due) }
+    for end in [" a", " b"] { expect send_report(robot, long + end).status() == 201 }
+
+    pull_second_snapshot([long + "\u{a0}a", "\u{fdfa}".repeat(666)])
+    expect cleared(robot) == [long + "-b"]
+    expect history(ada).map(row => row.flagged_by_snapshot) == [some(2), none]
+  })
+}
+
+test "a snapshot with the stored one's date is contradictory if it respells a hold" {
+  Peers.set_holds(["HR-7", "HR 7"])
+  with_server(() => {
+    expect admin().get("/mirror").int_at("snapshot.hold_count") == 2
+    Peers.set_holds(["HR-7", "HR/7"])
+    wait_for_pull()
+    expect admin().get("/mirror").text_at("last_pull.fault") == "contradictory"
+  })
+}
+
 type Letter = i | e | accented_e | k | seven | sigma | ka
 
 // Some ways to write each letter or digit.

@@ -18,8 +18,23 @@ pub RecordIndexes is store.Indexes<Text, Record> {
   fn add_keys(edit self, _key: Text, record: Record) { @due_from.add(record.due.start_of_day()) }
 }
 
-// The stored snapshot names this id. It needn't be one of our records.
+// A wording can be too long for an index, as one character may stand for a whole phrase. So the
+// indexes have just its start, and a row that's found by that is checked.
+fn index_key(wording: Str) -> Text { wording.first_bytes(2_000) }
+
+// The stored snapshot has this id. It needn't be one of our records, and it may name several.
 pub data Hold {}
+
+// Most keys, such as "hr-7", are their own wording, and the table finds those by itself. Indexing
+// them too would make a large snapshot take twice as long to store.
+pub data HoldIndexes { wording: store.Index<Text> }
+
+pub HoldIndexes is store.Indexes<Text, Hold> {
+  fn add_keys(edit self, key: Text, _hold: Hold) {
+    wording = record_ids.wording(key)
+    if wording != key { @wording.add(index_key(wording)) }
+  }
+}
 
 // A record that has been destroyed, as it was then. `reported_by` is the robot's id as a caller.
 // The snapshot is copied here, since the mirror only keeps the newest.
@@ -30,10 +45,13 @@ pub data Destruction {
   cleared_by: Snapshot,
 }
 
-pub data DestructionIndexes { reported_at: store.Index<Moment> }
+pub data DestructionIndexes { reported_at: store.Index<Moment>, wording: store.Index<Text> }
 
 pub DestructionIndexes is store.Indexes<Text, Destruction> {
-  fn add_keys(edit self, _key: Text, row: Destruction) { @reported_at.add(row.reported_at) }
+  fn add_keys(edit self, key: Text, row: Destruction) {
+    @reported_at.add(row.reported_at)
+    @wording.add(index_key(record_ids.wording(key)))
+  }
 }
 
 // A destroyed record turned out to be held. `named_by` is the first snapshot that said so.
@@ -47,7 +65,7 @@ pub data RefusedReport { record: Record, reported_at: Moment, reported_by: Text,
 pub type State {
   pub records: store.Table<Text, Record, store.InMemory, RecordIndexes> = store.Table(),
   pub mirror: Mirror = Mirror {},
-  pub holds: store.Table<Text, Hold> = store.Table(),
+  pub holds: store.Table<Text, Hold, store.InMemory, HoldIndexes> = store.Table(),
   pub destructions: store.Table<Text, Destruction, store.InMemory, DestructionIndexes> =
     store.Table(),
   pub flags: store.Table<Text, Flag> = store.Table(),
@@ -108,7 +126,7 @@ pub State is saved_state.Stored {
 
     was_cleared = destructions.all_changes(before.destructions, (key, _, row) => {
       destruction = row else return true
-      verdict = before.mirror.verdict(destruction.record.due, before.holds.has(key), tx.now)
+      verdict = before.mirror.verdict(destruction.record.due, before.is_held(key), tx.now)
       before.records.get(key) == some(destruction.record)
         and verdict == :cleared(destruction.cleared_by)
         and destruction.reported_at == tx.now
@@ -140,8 +158,9 @@ pub State is saved_state.Stored {
     proved require kept_by_robot
 
     // A record can come to be both held and destroyed by a change to either table.
-    is_flagged = holds.all_changes(before.holds, (key, _, _) => not after.lacks_flag(key))
-      and destructions.all_changes(before.destructions, (key, _, _) => not after.lacks_flag(key))
+    is_flagged = holds.all_changes(before.holds, (hold, _, row) => {
+      row is none or after.destroyed_named_by(hold).all(key => flags.has(key))
+    }) and destructions.all_changes(before.destructions, (key, _, _) => not after.lacks_flag(key))
 
     kept_flagged = tx.keeps_rule("a destroyed record that's held is flagged", is_flagged)
     proved require kept_flagged
@@ -151,7 +170,7 @@ pub State is saved_state.Stored {
     proved require kept_flags
 
     has_cause =
-      flags.all_changes(before.flags, (key, _, _) => holds.has(key) and destructions.has(key))
+      flags.all_changes(before.flags, (key, _, _) => after.is_held(key) and destructions.has(key))
     kept_has_cause = tx.keeps_rule("only a destroyed record that's held is flagged", has_cause)
     proved require kept_has_cause
 
@@ -184,7 +203,7 @@ pub spec fn State.is_valid(self) -> Bool {
     and every key: Text {
       if @destructions.row(key) is some(destruction) {
         key == record_ids.key(destruction.record.id)
-          and (@holds.row(key) is none or @flags.row(key) is not none)
+          and (not @is_named(key) or @flags.row(key) is not none)
       } else {
         @flags.row(key) is none
       }
@@ -210,6 +229,32 @@ spec fn State.is_history_in_order(self) -> Bool {
 
 pub proof fn new_state_is_valid() { claim State {}.is_valid() }
 
+// Whether the stored snapshot names this id, for claims.
+pub spec fn State.is_named(self, key: Text) -> Bool {
+  any hold: Text {
+    @holds.row(hold) is not none and record_ids.wording(hold) == record_ids.wording(key)
+  }
+}
+
+pub fn State.is_held(self, key: Text) -> Bool {
+  claim result == @is_named(key)
+
+  wording = record_ids.wording(key)
+  if @holds.has(wording) and record_ids.wording(wording) == wording { return true }
+  for hold in @holds.all_with_key(it => it.wording, index_key(wording)) {
+    if record_ids.wording(hold.key()) == wording { return true }
+  }
+
+  false
+}
+
+// Returns the keys of the destroyed records that a hold on this id names.
+pub fn State.destroyed_named_by(self, hold: Text) -> List<Text> {
+  wording = record_ids.wording(hold)
+  found = @destructions.all_with_key(it => it.wording, index_key(wording)).keys()
+  found.filter(key => record_ids.wording(key) == wording)
+}
+
 fn State.lacks_flag(self, key: Text) -> Bool {
-  @holds.has(key) and @destructions.has(key) and not @flags.has(key)
+  @is_held(key) and @destructions.has(key) and not @flags.has(key)
 }

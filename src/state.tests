@@ -39,7 +39,7 @@ const snapshot = Snapshot {
   hold_count: 1,
 }
 
-// Record A is due, and B is held.
+// Record A is due, and B and (B) are held.
 fn mirrored() -> State {
   var state = State {
     mirror: Mirror { snapshot, last_pull: clearance.Pull { ended_at: snapshot.stored_at } },
@@ -47,6 +47,7 @@ fn mirrored() -> State {
 
   state.records.put("a", record)
   state.records.put("b", Record { ..record, id: "B" })
+  state.records.put("(b)", Record { ..record, id: "(B)" })
   state.holds.put("b", Hold {})
   state
 }
@@ -113,6 +114,7 @@ test "a record was cleared when it was reported" {
   expect broken_rule(mirrored(), robot(), state => destroy(edit state, destruction)) == ""
   for wrong in [
     Destruction { ..destruction, record: Record { ..record, id: "B" } },
+    Destruction { ..destruction, record: Record { ..record, id: "(B)" } },
     Destruction { ..destruction, record: Record { ..record, id: "unknown" } },
     Destruction { ..destruction, record: Record { ..record, due: record.due.with_day(2) } },
     Destruction { ..destruction, cleared_by: Snapshot { ..snapshot, number: 2 } },
@@ -170,7 +172,7 @@ test "only the robot reports, and in its own name" {
 
 fn hold_destroyed(edit state: State) {
   move_snapshot(edit state, 1ms)
-  state.holds.put("a", Hold {})
+  state.holds.put(each("a", "#a"), Hold {})
 }
 
 fn flag(edit state: State, key: Text) {

@@ -89,7 +89,9 @@ fn check_document(document: Document) -> Answer {
   if document.holds.size > document.count { return :unusable(:garbage) }
 
   // There's no telling which record an unreadable hold is on.
-  keys = document.holds.map(id => record_ids.key(id))
+  var keys = document.holds.map(id => record_ids.key(id))
   if not keys.all(key => record_ids.is_readable_key(key)) { return :unusable(:garbage) }
+
+  keys.sort()  // The store takes them twice as fast in order.
   :whole(HoldList { taken_at: document.taken_at, keys: Set.of(keys) })
 }

@@ -40,8 +40,8 @@ class Counsel(http.server.BaseHTTPRequestHandler):
         pass
 
 
-def publish(holds):
-    taken_at = datetime.now(timezone.utc).isoformat()
+def publish(holds, taken_at=None):
+    taken_at = taken_at or datetime.now(timezone.utc).isoformat()
     snapshot = {"taken_at": taken_at, "count": len(holds), "holds": holds}
     Counsel.body = json.dumps(snapshot, separators=(",", ":")).encode()
 

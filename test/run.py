@@ -14,7 +14,7 @@ RECORDS = int(os.environ.get("RECORDS", 2_000))
 
 def padded(holds, prefix):
     """Returns the longest list that's allowed, which nearly fills the largest answer."""
-    return holds + [f"{prefix}-{n:011}" for n in range(MAX_HOLDS - len(holds))]
+    return holds + [f"{prefix}{n:011}" for n in range(MAX_HOLDS - len(holds))]
 
 
 start_counsel()
@@ -36,7 +36,7 @@ try:
     # A shutdown halfway through a snapshot leaves the previous one in force.
     Counsel.stalls = True
     assert Counsel.has_stalled.wait(30)
-    publish(padded(ids, "A"))
+    publish(padded(ids, "A "))
     server.terminate()
     assert server.wait(20) == 0, "the server didn't stop cleanly"
     server = start()
@@ -49,7 +49,7 @@ try:
     wait_for_mirror(ada, "the largest snapshot", in_force(2))
     assert cleared(robot) == []
 
-    publish(padded([], "B"))
+    publish(padded([], "B-"))
     wait_for_mirror(ada, "replacing all of it", in_force(3))
     server.kill()
     server.wait()
@@ -60,7 +60,7 @@ try:
     assert sorted(row["record"] for row in rows) == free[1:]
     assert all((row["snapshot"], row["flagged_by_snapshot"]) == ("1", "2") for row in rows)
 
-    publish(padded([], "B") + ["one more"])
+    publish(padded([], "B-") + ["one more"])
     wait_for_mirror(ada, "one hold too many", lambda m: m["last_pull"].get("fault") == "too_large")
     assert cleared(robot) == []
 finally:

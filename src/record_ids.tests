@@ -1,0 +1,31 @@
+fn names(hold: Str, id: Str) -> Bool { wording(key(hold)) == wording(key(id)) }
+
+test "an id with no word is only named by itself" {
+  expect names(" --- ", "-\u{200b}--")
+  expect not names("---", each("--", "***", "－－－", "- - -", "(---)"))
+}
+
+test "an accent belongs to its word, but the dot of an İ doesn't count" {
+  expect not names("HE-7", "HÉ-7") and not names("é-e", "ée") and not names("z", "ż")
+  expect not names("कि", "का") and not names("ｶﾞ", "カ") and names("ｶﾞ", "ガ")
+  expect names("İ\u{323}", "ị") and names("ı\u{301}", "Í") and not names("í", "i")
+}
+
+test "a look-alike letter of another alphabet is another letter" {
+  expect not names("\u{41d}R-7", "HR-7")
+}
+
+test "every character names what its other cases and its compatibility form do" {
+  set_time_limit(120s)
+  for code in 0..0x30000 {
+    char = Char.of(u32(code)) else continue
+    if not unicode.is_printable(char) { continue }
+
+    id = "i{char}7"
+    for other in [unicode.nfkc(id), unicode.nfkd(id), unicode.upper(id), unicode.lower(id)] {
+      expect names(other, id)
+    }
+
+    if unicode.is_punctuation_or_symbol(char) and unicode.nfkc(id) == id { expect names("i 7", id) }
+  }
+}

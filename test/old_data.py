@@ -1,0 +1,43 @@
+#!/usr/bin/env python3
+"""Starts on data from the last build that matched a hold by its id alone.
+
+That build wrote old_data/. It stored the records HR-7, HR-8 and HR-9, and the first snapshot below.
+It accepted a report of HR-8, and refused one of HR-9.
+"""
+import os
+import shutil
+from pathlib import Path
+
+from harness import (
+    Counsel, call, cleared, in_force, publish, sign_in, start, start_counsel, wait_for_mirror,
+)
+
+HOLDS = ["HR\u20117", "HR\u20118", "HR-9"]
+
+os.mkdir("data", 0o700)
+for file in (Path(__file__).parent / "old_data").iterdir():
+    shutil.copy(file, "data")
+
+start_counsel()
+publish(HOLDS, "2026-12-01T09:00:00Z")
+Counsel.stalls = True
+server = start()
+try:
+    ada, robot = sign_in()
+    assert call(ada, "GET", "/records/HR-7")["status"] == "on_hold"
+    last_pull = call(ada, "GET", "/mirror")["last_pull"]
+
+    server.kill()
+    server.wait()
+    Counsel.stalls = False
+    server = start()
+    wait_for_mirror(ada, "the same snapshot", lambda m: m["last_pull"] != last_pull)
+    assert in_force(1)(call(ada, "GET", "/mirror")) and cleared(robot) == []
+
+    publish(HOLDS, "2026-12-02T09:00:00Z")
+    wait_for_mirror(ada, "a newer one", in_force(2))
+    [flag] = call(ada, "GET", "/flags")["flags"]
+    assert (flag["id"], flag["cleared_by"]["number"], flag["named_by"]["number"]) == ("HR-8", 1, 2)
+finally:
+    server.kill()
+    server.wait()

@@ -1,0 +1,2 @@
+
+2507993282 6348 15 2 4363

@@ -1,0 +1,2 @@
+M±j“ßC¦Ë’¼31Ãç_Öa£Ž6‚oÐ¾ÐÕ]#
+4T`
