@@ -1,7 +1,7 @@
-import server/scenarios { Peers, TestClient, checkpoint, power_loss, start }
+import server/scenarios { Peers, TestClient, checkpoint, power_loss, set_peer, start }
 import ./scenes {
   Counsel, HistoryRow, add_record, admin, hire, history, new_key, new_robot, robot_with,
-  send_report, wait_for_pull, with_server,
+  send_report, status, wait_for_pull, with_server,
 }
 
 with scenarios, Peers = Counsel {}
@@ -134,6 +134,69 @@ test "the first refusal is kept for each reason, and none for an unknown id" {
     wait_for_pull()
     expect send_report(robot_with(key), "A").status() == 409
     expect on_each_page(ada, "/refused-reports", "reports.0.reason") == ["not_due", "on_hold"]
+  })
+}
+
+test "a record whose report was refused is flagged by a later hold, and stays so" {
+  with_server(() => {
+    (ada, robot) = (admin(), new_robot())
+    add_record(ada, "HR-8")
+    set_peer("counsel", :status(503))
+    wait_for_pull()
+    expect send_report(robot, "HR-8").text_at("error") == "stopped"
+    expect ada.get("/flags").int_at("flags.size") == 0
+
+    set_peer("counsel", :ok)
+    Peers.set_holds(["hr 8"])
+    wait_for_pull()
+    flags = ada.get("/flags")
+    expect flags.int_at("flags.size") == 1 and flags.text_at("flags.0.id") == "HR-8"
+    expect flags.json_at("flags.0.cleared_by") == "null"
+    expect flags.text_at("flags.0.reported_at")
+      == ada.get("/refused-reports").text_at("reports.0.reported_at")
+    expect flags.int_at("flags.0.named_by.number") == 2
+    expect status(ada, "HR-8") == "on_hold" and history(ada).is_empty()
+
+    expect ada.delete("/records/HR-8").status() == 204
+    power_loss()
+    start([])
+    expect ada.get("/flags").body == flags.body
+  })
+}
+
+test "a report of a record that a clerk has removed is kept, and flagged by a later hold" {
+  with_server(() => {
+    (ada, robot) = (admin(), new_robot())
+    add_record(ada, "HR-9")
+    expect ada.delete("/records/HR-9").status() == 204
+    for id in ["HR-9", "hr-9", ""] { expect send_report(robot, id).status() == 404 }
+    refused = ada.get("/refused-reports")
+    expect refused.int_at("reports.size") == 1 and refused.text_at("reports.0.id") == "HR-9"
+    expect refused.text_at("reports.0.reason") == "unknown"
+
+    Peers.set_holds(["HR-9"])
+    wait_for_pull()
+    flags = ada.get("/flags")
+    expect flags.int_at("flags.size") == 1 and flags.text_at("flags.0.id") == "HR-9"
+    expect flags.json_at("flags.0.cleared_by") == "null"
+  })
+}
+
+test "a report of a held record is flagged at once, and a later one can still be accepted" {
+  Peers.set_holds(["HR-10", "HR-11"])
+  with_server(() => {
+    (ada, robot) = (admin(), new_robot())
+    for id in ["HR-10", "HR-11"] { add_record(ada, id) }
+    expect send_report(robot, "HR-10").text_at("error") == "on_hold"
+    flags = ada.get("/flags")
+    expect flags.int_at("flags.size") == 1 and flags.text_at("flags.0.id") == "HR-10"
+    expect flags.int_at("flags.0.named_by.number") == 1
+
+    Peers.set_holds([])
+    wait_for_pull()
+    expect send_report(robot, "HR-10").status() == 201
+    expect ada.get("/flags").body == flags.body
+    expect history(ada).map(row => (row.snapshot, row.flagged_by_snapshot)) == [(2, some(1))]
   })
 }
 
