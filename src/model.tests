@@ -47,6 +47,9 @@ type Step =
 data Published { taken: Duration, held: Set<Name> }
 data Stored { number: Int, taken: Duration }
 
+// `refused_as` is the reason for the earliest refused report, unless one had been accepted.
+data Flagged { named_by: Stored, refused_as: Text? }
+
 const first_published = Published { taken: -16h, held: Set() }
 
 data Model {
@@ -57,7 +60,8 @@ data Model {
   is_stopped: Bool = false,
   due: Map<Name, Int> = Map(),  // of the records that are waiting
   cleared_by: Map<Name, Stored> = Map(),
-  flagged_by: Map<Name, Stored> = Map(),
+  flagged: Map<Name, Flagged> = Map(),
+  first_refused_as: Map<Name, Text> = Map(),
   refused: Set<(Text, Text)> = Set(),
 }
 
@@ -81,9 +85,23 @@ fn Model.pull(edit self) {
   if offered.taken == @stored.taken { return }
   @stored = Stored { number: @stored.number + 1, taken: offered.taken }
   @held = offered.held
-  for name in offered.held {
-    if @cleared_by.has(name) and not @flagged_by.has(name) { @flagged_by[name] = @stored }
+}
+
+// Whatever the robot reported, accepted or refused, is flagged once the stored snapshot names it.
+fn Model.raise_flags(edit self) {
+  for name in Name.all {
+    if not @held.has(name) or @flagged.has(name) { continue }
+    if @cleared_by.has(name) {
+      @flagged[name] = Flagged { named_by: @stored, refused_as: none }
+    } else if @first_refused_as.get(name) is some(reason) {
+      @flagged[name] = Flagged { named_by: @stored, refused_as: reason }
+    }
   }
+}
+
+fn Model.refuse(edit self, name: Name, reason: Str) {
+  @refused.add((name.name, reason))
+  if not @first_refused_as.has(name) { @first_refused_as[name] = reason }
 }
 
 const first_day = Date { year: 2027, month: 3, day: 1 }
@@ -107,12 +125,16 @@ fn fail_with(edit model: Model, behavior: Behavior) {
 fn pull(edit model: Model) {
   wait(91s)
   model.pull()
+  model.raise_flags()
 }
 
 fn report(edit model: Model, robot: TestClient, name: Name) {
   reply = send_report(robot, name.name)
   match model.status(name) {
-    none => expect reply.status() == 404
+    none => {
+      expect reply.status() == 404
+      model.refuse(name, "unknown")
+    }
     some("destroyed") => expect reply.text_at("error") == "already_destroyed"
     some("cleared") => {
       expect reply.status() == 201 and reply.int_at("cleared_by.number") == model.stored.number
@@ -121,9 +143,11 @@ fn report(edit model: Model, robot: TestClient, name: Name) {
     }
     some(reason) => {
       expect reply.status() == 409 and reply.text_at("error") == reason
-      model.refused.add((name.name, reason))
+      model.refuse(name, reason)
     }
   }
+
+  model.raise_flags()
 }
 
 fn cut_off_pull(edit model: Model, held: Set<Name>, by: Stop) {
@@ -231,24 +255,35 @@ fn expect_same_history(model: Model, ada: TestClient) {
   rows = history(ada)
   expect rows.map(row => row.record) == model.cleared_by.map((name, _) => "{name}")
   for i, name in model.cleared_by.keys() {
-    (row, cleared_by, flagged_by) = (rows[i], model.cleared_by[name], model.flagged_by.get(name))
+    (row, cleared_by) = (rows[i], model.cleared_by[name])
+    flagged_by = model.flagged.get(name)?.named_by
     expect row.snapshot == cleared_by.number and row.snapshot_taken_at == moment(cleared_by.taken)
     expect row.flagged_by_snapshot == flagged_by?.number
     expect row.flagged_by_snapshot_taken_at == flagged_by.map(it => moment(it.taken))
   }
 
-  flags = ada.get("/flags")
-  expect flags.int_at("flags.size") == model.flagged_by.size
-  for i, name in Name.all.filter(name => model.flagged_by.has(name)) {
-    expect flags.text_at("flags.{i}.id") == name.name
-    expect flags.int_at("flags.{i}.named_by.number") == model.flagged_by[name].number
-  }
-
   refused = ada.get("/refused-reports")
   expect refused.int_at("reports.size") == model.refused.size
+  var refused_at = Map<(Text, Text), Text>()
   for i, (id, reason) in model.refused.keys().sorted() {
     expect refused.text_at("reports.{i}.id") == id
     expect refused.text_at("reports.{i}.reason") == reason
+    refused_at[(id, reason)] = refused.text_at("reports.{i}.reported_at")
+  }
+
+  flags = ada.get("/flags")
+  expect flags.int_at("flags.size") == model.flagged.size
+  for i, name in Name.all.filter(name => model.flagged.has(name)) {
+    (flag, reported_at) = (model.flagged[name], flags.text_at("flags.{i}.reported_at"))
+    expect flags.text_at("flags.{i}.id") == name.name
+    expect flags.int_at("flags.{i}.named_by.number") == flag.named_by.number
+    if flag.refused_as is some(reason) {
+      expect flags.json_at("flags.{i}.cleared_by") == "null"
+      expect reported_at == refused_at[(name.name, reason)]
+    } else {
+      expect flags.int_at("flags.{i}.cleared_by.number") == model.cleared_by[name].number
+      expect rows.any(row => row.record == name.name and row.reported_at == reported_at)
+    }
   }
 }
 
@@ -280,6 +315,31 @@ test "it agrees after a record has been destroyed, too" (steps: History) {
   set_time_limit(5m)
   first: List<Step> = [:add(:a, 2), :report(:a), :add(:b, 2), :add(:c, 1)]
   play(first + steps)
+}
+
+test "it agrees after reports have been refused, too" (steps: History) {
+  set_time_limit(5m)
+  first: List<Step> = [:add(:a, 2), :add(:b, 0), :report(:b), :report(:c), :go_down, :report(:a)]
+  play(first + steps)
+}
+
+test "a flag shows the report that was accepted by then, or else the earliest that was refused" {
+  play([
+    :report(:a),
+    :add(:a, 0),
+    :report(:a),
+    :add(:b, 0),
+    :report(:b),
+    :correct(:b, 2),
+    :report(:b),
+    :hold(Set.of(Name.all)),
+    :report(:c),
+    :report(:a),
+    :hold(Set()),
+    :correct(:a, 2),
+    :report(:a),
+    :hold(Set.of(Name.all)),
+  ])
 }
 
 test "it agrees on a history that has each kind of step" {
