@@ -7,12 +7,6 @@
 - **When does a due date end?** We take a due date as a whole day in UTC, so a snapshot is "strictly
   after" it from 00:00 UTC on the next day. West of Greenwich that's still the evening of the due
   date. A team for whom that matters has to enter the next day.
-- **What if the robot has already destroyed a record when its report is refused?** A hold can arrive
-  between the list and the report. The spec says that a reported record was on the list, so the
-  report is refused. We also keep it for the auditors, since the record may really be gone. But
-  a later hold on it raises no flag, and it shows as `on_hold` as if it were safe. And if a clerk
-  removed it in between, the report gets 404 and nothing is kept. We could flag the first, and keep
-  the second.
 - **Should a snapshot that's refused still raise flags?** Only a stored one does. So if a whole
   snapshot arrives out of order and names a destroyed record, clearances stop, but the record is
   flagged only if a newer one names it too. A flag could name a snapshot that has no number.
@@ -32,7 +26,8 @@
 3. A snapshot that's older than the stored one, or incomplete, never replaces it. A shutdown in the
    middle of a pull leaves the previous one in force.
 4. A record that's reported destroyed was on the cleared list at the moment of the report.
-5. A destroyed record that a later snapshot names is flagged, and stays flagged.
+5. Whatever the robot reported, accepted or refused, is flagged once the stored snapshot names it,
+   and stays flagged. An id has one flag at most, which never changes.
 6. A destruction, and the snapshot that cleared it, are never changed or dropped from the history.
 7. Only the robot reports destructions, and its key is good for nothing but that and the cleared
    list.
@@ -57,8 +52,12 @@
   down, or while our clock is behind the last pull.
 - Our own clock has to agree: a snapshot clears a record only if it was also stored after the due
   date.
-- A flag names the first snapshot that held the record. The first refused report of a record is kept
-  for each reason. A report of an unknown id gets 404, and isn't kept.
+- The first refused report of an id is kept for each reason. A report of an unknown id gets 404, and
+  is kept as it was sent, unless it's blank, unreadable or over 500 bytes.
+- A flag names the first snapshot that held the id once it had been reported. It shows the accepted
+  report if there was one by then, and otherwise the refused one with the earliest time. It doesn't
+  stop a later report from being accepted, and the history's row then shows it.
+- A flag that an earlier build didn't raise is raised by the next newer snapshot that names the id.
 - Only the newest snapshot's holds are kept. The history has each clearing snapshot's number and
   date.
 - The CSV is sent as it's read. It has every destruction and flag from before the download began,

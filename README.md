@@ -45,10 +45,10 @@ its own two routes.
 | Route | Who | What |
 |-|-|-|
 | `GET /cleared` | robot, auditor | The records that are cleared now, with the `snapshot` that cleared them. It's empty while `is_stopped` |
-| `POST /destructions` | robot | Reports `{id}` destroyed. Unless it's cleared, that gets 409 `on_hold`, `not_due`, `awaiting_snapshot`, `stopped` or `already_destroyed` |
+| `POST /destructions` | robot | Reports `{id}` destroyed. Unless it's cleared, that gets 409 `on_hold`, `not_due`, `awaiting_snapshot`, `stopped` or `already_destroyed`, or 404 if there's no such record |
 | `GET /history.csv` | auditor | Each destroyed record, the snapshot that cleared it, and any that flagged it |
-| `GET /flags` | auditor | Destroyed records that a later snapshot named |
-| `GET /refused-reports` | auditor | Reports of records that weren't cleared |
+| `GET /flags` | auditor | Reported ids that a snapshot named, then or later. `cleared_by` is null if the report was refused, and the record may be gone all the same |
+| `GET /refused-reports` | auditor | Reports of records that weren't cleared, or were `unknown` |
 | `GET /mirror` | auditor | The stored snapshot, and how the last pull went |
 | `GET /records` | auditor | The records that haven't been destroyed |
 | `GET /records/ID` | auditor | One record, with a `status` that says why it isn't cleared. Percent-encode the id |

@@ -68,23 +68,28 @@ fn history_batch(state: State, from: Str) -> store.Page<List<Text>> {
   oldest_first.page(from, rows_per_batch, (key, row) => history_row(row, state.flags.get(key)))
 }
 
-data FlagView is Json { id: Text, reported_at: Moment, cleared_by: Snapshot, named_by: Snapshot }
+// `cleared_by` is null if no report had been accepted when the flag was raised.
+data FlagView { id: Text, reported_at: Moment, cleared_by: Snapshot?, named_by: Snapshot }
+FlagView is Json { writes_null = true }
+
+fn flag_view(state: State, key: Text, flag: Flag) -> FlagView {
+  Flag { named_by, refused } = flag
+  if refused is some(report) {
+    return FlagView { id: report.id, reported_at: report.reported_at, cleared_by: none, named_by }
+  }
+
+  Destruction { record, reported_at, cleared_by, .. } =
+    state.destructions.get(key) else panic("only a reported id is flagged")
+  FlagView { id: record.id, reported_at, cleared_by, named_by }
+}
 
 data FlagList { flags: List<FlagView>, next: Text? }
 FlagList is Json { writes_null = true }
 
 fn list_flags(_: Auditor, request: Request, wanted: paging.Wanted) -> FlagList {
   database.read(request, state => {
-    page = state.flags.all().page(wanted.from, wanted.limit, (key, flag) => {
-      destruction = state.destructions.get(key) else panic("only a destroyed record is flagged")
-      FlagView {
-        id: destruction.record.id,
-        reported_at: destruction.reported_at,
-        cleared_by: destruction.cleared_by,
-        named_by: flag.named_by,
-      }
-    })
-
+    page =
+      state.flags.all().page(wanted.from, wanted.limit, (key, flag) => flag_view(state, key, flag))
     FlagList { flags: page.items, next: page.next }
   })
 }
@@ -98,7 +103,7 @@ fn list_refused_reports(_: Auditor, request: Request, wanted: paging.Wanted) -> 
   database.read(request, state => {
     page = state.refused_reports.all().page(wanted.from, wanted.limit, (_, row) => {
       RefusedReportView {
-        id: row.record.id,
+        id: row.id,
         reported_at: row.reported_at,
         reported_by: row.reported_by,
         reason: row.reason,

@@ -116,7 +116,7 @@ test "a refused report is kept once, and isn't a destruction" {
   })
 }
 
-test "the first refusal is kept for each reason, and none for an unknown id" {
+test "the first refusal is kept for each reason" {
   with_server(() => {
     (ada, key) = (admin(), new_key())
     add_record(ada, "A", "2030-01-01")
@@ -127,7 +127,6 @@ test "the first refusal is kept for each reason, and none for an unknown id" {
 
     wait_for_pull()
     expect send_report(new_robot(), "A").status() == 409
-    expect send_report(robot_with(key), "unknown").status() == 404
     expect ada.get("/refused-reports").body == first.body
 
     Peers.set_holds(["A"])
@@ -179,6 +178,35 @@ test "a report of a record that a clerk has removed is kept, and flagged by a la
     flags = ada.get("/flags")
     expect flags.int_at("flags.size") == 1 and flags.text_at("flags.0.id") == "HR-9"
     expect flags.json_at("flags.0.cleared_by") == "null"
+  })
+}
+
+test "an unknown id is kept as it was sent, unless it's blank, unreadable or too long" {
+  longest = "ü".repeat(250)
+  with_server(() => {
+    (ada, robot) = (admin(), new_robot())
+    for id in [" ", "\u{200b}", "a\nb", "a\u{fffd}", longest + "x", " Hr-9 ", "a/../b", longest] {
+      reply = send_report(robot, id)
+      expect reply.status() == 404 and reply.text_at("error") == "not_found"
+    }
+
+    expect on_each_page(ada, "/refused-reports", "reports.0.id") == ["a/../b", " Hr-9 ", longest]
+  })
+}
+
+test "a flag keeps its report's spelling, though a record with that id is destroyed later" {
+  Peers.set_holds(["HR 9"])
+  with_server(() => {
+    (ada, robot) = (admin(), new_robot())
+    expect send_report(robot, "hr-9").status() == 404
+    flags = ada.get("/flags")
+    expect flags.text_at("flags.0.id") == "hr-9"
+
+    add_record(ada, "HR-9")
+    Peers.set_holds([])
+    wait_for_pull()
+    expect send_report(robot, "HR-9").status() == 201
+    expect ada.get("/flags").body == flags.body
   })
 }
 

@@ -58,6 +58,7 @@ pub type Refusal =
   | not_due            // Its due date hasn't ended.
   | stopped            // No snapshot is in force.
   | awaiting_snapshot  // None has been taken since its due date.
+  | unknown            // There's no such record.
 
 pub Refusal is Json
 

@@ -8,7 +8,7 @@ import server/store
 import server/verbs { Verbs }
 import ./clearance { Refusal, Snapshot }
 import ./paging
-import ./record_ids
+import ./record_ids { RecordId }
 import ./roles
 import ./state { Destruction, Record, RefusedReport, State, database }
 import ./unsaved_pull { UnsavedPull }
@@ -121,11 +121,11 @@ data Receipt is Json { id: Text, reported_at: Moment, cleared_by: Snapshot }
 
 type Outcome = accepted(Receipt) | refused(Refusal)
 
-// This isn't a `database.write`, which would discard the note of a refusal along with its 409. It
+// This isn't a `database.write`, which would discard the note of a refusal along with its 4xx. It
 // needs no idempotency key, since a report that's sent again gets `already_destroyed`.
 fn report(robot: SignedIn<Text>, given: Report) -> Created<Receipt> {
   claim before record_report(_, _, judged, unsaved, at) {
-    judged == record_ids.key(given.id)
+    judged == given.id
       and any UnsavedPull.ended_at returned seen { seen == unsaved }
       and any Clock.now returned read_at { read_at == at }
   }
@@ -137,14 +137,14 @@ fn report(robot: SignedIn<Text>, given: Report) -> Created<Receipt> {
     }
   }
 
-  key = record_ids.key(given.id)
   unsaved_at = UnsavedPull.ended_at()
   outcome = database.change(robot, (state, tx) => {
-    record_report(edit state, tx, key, unsaved_at, Clock.now())
+    record_report(edit state, tx, given.id, unsaved_at, Clock.now())
   })
 
   match outcome {
     :accepted(receipt) => Created(receipt)
+    :refused(:unknown) => fail error.not_found()
     :refused(reason) => fail error.conflict("That record isn't cleared.", code: "{reason}")
   }
 }
@@ -153,51 +153,63 @@ fn report(robot: SignedIn<Text>, given: Report) -> Created<Receipt> {
 //
 // It has to be cleared both at `now`, which the list goes by, and at `tx.now`, which is saved.
 // Those differ if the clock has just been set back a little, since `tx.now` then stands still.
-fn record_report(
-  edit state: State,
-  tx: Tx,
-  key: Text,
-  unsaved_at: Moment?,
-  now: Moment,
-) -> Outcome {
+fn record_report(edit state: State, tx: Tx, id: Text, unsaved_at: Moment?, now: Moment) -> Outcome {
   // The robot's report is accepted exactly when the record is cleared. The store's rule can't say
   // all of that, as it doesn't know of a pull that wasn't saved.
   claim (succeeds and result is :accepted(_))
     == (roles.is_robot(tx.user_id)
-      and (old state).destructions.row(key) is none
-      and is_cleared(old state, key, unsaved_at, now)
-      and is_cleared(old state, key, unsaved_at, tx.now))
+      and (old state).destructions.row(record_ids.key(id)) is none
+      and is_cleared(old state, record_ids.key(id), unsaved_at, now)
+      and is_cleared(old state, record_ids.key(id), unsaved_at, tx.now))
 
   // It's then in the history, just as the receipt says.
   claim if succeeds and result is :accepted(receipt) {
-    state.destructions.row(key) is some(saved)
-      and (old state).records.row(key) == some(saved.record)
+    state.destructions.row(record_ids.key(id)) is some(saved)
+      and (old state).records.row(record_ids.key(id)) == some(saved.record)
       and receipt.id == saved.record.id
       and receipt.reported_at == saved.reported_at
       and receipt.cleared_by == saved.cleared_by
-      and state.destructions.differs_only_at((old state).destructions, key)
+      and state.destructions.differs_only_at((old state).destructions, record_ids.key(id))
   }
 
-  // Any other report of a waiting record destroys nothing, and is kept for the auditors.
+  // Any other report of a waiting record or a readable id destroys nothing, and is kept for the
+  // auditors. It's flagged at once if the stored snapshot names it.
   claim if roles.is_robot(tx.user_id)
-      and (old state).records.row(key) is not none
-      and (old state).destructions.row(key) is none {
+      and ((old state).records.row(record_ids.key(id)) is not none or RecordId.of(id) is not none)
+      and (old state).destructions.row(record_ids.key(id)) is none {
     succeeds
   }
 
   claim if succeeds and result is :refused(reason) {
-    identical(state, State { ..old state, refused_reports: state.refused_reports })
-      and state.refused_reports.row((key, reason.name)) is not none
+    identical(state, State {
+      ..old state,
+      refused_reports: state.refused_reports,
+      flags: state.flags,
+    })
+      and state.refused_reports.row((record_ids.key(id), reason.name)) is not none
+      and (reason == :unknown) == (state.records.row(record_ids.key(id)) is none)
+      and if state.is_named(record_ids.key(id)) { state.flags.row(record_ids.key(id)) is not none }
   }
 
   // The route has turned anyone else away, but the store's rule is proved from this test.
   if not roles.is_robot(tx.user_id) { fail error.forbidden() }
+  key = record_ids.key(id)
   if state.destructions.has(key) {
     fail error.conflict("That record has already been reported.", code: "already_destroyed")
   }
 
-  record = error.found(state.records.get(key))
   reported_at: Moment = tx.now
+  record = state.records.get(key) else {
+    // A clerk may have removed it since the robot fetched the list.
+    return refuse(edit state, key, RefusedReport {
+      id: error.found(RecordId.of(id)),
+      record: none,
+      reported_at,
+      reported_by: tx.user_id,
+      reason: :unknown,
+    })
+  }
+
   (mirror, is_held) = (state.mirror.with_unsaved_pull(unsaved_at), state.is_held(key))
   var verdict = mirror.verdict(record.due, is_held, now)
   if verdict is :cleared(_) { verdict = mirror.verdict(record.due, is_held, reported_at) }
@@ -213,17 +225,20 @@ fn record_report(
 
       :accepted(Receipt { id: record.id, reported_at, cleared_by })
     }
-    :refused(reason) => {
-      if not state.refused_reports.has((key, reason.name)) {
-        state.refused_reports.insert((key, reason.name), RefusedReport {
-          record,
-          reported_at,
-          reported_by: tx.user_id,
-          reason,
-        })
-      }
-
-      :refused(reason)
-    }
+    :refused(reason) => refuse(edit state, key, RefusedReport {
+      id: record.id,
+      record,
+      reported_at,
+      reported_by: tx.user_id,
+      reason,
+    })
   }
+}
+
+// The record may be gone all the same, so the report is kept, and flagged if the id is held.
+fn refuse(edit state: State, key: Text, refused: RefusedReport) -> Outcome {
+  row_key = (key, refused.reason.name)
+  if not state.refused_reports.has(row_key) { state.refused_reports.insert(row_key, refused) }
+  if state.is_held(key) { state.flag(key) }
+  :refused(refused.reason)
 }

@@ -73,7 +73,7 @@ test "whatever fails, an accepted report is kept, and a retry doesn't add anothe
   })
 }
 
-test "a report that races with a hold is refused or flagged" {
+test "a report that races with a hold is flagged, whether it's accepted or refused" {
   with_server(() => {
     (ada, robot) = (admin(), new_robot())
     add_record(ada, "C")
@@ -88,12 +88,28 @@ test "a report that races with a hold is refused or flagged" {
     })
 
     wait(2s)
-    flags = ada.get("/flags").int_at("flags.size")
-    expect (status, flags) == (201, 1) or (status, flags) == (409, 0)
+    flags = ada.get("/flags")
+    expect flags.int_at("flags.size") == 1
+    is_refused = flags.json_at("flags.0.cleared_by") == "null"
+    expect status == if is_refused { 409 } else { 201 }
 
     // The delays span the moment when the hold arrives.
     if delay == 900ms { expect status == 201 }
     if delay == 1_010ms { expect status == 409 }
+  })
+}
+
+test "reports that race with a removal and with each other leave one flag" {
+  with_server(() => {
+    (ada, robot) = (admin(), new_robot())
+    add_record(ada, "A")
+    statuses = simulate(only: [], () => tasks.map_index(3, i => {
+      reply = if i == 0 { ada.delete("/records/A") } else { send_report(robot, "A") }
+      reply.status()
+    }))
+
+    expect statuses[0] == 204 and statuses[1..].all(status => status == 404 or status == 409)
+    expect ada.get("/flags").int_at("flags.size") == 1 and history(ada).is_empty()
   })
 }
 

@@ -1,7 +1,7 @@
 // How the answer to a pull changes what's stored. It's all done in one change, so a crash leaves
 // either the old snapshot or the new one.
 import ./clearance { Fault, Pull, Snapshot }
-import ./state { Flag, Hold, State }
+import ./state { Hold, State }
 import ./upstream { Answer, HoldList }
 
 // How far counsel's clock may be ahead of ours. A snapshot that's dated later than that would make
@@ -83,16 +83,15 @@ fn offer(edit state: State, list: HoldList, now: Moment) -> Fault? {
     }
   }
 
-  snapshot = Snapshot {
+  state.mirror.snapshot = Snapshot {
     number: (state.mirror.snapshot?.number else 0) + 1,
     taken_at: list.taken_at,
     stored_at: now,
     hold_count: list.keys.size,
   }
 
-  state.mirror.snapshot = snapshot
   replace_holds(edit state, list)
-  raise_flags(edit state, list, snapshot)
+  raise_flags(edit state, list)
   none
 }
 
@@ -123,10 +122,8 @@ fn replace_holds(edit state: State, list: HoldList) {
 
 // It goes through all the holds, and not just the new ones, since data from an earlier build may
 // lack a flag that's now owed.
-fn raise_flags(edit state: State, list: HoldList, snapshot: Snapshot) {
+fn raise_flags(edit state: State, list: HoldList) {
   for hold in list.keys {
-    for key in state.destroyed_named_by(hold) {
-      if not state.flags.has(key) { state.flags.insert(key, Flag { named_by: snapshot }) }
-    }
+    for key in state.reported_named_by(hold) { state.flag(key) }
   }
 }

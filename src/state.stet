@@ -54,11 +54,46 @@ pub DestructionIndexes is store.Indexes<Text, Destruction> {
   }
 }
 
-// A destroyed record turned out to be held. `named_by` is the first snapshot that said so.
-pub data Flag { named_by: Snapshot }
+// The robot reported an id that wasn't cleared. It may have destroyed the record all the same. If
+// there was no such record, `id` is spelled as the robot sent it.
+pub data RefusedReport {
+  id: RecordId,
+  record: Record?,
+  reported_at: Moment,
+  reported_by: Text,
+  reason: Refusal,
+}
 
-// The robot reported a record that wasn't cleared. It may have destroyed it all the same.
-pub data RefusedReport { record: Record, reported_at: Moment, reported_by: Text, reason: Refusal }
+pub RefusedReport is store.Row {
+  version = 2
+  fn upgrade(take old: RefusedReportV1) -> RefusedReport {
+    RefusedReport {
+      id: old.record.id,
+      record: old.record,
+      reported_at: old.reported_at,
+      reported_by: old.reported_by,
+      reason: old.reason,
+    }
+  }
+}
+
+data RefusedReportV1 { record: Record, reported_at: Moment, reported_by: Text, reason: Refusal }
+pub RefusedReportV1 is store.Row
+
+// The id's key and the reason's name, so a robot that keeps retrying adds no more rows.
+pub type RefusedKey = (Text, Text)
+
+pub data RefusedIndexes { wording: store.Index<Text> }
+
+pub RefusedIndexes is store.Indexes<RefusedKey, RefusedReport> {
+  fn add_keys(edit self, key: RefusedKey, _row: RefusedReport) {
+    @wording.add(index_key(record_ids.wording(key.0)))
+  }
+}
+
+// An id that the robot reported turned out to be held. `named_by` is the first snapshot that said
+// so. `refused` is the id's earliest refused report, unless one had been accepted by then.
+pub data Flag { named_by: Snapshot, refused: RefusedReport? = none }
 
 // Each table's key is the `record_ids.key` of a record's id. A record moves from `records` to
 // `destructions` when it's reported.
@@ -69,9 +104,8 @@ pub type State {
   pub destructions: store.Table<Text, Destruction, store.InMemory, DestructionIndexes> =
     store.Table(),
   pub flags: store.Table<Text, Flag> = store.Table(),
-
-  // The key also has the reason's name, so a robot that keeps retrying adds no more rows.
-  pub refused_reports: store.Table<(Text, Text), RefusedReport> = store.Table(),
+  pub refused_reports: store.Table<RefusedKey, RefusedReport, store.InMemory, RefusedIndexes> =
+    store.Table(),
 }
 
 pub State is store.Tables
@@ -157,12 +191,16 @@ pub State is saved_state.Stored {
     kept_by_robot = tx.keeps_rule("only the robot reports, and in its own name", by_robot)
     proved require kept_by_robot
 
-    // A record can come to be both held and destroyed by a change to either table.
+    // An id can come to be both held and reported by a change to any of these tables.
     is_flagged = holds.all_changes(before.holds, (hold, _, row) => {
-      row is none or after.destroyed_named_by(hold).all(key => flags.has(key))
-    }) and destructions.all_changes(before.destructions, (key, _, _) => not after.lacks_flag(key))
+      row is none or after.reported_named_by(hold).all(key => flags.has(key))
+    })
+      and destructions.all_changes(before.destructions, (key, _, _) => not after.lacks_flag(key))
+      and refused_reports.all_changes(before.refused_reports, (key, _, _) => {
+        not after.lacks_flag(key.0)
+      })
 
-    kept_flagged = tx.keeps_rule("a destroyed record that's held is flagged", is_flagged)
+    kept_flagged = tx.keeps_rule("a reported id that's held is flagged", is_flagged)
     proved require kept_flagged
 
     flags_stay = flags.all_old_rows(before.flags, _ => false)
@@ -170,9 +208,17 @@ pub State is saved_state.Stored {
     proved require kept_flags
 
     has_cause =
-      flags.all_changes(before.flags, (key, _, _) => after.is_held(key) and destructions.has(key))
-    kept_has_cause = tx.keeps_rule("only a destroyed record that's held is flagged", has_cause)
+      flags.all_changes(before.flags, (key, _, _) => after.is_held(key) and after.is_reported(key))
+    kept_has_cause = tx.keeps_rule("only a reported id that's held is flagged", has_cause)
     proved require kept_has_cause
+
+    shows_report = flags.all_changes(before.flags, (key, _, flag) => {
+      flag?.refused == if destructions.has(key) { none } else { after.earliest_refused(key) }
+    })
+
+    kept_shows_report =
+      tx.keeps_rule("a new flag shows the accepted report, or else the earliest", shows_report)
+    proved require kept_shows_report
 
     // A flag is owed as soon as the hold arrives, and never changes. So this makes it the first.
     names_current =
@@ -203,23 +249,38 @@ pub spec fn State.is_valid(self) -> Bool {
     and every key: Text {
       if @destructions.row(key) is some(destruction) {
         key == record_ids.key(destruction.record.id)
-          and (not @is_named(key) or @flags.row(key) is not none)
       } else {
-        @flags.row(key) is none
+        if @flags.row(key) is some(flag) { flag.refused is not none }
       }
     }
+    and every key: Text, reason: Text {
+      if @refused_reports.row((key, reason)) is some(report) { key == record_ids.key(report.id) }
+    }
+    and @owes_no_flag()
     and @is_history_in_order()
 }
 
-// No record was cleared by a snapshot that's still to come, or flagged by the one that cleared it
-// or an earlier one.
+// Whatever the robot reported, accepted or refused, is flagged if the stored snapshot names it.
+pub spec fn State.owes_no_flag(self) -> Bool {
+  every key: Text {
+    if @was_reported(key) and @is_named(key) { @flags.row(key) is not none }
+  }
+}
+
+pub spec fn State.was_reported(self, key: Text) -> Bool {
+  @destructions.row(key) is not none
+    or any reason: Text { @refused_reports.row((key, reason)) is not none }
+}
+
+// No record was cleared by a snapshot that's still to come. If it was flagged after it had been
+// accepted, that was by a later snapshot than the one that cleared it.
 spec fn State.is_history_in_order(self) -> Bool {
   every key: Text {
     if @destructions.row(key) is some(destruction) {
       @mirror.snapshot is some(newest)
         and destruction.cleared_by.number <= newest.number
         and destruction.cleared_by.taken_at <= newest.taken_at
-        and if @flags.row(key) is some(flag) {
+        and if @flags.row(key) is some(flag) and flag.refused is none {
           flag.named_by.number > destruction.cleared_by.number
             and flag.named_by.taken_at > destruction.cleared_by.taken_at
         }
@@ -248,13 +309,31 @@ pub fn State.is_held(self, key: Text) -> Bool {
   false
 }
 
-// Returns the keys of the destroyed records that a hold on this id names.
-pub fn State.destroyed_named_by(self, hold: Text) -> List<Text> {
+// Returns the keys of the reported ids that a hold on this id names. One may come several times.
+pub fn State.reported_named_by(self, hold: Text) -> List<Text> {
   wording = record_ids.wording(hold)
-  found = @destructions.all_with_key(it => it.wording, index_key(wording)).keys()
-  found.filter(key => record_ids.wording(key) == wording)
+  start = index_key(wording)
+  accepted = @destructions.all_with_key(it => it.wording, start).keys()
+  refused = @refused_reports.all_with_key(it => it.wording, start).keys()
+  (accepted + refused.map(key => key.0)).filter(key => record_ids.wording(key) == wording)
+}
+
+fn State.earliest_refused(self, key: Text) -> RefusedReport? {
+  @refused_reports.all().under(key).values().min_by(report => report.reported_at)
+}
+
+fn State.is_reported(self, key: Text) -> Bool {
+  @destructions.has(key) or @earliest_refused(key) is not none
 }
 
 fn State.lacks_flag(self, key: Text) -> Bool {
-  @is_held(key) and @destructions.has(key) and not @flags.has(key)
+  @is_held(key) and @is_reported(key) and not @flags.has(key)
+}
+
+// Flags a reported id that the stored snapshot names, unless it has a flag.
+pub fn State.flag(edit self, key: Text) {
+  if @flags.has(key) { return }
+  named_by = @mirror.snapshot else panic("only a snapshot brings holds")
+  refused = if @destructions.has(key) { none } else { @earliest_refused(key) }
+  @flags.insert(key, Flag { named_by, refused })
 }

@@ -140,6 +140,7 @@ test "a destroyed record isn't waiting too" {
 }
 
 const refused = RefusedReport {
+  id: record.id,
   record,
   reported_at: snapshot.stored_at,
   reported_by: "key:1",
@@ -170,43 +171,81 @@ test "only the robot reports, and in its own name" {
   }
 }
 
-fn hold_destroyed(edit state: State) {
+fn hold_a(edit state: State) {
   move_snapshot(edit state, 1ms)
   state.holds.put(each("a", "#a"), Hold {})
 }
 
-fn flag(edit state: State, key: Text) {
-  state.flags.put(key, Flag { named_by: state.mirror.snapshot else panic("no snapshot") })
+test "a destroyed record that's held is flagged, and no other is" {
+  expect broken_rule(after_disposal(), puller(), state => hold_a(edit state))
+    == "a reported id that's held is flagged"
+  expect broken_rule(after_disposal(), puller(), state => state.flag(each("a", "b")))
+    == "only a reported id that's held is flagged"
+  expect broken_rule(after_disposal(), puller(), state => {
+    hold_a(edit state)
+    state.flag("a")
+  }) == ""
 }
 
-test "a destroyed record that's held is flagged, and no other is" {
-  expect broken_rule(after_disposal(), puller(), state => hold_destroyed(edit state))
-    == "a destroyed record that's held is flagged"
-  expect broken_rule(after_disposal(), puller(), state => flag(edit state, each("a", "b")))
-    == "only a destroyed record that's held is flagged"
-  expect broken_rule(after_disposal(), puller(), state => {
-    hold_destroyed(edit state)
-    flag(edit state, "a")
-  }) == ""
+// A report of record A has been refused.
+fn after_refusal() -> State {
+  var state = mirrored()
+  state.refused_reports.put(("a", "stopped"), refused)
+  state
+}
+
+test "so is an id whose report was refused, whether the hold or the report comes first" {
+  rule = "a reported id that's held is flagged"
+  expect broken_rule(after_refusal(), puller(), state => hold_a(edit state)) == rule
+  expect broken_rule(after_refusal(), puller(), state => state.flag("a")) == "only {rule}"
+
+  of_held = RefusedReport { ..refused, id: "(B)", record: none, reason: :unknown }
+  is_flagged = each(true, false)
+  expect broken_rule(mirrored(), robot(), state => {
+    state.refused_reports.put(("(b)", "unknown"), of_held)
+    if is_flagged { state.flag("(b)") }
+  }) == if is_flagged { "" } else { rule }
+}
+
+// Returns the rule that's broken by holding A, with a flag that shows this refused report.
+fn flag_showing(before: State, shown: RefusedReport?) -> Text {
+  broken_rule(before, puller(), state => {
+    hold_a(edit state)
+    named_by = state.mirror.snapshot else panic("no snapshot")
+    state.flags.put("a", Flag { named_by, refused: shown })
+  })
+}
+
+test "a new flag shows the accepted report, or else the earliest" {
+  rule = "a new flag shows the accepted report, or else the earliest"
+  later = RefusedReport { ..refused, reported_at: refused.reported_at + 1ms, reason: :not_due }
+  var before = after_refusal()
+  before.refused_reports.put(("a", "not_due"), later)
+  expect flag_showing(before, refused) == ""
+  expect flag_showing(before, later) == rule and flag_showing(before, none) == rule
+
+  destroy(edit before, destruction)
+  expect flag_showing(before, none) == "" and flag_showing(before, refused) == rule
 }
 
 test "a new flag names the snapshot that's stored" {
   expect broken_rule(after_disposal(), puller(), state => {
-    hold_destroyed(edit state)
+    hold_a(edit state)
     state.flags.put("a", Flag { named_by: snapshot })
   }) == "a new flag names the snapshot that's stored"
 }
 
 test "a flag is never changed or dropped" {
   var flagged = after_disposal()
-  flag(edit flagged, "a")
+  flagged.flag("a")
   expect broken_rule(flagged, puller(), state => state.flags.remove("a"))
     == "a flag is never changed or dropped"
 }
 
 test "a refused report is never changed or dropped" {
-  var before = mirrored()
-  before.refused_reports.put(("a", "stopped"), refused)
-  expect broken_rule(before, robot(), state => state.refused_reports.remove(("a", "stopped")))
-    == "a refused report is never changed or dropped"
+  expect broken_rule(
+    after_refusal(),
+    robot(),
+    state => state.refused_reports.remove(("a", "stopped")),
+  ) == "a refused report is never changed or dropped"
 }

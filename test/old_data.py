@@ -36,8 +36,13 @@ try:
 
     publish(HOLDS, "2026-12-02T09:00:00Z")
     wait_for_mirror(ada, "a newer one", in_force(2))
-    [flag] = call(ada, "GET", "/flags")["flags"]
-    assert (flag["id"], flag["cleared_by"]["number"], flag["named_by"]["number"]) == ("HR-8", 1, 2)
+    flags = call(ada, "GET", "/flags")["flags"]
+    assert [(it["id"], it["named_by"]["number"]) for it in flags] == [("HR-8", 2), ("HR-9", 2)]
+    assert flags[0]["cleared_by"]["number"] == 1 and flags[1]["cleared_by"] is None
+
+    [refused] = call(ada, "GET", "/refused-reports")["reports"]
+    assert (refused["id"], refused["reason"]) == ("HR-9", "on_hold")
+    assert refused["reported_at"] == flags[1]["reported_at"] == "2027-01-07T14:45:38.694Z"
 finally:
     server.kill()
     server.wait()
