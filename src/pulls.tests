@@ -3,7 +3,7 @@ import server/scenarios {
   set_disk_fault, set_peer, set_peer_behavior, start, wait,
 }
 import ./scenes {
-  Counsel, add_record, admin, cleared, new_robot, send_report, wait_for_pull, with_server,
+  Counsel, add_record, admin, cleared, new_robot, send_report, status, wait_for_pull, with_server,
 }
 
 with scenarios, Peers = Counsel { holds: ["A"] }
@@ -58,6 +58,21 @@ test "a bad answer stops clearances, and doesn't replace the snapshot" {
     wait_for_pull()
     expect summary(ada) == "stopped #1 of 1"
     expect ada.get("/mirror").text_at("last_pull.fault") == fault and since.was_logged(fault)
+  })
+}
+
+test "a snapshot that's dated at a leap second is garbage, and clears nothing" {
+  Peers.set_taken_at("2016-12-31T23:59:60Z")
+  with_server(() => {
+    ada = admin()
+    add_record(ada, "L", "2016-12-31")
+    expect status(ada, "L") == "stopped"
+    mirror = ada.get("/mirror")
+    expect mirror.text_at("last_pull.fault") == "garbage" and mirror.json_at("snapshot") == "null"
+
+    Peers.set_taken_at("2017-01-01T00:00:00Z")
+    wait_for_pull()
+    expect status(ada, "L") == "cleared"
   })
 }
 
