@@ -1,6 +1,7 @@
 import client
 import fake_net
 import tasks
+import time { Date }
 import server/fakes
 
 const good = `{"taken_at":"2027-03-01T09:00:00Z","count":3,"holds":["HR-7"," hr-7\n","FIN/12"]}`
@@ -47,6 +48,28 @@ test "garbage is refused" {
     good.replace("HR-7", "a".repeat(2_001)),
   ] {
     expect fault_of(parse(body)) == :garbage
+  }
+}
+
+// Dates a snapshot in the last minute of this day in UTC, as a clock in this zone would write it.
+fn dated(day: Date, second: Int, fraction: Str, zone: Str, offset: Duration) -> Text {
+  minute = "{day.start_of_day() + 24h - 1m + offset}".first_bytes(16)
+  good.replace("2027-03-01T09:00:00Z", "{minute}:{second.zero_pad(2)}{fraction}{zone}")
+}
+
+test "a snapshot is taken within the very second that it's dated, or else it's garbage" {
+  (zone, offset) = each(("Z", 0s), ("z", 0s), ("-05:00", -5h), ("+0545", 5h + 45m), ("+01", 1h))
+  fraction = each("", ".5", ".60", ".9999999999")
+  for days in 0..366 {
+    day = Date { year: 2016, month: 1, day: 1 }.plus_days(days) else panic("too far off")
+    for second in [0, 6, 59, 60, 61] {
+      answer = parse(dated(day, second, fraction, zone, offset))
+      if answer is :whole(list) {
+        expect "{list.taken_at}".starts_with("{day}T23:59:{second.zero_pad(2)}")
+      } else {
+        expect second >= 60 and fault_of(answer) == :garbage
+      }
+    }
   }
 }
 
