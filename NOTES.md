@@ -44,7 +44,8 @@
   again counts as a good one. An outage is only noticed at the next pull.
 - These are bad pulls too: an older snapshot, one with the stored one's date and other holds, one
   that's dated over 5 minutes ahead of our clock, one with a blank or unreadable id, and one of over
-  a million holds or 16 MiB. A pull may take 30 s, and follows no redirect.
+  a million holds or 16 MiB. A date whose seconds are 60 is garbage. A pull may take 30 s, and
+  follows no redirect.
 - A pull that can't be saved, as on a full disk or when it doesn't fit in memory, stops clearances.
   The server tries each second to save that stop. A report that was already waiting its turn when
   the save failed is still judged by the previous snapshot.

@@ -49,7 +49,7 @@ pub fn fetch(client: web.Client) -> Answer? {
 }
 
 // No field has a default, since a missing list mustn't be read as "nothing is held".
-data Document is Json { taken_at: Moment, count: Int, holds: List<Text> }
+data Document is Json { taken_at: Text, count: Int, holds: List<Text> }
 
 pub fn parse(body: [u8]) -> Answer {
   claim if json.decode<Document>(body) returns document {
@@ -64,7 +64,7 @@ pub fn parse(body: [u8]) -> Answer {
 
 fn check_document(document: Document) -> Answer {
   claim if result is :whole(list) {
-    document.count == document.holds.size and list.taken_at == document.taken_at
+    document.count == document.holds.size and read_time(document.taken_at) == list.taken_at
   }
 
   // No hold is dropped.
@@ -79,11 +79,13 @@ fn check_document(document: Document) -> Answer {
     }
   }
 
-  // A complete list of readable ids is taken, up to the limit.
+  // A complete list of readable ids with a readable date is taken, up to the limit.
   claim (result is :whole(_))
-    == (document.count == document.holds.size <= 1_000_000
+    == (read_time(document.taken_at) is not none
+      and document.count == document.holds.size <= 1_000_000
       and every id in document.holds { record_ids.is_readable_key(record_ids.key(id)) })
 
+  taken_at = read_time(document.taken_at) else return :unusable(:garbage)
   if document.holds.size > max_holds { return :unusable(:too_large) }
   if document.holds.size < document.count { return :unusable(:incomplete) }
   if document.holds.size > document.count { return :unusable(:garbage) }
@@ -93,5 +95,12 @@ fn check_document(document: Document) -> Answer {
   if not keys.all(key => record_ids.is_readable_key(key)) { return :unusable(:garbage) }
 
   keys.sort()  // The store takes them twice as fast in order.
-  :whole(HoldList { taken_at: document.taken_at, keys: Set.of(keys) })
+  :whole(HoldList { taken_at, keys: Set.of(keys) })
+}
+
+// The library would read a leap second as the next day's first, and so end a due date early.
+fn read_time(text: Str) -> Moment? {
+  seconds = try text.split(':').get(2)
+  if seconds.starts_with("60") { return none }
+  json.try_decode<Moment>(json.quote(text))
 }

@@ -75,8 +75,8 @@ test "a snapshot is taken within the very second that it's dated, or else it's g
 
 test "any id that a record may have can be held" (id: record_ids.RecordId) {
   holds: List<Text> = [id]
-  :whole(list) =
-    check_document(Document { taken_at: Moment.epoch(), count: 1, holds }) else panic("refused")
+  document = Document { taken_at: "2027-03-01T09:00:00Z", count: 1, holds }
+  :whole(list) = check_document(document) else panic("refused")
   expect list.keys.has(record_ids.key(id))
 }
 
