@@ -154,29 +154,31 @@ fn report(robot: SignedIn<Text>, given: Report) -> Created<Receipt> {
 // It has to be cleared both at `now`, which the list goes by, and at `tx.now`, which is saved.
 // Those differ if the clock has just been set back a little, since `tx.now` then stands still.
 fn record_report(edit state: State, tx: Tx, id: Text, unsaved_at: Moment?, now: Moment) -> Outcome {
+  spec id_key = record_ids.key(id)
+
   // The robot's report is accepted exactly when the record is cleared. The store's rule can't say
   // all of that, as it doesn't know of a pull that wasn't saved.
   claim (succeeds and result is :accepted(_))
     == (roles.is_robot(tx.user_id)
-      and (old state).destructions.row(record_ids.key(id)) is none
-      and is_cleared(old state, record_ids.key(id), unsaved_at, now)
-      and is_cleared(old state, record_ids.key(id), unsaved_at, tx.now))
+      and (old state).destructions.row(id_key) is none
+      and is_cleared(old state, id_key, unsaved_at, now)
+      and is_cleared(old state, id_key, unsaved_at, tx.now))
 
   // It's then in the history, just as the receipt says.
   claim if succeeds and result is :accepted(receipt) {
-    state.destructions.row(record_ids.key(id)) is some(saved)
-      and (old state).records.row(record_ids.key(id)) == some(saved.record)
+    state.destructions.row(id_key) is some(saved)
+      and (old state).records.row(id_key) == some(saved.record)
       and receipt.id == saved.record.id
       and receipt.reported_at == saved.reported_at
       and receipt.cleared_by == saved.cleared_by
-      and state.destructions.differs_only_at((old state).destructions, record_ids.key(id))
+      and state.destructions.differs_only_at((old state).destructions, id_key)
   }
 
   // Any other report of a waiting record or a readable id destroys nothing, and is kept for the
   // auditors. It's flagged at once if the stored snapshot names it.
   claim if roles.is_robot(tx.user_id)
-      and ((old state).records.row(record_ids.key(id)) is not none or RecordId.of(id) is not none)
-      and (old state).destructions.row(record_ids.key(id)) is none {
+      and ((old state).records.row(id_key) is not none or RecordId.of(id) is not none)
+      and (old state).destructions.row(id_key) is none {
     succeeds
   }
 
@@ -186,13 +188,14 @@ fn record_report(edit state: State, tx: Tx, id: Text, unsaved_at: Moment?, now: 
       refused_reports: state.refused_reports,
       flags: state.flags,
     })
-      and state.refused_reports.row((record_ids.key(id), reason.name)) is not none
-      and (reason == :unknown) == (state.records.row(record_ids.key(id)) is none)
-      and if state.is_named(record_ids.key(id)) { state.flags.row(record_ids.key(id)) is not none }
+      and state.refused_reports.row((id_key, reason.name)) is not none
+      and (reason == :unknown) == (state.records.row(id_key) is none)
+      and if state.is_named(id_key) { state.flags.row(id_key) is not none }
   }
 
   // The route has turned anyone else away, but the store's rule is proved from this test.
   if not roles.is_robot(tx.user_id) { fail error.forbidden() }
+
   key = record_ids.key(id)
   if state.destructions.has(key) {
     fail error.conflict("That record has already been reported.", code: "already_destroyed")

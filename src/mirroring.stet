@@ -1,6 +1,7 @@
 // How the answer to a pull changes what's stored. It's all done in one change, so a crash leaves
 // either the old snapshot or the new one.
 import ./clearance { Fault, Pull, Snapshot }
+import ./record_ids
 import ./state { Hold, State }
 import ./upstream { Answer, HoldList }
 
@@ -35,6 +36,29 @@ pub fn record_pull(edit state: State, answer: Answer, now: Moment) -> Fault? {
         and snapshot.number == ((old state).mirror.snapshot?.number else 0) + 1
         and snapshot.stored_at == now
         and snapshot.hold_count == list.keys.size
+    }
+  }
+
+  // A newer snapshot leaves no flag owed, even in data from an earlier build.
+  claim if state.mirror.snapshot != (old state).mirror.snapshot { state.owes_no_flag() }
+
+  // Flags are only added, and only for reported ids that a newer snapshot names.
+  claim identical(state, State {
+    ..old state,
+    mirror: state.mirror,
+    holds: state.holds,
+    flags: state.flags,
+  })
+
+  claim if state.mirror.snapshot == (old state).mirror.snapshot {
+    identical(state.flags, (old state).flags) and identical(state.holds, (old state).holds)
+  }
+
+  claim every key: Text {
+    if (old state).flags.row(key) is none and state.flags.row(key) is not none {
+      state.was_reported(key) and state.is_named(key) and state.has_new_flag(key)
+    } else {
+      state.flags.row(key) == (old state).flags.row(key)
     }
   }
 
@@ -123,7 +147,34 @@ fn replace_holds(edit state: State, list: HoldList) {
 // It goes through all the holds, and not just the new ones, since data from an earlier build may
 // lack a flag that's now owed.
 fn raise_flags(edit state: State, list: HoldList) {
-  for hold in list.keys {
-    for key in state.reported_named_by(hold) { state.flag(key) }
+  claim identical(state, State { ..old state, flags: state.flags })
+  claim every key: Text {
+    if (old state).flags.row(key) is none
+        and state.was_reported(key)
+        and any hold in list.keys { record_ids.names(hold, key) } {
+      state.has_new_flag(key)
+    } else {
+      state.flags.row(key) == (old state).flags.row(key)
+    }
+  }
+
+  var named = List<Text>()
+  for hold in list.keys { named.append(state.reported_named_by(hold)) }
+  prove every key: Text {
+    named.has(key)
+      == (state.was_reported(key) and any hold in list.keys { record_ids.names(hold, key) })
+  }
+
+  for done, key in named {
+    invariant identical(state, State { ..old state, flags: state.flags })
+    invariant every other: Text {
+      if (old state).flags.row(other) is none and named[..done].has(other) {
+        state.has_new_flag(other)
+      } else {
+        state.flags.row(other) == (old state).flags.row(other)
+      }
+    }
+
+    state.flag(key)
   }
 }

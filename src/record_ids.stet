@@ -58,6 +58,15 @@ pub fn wording(id_key: Str) -> Text {
   if words.is_empty() { copy id_key } else { words }
 }
 
+// Whether a hold with this key names the id with that one, for claims. The sizes and `returns` give
+// it a value for any two texts, even ones that no program could hold.
+pub spec fn names(hold: Text, id_key: Text) -> Bool {
+  opaque
+  hold.size <= Size.max_items()
+    and id_key.size <= Size.max_items()
+    and not (if wording(hold) returns held and wording(id_key) returns own { held != own })
+}
+
 // Spells out compatibility forms, and parts each accent from its letter. A form may stand for a
 // capital, as ™ does, so the case is folded again.
 fn plain_form(id_key: Str) -> Text {

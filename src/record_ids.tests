@@ -1,18 +1,18 @@
-fn names(hold: Str, id: Str) -> Bool { wording(key(hold)) == wording(key(id)) }
+fn protects(hold: Str, id: Str) -> Bool { wording(key(hold)) == wording(key(id)) }
 
 test "an id with no word is only named by itself" {
-  expect names(" --- ", "-\u{200b}--")
-  expect not names("---", each("--", "***", "－－－", "- - -", "(---)"))
+  expect protects(" --- ", "-\u{200b}--")
+  expect not protects("---", each("--", "***", "－－－", "- - -", "(---)"))
 }
 
 test "an accent belongs to its word, but the dot of an İ doesn't count" {
-  expect not names("HE-7", "HÉ-7") and not names("é-e", "ée") and not names("z", "ż")
-  expect not names("कि", "का") and not names("ｶﾞ", "カ") and names("ｶﾞ", "ガ")
-  expect names("İ\u{323}", "ị") and names("ı\u{301}", "Í") and not names("í", "i")
+  expect not protects("HE-7", "HÉ-7") and not protects("é-e", "ée") and not protects("z", "ż")
+  expect not protects("कि", "का") and not protects("ｶﾞ", "カ") and protects("ｶﾞ", "ガ")
+  expect protects("İ\u{323}", "ị") and protects("ı\u{301}", "Í") and not protects("í", "i")
 }
 
 test "a look-alike letter of another alphabet is another letter" {
-  expect not names("\u{41d}R-7", "HR-7")
+  expect not protects("\u{41d}R-7", "HR-7")
 }
 
 test "every character names what its other cases and its compatibility form do" {
@@ -23,9 +23,11 @@ test "every character names what its other cases and its compatibility form do" 
 
     id = "i{char}7"
     for other in [unicode.nfkc(id), unicode.nfkd(id), unicode.upper(id), unicode.lower(id)] {
-      expect names(other, id)
+      expect protects(other, id)
     }
 
-    if unicode.is_punctuation_or_symbol(char) and unicode.nfkc(id) == id { expect names("i 7", id) }
+    if unicode.is_punctuation_or_symbol(char) and unicode.nfkc(id) == id {
+      expect protects("i 7", id)
+    }
   }
 }

@@ -91,6 +91,8 @@ pub RefusedIndexes is store.Indexes<RefusedKey, RefusedReport> {
   }
 }
 
+pub type RefusedReports = store.Table<RefusedKey, RefusedReport, store.InMemory, RefusedIndexes>
+
 // An id that the robot reported turned out to be held. `named_by` is the first snapshot that said
 // so. `refused` is the id's earliest refused report, unless one had been accepted by then.
 pub data Flag { named_by: Snapshot, refused: RefusedReport? = none }
@@ -104,8 +106,7 @@ pub type State {
   pub destructions: store.Table<Text, Destruction, store.InMemory, DestructionIndexes> =
     store.Table(),
   pub flags: store.Table<Text, Flag> = store.Table(),
-  pub refused_reports: store.Table<RefusedKey, RefusedReport, store.InMemory, RefusedIndexes> =
-    store.Table(),
+  pub refused_reports: RefusedReports = store.Table(),
 }
 
 pub State is store.Tables
@@ -213,7 +214,7 @@ pub State is saved_state.Stored {
     proved require kept_has_cause
 
     shows_report = flags.all_changes(before.flags, (key, _, flag) => {
-      flag?.refused == if destructions.has(key) { none } else { after.earliest_refused(key) }
+      flag?.refused == if destructions.has(key) { none } else { earliest(refused_reports, key) }
     })
 
     kept_shows_report =
@@ -268,6 +269,8 @@ pub spec fn State.owes_no_flag(self) -> Bool {
 }
 
 pub spec fn State.was_reported(self, key: Text) -> Bool {
+  require key.size <= Size.max_items()
+
   @destructions.row(key) is not none
     or any reason: Text { @refused_reports.row((key, reason)) is not none }
 }
@@ -292,9 +295,7 @@ pub proof fn new_state_is_valid() { claim State {}.is_valid() }
 
 // Whether the stored snapshot names this id, for claims.
 pub spec fn State.is_named(self, key: Text) -> Bool {
-  any hold: Text {
-    @holds.row(hold) is not none and record_ids.wording(hold) == record_ids.wording(key)
-  }
+  any hold: Text { @holds.row(hold) is not none and record_ids.names(hold, key) }
 }
 
 pub fn State.is_held(self, key: Text) -> Bool {
@@ -311,29 +312,80 @@ pub fn State.is_held(self, key: Text) -> Bool {
 
 // Returns the keys of the reported ids that a hold on this id names. One may come several times.
 pub fn State.reported_named_by(self, hold: Text) -> List<Text> {
+  claim every key in result { @was_reported(key) and record_ids.names(hold, key) }
+  claim every key: Text {
+    if @was_reported(key) and record_ids.names(hold, key) { result.has(key) }
+  }
+
   wording = record_ids.wording(hold)
   start = index_key(wording)
   accepted = @destructions.all_with_key(it => it.wording, start).keys()
   refused = @refused_reports.all_with_key(it => it.wording, start).keys()
-  (accepted + refused.map(key => key.0)).filter(key => record_ids.wording(key) == wording)
+  prove every key in accepted { @was_reported(key) }
+  prove every key in refused { @refused_reports.row((key.0, key.1)) is not none }
+  prove every key in refused { @was_reported(key.0) }
+  prove every key: Text {
+    if @destructions.row(key) is not none and record_ids.names(hold, key) { accepted.has(key) }
+  }
+
+  prove every key: Text, reason: Text {
+    if @refused_reports.row((key, reason)) is not none and record_ids.names(hold, key) {
+      refused.has((key, reason))
+    }
+  }
+
+  found = accepted + refused.map(key => key.0)
+  prove every key in found { @was_reported(key) }
+  prove every key: Text {
+    if @was_reported(key) and record_ids.names(hold, key) { found.has(key) }
+  }
+
+  found.filter(key => record_ids.wording(key) == wording)
 }
 
-fn State.earliest_refused(self, key: Text) -> RefusedReport? {
-  @refused_reports.all().under(key).values().min_by(report => report.reported_at)
+// Returns this id's earliest refused report.
+fn earliest(reports: RefusedReports, key: Text) -> RefusedReport? {
+  claim if result is some(first) {
+    any reason: Text { reports.row((key, reason)) == some(first) }
+  }
+
+  claim every reason: Text {
+    if reports.row((key, reason)) is some(report) {
+      result is some(first) and first.reported_at <= report.reported_at
+    }
+  }
+
+  rows = reports.all().under(key).to_list()
+  (row_key, first) = try rows.min_by(((_, report)) => report.reported_at)
+  prove row_key.0 == key
+  prove reports.row((key, row_key.1)) == some(first)
+  first
 }
 
 fn State.is_reported(self, key: Text) -> Bool {
-  @destructions.has(key) or @earliest_refused(key) is not none
+  claim result == @was_reported(key)
+
+  @destructions.has(key) or earliest(@refused_reports, key) is not none
 }
 
 fn State.lacks_flag(self, key: Text) -> Bool {
   @is_held(key) and @is_reported(key) and not @flags.has(key)
 }
 
+// Whether the id has the flag that it would be given now.
+pub spec fn State.has_new_flag(self, key: Text) -> Bool {
+  require key.size <= Size.max_items()
+
+  @flags.row(key) is some(flag)
+    and some(flag.named_by) == @mirror.snapshot
+    and (flag.refused is none) == (@destructions.row(key) is not none)
+    and if flag.refused is not none { flag.refused == earliest(@refused_reports, key) }
+}
+
 // Flags a reported id that the stored snapshot names, unless it has a flag.
 pub fn State.flag(edit self, key: Text) {
   if @flags.has(key) { return }
   named_by = @mirror.snapshot else panic("only a snapshot brings holds")
-  refused = if @destructions.has(key) { none } else { @earliest_refused(key) }
+  refused = if @destructions.has(key) { none } else { earliest(@refused_reports, key) }
   @flags.insert(key, Flag { named_by, refused })
 }
