@@ -166,7 +166,6 @@ fn raise_flags(edit state: State, list: HoldList) {
   }
 
   for done, key in named {
-    invariant identical(state, State { ..old state, flags: state.flags })
     invariant every other: Text {
       if (old state).flags.row(other) is none and named[..done].has(other) {
         state.has_new_flag(other)
