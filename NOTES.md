@@ -1,22 +1,9 @@
 # Notes
 
 ## Open questions about the spec
-- **What does counsel's system send?** The spec doesn't say, and the team can't change it. We assume
-  one JSON document with `taken_at`, `count` and `holds`. The count is how a list that's cut short
-  is told from a short list. If the real format differs, only src/upstream.stet has to change.
-- **When does a due date end?** We take a due date as a whole day in UTC, so a snapshot is "strictly
-  after" it from 00:00 UTC on the next day. West of Greenwich that's still the evening of the due
-  date. A team for whom that matters has to enter the next day.
-- **Should a snapshot that's refused still raise flags?** Only a stored one does. So if a whole
-  snapshot arrives out of order and names a destroyed record, clearances stop, but the record is
-  flagged only if a newer one names it too. A flag could name a snapshot that has no number.
-- **Should a snapshot that suddenly has no holds be believed?** It is, if its count is 0, and every
-  record that's due is then cleared at once. A large drop could wait for a person to confirm it.
-- **Should every start wait for a good pull?** It doesn't, as the spec keeps the previous snapshot
-  in force through a shutdown. So if the server is restarted before the disk has taken a stop, the
-  previous snapshot clears records until the first pull ends, which may take 30 s.
-- **How old may the snapshot in force be?** The spec sets no age. While counsel's system keeps
-  answering with the same snapshot, that one keeps clearing the records that were due before it.
+- **Is a letter that looks like a sign a letter?** We go by Unicode, so the modifier letter `ʼ`
+  (U+02BC), which some keyboards type for an apostrophe, is part of a word. A hold on `OʼNeil` then
+  misses `O'Neil`. Such letters could stand between words instead, which would keep more.
 
 ## Rules that must always hold
 1. A record is cleared only if the newest stored snapshot was taken strictly after its due date and
@@ -40,6 +27,13 @@
   it, such as `´`, stands between words. A dot above an `i` never counts.
 - An id is 1 to 500 bytes of printable text, with no `.` or `..` as a whole part between slashes or
   semicolons. A title is up to 1,000 bytes. A destroyed record's id can't be used again.
+- Counsel's system sends one JSON document with `taken_at`, `count` and `holds`. The count is how a
+  list that's cut short is told from a short list. A whole snapshot is believed, even with no holds.
+- A due date is a whole day in UTC, so a snapshot is after it from 00:00 UTC on the next day.
+- A snapshot has no age limit. While counsel's system keeps answering with the same one, that keeps
+  clearing the records that were due before it.
+- A start doesn't wait for a pull. So if the server is restarted before the disk has taken a stop,
+  the previous snapshot clears records until the first pull ends.
 - Any bad pull stops clearances until a good one, even through a restart. The stored snapshot coming
   again counts as a good one. An outage is only noticed at the next pull.
 - These are bad pulls too: an older snapshot, one with the stored one's date and other holds, one
@@ -58,7 +52,8 @@
 - A flag names the first snapshot that held the id once it had been reported. It shows the accepted
   report if there was one by then, and otherwise the refused one with the earliest time. It doesn't
   stop a later report from being accepted, and the history's row then shows it.
-- A flag that an earlier build didn't raise is raised by the next newer snapshot that names the id.
+- Only a stored snapshot raises flags, so one that arrives out of order raises none. A flag that an
+  earlier build didn't raise waits for the next newer snapshot that names the id.
 - Only the newest snapshot's holds are kept. The history has each clearing snapshot's number and
   date.
 - The CSV is sent as it's read. It has every destruction and flag from before the download began,

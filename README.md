@@ -38,6 +38,14 @@ Then, in another shell:
 | `HOST`, `PORT`, `HOSTS` | Where it listens (127.0.0.1:8080), and the names that it answers to |
 | `DATA` | The folder for its data (data/) |
 
+**A million holds need 1 GB of memory,** on top of the records and the history. That's for the pull
+that replaces them all. 640 MB is enough if they're like `HR-7`, with only single hyphens between
+ASCII words, and 2 GB if they're full of compatibility forms that stand for whole phrases. With too
+little, the pull fails as `not_saved`, and clearances stop. The limit is `STET_MEMORY`, as in
+`STET_MEMORY=1G`, or else the container's or the machine's.
+
+Back up `DATA` before you start a new build on it, since an earlier one may not open it afterwards.
+
 ## Routes
 A clerk may do all that an auditor may, and an admin all that a clerk may. The robot may use only
 its own two routes.
@@ -79,7 +87,8 @@ protects `HR-7`, `hr 7` and `(HR/7)`, though those are three separate records.
 ## What's proved
 A record is *cleared* if the stored snapshot doesn't name it and was both taken and stored after its
 due date, that date has ended, the last saved pull went well within the past 15 minutes, and no pull
-has been noted since as failing to save.
+has been noted since as failing to save. A snapshot *names* an id if any of its holds has the same
+words. Splitting an id into words is only tested.
 
 **The list**
 - Each record on it is cleared, and is shown with its own id, title and due date.
@@ -92,7 +101,8 @@ has been noted since as failing to save.
 - The robot's report is accepted exactly when its record is cleared, both by the clock and at the
   time that's saved with it. Those differ only just after the clock is set back. The record is then
   in the history as the receipt says, with the snapshot that was in force. A refused report of a
-  waiting record destroys nothing, and the first for each reason is kept.
+  waiting record, or of an unknown id that's readable, destroys nothing, and the first for each
+  reason is kept.
 - No route, even one that's added later, saves a destruction that the saved snapshot and pull don't
   allow. A stop that hasn't been saved yet, and one for a clock that was just set back, are proved
   only for today's route.
@@ -100,9 +110,9 @@ has been noted since as failing to save.
   under that id. That only a live robot key gets such an id is only tested.
 
 **Snapshots**
-- One is taken as whole exactly when it has as many holds as it says, up to a million, and each id
-  is readable. No hold is then dropped or made up. An answer other than a whole 200 is a fault,
-  unless the pull was canceled.
+- One is taken as whole exactly when it has as many holds as it says, up to a million, and its
+  date and each id are readable. No hold is then dropped or made up. An answer other than a whole
+  200 is a fault, unless the pull was canceled.
 - Only a newer snapshot replaces the stored one, and no signed-in caller changes it. It gets the
   next number, and the time when it was stored.
 - A bad pull leaves the snapshot as it was, and after a good one the stored holds are exactly those
@@ -110,15 +120,19 @@ has been noted since as failing to save.
   of our clock. One that's over 5 minutes ahead is a bad pull.
 
 **The stored records and the history**
-- A record, waiting or destroyed, is stored under its own id's key, which is how its hold is found.
-  None is both waiting and destroyed.
-- A destroyed record is flagged as soon as a stored snapshot names it, and only then. The flag names
-  that first snapshot, which is later than the one that cleared the record.
+- A record, waiting or destroyed, and a refused report are stored under their own id's key, which is
+  how their holds are found. No record is both waiting and destroyed.
+- An id with an accepted or a kept refused report is flagged as soon as the stored snapshot names
+  it, and only then. The flag names that snapshot.
+- The flag has the id's earliest refused report, unless one had been accepted by then. In that case
+  its snapshot is later than the one that cleared the record.
+- Once a newer snapshot is stored, no flag is owed, even in data from an earlier build.
 - No destruction, flag or refused report is ever changed or dropped.
 
 The proofs take the store's word for what it saves and finds, and treat two ids as the same if they
 have the same key. Those about all stored rows start from an empty server, so they don't cover data
-that was edited by other means. They end at the value that a handler makes: its JSON is only tested.
+that was edited by other means, or the flags that an earlier build left owing. They end at the value
+that a handler makes: its JSON is only tested.
 
 ## What's checked at run time
 A change is refused if anyone below a clerk adds, edits or removes a record, other than by the
@@ -126,7 +140,9 @@ robot's report. That isn't proved. The rules in src/state.stet that are proved a
 change too.
 
 ## What's only tested
-- Which spellings of an id have the same key, which ids are readable, and which bodies are garbage.
+- Which spellings of an id have the same key or the same words, which ids and dates are readable,
+  and which bodies are garbage.
+- That an unknown id is kept as it was sent and gets 404, and that an earlier build's data opens.
 - That pulls keep coming, that one which can't be saved is noted and its stop outlasts a restart,
   and the settings' ranges.
 - That any record which a clerk can add can be reached by its path.

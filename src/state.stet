@@ -221,7 +221,7 @@ pub State is saved_state.Stored {
       tx.keeps_rule("a new flag shows the accepted report, or else the earliest", shows_report)
     proved require kept_shows_report
 
-    // A flag is owed as soon as the hold arrives, and never changes. So this makes it the first.
+    // A flag is raised as soon as it's owed, and never changes. So this makes it the first.
     names_current =
       flags.all_changes(before.flags, (_, _, flag) => flag?.named_by == mirror.snapshot)
     kept_names_current = tx.keeps_rule("a new flag names the snapshot that's stored", names_current)
