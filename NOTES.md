@@ -1,9 +1,7 @@
 # Notes
 
 ## Open questions about the spec
-- **Is a letter that looks like a sign a letter?** We go by Unicode, so the modifier letter `ʼ`
-  (U+02BC), which some keyboards type for an apostrophe, is part of a word. A hold on `OʼNeil` then
-  misses `O'Neil`. Such letters could stand between words instead, which would keep more.
+None.
 
 ## Rules that must always hold
 1. A record is cleared only if the newest stored snapshot was taken strictly after its due date and
@@ -18,13 +16,19 @@
 6. A destruction, and the snapshot that cleared it, are never changed or dropped from the history.
 7. Only the robot reports destructions, and its key is good for nothing but that and the cleared
    list.
+8. A record whose hold was released, whose date was moved earlier or that was added again isn't
+   listed, and its report isn't accepted, until that very change is undone, or signed by an admin
+   who didn't make it.
+9. A sign-off never clears a record that rules 1 and 2 wouldn't.
+10. A sign-off is never changed or dropped.
 
 ## Other rules that a user would notice
 - Two ids are the same if they differ only in case, in spaces at either end, in invisible
   characters, or in how an accent was typed. Case goes by Unicode's default rules, and a space of
   any kind inside an id counts. The robot is given an id as the team spelled it.
-- In a hold's words, a letter or a digit is what Unicode calls one. An accent with no letter before
-  it, such as `´`, stands between words. A dot above an `i` never counts.
+- In a hold's words, a letter or a digit is what Unicode calls one, even if it looks like a sign. An
+  accent with no letter before it, such as `´`, stands between words. A dot above an `i` never
+  counts.
 - An id is 1 to 500 bytes of printable text, with no `.` or `..` as a whole part between slashes or
   semicolons. A title is up to 1,000 bytes. A destroyed record's id can't be used again.
 - Counsel's system sends one JSON document with `taken_at`, `count` and `holds`. The count is how a
@@ -56,9 +60,18 @@
   earlier build didn't raise waits for the next newer snapshot that names the id.
 - Only the newest snapshot's holds are kept. The history has each clearing snapshot's number and
   date.
+- A lift is on an id, so it passes to a record that's added again. Adding that record with an
+  earlier date's `was_due` or later undoes that lift. Only a sign-off ends an `added_again`.
+- An `added_again` is the change of whoever added the record, and its `was_due` is from the id's
+  latest removal. A removal by a build that had no lifts doesn't count.
+- A snapshot is stored together with its lifts or not at all. It opens one for each record that it
+  releases, however many holds had named it.
+- A record's latest sign-off is the one that was made last, whatever its lift's number or the clock.
+- A note is blank if it has only spaces and invisible characters. A number that no lift ever had is
+  `not_open`. A body of over 64 KiB gets 413, as on any route.
 - The CSV is sent as it's read. It has every destruction and flag from before the download began,
   and may have later ones. A download that's cut off, as by a shutdown, ends as a broken transfer.
-- In the CSV, a `'` goes before an id or a title that would run as a formula or be changed as a
-  number. A spreadsheet may still show an id such as MAR12 as a date.
+- In the CSV, a `'` goes before an id, a title or a name that would run as a formula or be changed
+  as a number. A spreadsheet may still show an id such as MAR12 as a date.
 - An admin chooses a new account's first password, and can disable any account but their own.
 - A revoked robot key stays listed for good, since the history names it. There's no limit on keys.
