@@ -3,7 +3,7 @@
 An HTTP service that mirrors legal holds from counsel's system, and clears a record for disposal
 only when the newest snapshot was taken after its due date and doesn't name it. A robot fetches the
 cleared list and reports each destruction, and auditors download the history as CSV. While counsel's
-system is down or answers with garbage, nothing is cleared. NOTES.md has the open questions.
+system is down or answers with garbage, nothing is cleared. NOTES.md has the finer rules.
 
 ## Running it
 Build it with `stet build`, which writes tmp/main. To try it, a file can stand in for counsel's
@@ -82,7 +82,8 @@ protects `HR-7`, `hr 7` and `(HR/7)`, though those are three separate records.
 - An id with no word, such as `---`, is only named by a hold on that same id.
 
 **Other spellings still miss.** `HR7`, `HR-07` and look-alike letters of another alphabet don't name
-`HR-7`, so that record would be cleared and never flagged.
+`HR-7`, so that record would be cleared and never flagged. Nor does `OʼNeil` name `O'Neil`, since
+Unicode calls its `ʼ` (U+02BC) a letter.
 
 ## What's proved
 A record is *cleared* if the stored snapshot doesn't name it and was both taken and stored after its

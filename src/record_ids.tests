@@ -15,6 +15,10 @@ test "a look-alike letter of another alphabet is another letter" {
   expect not protects("\u{41d}R-7", "HR-7")
 }
 
+test "a letter that looks like an apostrophe is a letter" {
+  expect not protects("O\u{2bc}Neil", "O'Neil") and protects("O\u{2019}Neil", "O'Neil")
+}
+
 test "every character names what its other cases and its compatibility form do" {
   set_time_limit(120s)
   for code in 0..0x30000 {
