@@ -59,14 +59,17 @@ pub type Refusal =
   | stopped            // No snapshot is in force.
   | awaiting_snapshot  // None has been taken since its due date.
   | unknown            // There's no such record.
+  | awaiting_sign_off  // It would be cleared, but it has an open lift.
 
 pub Refusal is Json
 
 pub type Verdict = cleared(by: Snapshot) | refused(Refusal)
 
-// `is_held` says whether the stored snapshot names the record.
-pub fn Mirror.verdict(self, due: Date, is_held: Bool, now: Moment) -> Verdict {
-  claim (result is :cleared(_)) == @clears(due, is_held, now)
+// `is_held` says whether the stored snapshot names the record, and `has_lift` whether a lift is
+// open on it.
+pub fn Mirror.verdict(self, due: Date, is_held: Bool, has_lift: Bool, now: Moment) -> Verdict {
+  claim (result is :cleared(_)) == (@clears(due, is_held, now) and not has_lift)
+  claim (result is :refused(:awaiting_sign_off)) == (@clears(due, is_held, now) and has_lift)
   claim if result is :cleared(by) { @snapshot == some(by) }
 
   // The harms. Whatever date a snapshot gives itself, no record goes while its due date lasts. And
@@ -81,6 +84,7 @@ pub fn Mirror.verdict(self, due: Date, is_held: Bool, now: Moment) -> Verdict {
   // Counsel's clock may be a little ahead, but a snapshot can't have been taken after we stored it.
   taken_at = min(snapshot.taken_at, snapshot.stored_at)
   if not has_ended(due, taken_at) { return :refused(:awaiting_snapshot) }
+  if has_lift { return :refused(:awaiting_sign_off) }
   :cleared(snapshot)
 }
 

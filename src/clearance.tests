@@ -7,7 +7,7 @@ fn decide(taken_at: Str, now: Str) -> Verdict {
     last_pull: Pull { ended_at: at(now) },
   }
 
-  mirror.verdict(due, false, at(now))
+  mirror.verdict(due, false, false, at(now))
 }
 
 const due = Date { year: 2027, month: 2, day: 28 }
@@ -34,27 +34,39 @@ test "nor does it after midnight, if it was stored before" {
     last_pull: Pull { ended_at: stored_at },
   }
 
-  expect mirror.verdict(due, false, stored_at + 3m) == :refused(:awaiting_snapshot)
+  expect mirror.verdict(due, false, false, stored_at + 3m) == :refused(:awaiting_snapshot)
 }
 
 const snapshot = Snapshot { number: 1, taken_at: at(noon), stored_at: at(noon), hold_count: 1 }
 const fresh = Mirror { snapshot, last_pull: Pull { ended_at: at(noon) } }
 
 test "a hold, or a date far ahead, keeps a record" {
-  expect fresh.verdict(due, true, at(noon)) == :refused(:on_hold)
-  expect fresh.verdict(Date { year: 9999, month: 12, day: 31 }, false, at(noon))
+  expect fresh.verdict(due, true, false, at(noon)) == :refused(:on_hold)
+  expect fresh.verdict(Date { year: 9999, month: 12, day: 31 }, false, false, at(noon))
     == :refused(:not_due)
-  expect fresh.verdict(Date { year: 0, month: 1, day: 1 }, false, at(noon)) == :cleared(snapshot)
+  expect fresh.verdict(Date { year: 0, month: 1, day: 1 }, false, false, at(noon))
+    == :cleared(snapshot)
 }
 
 test "nothing is cleared before the first pull, or after any fault" {
-  expect Mirror {}.verdict(due, false, at(noon)) == :refused(:stopped)
+  expect Mirror {}.verdict(due, false, false, at(noon)) == :refused(:stopped)
   failed = Mirror { snapshot, last_pull: Pull { ended_at: at(noon), fault: each(Fault.all) } }
-  expect failed.verdict(due, false, at(noon)) == :refused(:stopped)
+  expect failed.verdict(due, false, false, at(noon)) == :refused(:stopped)
 }
 
 test "a good pull lasts 15 minutes, unless the clock is set back" {
-  expect fresh.verdict(due, false, at(noon) + 15m) == :cleared(snapshot)
-  expect fresh.verdict(due, false, at(noon) + 15m + 1ms) == :refused(:stopped)
-  expect fresh.verdict(due, false, at(noon) - 1ms) == :refused(:stopped)
+  expect fresh.verdict(due, false, false, at(noon) + 15m) == :cleared(snapshot)
+  expect fresh.verdict(due, false, false, at(noon) + 15m + 1ms) == :refused(:stopped)
+  expect fresh.verdict(due, false, false, at(noon) - 1ms) == :refused(:stopped)
+}
+
+test "an open lift keeps a record, but every other reason comes first" {
+  expect fresh.verdict(due, false, true, at(noon)) == :refused(:awaiting_sign_off)
+  expect fresh.verdict(due, true, true, at(noon)) == :refused(:on_hold)
+  expect fresh.verdict(Date { year: 2027, month: 3, day: 1 }, false, true, at(noon))
+    == :refused(:not_due)
+  expect fresh.verdict(due, false, true, at(noon) + 16m) == :refused(:stopped)
+
+  early = Mirror { ..fresh, snapshot: Snapshot { ..snapshot, taken_at: at(noon) - 24h } }
+  expect early.verdict(due, false, true, at(noon)) == :refused(:awaiting_snapshot)
 }

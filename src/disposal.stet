@@ -23,6 +23,7 @@ spec fn is_cleared(state: State, key: Text, unsaved_at: Moment?, now: Moment) ->
   unsaved_at is none
     and state.records.row(key) is some(record)
     and state.mirror.clears(record.due, state.is_named(key), now)
+    and not state.is_lifted(key)
 }
 
 data ClearedRecord is Json { id: Text, title: Text, due: Date }
@@ -112,7 +113,8 @@ fn listing(state: State, key: Text, record: Record, now: Moment) -> ClearedRecor
     (result is not none) == is_cleared(state, key, none, now)
   }
 
-  :cleared(_) = state.mirror.verdict(record.due, state.is_held(key), now) else return none
+  verdict = state.mirror.verdict(record.due, state.is_held(key), state.has_lift(key), now)
+  if verdict is not :cleared(_) { return none }
   ClearedRecord { id: record.id, title: record.title, due: record.due }
 }
 
@@ -213,9 +215,13 @@ fn record_report(edit state: State, tx: Tx, id: Text, unsaved_at: Moment?, now: 
     })
   }
 
-  (mirror, is_held) = (state.mirror.with_unsaved_pull(unsaved_at), state.is_held(key))
-  var verdict = mirror.verdict(record.due, is_held, now)
-  if verdict is :cleared(_) { verdict = mirror.verdict(record.due, is_held, reported_at) }
+  mirror = state.mirror.with_unsaved_pull(unsaved_at)
+  (is_held, has_lift) = (state.is_held(key), state.has_lift(key))
+  var verdict = mirror.verdict(record.due, is_held, has_lift, now)
+  if verdict is :cleared(_) {
+    verdict = mirror.verdict(record.due, is_held, has_lift, reported_at)
+  }
+
   match verdict {
     :cleared(cleared_by) => {
       state.records.remove(key)

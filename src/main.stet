@@ -18,6 +18,7 @@ import ./pulls
 import ./records
 import ./robot_keys
 import ./roles { Role }
+import ./sign_offs
 import ./state { database }
 import ./unsaved_pull { UnsavedPull }
 import ./upstream
@@ -27,6 +28,7 @@ fn add_routes(edit router: http.Router<Text>, counsel: web.Client, pull_interval
   records.add_routes(edit router)
   robot_keys.add_routes(edit router)
   disposal.add_routes(edit router)
+  sign_offs.add_routes(edit router)
   audit.add_routes(edit router)
   pulls.add_routes(edit router, counsel, pull_interval)
   router.health("/healthz", () => true)

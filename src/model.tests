@@ -3,7 +3,7 @@
 import json
 import time { Date }
 import server/scenarios {
-  Behavior, Peers, TestClient, checkpoint, kill, move_clock, power_loss, send_sigterm,
+  Behavior, Peers, Reply, TestClient, checkpoint, kill, move_clock, power_loss, send_sigterm,
   set_disk_fault, set_peer, set_peer_behavior, start, wait,
 }
 import ./scenes {
@@ -50,6 +50,9 @@ data Stored { number: Int, taken: Duration }
 // `refused_as` is the reason for the earliest refused report, unless one had been accepted.
 data Flagged { named_by: Stored, refused_as: Text? }
 
+// `by` and `was_due` are none for a release.
+data Lift { name: Name, kind: Text, due: Int, by: Text?, was_due: Int? }
+
 const first_published = Published { taken: -16h, held: Set() }
 
 data Model {
@@ -63,6 +66,8 @@ data Model {
   flagged: Map<Name, Flagged> = Map(),
   first_refused_as: Map<Name, Text> = Map(),
   refused: Set<(Text, Text)> = Set(),
+  lifts: Map<Int, Lift> = Map(),  // the open ones, by number
+  lifts_opened: Int = 0,
 }
 
 // Returns none if there's no such record.
@@ -72,7 +77,25 @@ fn Model.status(self, name: Name) -> Text? {
   if @held.has(name) { return "on_hold" }
   if @today <= due { return "not_due" }
   if @is_stopped { return "stopped" }
-  if @stored.taken < 24h * (due + 1) { "awaiting_snapshot" } else { "cleared" }
+  if @stored.taken < 24h * (due + 1) { return "awaiting_snapshot" }
+  if @lifts.any((_, lift) => lift.name == name) { "awaiting_sign_off" } else { "cleared" }
+}
+
+fn Model.open(edit self, lift: Lift) {
+  @lifts_opened += 1
+  @lifts[@lifts_opened] = lift
+}
+
+fn Model.set_due(edit self, name: Name, due: Int, by: Text) {
+  if @due.get(name) is some(was_due) and due < was_due {
+    @open(Lift { name, kind: "due_earlier", due, by, was_due })
+  }
+
+  @due[name] = due
+  @lifts.retain((_, lift) => {
+    is_back = lift.was_due is some(was_due) and due >= was_due
+    not (lift.name == name and lift.kind == "due_earlier" and is_back)
+  })
 }
 
 fn Model.pull(edit self) {
@@ -175,13 +198,13 @@ fn take_step(edit model: Model, ada: TestClient, robot: TestClient, step: Step) 
     :add(name, ago) => {
       status = post_record(ada, name.name, date(model.today - ago)).status()
       expect status == if model.status(name) is none { 201 } else { 409 }
-      if status == 201 { model.due[name] = model.today - ago }
+      if status == 201 { model.set_due(name, model.today - ago, "ada") }
     }
     :correct(name, ago) => {
       correction = json.object().put("due", date(model.today - ago)).finish()
       status = ada.patch("/records/{name.name.upper_ascii()}", correction).status()
       expect status == if model.due.has(name) { 200 } else { 404 }
-      if status == 200 { model.due[name] = model.today - ago }
+      if status == 200 { model.set_due(name, model.today - ago, "ada") }
     }
     :remove(name) => {
       status = ada.delete("/records/{name.name.upper_ascii()}").status()
@@ -251,6 +274,20 @@ fn expect_same_list(model: Model, ada: TestClient, robot: TestClient) {
   }
 }
 
+fn expect_same_lift(page: Reply, i: Int, number: Int, lift: Lift) {
+  expect page.int_at("lifts.{i}.number") == number and page.text_at("lifts.{i}.kind") == lift.kind
+  expect page.text_at("lifts.{i}.id") == lift.name.name
+  expect page.text_at("lifts.{i}.due") == date(lift.due)
+  expect page.json_at("lifts.{i}.by") == json.encode(lift.by)
+  expect page.json_at("lifts.{i}.was_due") == json.encode(lift.was_due.map(day => date(day)))
+}
+
+fn expect_same_lifts(model: Model, ada: TestClient) {
+  page = ada.get("/lifts")
+  expect page.int_at("lifts.size") == model.lifts.size
+  for i, number in model.lifts.keys() { expect_same_lift(page, i, number, model.lifts[number]) }
+}
+
 fn expect_same_history(model: Model, ada: TestClient) {
   rows = history(ada)
   expect rows.map(row => row.record) == model.cleared_by.map((name, _) => "{name}")
@@ -295,6 +332,7 @@ fn play(steps: [Step]) {
     for step in steps {
       take_step(edit model, ada, robot, step)
       expect_same_list(model, ada, robot)
+      expect_same_lifts(model, ada)
     }
 
     expect_same_history(model, ada)

@@ -98,18 +98,27 @@ fn pull(counsel: web.Client) {
   }
 }
 
-data MirrorView { is_stopped: Bool, snapshot: Snapshot?, last_pull: Pull?, problem: Text? }
+data MirrorView {
+  is_stopped: Bool,
+  snapshot: Snapshot?,
+  last_pull: Pull?,
+  problem: Text?,
+  open_lifts: Int,
+}
+
 MirrorView is Json { writes_null = true }
 
 fn show(_: Auditor) -> MirrorView {
   claim before saved_state.Database.state(_) { UnsavedPull.ended_at called }
 
   unsaved_at = UnsavedPull.ended_at()
-  mirror = database.state().mirror.with_unsaved_pull(unsaved_at)
+  state = database.state()
+  mirror = state.mirror.with_unsaved_pull(unsaved_at)
   MirrorView {
     is_stopped: mirror.in_force(Clock.now()) is none,
     snapshot: mirror.snapshot,
     last_pull: mirror.last_pull,
     problem: mirror.last_pull?.fault.map(fault => copy fault.explanation),
+    open_lifts: state.lifts.size(),
   }
 }

@@ -5,10 +5,11 @@ import time { Date }
 import server/http { Created, Reply, Request, Response, WithSlashes }
 import server/saved_state
 import server/verbs { Verbs }
+import ./lifts
 import ./paging
 import ./record_ids { NewRecordId }
 import ./roles { Auditor, Clerk }
-import ./state { Record, Title, database }
+import ./state { Record, Title, author, database }
 import ./unsaved_pull { UnsavedPull }
 
 pub fn add_routes(edit router: http.Router<Text>) {
@@ -36,6 +37,7 @@ fn create(clerk: Clerk, request: Request, new: NewRecord) -> Response {
 
     record = Record { id: new.id, title: new.title, due: new.due }
     state.records.insert(key, record)
+    lifts.note_addition(edit state, key)
     Created(view(record)).respond()
   })
 }
@@ -68,7 +70,7 @@ fn show(_: Auditor, id: WithSlashes) -> RecordStatus {
 
   record = error.found(state.records.get(key))
   mirror = state.mirror.with_unsaved_pull(unsaved_at)
-  match mirror.verdict(record.due, state.is_held(key), Clock.now()) {
+  match mirror.verdict(record.due, state.is_held(key), state.has_lift(key), Clock.now()) {
     :cleared(_) => with_status(record, "cleared")
     :refused(reason) => with_status(record, reason.name)
   }
@@ -79,11 +81,13 @@ Correction is Json { null_is_none = false }
 
 fn correct(clerk: Clerk, request: Request, id: WithSlashes, correction: Correction) -> Response {
   key = record_ids.key(id.text)
-  database.write(request, clerk.caller, (state, _) => {
-    var record = error.found(state.records.get(key))
+  database.write(request, clerk.caller, (state, tx) => {
+    was = error.found(state.records.get(key))
+    var record = was
     if correction.title is some(title) { record.title = title }
     if correction.due is some(due) { record.due = due }
     state.records.put(key, record)
+    lifts.note_correction(edit state, key, was, record, author(tx), tx.now)
     http.json_of(200, view(record))
   })
 }

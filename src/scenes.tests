@@ -112,3 +112,19 @@ pub fn add_record(client: TestClient, id: Str, due: Str = "2027-02-01") {
 pub fn status(client: TestClient, id: Str) -> Text {
   client.get("/records/{id.percent_encode()}").text_at("status")
 }
+
+pub fn move_due(client: TestClient, id: Str, due: Str) {
+  correction = json.object().put("due", due).finish()
+  expect client.patch("/records/{id.percent_encode()}", correction).status() == 200
+}
+
+// Returns the numbers in /lifts or /sign-offs, from all of its pages.
+pub fn lift_numbers(client: TestClient, path: Str = "/lifts") -> List<Int> {
+  var numbers = List<Int>(), from = ""
+  loop {
+    page = client.get("{path}?limit=2&from={from}")
+    for i in 0..page.int_at("lifts.size") { numbers.push(page.int_at("lifts.{i}.number")) }
+    if page.json_at("next") == "null" { return numbers }
+    from = page.text_at("next")
+  }
+}

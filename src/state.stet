@@ -97,8 +97,30 @@ pub type RefusedReports = store.Table<RefusedKey, RefusedReport, store.InMemory,
 // so. `refused` is the id's earliest refused report, unless one had been accepted by then.
 pub data Flag { named_by: Snapshot, refused: RefusedReport? = none }
 
-// Each table's key is the `record_ids.key` of a record's id. A record moves from `records` to
-// `destructions` when it's reported.
+// Whoever made a change. People are told apart by their account's id, and shown by its name.
+pub data Person { id: Text, name: Text }
+
+// The account that this change is made for.
+pub fn author(tx: Tx) -> Person {
+  member = tx.members.get(tx.user_id) else panic("only a person may use this route")
+  Person { id: tx.user_id, name: member.name }
+}
+
+// How a record lost some of its protection.
+pub type Cause = due_earlier(by: Person, was_due: Date)
+
+// A loss of protection that nobody has signed off yet. It's on the id with this `key`, so it
+// outlasts the record, which is copied here as it was when the lift opened.
+pub data Lift { key: Text, record: Record, cause: Cause, at: Moment }
+
+pub data LiftIndexes { key: store.Index<Text> }
+
+pub LiftIndexes is store.Indexes<Int, Lift> {
+  fn add_keys(edit self, _number: Int, lift: Lift) { @key.add(lift.key) }
+}
+
+// A table's key is a lift's number, or else the `record_ids.key` of a record's id. A record moves
+// from `records` to `destructions` when it's reported.
 pub type State {
   pub records: store.Table<Text, Record, store.InMemory, RecordIndexes> = store.Table(),
   pub mirror: Mirror = Mirror {},
@@ -107,6 +129,8 @@ pub type State {
     store.Table(),
   pub flags: store.Table<Text, Flag> = store.Table(),
   pub refused_reports: RefusedReports = store.Table(),
+  pub lifts: store.Table<Int, Lift, store.InMemory, LiftIndexes> = store.Table(),
+  pub last_lift: Int = 0,  // the last number that was used
 }
 
 pub State is store.Tables
@@ -118,7 +142,7 @@ pub State is saved_state.Stored {
 
   fn rules(before: State, after: State, edit tx: Tx) {
     // A new table won't compile until it's listed here. Give it a rule.
-    State { records, mirror, holds, destructions, flags, refused_reports } = after
+    State { records, mirror, holds, destructions, flags, refused_reports, lifts, last_lift } = after
 
     // Holds are looked up by key, so a record under another key would escape its hold.
     under_own_key = records.all_changes(before.records, (key, _, row) => {
@@ -161,7 +185,8 @@ pub State is saved_state.Stored {
 
     was_cleared = destructions.all_changes(before.destructions, (key, _, row) => {
       destruction = row else return true
-      verdict = before.mirror.verdict(destruction.record.due, before.is_held(key), tx.now)
+      (is_held, has_lift) = (before.is_held(key), before.has_lift(key))
+      verdict = before.mirror.verdict(destruction.record.due, is_held, has_lift, tx.now)
       before.records.get(key) == some(destruction.record)
         and verdict == :cleared(destruction.cleared_by)
         and destruction.reported_at == tx.now
@@ -230,6 +255,28 @@ pub State is saved_state.Stored {
     refusals_stay = refused_reports.all_old_rows(before.refused_reports, _ => false)
     kept_refusals = tx.keeps_rule("a refused report is never changed or dropped", refusals_stay)
     proved require kept_refusals
+
+    is_numbered = last_lift >= before.last_lift
+      and lifts.all_changes(before.lifts, (number, was, row) => {
+        row is none or (was is none and before.last_lift < number <= last_lift)
+      })
+
+    kept_numbered = tx.keeps_rule("a lift gets a new number, and never changes", is_numbered)
+    proved require kept_numbered
+
+    lifts_date = records.all_changes(before.records, (key, was, row) => {
+      (some(previous), some(record)) = (was, row) else return true
+      record.due >= previous.due or after.causes_since(before, key).any(cause => {
+        cause is :due_earlier(by, was_due) and by.id == tx.user_id and was_due == previous.due
+      })
+    })
+
+    kept_lifts_date = tx.keeps_rule("an earlier date opens a lift", lifts_date)
+    proved require kept_lifts_date
+
+    stays_open = lifts.all_old_rows(before.lifts, lift => after.has_undone(lift))
+    kept_open = tx.keeps_rule("a lift stays open until it's undone", stays_open)
+    proved require kept_open
 
     // The rules above that have only a guard are proved here, as they rest on the rows that are
     // already stored. Only the tests that break a rule on purpose skip this.
@@ -388,4 +435,32 @@ pub fn State.flag(edit self, key: Text) {
   named_by = @mirror.snapshot else panic("only a snapshot brings holds")
   refused = if @destructions.has(key) { none } else { earliest(@refused_reports, key) }
   @flags.insert(key, Flag { named_by, refused })
+}
+
+// Whether a lift is open on this id, for claims.
+pub spec fn State.is_lifted(self, key: Text) -> Bool {
+  any number: Int { @lifts.row(number) is some(lift) and lift.key == key }
+}
+
+pub fn State.has_lift(self, key: Text) -> Bool {
+  claim result == @is_lifted(key)
+
+  @lifts.count_by(it => it.key, key) > 0
+}
+
+// Returns the numbers of the lifts that are open on this id.
+pub fn State.lifts_on(self, key: Text) -> List<Int> {
+  @lifts.all_with_key(it => it.key, key).keys()
+}
+
+// Returns the causes of the lifts that have opened on this id since `before`.
+fn State.causes_since(self, before: State, key: Text) -> List<Cause> {
+  @lifts.all_with_key(it => it.key, key).after(before.last_lift).values().map(lift => lift.cause)
+}
+
+// Whether the record has again the protection that this lift took away.
+pub fn State.has_undone(self, lift: Lift) -> Bool {
+  match lift.cause {
+    :due_earlier(_, was_due) => @records.get(lift.key) is some(record) and record.due >= was_due
+  }
 }

@@ -249,3 +249,78 @@ test "a refused report is never changed or dropped" {
     state => state.refused_reports.remove(("a", "stopped")),
   ) == "a refused report is never changed or dropped"
 }
+
+const cleo = Person { id: "cleo", name: "Cleo" }
+const moved = Record { ..record, due: Date { year: 2027, month: 1, day: 31 } }
+
+const date_lift = Lift {
+  key: "a",
+  record: moved,
+  cause: :due_earlier(cleo, record.due),
+  at: snapshot.stored_at,
+}
+
+fn add_lift(edit state: State, lift: Lift) {
+  state.last_lift += 1
+  state.lifts.put(state.last_lift, lift)
+}
+
+// Cleo has moved record A earlier, which opened lift 1.
+fn after_move() -> State {
+  var state = mirrored()
+  state.records.put("a", moved)
+  add_lift(edit state, date_lift)
+  state
+}
+
+test "a record with an open lift wasn't cleared" {
+  expect broken_rule(after_move(), robot(), state => {
+    destroy(edit state, Destruction { ..destruction, record: moved })
+  }) == "a record was cleared when it was reported"
+}
+
+test "a lift gets a new number, and never changes" {
+  rule = "a lift gets a new number, and never changes"
+  var before = after_move()
+  before.last_lift = 2
+  expect broken_rule(before, clerk(), state => add_lift(edit state, date_lift)) == ""
+  expect broken_rule(before, clerk(), state => state.lifts.put(each(2, 3), date_lift)) == rule
+  expect broken_rule(before, clerk(), state => state.lifts.put(1, Lift { ..date_lift, record }))
+    == rule
+  expect broken_rule(before, clerk(), state => { state.last_lift = 1 }) == rule
+}
+
+// Returns the rule that's broken if Cleo stores this as record A, and opens this lift.
+fn store_with(before: State, stored: Record, lift: Lift?) -> Text {
+  broken_rule(before, clerk(), state => {
+    state.records.put("a", stored)
+    if lift is some(opened) { add_lift(edit state, opened) }
+  })
+}
+
+test "an earlier date opens a lift" {
+  rule = "an earlier date opens a lift"
+  expect store_with(mirrored(), moved, date_lift) == ""
+  expect store_with(mirrored(), moved, none) == rule
+  for wrong in [
+    Lift { ..date_lift, key: "b" },
+    Lift { ..date_lift, cause: :due_earlier(Person { ..cleo, id: "ada" }, record.due) },
+    Lift { ..date_lift, cause: :due_earlier(cleo, moved.due) },
+  ] {
+    expect store_with(mirrored(), moved, wrong) == rule
+  }
+
+  // An older lift won't do.
+  var before = mirrored()
+  add_lift(edit before, date_lift)
+  expect store_with(before, moved, none) == rule
+}
+
+test "a lift stays open until it's undone" {
+  rule = "a lift stays open until it's undone"
+  expect broken_rule(after_move(), clerk(), state => state.lifts.remove(1)) == rule
+  expect broken_rule(after_move(), clerk(), state => {
+    state.records.put("a", record)
+    state.lifts.remove(1)
+  }) == ""
+}
