@@ -8,8 +8,8 @@ import server/scenarios {
   start, wait,
 }
 import ./scenes {
-  Counsel, add_record, admin, cleared, hire, history, new_key, new_robot, robot_with, send_report,
-  with_server,
+  Counsel, add_record, admin, cleared, hire, history, lift_numbers, move_due, sign, new_key,
+  new_robot, robot_with, send_report, with_server,
 }
 
 with scenarios, Peers = Counsel { holds: ["A", "B"] }
@@ -73,6 +73,23 @@ test "whatever fails, an accepted report is kept, and a retry doesn't add anothe
   })
 }
 
+test "whatever fails, a sign-off has all its lifts or none, and an accepted one is kept" {
+  set_time_limit(120s)
+  with_server(() => {
+    (ada, cleo) = (admin(), hire("cleo", "clerk"))
+    add_record(cleo, "C")
+    for due in ["2027-01-02", "2027-01-01"] { move_due(cleo, "C", due) }
+    reply = simulate(() => sign(ada, [1, 2]))
+
+    wait(91s)
+    (open, signed) = (lift_numbers(ada), lift_numbers(ada, "/sign-offs"))
+    expect open + signed == [1, 2] and open.size != 1
+    if reply.end is :status(201) { expect open.is_empty() }
+    expect sign(ada, [1, 2]).status() == if open.is_empty() { 409 } else { 201 }
+    expect cleared(ada) == ["C"]
+  })
+}
+
 test "a report that races with a hold is flagged, whether it's accepted or refused" {
   with_server(() => {
     (ada, robot) = (admin(), new_robot())
@@ -129,6 +146,8 @@ fn set_up_team(name: Str) -> Customer {
   (clerk, auditor) = (hire("{name}-clerk", "clerk"), hire("{name}-auditor", "auditor"))
   for kind in ["gone", "held", "due", "early", "typo"] { add_record(clerk, "{name}-{kind}") }
   _ = clerk.patch("/records/{name}-early", `{"due":"2027-03-02"}`)
+  for due in ["2027-01-02", "2027-01-01"] { move_due(clerk, "{name}-typo", due) }
+  _ = sign(ada, lift_numbers(ada))
   _ = clerk.delete("/records/{name}-typo")
   _ = send_report(robot, "{name}-gone")
   (leaver, old_robot) = shut_out(ada, name)
@@ -139,9 +158,11 @@ fn set_up_team(name: Str) -> Customer {
       (clerk, "/destructions"),
       (clerk, "/accounts/*"),
       (clerk, "/robot/*"),
+      (clerk, "POST /sign-offs"),
       (auditor, "/destructions"),
       (auditor, "/accounts/*"),
       (auditor, "/robot/*"),
+      (auditor, "POST /sign-offs"),
       (auditor, "POST PATCH DELETE /records/*"),
       (robot, "/* except /cleared /destructions /login /healthz"),
       (leaver, "/* except /login /healthz"),

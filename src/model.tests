@@ -7,7 +7,7 @@ import server/scenarios {
   set_disk_fault, set_peer, set_peer_behavior, start, wait,
 }
 import ./scenes {
-  Counsel, admin, cleared, history, new_robot, post_record, send_report, with_server,
+  Counsel, admin, cleared, hire, sign, history, new_robot, post_record, send_report, with_server,
 }
 
 with scenarios, Peers = Counsel {}
@@ -19,7 +19,9 @@ table Name | as_held: Text {
   c        | "\u{2018}c\u{2019}"
 }
 
+type LiftNumber = Int where 1 <= it <= 4
 type DaysAgo = Int where -1 <= it <= 2
+type Admin = ada | bob
 type Stop = shutdown | crash | power_cut
 
 // The scene's own clock always shows about 09:00.
@@ -34,6 +36,8 @@ type Step =
   | correct(Name, due: DaysAgo)
   | remove(Name)
   | report(Name)
+  | sign(Name, by: Admin)  // Signs all the lifts that are open on it.
+  | sign_one(LiftNumber, by: Admin)
   | publish(taken: DaysAgo, at: TimeOfDay, held: Set<Name>)
   | hold(Set<Name>)               // Publishes a snapshot that's 1 ms newer than the stored one.
   | cut_off(Set<Name>, by: Stop)  // The same, but the server stops while it arrives.
@@ -68,6 +72,7 @@ data Model {
   refused: Set<(Text, Text)> = Set(),
   lifts: Map<Int, Lift> = Map(),  // the open ones, by number
   lifts_opened: Int = 0,
+  signed: Map<Int, (Lift, Admin)> = Map(),  // in the order that they were signed
 }
 
 // Returns none if there's no such record.
@@ -173,6 +178,24 @@ fn report(edit model: Model, robot: TestClient, name: Name) {
   model.raise_flags()
 }
 
+// Ada makes all the changes to the records.
+data Clients { ada: TestClient, bob: TestClient, robot: TestClient }
+
+fn sign_off(edit model: Model, clients: Clients, numbers: List<Int>, by: Admin) {
+  reply = sign(if by == :ada { clients.ada } else { clients.bob }, numbers)
+  if numbers.is_empty() {
+    expect reply.status() == 400
+  } else if numbers.any(number => not model.lifts.has(number)) {
+    expect reply.status() == 409 and reply.text_at("error") == "not_open"
+  } else if numbers.any(number => model.lifts[number].by == "{by}") {
+    expect reply.status() == 409 and reply.text_at("error") == "own_change"
+  } else {
+    expect reply.status() == 201 and reply.int_at("signed") == numbers.size
+    for number in numbers { model.signed[number] = (model.lifts[number], by) }
+    model.lifts.retain((number, _) => not numbers.has(number))
+  }
+}
+
 fn cut_off_pull(edit model: Model, held: Set<Name>, by: Stop) {
   pull(edit model)
   send_sigterm()
@@ -193,7 +216,8 @@ fn cut_off_pull(edit model: Model, held: Set<Name>, by: Stop) {
   start([])
 }
 
-fn take_step(edit model: Model, ada: TestClient, robot: TestClient, step: Step) {
+fn take_step(edit model: Model, clients: Clients, step: Step) {
+  Clients { ada, robot, .. } = clients
   match step {
     :add(name, ago) => {
       status = post_record(ada, name.name, date(model.today - ago)).status()
@@ -211,6 +235,11 @@ fn take_step(edit model: Model, ada: TestClient, robot: TestClient, step: Step) 
       expect status == if model.due.swap_remove(name) is none { 404 } else { 204 }
     }
     :report(name) => report(edit model, robot, name)
+    :sign(name, by) => {
+      numbers = model.lifts.keys().filter(number => model.lifts[number].name == name)
+      sign_off(edit model, clients, numbers, by)
+    }
+    :sign_one(number, by) => sign_off(edit model, clients, [number], by)
     :publish(ago, at, held) => {
       publish(edit model, 24h * (model.today - ago) + at.since_midnight, held)
       pull(edit model)
@@ -288,6 +317,16 @@ fn expect_same_lifts(model: Model, ada: TestClient) {
   for i, number in model.lifts.keys() { expect_same_lift(page, i, number, model.lifts[number]) }
 }
 
+fn expect_same_sign_offs(model: Model, ada: TestClient) {
+  page = ada.get("/sign-offs")
+  expect page.int_at("lifts.size") == model.signed.size
+  for i, number in model.signed.keys().sorted() {
+    (lift, by) = model.signed[number]
+    expect_same_lift(page, i, number, lift)
+    expect page.text_at("lifts.{i}.signed_by") == by.name
+  }
+}
+
 fn expect_same_history(model: Model, ada: TestClient) {
   rows = history(ada)
   expect rows.map(row => row.record) == model.cleared_by.map((name, _) => "{name}")
@@ -328,13 +367,15 @@ fn play(steps: [Step]) {
   Peers.set_taken_at(moment(first_published.taken))
   with_server(() => {
     (ada, robot) = (admin(), new_robot())
+    clients = Clients { ada, bob: hire("bob", "admin"), robot }
     var model = Model {}
     for step in steps {
-      take_step(edit model, ada, robot, step)
+      take_step(edit model, clients, step)
       expect_same_list(model, ada, robot)
       expect_same_lifts(model, ada)
     }
 
+    expect_same_sign_offs(model, ada)
     expect_same_history(model, ada)
   })
 }
@@ -369,12 +410,14 @@ test "a flag shows the report that was accepted by then, or else the earliest th
     :add(:b, 0),
     :report(:b),
     :correct(:b, 2),
+    :sign(:b, :bob),
     :report(:b),
     :hold(Set.of(Name.all)),
     :report(:c),
     :report(:a),
     :hold(Set()),
     :correct(:a, 2),
+    :sign(:a, :bob),
     :report(:a),
     :hold(Set.of(Name.all)),
   ])
@@ -407,6 +450,10 @@ test "it agrees on a history that has each kind of step" {
     :remove(:c),
     :add(:c, 2),
     :publish(0, :first_moment, Set()),
+    :report(:c),
+    :sign(:c, :ada),
+    :sign_one(1, :bob),
+    :sign(:c, :bob),
     :report(:c),
   ])
 }

@@ -128,3 +128,7 @@ pub fn lift_numbers(client: TestClient, path: Str = "/lifts") -> List<Int> {
     from = page.text_at("next")
   }
 }
+
+pub fn sign(client: TestClient, lifts: List<Int>, note: Str = "Matter closed") -> Reply {
+  client.post("/sign-offs", json.object().put("lifts", lifts).put("note", note).finish())
+}

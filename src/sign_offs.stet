@@ -1,13 +1,21 @@
-// The routes by which people see the lifts.
+// The routes by which people see the lifts, and admins sign them off.
+import error
+import format
 import json { Json }
 import time { Date }
-import server/http { Request }
+import unicode
+import server/http { Created, Reply, Request, Response }
+import server/saved_state { Tx }
 import server/verbs { Verbs }
 import ./paging
-import ./roles { Auditor }
-import ./state { Lift, Record, database }
+import ./roles { Admin, Auditor, Role }
+import ./state { Lift, Record, SignOff, State, author, database }
 
-pub fn add_routes(edit router: http.Router<Text>) { router.read("GET /lifts", list_open) }
+pub fn add_routes(edit router: http.Router<Text>) {
+  router.read("GET /lifts", list_open)
+  router.write("POST /sign-offs", create)
+  router.read("GET /sign-offs", list_signed)
+}
 
 data LiftView {
   number: Int,
@@ -40,5 +48,66 @@ fn list_open(_: Auditor, request: Request, wanted: paging.Wanted) -> LiftList {
   database.read(request, state => {
     page = state.lifts.all().page(wanted.from, wanted.limit, (number, lift) => view(number, lift))
     LiftList { lifts: page.items, next: page.next }
+  })
+}
+
+type LiftNumbers = List<Int>
+  where 1 <= it.size <= 1_000 and Set.of(it).size == it.size, "must be 1 to 1,000 different numbers"
+
+type Note = Text where it.size <= 1_000 and not looks_blank(it), "must be 1 to 1,000 bytes of text"
+
+fn looks_blank(text: Str) -> Bool {
+  text.chars.all(char => char.is_space() or unicode.is_default_ignorable(char))
+}
+
+data NewSignOff is Json { lifts: LiftNumbers, note: Note }
+data Signed is Json { signed: Int }
+
+fn create(caller: Admin, request: Request, new: NewSignOff) -> Response {
+  database.write(request, caller, (state, tx) => {
+    sign(edit state, tx, new.lifts, new.note)
+    Created(Signed { signed: new.lifts.size }).respond()
+  })
+}
+
+fn sign(edit state: State, tx: Tx, numbers: LiftNumbers, note: Note) {
+  // The route has turned anyone else away, but the store's rule is proved from this test.
+  if tx.role < Role.admin.level { fail error.forbidden() }
+
+  if not numbers.all(number => state.lifts.has(number)) {
+    fail error.conflict("One of those lifts isn't open.", code: "not_open")
+  }
+
+  if numbers.any(
+    number => state.lifts.get(number) is some(lift) and lift.made_by() == some(tx.user_id)
+  ) {
+    fail error.conflict("Another admin has to sign off your change.", code: "own_change")
+  }
+
+  by = author(tx)
+  for number in numbers {
+    lift = state.lifts.get(number) else panic("no number comes twice")
+    state.lifts.remove(number)
+    state.sign_offs.insert(number, SignOff { lift, by, at: tx.now, note })
+  }
+}
+
+data SignOffView { lift: format.Flat<LiftView>, signed_by: Text, signed_at: Moment, note: Text }
+
+data SignOffList { lifts: List<SignOffView>, next: Text? }
+SignOffList is Json { writes_null = true }
+
+fn list_signed(_: Auditor, request: Request, wanted: paging.Wanted) -> SignOffList {
+  database.read(request, state => {
+    page = state.sign_offs.all().page(wanted.from, wanted.limit, (number, row) => {
+      SignOffView {
+        lift: format.Flat(view(number, row.lift)),
+        signed_by: row.by.name,
+        signed_at: row.at,
+        note: row.note,
+      }
+    })
+
+    SignOffList { lifts: page.items, next: page.next }
   })
 }

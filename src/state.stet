@@ -119,6 +119,16 @@ pub LiftIndexes is store.Indexes<Int, Lift> {
   fn add_keys(edit self, _number: Int, lift: Lift) { @key.add(lift.key) }
 }
 
+// Returns the id of the account whose change this was.
+pub fn Lift.made_by(self) -> Text? {
+  match @cause {
+    :due_earlier(by, _) => by.id
+  }
+}
+
+// An admin has agreed to this lift, which is then no longer open.
+pub data SignOff { lift: Lift, by: Person, at: Moment, note: Text }
+
 // A table's key is a lift's number, or else the `record_ids.key` of a record's id. A record moves
 // from `records` to `destructions` when it's reported.
 pub type State {
@@ -131,6 +141,7 @@ pub type State {
   pub refused_reports: RefusedReports = store.Table(),
   pub lifts: store.Table<Int, Lift, store.InMemory, LiftIndexes> = store.Table(),
   pub last_lift: Int = 0,  // the last number that was used
+  pub sign_offs: store.Table<Int, SignOff> = store.Table(),
 }
 
 pub State is store.Tables
@@ -142,7 +153,17 @@ pub State is saved_state.Stored {
 
   fn rules(before: State, after: State, edit tx: Tx) {
     // A new table won't compile until it's listed here. Give it a rule.
-    State { records, mirror, holds, destructions, flags, refused_reports, lifts, last_lift } = after
+    State {
+      records,
+      mirror,
+      holds,
+      destructions,
+      flags,
+      refused_reports,
+      lifts,
+      last_lift,
+      sign_offs,
+    } = after
 
     // Holds are looked up by key, so a record under another key would escape its hold.
     under_own_key = records.all_changes(before.records, (key, _, row) => {
@@ -274,9 +295,38 @@ pub State is saved_state.Stored {
     kept_lifts_date = tx.keeps_rule("an earlier date opens a lift", lifts_date)
     proved require kept_lifts_date
 
-    stays_open = lifts.all_old_rows(before.lifts, lift => after.has_undone(lift))
-    kept_open = tx.keeps_rule("a lift stays open until it's undone", stays_open)
+    stays_open = lifts.all_changes(before.lifts, (number, was, _) => {
+      lift = was else return true
+      after.has_undone(lift) or (sign_offs.has(number) and not before.sign_offs.has(number))
+    })
+
+    kept_open = tx.keeps_rule("a lift stays open until it's signed or undone", stays_open)
     proved require kept_open
+
+    sign_offs_stay = sign_offs.all_old_rows(before.sign_offs, _ => false)
+    kept_sign_offs = tx.keeps_rule("a sign-off is never changed or dropped", sign_offs_stay)
+    proved require kept_sign_offs
+
+    was_open = sign_offs.all_changes(before.sign_offs, (number, _, row) => {
+      sign_off = row else return true
+      before.lifts.get(number) == some(sign_off.lift)
+        and not lifts.has(number)
+        and sign_off.at == tx.now
+    })
+
+    kept_was_open = tx.keeps_rule("a sign-off ends a lift that was open then", was_open)
+    proved require kept_was_open
+
+    by_other_admin = sign_offs.all_changes(before.sign_offs, (_, _, row) => {
+      sign_off = row else return true
+      tx.role >= Role.admin.level
+        and sign_off.by.id == tx.user_id
+        and sign_off.lift.made_by() != some(tx.user_id)
+    })
+
+    kept_by_other_admin =
+      tx.keeps_rule("only an admin who didn't make a change signs it", by_other_admin)
+    proved require kept_by_other_admin
 
     // The rules above that have only a guard are proved here, as they rest on the rows that are
     // already stored. Only the tests that break a rule on purpose skip this.

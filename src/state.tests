@@ -316,11 +316,56 @@ test "an earlier date opens a lift" {
   expect store_with(before, moved, none) == rule
 }
 
-test "a lift stays open until it's undone" {
-  rule = "a lift stays open until it's undone"
+test "a lift stays open until it's signed or undone" {
+  rule = "a lift stays open until it's signed or undone"
   expect broken_rule(after_move(), clerk(), state => state.lifts.remove(1)) == rule
   expect broken_rule(after_move(), clerk(), state => {
     state.records.put("a", record)
     state.lifts.remove(1)
   }) == ""
+}
+
+const sign_off = SignOff {
+  lift: date_lift,
+  by: Person { id: "ada", name: "Ada" },
+  at: snapshot.stored_at,
+  note: "Checked",
+}
+
+fn sign(edit state: State, row: SignOff) {
+  state.lifts.remove(1)
+  state.sign_offs.put(1, row)
+}
+
+test "a sign-off is never changed or dropped" {
+  rule = "a sign-off is never changed or dropped"
+  var signed = after_move()
+  sign(edit signed, sign_off)
+  expect broken_rule(signed, caller("ada"), state => state.sign_offs.remove(1)) == rule
+  expect broken_rule(signed, caller("ada"), state => {
+    state.sign_offs.put(1, SignOff { ..sign_off, note: "Unchecked" })
+  }) == rule
+}
+
+test "a sign-off ends a lift that was open then" {
+  rule = "a sign-off ends a lift that was open then"
+  expect broken_rule(after_move(), caller("ada"), state => sign(edit state, sign_off)) == ""
+  expect broken_rule(mirrored(), caller("ada"), state => sign(edit state, sign_off)) == rule
+  expect broken_rule(after_move(), caller("ada"), state => state.sign_offs.put(1, sign_off)) == rule
+  for wrong in [
+    SignOff { ..sign_off, lift: Lift { ..date_lift, record } },
+    SignOff { ..sign_off, at: sign_off.at - 1ms },
+  ] {
+    expect broken_rule(after_move(), caller("ada"), state => sign(edit state, wrong)) == rule
+  }
+}
+
+test "only an admin who didn't make a change signs it" {
+  rule = "only an admin who didn't make a change signs it"
+  as_clerk = saved_state.fake_tx("ada", sign_off.at, Role.clerk.level)
+  expect broken_rule(after_move(), as_clerk, state => sign(edit state, sign_off)) == rule
+  expect broken_rule(after_move(), caller("bob"), state => sign(edit state, sign_off)) == rule
+  expect broken_rule(after_move(), caller("cleo"), state => {
+    sign(edit state, SignOff { ..sign_off, by: cleo })
+  }) == rule
 }
