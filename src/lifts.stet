@@ -30,4 +30,9 @@ pub fn note_correction(
 }
 
 // Call this once a new record has been stored. The id may still have lifts from a removed one.
-pub fn note_addition(edit state: State, key: Text) { drop_undone(edit state, state.lifts_on(key)) }
+pub fn note_addition(edit state: State, key: Text, record: Record, by: Person, at: Moment) {
+  drop_undone(edit state, state.lifts_on(key))
+  if state.removals.get(key) is some(removal) {
+    open(edit state, key, record, :added_again(by, removal.due), at)
+  }
+}

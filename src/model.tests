@@ -72,6 +72,7 @@ data Model {
   refused: Set<(Text, Text)> = Set(),
   lifts: Map<Int, Lift> = Map(),  // the open ones, by number
   lifts_opened: Int = 0,
+  removed: Map<Name, Int> = Map(),          // with the day that each was due
   signed: Map<Int, (Lift, Admin)> = Map(),  // in the order that they were signed
 }
 
@@ -94,6 +95,10 @@ fn Model.open(edit self, lift: Lift) {
 fn Model.set_due(edit self, name: Name, due: Int, by: Text) {
   if @due.get(name) is some(was_due) and due < was_due {
     @open(Lift { name, kind: "due_earlier", due, by, was_due })
+  }
+
+  if not @due.has(name) and @removed.get(name) is some(was_due) {
+    @open(Lift { name, kind: "added_again", due, by, was_due })
   }
 
   @due[name] = due
@@ -232,7 +237,8 @@ fn take_step(edit model: Model, clients: Clients, step: Step) {
     }
     :remove(name) => {
       status = ada.delete("/records/{name.name.upper_ascii()}").status()
-      expect status == if model.due.swap_remove(name) is none { 404 } else { 204 }
+      expect status == if model.due.has(name) { 204 } else { 404 }
+      if model.due.swap_remove(name) is some(due) { model.removed[name] = due }
     }
     :report(name) => report(edit model, robot, name)
     :sign(name, by) => {

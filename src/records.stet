@@ -9,7 +9,7 @@ import ./lifts
 import ./paging
 import ./record_ids { NewRecordId }
 import ./roles { Auditor, Clerk }
-import ./state { Record, Title, author, database }
+import ./state { Record, Removal, Title, author, database }
 import ./unsaved_pull { UnsavedPull }
 
 pub fn add_routes(edit router: http.Router<Text>) {
@@ -29,7 +29,7 @@ fn view(record: Record) -> RecordView {
 data NewRecord is Json { id: NewRecordId, title: Title = "", due: Date }
 
 fn create(clerk: Clerk, request: Request, new: NewRecord) -> Response {
-  database.write(request, clerk.caller, (state, _) => {
+  database.write(request, clerk.caller, (state, tx) => {
     key = record_ids.key(new.id)
     if state.records.has(key) or state.destructions.has(key) {
       fail error.conflict("That id is in use.", code: "id_taken")
@@ -37,7 +37,7 @@ fn create(clerk: Clerk, request: Request, new: NewRecord) -> Response {
 
     record = Record { id: new.id, title: new.title, due: new.due }
     state.records.insert(key, record)
-    lifts.note_addition(edit state, key)
+    lifts.note_addition(edit state, key, record, author(tx), tx.now)
     Created(view(record)).respond()
   })
 }
@@ -96,8 +96,9 @@ fn correct(clerk: Clerk, request: Request, id: WithSlashes, correction: Correcti
 fn remove(clerk: Clerk, request: Request, id: WithSlashes) -> Response {
   key = record_ids.key(id.text)
   database.write(request, clerk.caller, (state, _) => {
-    _ = error.found(state.records.get(key))
+    record = error.found(state.records.get(key))
     state.records.remove(key)
+    state.removals.put(key, Removal { due: record.due })
     http.empty(204)
   })
 }

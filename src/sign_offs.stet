@@ -35,6 +35,7 @@ fn view(number: Int, lift: Lift) -> LiftView {
   Lift { record, cause, at, .. } = lift
   (kind, by, snapshot, was_due): (Text, Text?, Int?, Date?) = match cause {
     :due_earlier(person, date) => ("due_earlier", person.name, none, date)
+    :added_again(person, date) => ("added_again", person.name, none, date)
   }
 
   Record { id, title, due } = record

@@ -107,7 +107,7 @@ pub fn author(tx: Tx) -> Person {
 }
 
 // How a record lost some of its protection.
-pub type Cause = due_earlier(by: Person, was_due: Date)
+pub type Cause = due_earlier(by: Person, was_due: Date) | added_again(by: Person, was_due: Date)
 
 // A loss of protection that nobody has signed off yet. It's on the id with this `key`, so it
 // outlasts the record, which is copied here as it was when the lift opened.
@@ -122,12 +122,15 @@ pub LiftIndexes is store.Indexes<Int, Lift> {
 // Returns the id of the account whose change this was.
 pub fn Lift.made_by(self) -> Text? {
   match @cause {
-    :due_earlier(by, _) => by.id
+    :due_earlier(by, _) | :added_again(by, _) => by.id
   }
 }
 
 // An admin has agreed to this lift, which is then no longer open.
 pub data SignOff { lift: Lift, by: Person, at: Moment, note: Text }
+
+// A record with this id has been removed. `due` is that of the last one.
+pub data Removal { due: Date }
 
 // A table's key is a lift's number, or else the `record_ids.key` of a record's id. A record moves
 // from `records` to `destructions` when it's reported.
@@ -142,6 +145,7 @@ pub type State {
   pub lifts: store.Table<Int, Lift, store.InMemory, LiftIndexes> = store.Table(),
   pub last_lift: Int = 0,  // the last number that was used
   pub sign_offs: store.Table<Int, SignOff> = store.Table(),
+  pub removals: store.Table<Text, Removal> = store.Table(),
 }
 
 pub State is store.Tables
@@ -163,6 +167,7 @@ pub State is saved_state.Stored {
       lifts,
       last_lift,
       sign_offs,
+      removals,
     } = after
 
     // Holds are looked up by key, so a record under another key would escape its hold.
@@ -294,6 +299,27 @@ pub State is saved_state.Stored {
 
     kept_lifts_date = tx.keeps_rule("an earlier date opens a lift", lifts_date)
     proved require kept_lifts_date
+
+    is_remembered = records.all_changes(before.records, (key, was, row) => {
+      previous = was else return true
+      row is not none or destructions.has(key) or removals.get(key)?.due == some(previous.due)
+    })
+      and removals.all_changes(before.removals, (key, _, row) => {
+        row is not none and before.records.has(key) and not records.has(key)
+      })
+
+    kept_remembered = tx.keeps_rule("an id's last removal is remembered", is_remembered)
+    proved require kept_remembered
+
+    lifts_addition = records.all_changes(before.records, (key, was, _) => {
+      removal = before.removals.get(key) else return true
+      was is not none or after.causes_since(before, key).any(cause => {
+        cause is :added_again(by, was_due) and by.id == tx.user_id and was_due == removal.due
+      })
+    })
+
+    kept_lifts_addition = tx.keeps_rule("adding a removed id again opens a lift", lifts_addition)
+    proved require kept_lifts_addition
 
     stays_open = lifts.all_changes(before.lifts, (number, was, _) => {
       lift = was else return true
@@ -512,5 +538,6 @@ fn State.causes_since(self, before: State, key: Text) -> List<Cause> {
 pub fn State.has_undone(self, lift: Lift) -> Bool {
   match lift.cause {
     :due_earlier(_, was_due) => @records.get(lift.key) is some(record) and record.due >= was_due
+    :added_again(_, _) => false
   }
 }

@@ -369,3 +369,39 @@ test "only an admin who didn't make a change signs it" {
     sign(edit state, SignOff { ..sign_off, by: cleo })
   }) == rule
 }
+
+fn remove_a(edit state: State, remembered_due: Date) {
+  state.records.remove("a")
+  state.removals.put("a", Removal { due: remembered_due })
+}
+
+fn after_removal() -> State {
+  var state = mirrored()
+  remove_a(edit state, record.due)
+  state
+}
+
+test "an id's last removal is remembered" {
+  rule = "an id's last removal is remembered"
+  expect broken_rule(mirrored(), clerk(), state => remove_a(edit state, record.due)) == ""
+  expect broken_rule(mirrored(), clerk(), state => state.records.remove("a")) == rule
+  expect broken_rule(each(mirrored(), after_removal()), clerk(), state => {
+    remove_a(edit state, moved.due)
+  }) == rule
+
+  expect broken_rule(after_removal(), clerk(), state => state.removals.remove("a")) == rule
+}
+
+test "adding a removed id again opens a lift" {
+  rule = "adding a removed id again opens a lift"
+  lift = Lift { ..date_lift, cause: :added_again(cleo, record.due) }
+  expect store_with(after_removal(), moved, lift) == ""
+  expect store_with(after_removal(), moved, none) == rule
+  for wrong in [
+    date_lift,
+    Lift { ..lift, cause: :added_again(Person { ..cleo, id: "ada" }, record.due) },
+    Lift { ..lift, cause: :added_again(cleo, moved.due) },
+  ] {
+    expect store_with(after_removal(), moved, wrong) == rule
+  }
+}
