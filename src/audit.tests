@@ -1,7 +1,7 @@
 import server/scenarios { Peers, TestClient, checkpoint, power_loss, set_peer, start }
 import ./scenes {
   Counsel, HistoryRow, add_record, admin, hire, history, new_key, new_robot, robot_with,
-  send_report, status, wait_for_pull, with_server,
+  send_report, sign_all, status, wait_for_pull, with_server,
 }
 
 with scenarios, Peers = Counsel {}
@@ -205,6 +205,7 @@ test "a flag keeps its report's spelling, though a record with that id is destro
     add_record(ada, "HR-9")
     Peers.set_holds([])
     wait_for_pull()
+    sign_all(ada)
     expect send_report(robot, "HR-9").status() == 201
     expect ada.get("/flags").body == flags.body
   })
@@ -222,6 +223,7 @@ test "a report of a held record is flagged at once, and a later one can still be
 
     Peers.set_holds([])
     wait_for_pull()
+    sign_all(ada)
     expect send_report(robot, "HR-10").status() == 201
     expect ada.get("/flags").body == flags.body
     expect history(ada).map(row => (row.snapshot, row.flagged_by_snapshot)) == [(2, some(1))]

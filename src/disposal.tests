@@ -1,7 +1,7 @@
 import tasks
 import server/scenarios { Peers, anonymous, move_clock, power_loss, set_peer, start }
 import ./scenes {
-  Counsel, add_record, admin, cleared, hire, new_key, new_robot, post_record, send_report,
+  Counsel, add_record, admin, cleared, hire, new_key, new_robot, post_record, send_report, sign_all,
   wait_for_pull, with_server,
 }
 
@@ -30,6 +30,8 @@ test "the list follows new holds, released holds and corrected dates" {
     for id in ["A", "B", "held"] { add_record(ada, id) }
     Peers.set_holds([" a"])
     wait_for_pull()
+    expect cleared(robot) == ["B"]
+    sign_all(ada)
     expect cleared(robot) == ["B", "held"]
     expect ada.patch("/records/B", `{"due":"2030-01-01"}`).status() == 200
     expect cleared(robot) == ["held"]

@@ -14,7 +14,7 @@ import ./scenes {
 
 with scenarios, Peers = Counsel { holds: ["A", "B"] }
 
-// Whatever fails in a pull, one whole snapshot or the other is stored.
+// Whatever fails in a pull, one whole snapshot or the other is stored, with its lifts.
 fn pull_with_faults(except: [FaultKind]) {
   with_server(() => {
     (ada, robot) = (admin(), new_robot())
@@ -34,9 +34,11 @@ fn pull_with_faults(except: [FaultKind]) {
     if not Sim.has_faults() { expect not is_old }
     expect held == if is_old { ["A", "B"] } else { ["C", "D"] }
     expect ada.get("/flags").int_at("flags.size") == if is_old { 0 } else { 1 }
+    expect lift_numbers(ada).size == if is_old { 0 } else { 2 }
 
     set_peer("counsel", :ok)
     wait(91s)
+    expect cleared(robot).is_empty() and sign(ada, [1, 2]).status() == 201
     expect cleared(robot) == ["A", "B"]
   })
 }

@@ -1,6 +1,7 @@
 // How the answer to a pull changes what's stored. It's all done in one change, so a crash leaves
 // either the old snapshot or the new one.
 import ./clearance { Fault, Pull, Snapshot }
+import ./lifts
 import ./record_ids
 import ./state { Hold, State }
 import ./upstream { Answer, HoldList }
@@ -48,6 +49,8 @@ pub fn record_pull(edit state: State, answer: Answer, now: Moment) -> Fault? {
     mirror: state.mirror,
     holds: state.holds,
     flags: state.flags,
+    lifts: state.lifts,
+    last_lift: state.last_lift,
   })
 
   claim if state.mirror.snapshot == (old state).mirror.snapshot {
@@ -107,15 +110,17 @@ fn offer(edit state: State, list: HoldList, now: Moment) -> Fault? {
     }
   }
 
-  state.mirror.snapshot = Snapshot {
+  snapshot = Snapshot {
     number: (state.mirror.snapshot?.number else 0) + 1,
     taken_at: list.taken_at,
     stored_at: now,
     hold_count: list.keys.size,
   }
 
-  replace_holds(edit state, list)
+  state.mirror.snapshot = snapshot
+  exposed = replace_holds(edit state, list)
   raise_flags(edit state, list)
+  lifts.note_snapshot(edit state, snapshot, exposed)
   none
 }
 
@@ -124,10 +129,12 @@ fn has_same_holds(state: State, list: HoldList) -> Bool {
     and state.holds.all().keys().all(key => list.keys.has(key))
 }
 
-// Only the differences are written, since most snapshots are much like the one before.
-fn replace_holds(edit state: State, list: HoldList) {
+// Only the differences are written, since most snapshots are much like the one before. Returns the
+// keys of the waiting records that were named by a hold that's now gone.
+fn replace_holds(edit state: State, list: HoldList) -> Set<Text> {
   claim every key: Text { (state.holds.row(key) is not none) == list.keys.has(key) }
 
+  var exposed = Set<Text>()
   stored_keys = state.holds.all().keys()
   for done, key in stored_keys {
     invariant every other: Text {
@@ -136,12 +143,16 @@ fn replace_holds(edit state: State, list: HoldList) {
       }
     }
 
-    if not list.keys.has(key) { state.holds.remove(key) }
+    if list.keys.has(key) { continue }
+    state.holds.remove(key)
+    exposed.extend(state.waiting_named_by(key))
   }
 
   for key in list.keys {
     if not state.holds.has(key) { state.holds.insert(key, Hold {}) }
   }
+
+  exposed
 }
 
 // It goes through all the holds, and not just the new ones, since data from an earlier build may

@@ -54,8 +54,14 @@ data Stored { number: Int, taken: Duration }
 // `refused_as` is the reason for the earliest refused report, unless one had been accepted.
 data Flagged { named_by: Stored, refused_as: Text? }
 
-// `by` and `was_due` are none for a release.
-data Lift { name: Name, kind: Text, due: Int, by: Text?, was_due: Int? }
+data Lift {
+  name: Name,
+  kind: Text,
+  due: Int,
+  by: Text? = none,
+  was_due: Int? = none,
+  snapshot: Int? = none,
+}
 
 const first_published = Published { taken: -16h, held: Set() }
 
@@ -117,7 +123,15 @@ fn Model.pull(edit self) {
   @is_stopped = false
   if offered.taken == @stored.taken { return }
   @stored = Stored { number: @stored.number + 1, taken: offered.taken }
+
+  for name in Name.all {
+    if @held.has(name) and not offered.held.has(name) and @due.get(name) is some(due) {
+      @open(Lift { name, kind: "hold_released", due, snapshot: @stored.number })
+    }
+  }
+
   @held = offered.held
+  @lifts.retain((_, lift) => not (lift.kind == "hold_released" and offered.held.has(lift.name)))
 }
 
 // Whatever the robot reported, accepted or refused, is flagged once the stored snapshot names it.
@@ -314,12 +328,20 @@ fn expect_same_lift(page: Reply, i: Int, number: Int, lift: Lift) {
   expect page.text_at("lifts.{i}.id") == lift.name.name
   expect page.text_at("lifts.{i}.due") == date(lift.due)
   expect page.json_at("lifts.{i}.by") == json.encode(lift.by)
+  expect page.json_at("lifts.{i}.snapshot") == json.encode(lift.snapshot)
   expect page.json_at("lifts.{i}.was_due") == json.encode(lift.was_due.map(day => date(day)))
 }
 
-fn expect_same_lifts(model: Model, ada: TestClient) {
+// One snapshot's lifts may be numbered in any order, so those after `last_seen` take the server's.
+fn expect_same_lifts(edit model: Model, ada: TestClient, last_seen: Int) {
   page = ada.get("/lifts")
   expect page.int_at("lifts.size") == model.lifts.size
+  ids = List.filled_by(model.lifts.size, i => page.text_at("lifts.{i}.id"))
+  numbers = model.lifts.keys().filter(number => number > last_seen)
+  opened = numbers.map(number => model.lifts[number])
+  in_order = opened.sorted_by(lift => ids.find_last_where(id => id == lift.name.name) else -1)
+  for i, number in numbers { model.lifts[number] = in_order[i] }
+
   for i, number in model.lifts.keys() { expect_same_lift(page, i, number, model.lifts[number]) }
 }
 
@@ -376,9 +398,10 @@ fn play(steps: [Step]) {
     clients = Clients { ada, bob: hire("bob", "admin"), robot }
     var model = Model {}
     for step in steps {
+      last_seen = model.lifts_opened
       take_step(edit model, clients, step)
       expect_same_list(model, ada, robot)
-      expect_same_lifts(model, ada)
+      expect_same_lifts(edit model, ada, last_seen)
     }
 
     expect_same_sign_offs(model, ada)
@@ -405,6 +428,21 @@ test "it agrees after a record has been destroyed, too" (steps: History) {
 test "it agrees after reports have been refused, too" (steps: History) {
   set_time_limit(5m)
   first: List<Step> = [:add(:a, 2), :add(:b, 0), :report(:b), :report(:c), :go_down, :report(:a)]
+  play(first + steps)
+}
+
+test "it agrees after records have lost their protection, too" (steps: History) {
+  set_time_limit(5m)
+  first: List<Step> = [
+    :add(:a, 2),
+    :add(:b, 1),
+    :add(:c, 2),
+    :hold(Set.of([Name.a, :b])),
+    :hold(Set.of([Name.b])),
+    :correct(:b, 2),
+    :remove(:c),
+  ]
+
   play(first + steps)
 }
 
@@ -461,5 +499,18 @@ test "it agrees on a history that has each kind of step" {
     :sign_one(1, :bob),
     :sign(:c, :bob),
     :report(:c),
+  ])
+}
+
+test "it agrees when one snapshot releases several records" {
+  play([
+    :add(:a, 2),
+    :add(:b, 2),
+    :add(:c, 2),
+    :hold(Set.of(Name.all)),
+    :hold(Set()),
+    :sign_one(2, :ada),
+    :report(each(Name.all)),
+    :hold(Set.of([Name.a])),
   ])
 }

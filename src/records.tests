@@ -2,7 +2,8 @@ import json
 import tasks
 import server/scenarios { Peers, TestClient, anonymous, kill, move_clock, set_peer, start }
 import ./scenes {
-  Counsel, add_record, admin, new_robot, post_record, send_report, wait_for_pull, with_server,
+  Counsel, add_record, admin, new_robot, post_record, send_report, sign_all, wait_for_pull,
+  with_server,
 }
 
 with scenarios, Peers = Counsel {}
@@ -131,6 +132,9 @@ test "a record says why it isn't cleared" {
 
     set_peer("counsel", :ok)
     wait_for_pull()
+    expect ada.get("/records/A").text_at("status") == "awaiting_sign_off"
+
+    sign_all(ada)
     expect ada.get("/records/A").text_at("status") == "cleared"
     expect send_report(robot, "A").status() == 201
     expect ada.get("/records/A").text_at("status") == "destroyed"

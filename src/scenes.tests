@@ -132,3 +132,6 @@ pub fn lift_numbers(client: TestClient, path: Str = "/lifts") -> List<Int> {
 pub fn sign(client: TestClient, lifts: List<Int>, note: Str = "Matter closed") -> Reply {
   client.post("/sign-offs", json.object().put("lifts", lifts).put("note", note).finish())
 }
+
+// Has an admin sign all the open lifts, which have to be others' changes.
+pub fn sign_all(client: TestClient) { expect sign(client, lift_numbers(client)).status() == 201 }

@@ -34,6 +34,7 @@ LiftView is Json { writes_null = true }
 fn view(number: Int, lift: Lift) -> LiftView {
   Lift { record, cause, at, .. } = lift
   (kind, by, snapshot, was_due): (Text, Text?, Int?, Date?) = match cause {
+    :hold_released(newer) => ("hold_released", none, newer, none)
     :due_earlier(person, date) => ("due_earlier", person.name, none, date)
     :added_again(person, date) => ("added_again", person.name, none, date)
   }

@@ -1,8 +1,8 @@
 import tasks
-import server/scenarios { Peers, TestClient, power_loss, start, wait }
+import server/scenarios { Peers, TestClient, power_loss, set_peer, start, wait }
 import ./scenes {
   Counsel, add_record, admin, cleared, hire, lift_numbers, move_due, new_robot, send_report, status,
-  with_server,
+  wait_for_pull, with_server,
 }
 
 with scenarios, Peers = Counsel { taken_at: "2026-12-01T09:00:00Z" }
@@ -118,5 +118,32 @@ test "a sign-off that races with another earlier date doesn't clear that one" {
 
     expect statuses == [201, 200, 409] or statuses == [201, 404, 201]
     expect cleared(robot).is_empty()
+  })
+}
+
+test "only an admin signs, and may while clearances are stopped" {
+  Peers.set_holds(["HR-1"])
+  with_server(() => {
+    (ada, robot) = (admin(), new_robot())
+    add_record(ada, "HR-1", "2026-06-30")
+    Peers.set_holds([])
+    Peers.set_taken_at("2026-12-02T09:00:00Z")
+    wait_for_pull()
+    for person in [hire("cleo", "clerk"), hire("aud", "auditor")] {
+      expect scenes.sign(person, [1]).status() == 403
+      expect lift_numbers(person) == [1] and lift_numbers(person, "/sign-offs").is_empty()
+    }
+
+    expect scenes.sign(robot, [1]).status() == 401
+    for path in ["/lifts", "/sign-offs"] { expect robot.get(path).status() == 401 }
+
+    set_peer("counsel", :status(503))
+    wait_for_pull()
+    expect status(ada, "HR-1") == "stopped"
+    expect scenes.sign(ada, [1]).status() == 201 and status(ada, "HR-1") == "stopped"
+
+    set_peer("counsel", :ok)
+    wait_for_pull()
+    expect status(ada, "HR-1") == "cleared"
   })
 }

@@ -196,5 +196,19 @@ test "however they're spelled, a hold names just the records that have its words
       expect status(ada, id) == if is_held { "on_hold" } else { "cleared" }
       expect send_report(robot, id).status() == if is_held { 409 } else { 201 }
     }
+
+    // Respelling the hold releases none of them, and dropping it releases each once.
+    for (day, holds, is_released) in [
+      (3, List.filled_by(2, _ => spell(held)), false),
+      (4, List<Text>(), true),
+    ] {
+      Peers.set_taken_at("2026-12-0{day}T09:00:00Z")
+      Peers.set_holds(holds)
+      wait_for_pull()
+      lifts = ada.get("/lifts")
+      lifted = List.filled_by(lifts.int_at("lifts.size"), at => lifts.text_at("lifts.{at}.id"))
+      released = waiting.filter(((_, is_held)) => is_held and is_released)
+      expect lifted.sorted() == released.map(((id, _)) => id).sorted()
+    }
   })
 }

@@ -11,11 +11,16 @@ pub type Title = Text where it.size <= 1_000
 // A record that's waiting for disposal. `id` is spelled as the team entered it.
 pub data Record { id: RecordId, title: Title, due: Date }
 
-// The key is the start of the due date, since a proof knows the order of times but not of dates.
-pub data RecordIndexes { due_from: store.Index<Moment> }
+// `due_from` is the start of the due date, since a proof knows the order of times but not of dates.
+// `wording` leaves out a key that's its own wording, as the holds' index does.
+pub data RecordIndexes { due_from: store.Index<Moment>, wording: store.Index<Text> }
 
 pub RecordIndexes is store.Indexes<Text, Record> {
-  fn add_keys(edit self, _key: Text, record: Record) { @due_from.add(record.due.start_of_day()) }
+  fn add_keys(edit self, key: Text, record: Record) {
+    @due_from.add(record.due.start_of_day())
+    wording = record_ids.wording(key)
+    if wording != key { @wording.add(index_key(wording)) }
+  }
 }
 
 // A wording can be too long for an index, as one character may stand for a whole phrase. So the
@@ -107,7 +112,10 @@ pub fn author(tx: Tx) -> Person {
 }
 
 // How a record lost some of its protection.
-pub type Cause = due_earlier(by: Person, was_due: Date) | added_again(by: Person, was_due: Date)
+pub type Cause =
+  | hold_released(snapshot: Int)  // the number of the newer one, which doesn't name it
+  | due_earlier(by: Person, was_due: Date)
+  | added_again(by: Person, was_due: Date)
 
 // A loss of protection that nobody has signed off yet. It's on the id with this `key`, so it
 // outlasts the record, which is copied here as it was when the lift opened.
@@ -119,9 +127,10 @@ pub LiftIndexes is store.Indexes<Int, Lift> {
   fn add_keys(edit self, _number: Int, lift: Lift) { @key.add(lift.key) }
 }
 
-// Returns the id of the account whose change this was.
+// Returns the id of the account whose change this was. A release is counsel's.
 pub fn Lift.made_by(self) -> Text? {
   match @cause {
+    :hold_released(_) => none
     :due_earlier(by, _) | :added_again(by, _) => by.id
   }
 }
@@ -290,6 +299,17 @@ pub State is saved_state.Stored {
     kept_numbered = tx.keeps_rule("a lift gets a new number, and never changes", is_numbered)
     proved require kept_numbered
 
+    lifts_release = holds.all_changes(before.holds, (hold, _, row) => {
+      row is not none or after.waiting_named_by(hold).all(key => {
+        after.is_held(key) or after.causes_since(before, key).any(cause => {
+          cause is :hold_released(number) and mirror.snapshot?.number == some(number)
+        })
+      })
+    })
+
+    kept_lifts_release = tx.keeps_rule("a release opens a lift", lifts_release)
+    proved require kept_lifts_release
+
     lifts_date = records.all_changes(before.records, (key, was, row) => {
       (some(previous), some(record)) = (was, row) else return true
       record.due >= previous.due or after.causes_since(before, key).any(cause => {
@@ -433,6 +453,18 @@ pub fn State.is_held(self, key: Text) -> Bool {
   false
 }
 
+// Returns the keys of the waiting records that a hold on this id names.
+pub fn State.waiting_named_by(self, hold: Text) -> List<Text> {
+  claim every key: Text {
+    result.has(key) == (@records.row(key) is not none and record_ids.names(hold, key))
+  }
+
+  wording = record_ids.wording(hold)
+  var found = @records.all_with_key(it => it.wording, index_key(wording)).keys()
+  if @records.has(wording) { found.push(wording) }
+  found.filter(key => record_ids.wording(key) == wording)
+}
+
 // Returns the keys of the reported ids that a hold on this id names. One may come several times.
 pub fn State.reported_named_by(self, hold: Text) -> List<Text> {
   claim every key in result { @was_reported(key) and record_ids.names(hold, key) }
@@ -537,6 +569,7 @@ fn State.causes_since(self, before: State, key: Text) -> List<Cause> {
 // Whether the record has again the protection that this lift took away.
 pub fn State.has_undone(self, lift: Lift) -> Bool {
   match lift.cause {
+    :hold_released(_) => @is_held(lift.key)
     :due_earlier(_, was_due) => @records.get(lift.key) is some(record) and record.due >= was_due
     :added_again(_, _) => false
   }

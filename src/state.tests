@@ -405,3 +405,21 @@ test "adding a removed id again opens a lift" {
     expect store_with(after_removal(), moved, wrong) == rule
   }
 }
+
+// Returns the rule that's broken if snapshot 2 drops the hold on B, and opens these lifts.
+fn release_with(keys: [Text], cause: Cause, new_hold: Text = "c") -> Text {
+  broken_rule(mirrored(), puller(), state => {
+    move_snapshot(edit state, 1ms)
+    state.holds.remove("b")
+    state.holds.put(new_hold, Hold {})
+    for key in keys { add_lift(edit state, Lift { ..date_lift, key, cause }) }
+  })
+}
+
+test "a release opens a lift" {
+  rule = "a release opens a lift"
+  expect release_with(["b", "(b)"], :hold_released(2)) == ""
+  expect release_with([each("b", "(b)")], :hold_released(2)) == rule
+  expect release_with(["b", "(b)"], each(:hold_released(1), date_lift.cause)) == rule
+  expect release_with([], :hold_released(2), "#b") == ""
+}

@@ -116,3 +116,9 @@ def listed(token, path, field):
 
 def cleared(token):
     return listed(token, "/cleared", "records")
+
+
+def sign_all(token, note="Matter closed"):
+    while lifts := call(token, "GET", "/lifts?limit=1000")["lifts"]:
+        sign_off = {"lifts": [lift["number"] for lift in lifts], "note": note}
+        assert call(token, "POST", "/sign-offs", sign_off, 201) == {"signed": len(lifts)}

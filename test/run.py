@@ -4,8 +4,8 @@ import os
 from concurrent.futures import ThreadPoolExecutor
 
 from harness import (
-    Counsel, call, cleared, history, in_force, publish, sign_in, start, start_counsel,
-    wait_for_mirror,
+    Counsel, call, cleared, history, in_force, listed, publish, sign_all, sign_in, start,
+    start_counsel, wait_for_mirror,
 )
 
 MAX_HOLDS = 1_000_000
@@ -54,6 +54,9 @@ try:
     server.kill()
     server.wait()
     server = start()
+    assert cleared(robot) == []
+    assert sorted(listed(ada, "/lifts", "lifts")) == sorted(held + free[:1])
+    sign_all(ada)
     assert cleared(robot) == sorted(held + free[:1])
 
     rows = history(ada)
