@@ -8,7 +8,7 @@ import server/verbs { Verbs }
 import ./clearance { Refusal, Snapshot }
 import ./paging
 import ./roles { Auditor }
-import ./state { Destruction, Flag, State, database }
+import ./state { Destruction, Flag, SignOff, State, database }
 
 pub fn add_routes(edit router: http.Router<Text>) {
   router.read("GET /flags", list_flags)
@@ -26,9 +26,16 @@ const history_columns: List<Text> = [
   "snapshot_taken_at",
   "flagged_by_snapshot",
   "flagged_by_snapshot_taken_at",
+  "signed_off_by",
+  "signed_off_at",
 ]
 
-fn history_row(destruction: Destruction, flag: Flag?) -> List<Text> {
+// With :codes, every id that has a digit would get a ', and no longer match counsel's list.
+fn column_format(column: Str) -> csv.ColumnFormat {
+  if column is "record" | "title" | "signed_off_by" { :words } else { :general }
+}
+
+fn history_row(destruction: Destruction, flag: Flag?, sign_off: SignOff?) -> List<Text> {
   Destruction { record, reported_at, reported_by, cleared_by } = destruction
   [
     record.id,
@@ -40,6 +47,8 @@ fn history_row(destruction: Destruction, flag: Flag?) -> List<Text> {
     "{cleared_by.taken_at}",
     flag.map(it => "{it.named_by.number}") else "",
     flag.map(it => "{it.named_by.taken_at}") else "",
+    sign_off.map(it => it.by.name) else "",
+    sign_off.map(it => "{it.at}") else "",
   ]
 }
 
@@ -51,8 +60,8 @@ fn send_history(_: Auditor, edit out: http.Stream, request: Request) {
   out.send_with(http.user_file_download(sheets.content_type, "history.csv", []), to => {
     to.add("\u{feff}")  // Excel needs this mark to read UTF-8.
 
-    // With :codes, every id that has a digit would get a ', and no longer match counsel's list.
-    var sheet = csv.Writer.for_people(',', [:words, :words]), from = ""
+    var sheet = csv.Writer.for_people(',', history_columns.map(column => column_format(column)))
+    var from = ""
     sheet.write_row(history_columns)
     loop {
       batch = database.read(request, state => history_batch(state, from))
@@ -65,7 +74,14 @@ fn send_history(_: Auditor, edit out: http.Stream, request: Request) {
 
 fn history_batch(state: State, from: Str) -> store.Page<List<Text>> {
   oldest_first = state.destructions.all_by(it => it.reported_at)
-  oldest_first.page(from, rows_per_batch, (key, row) => history_row(row, state.flags.get(key)))
+  oldest_first.page(from, rows_per_batch, (key, row) => {
+    history_row(row, state.flags.get(key), latest_sign_off(state, key))
+  })
+}
+
+// No lift is open on a destroyed record, so this doesn't change once it's in the history.
+fn latest_sign_off(state: State, key: Text) -> SignOff? {
+  state.sign_offs.all_by(it => it.in_order).under(key).reversed().limit(1).values().first()
 }
 
 // `cleared_by` is null if no report had been accepted when the flag was raised.

@@ -1,7 +1,7 @@
-import server/scenarios { Peers, TestClient, checkpoint, power_loss, set_peer, start }
+import server/scenarios { Peers, TestClient, checkpoint, move_clock, power_loss, set_peer, start }
 import ./scenes {
   Counsel, HistoryRow, add_record, admin, hire, history, new_key, new_robot, robot_with,
-  send_report, sign_all, status, wait_for_pull, with_server,
+  send_report, move_due, sign, sign_all, status, wait_for_pull, with_server,
 }
 
 with scenarios, Peers = Counsel {}
@@ -59,6 +59,8 @@ test "the history shows which snapshot cleared each record, oldest first" {
       snapshot_taken_at: first.text_at("cleared_by.taken_at"),
       flagged_by_snapshot: 2,
       flagged_by_snapshot_taken_at: "2027-03-01T09:00:30.000Z",
+      signed_off_by: none,
+      signed_off_at: none,
     }
 
     expect a.record == "A" and a.snapshot == 2 and a.flagged_by_snapshot is none
@@ -261,5 +263,27 @@ test "a spreadsheet doesn't run a title either" {
     expect ada.post("/records", `{"id":"A","title":"=1+1","due":"2020-05-06"}`).status() == 201
     expect send_report(new_robot(), "A").status() == 201
     expect history(ada).map(row => row.title) == ["'=1+1"]
+  })
+}
+
+test "the history ends with the sign-off that was made last, whatever its number or the clock" {
+  with_server(() => {
+    (ada, bond, cleo) = (admin(), hire("007", "admin"), hire("cleo", "clerk"))
+    for id in ["A", "AB"] { add_record(cleo, id) }
+    for (id, due) in [("A", "2027-01-02"), ("A", "2027-01-01"), ("AB", "2027-01-01")] {
+      move_due(cleo, id, due)
+    }
+
+    expect sign(ada, [2]).status() == 201
+    set_back = each(0s, 10m)
+    move_clock(-set_back)
+    expect sign(bond, [1]).status() == 201 and sign(ada, [3]).status() == 201
+    move_clock(set_back)
+    expect send_report(new_robot(), "A").status() == 201
+
+    [row] = history(ada) else panic("one record was destroyed")
+    expect row.signed_off_by == "'007"
+    expect row.signed_off_at == ada.get("/sign-offs").text_at("lifts.0.signed_at")
+    expect ada.get("/history.csv").body.lines()[0].ends_with(",signed_off_by,signed_off_at")
   })
 }

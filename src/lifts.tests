@@ -1,7 +1,7 @@
 import server/scenarios { Peers, power_loss, set_peer, start }
 import ./scenes {
-  Counsel, add_record, admin, cleared, hire, lift_numbers, move_due, new_robot, send_report, sign,
-  history, wait_for_pull, status, with_server,
+  Counsel, add_record, admin, cleared, hire, history, lift_numbers, move_due, new_robot,
+  send_report, sign, history, wait_for_pull, status, with_server,
 }
 
 with scenarios, Peers = Counsel { taken_at: "2026-12-01T09:00:00Z" }
@@ -144,6 +144,7 @@ test "a released record waits for a sign-off, or for its hold to come back" {
     signed = sign(ada, [if lifts.text_at("lifts.0.id") == "HR-2" { 1 } else { 2 }])
     expect signed.status() == 201 and signed.int_at("signed") == 1
     for id in ["HR-2", "HR-3"] { expect send_report(robot, id).status() == 201 }
+    expect history(ada).map(row => row.signed_off_by) == [some("ada"), none]
 
     pull_snapshot(3, ["HR-1"])
     expect lift_numbers(ada).is_empty() and status(ada, "HR-1") == "on_hold"

@@ -364,6 +364,11 @@ fn expect_same_history(model: Model, ada: TestClient) {
     expect row.snapshot == cleared_by.number and row.snapshot_taken_at == moment(cleared_by.taken)
     expect row.flagged_by_snapshot == flagged_by?.number
     expect row.flagged_by_snapshot_taken_at == flagged_by.map(it => moment(it.taken))
+
+    signers =
+      model.signed.values().filter(((lift, _)) => lift.name == name).map(((_, by)) => "{by}")
+    expect row.signed_off_by == signers.last()
+    expect (row.signed_off_at is none) == signers.is_empty()
   }
 
   refused = ada.get("/refused-reports")

@@ -82,6 +82,8 @@ pub data HistoryRow is csv.Csv {
   snapshot_taken_at: Text,
   flagged_by_snapshot: Int?,
   flagged_by_snapshot_taken_at: Text?,
+  signed_off_by: Text?,
+  signed_off_at: Text?,
 }
 
 pub fn history(client: TestClient) -> List<HistoryRow> {

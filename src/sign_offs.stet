@@ -90,7 +90,8 @@ fn sign(edit state: State, tx: Tx, numbers: LiftNumbers, note: Note) {
   for number in numbers {
     lift = state.lifts.get(number) else panic("no number comes twice")
     state.lifts.remove(number)
-    state.sign_offs.insert(number, SignOff { lift, by, at: tx.now, note })
+    position = state.sign_offs.size()
+    state.sign_offs.insert(number, SignOff { lift, by, at: tx.now, note, position })
   }
 }
 

@@ -1,8 +1,8 @@
 import tasks
 import server/scenarios { Peers, TestClient, power_loss, set_peer, start, wait }
 import ./scenes {
-  Counsel, add_record, admin, cleared, hire, lift_numbers, move_due, new_robot, send_report, status,
-  wait_for_pull, with_server,
+  Counsel, add_record, admin, cleared, hire, history, lift_numbers, move_due, new_robot,
+  send_report, status, wait_for_pull, with_server,
 }
 
 with scenarios, Peers = Counsel { taken_at: "2026-12-01T09:00:00Z" }
@@ -27,6 +27,7 @@ test "each earlier date needs the sign-off of an admin who didn't make it" {
     expect scenes.sign(ada, [1]).status() == 201 and status(ada, "Deed") == "awaiting_sign_off"
     expect scenes.sign(bob, [2]).status() == 201
     expect send_report(new_robot(), "Deed").status() == 201
+    expect history(ada)[0].signed_off_by == "bob"
   })
 }
 

@@ -135,8 +135,15 @@ pub fn Lift.made_by(self) -> Text? {
   }
 }
 
-// An admin has agreed to this lift, which is then no longer open.
-pub data SignOff { lift: Lift, by: Person, at: Moment, note: Text }
+// An admin has agreed to this lift, which is then no longer open. `position` counts the sign-offs
+// before it, since the clock may be set back between two.
+pub data SignOff { lift: Lift, by: Person, at: Moment, note: Text, position: Int }
+
+pub data SignOffIndexes { in_order: store.Index<(Text, Int)> }
+
+pub SignOffIndexes is store.Indexes<Int, SignOff> {
+  fn add_keys(edit self, _number: Int, row: SignOff) { @in_order.add((row.lift.key, row.position)) }
+}
 
 // A record with this id has been removed. `due` is that of the last one.
 pub data Removal { due: Date }
@@ -153,7 +160,7 @@ pub type State {
   pub refused_reports: RefusedReports = store.Table(),
   pub lifts: store.Table<Int, Lift, store.InMemory, LiftIndexes> = store.Table(),
   pub last_lift: Int = 0,  // the last number that was used
-  pub sign_offs: store.Table<Int, SignOff> = store.Table(),
+  pub sign_offs: store.Table<Int, SignOff, store.InMemory, SignOffIndexes> = store.Table(),
   pub removals: store.Table<Text, Removal> = store.Table(),
 }
 

@@ -330,6 +330,7 @@ const sign_off = SignOff {
   by: Person { id: "ada", name: "Ada" },
   at: snapshot.stored_at,
   note: "Checked",
+  position: 0,
 }
 
 fn sign(edit state: State, row: SignOff) {
