@@ -1,0 +1,1 @@
+ï≤∞zø€±êKå@†Ò2m‡S£∞ÃÉ‚5|¬Ïì>eI•i…ó
