@@ -10,7 +10,28 @@ fn open(edit state: State, key: Text, record: Record, cause: Cause, at: Moment) 
 
 // Goes by the records and the holds as they're stored now, so call it after the edit.
 fn drop_undone(edit state: State, numbers: [Int]) {
-  for number in numbers {
+  claim identical(state, State { ..old state, lifts: state.lifts })
+  claim every number: Int {
+    if numbers.has(number)
+        and (old state).lifts.row(number) is some(lift)
+        and (old state).is_undone(lift) {
+      state.lifts.row(number) is none
+    } else {
+      state.lifts.row(number) == (old state).lifts.row(number)
+    }
+  }
+
+  for done, number in numbers {
+    invariant every other: Int {
+      if numbers[..done].has(other)
+          and (old state).lifts.row(other) is some(lift)
+          and (old state).is_undone(lift) {
+        state.lifts.row(other) is none
+      } else {
+        state.lifts.row(other) == (old state).lifts.row(other)
+      }
+    }
+
     if state.lifts.get(number) is some(lift) and state.has_undone(lift) {
       state.lifts.remove(number)
     }
@@ -26,25 +47,85 @@ pub fn note_correction(
   by: Person,
   at: Moment,
 ) {
-  drop_undone(edit state, state.lifts_on(key))
-  if record.due < was.due { open(edit state, key, record, :due_earlier(by, was.due), at) }
+  if record.due < was.due {
+    open(edit state, key, record, :due_earlier(by, was.due), at)
+  } else {
+    drop_undone(edit state, state.lifts_on(key))
+  }
 }
 
 // Call this once a new record has been stored. The id may still have lifts from a removed one.
 pub fn note_addition(edit state: State, key: Text, record: Record, by: Person, at: Moment) {
+  removal = state.removals.get(key) else return
+  open(edit state, key, record, :added_again(by, removal.due), at)
   drop_undone(edit state, state.lifts_on(key))
-  if state.removals.get(key) is some(removal) {
-    open(edit state, key, record, :added_again(by, removal.due), at)
-  }
 }
 
 // Call this once a newer snapshot has been stored. `exposed` has the keys of the waiting records
 // that have lost a hold, though another may still name them.
 pub fn note_snapshot(edit state: State, snapshot: Snapshot, exposed: Set<Text>) {
-  drop_undone(edit state, state.lifts.all().keys())
-  for key in exposed {
+  claim identical(state, State { ..old state, lifts: state.lifts, last_lift: state.last_lift })
+  claim state.last_lift >= (old state).last_lift
+  claim every number: Int {
+    if (old state).lifts.row(number) is some(lift) {
+      state.lifts.row(number) == if state.is_undone(lift) { none } else { some(lift) }
+    } else {
+      if state.lifts.row(number) is some(lift) {
+        (old state).last_lift < number <= state.last_lift
+          and exposed.has(lift.key)
+          and is_release(state, lift, snapshot)
+      }
+    }
+  }
+
+  claim every key in exposed {
+    state.is_named(key) or has_new_release(old state, state, key, snapshot)
+  }
+
+  earlier = state.lifts.all().keys()
+  keys = exposed.keys()
+  for done, key in keys {
+    invariant state.last_lift >= (old state).last_lift
+    invariant every number: Int {
+      if (old state).lifts.row(number) is some(lift) {
+        state.lifts.row(number) == some(lift)
+      } else {
+        if state.lifts.row(number) is some(lift) {
+          (old state).last_lift < number <= state.last_lift
+            and exposed.has(lift.key)
+            and is_release(state, lift, snapshot)
+        }
+      }
+    }
+
+    invariant every other in keys[..done] {
+      state.is_named(other) or has_new_release(old state, state, other, snapshot)
+    }
+
     if state.is_held(key) { continue }
     record = state.records.get(key) else panic("only a waiting record is exposed")
     open(edit state, key, record, :hold_released(snapshot.number), snapshot.stored_at)
+  }
+
+  drop_undone(edit state, earlier)
+}
+
+// Whether this is the lift that this snapshot would open on a record that it doesn't name.
+pub spec fn is_release(state: State, lift: Lift, snapshot: Snapshot) -> Bool {
+  lift.cause is :hold_released(number)
+    and number == snapshot.number
+    and lift.at == snapshot.stored_at
+    and state.records.row(lift.key) == some(lift.record)
+    and not state.is_named(lift.key)
+}
+
+pub spec fn has_new_release(before: State, after: State, key: Text, snapshot: Snapshot) -> Bool {
+  any number: Int {
+    number > before.last_lift
+      and before.lifts.row(number) is none
+      and after.lifts.row(number) is some(lift)
+      and lift.key == key
+      and lift.cause is :hold_released(newer)
+      and newer == snapshot.number
   }
 }

@@ -54,7 +54,7 @@ pub fn record_pull(edit state: State, answer: Answer, now: Moment) -> Fault? {
   })
 
   claim if state.mirror.snapshot == (old state).mirror.snapshot {
-    identical(state.flags, (old state).flags) and identical(state.holds, (old state).holds)
+    identical(state, State { ..old state, mirror: state.mirror })
   }
 
   claim every key: Text {
@@ -62,6 +62,33 @@ pub fn record_pull(edit state: State, answer: Answer, now: Moment) -> Fault? {
       state.was_reported(key) and state.is_named(key) and state.has_new_flag(key)
     } else {
       state.flags.row(key) == (old state).flags.row(key)
+    }
+  }
+
+  // A newer snapshot ends just the lifts that it undoes, and opens one only for a release.
+  claim state.last_lift >= (old state).last_lift
+  claim if state.mirror.snapshot != (old state).mirror.snapshot
+      and state.mirror.snapshot is some(snapshot) {
+    every number: Int {
+      if (old state).lifts.row(number) is some(lift) {
+        state.lifts.row(number) == if state.is_undone(lift) { none } else { some(lift) }
+      } else {
+        if state.lifts.row(number) is some(lift) {
+          (old state).last_lift < number <= state.last_lift
+            and (old state).is_named(lift.key)
+            and lifts.is_release(state, lift, snapshot)
+        }
+      }
+    }
+  }
+
+  // No waiting record loses its hold without one.
+  claim every key: Text {
+    if state.records.row(key) is not none
+        and (old state).is_named(key)
+        and not state.is_named(key) {
+      state.mirror.snapshot is some(snapshot)
+        and lifts.has_new_release(old state, state, key, snapshot)
     }
   }
 
@@ -133,6 +160,15 @@ fn has_same_holds(state: State, list: HoldList) -> Bool {
 // keys of the waiting records that were named by a hold that's now gone.
 fn replace_holds(edit state: State, list: HoldList) -> Set<Text> {
   claim every key: Text { (state.holds.row(key) is not none) == list.keys.has(key) }
+  claim every key in result { (old state).is_named(key) }
+  claim every hold: Text, key: Text {
+    if (old state).holds.row(hold) is not none
+        and not list.keys.has(hold)
+        and state.records.row(key) is not none
+        and record_ids.names(hold, key) {
+      result.has(key)
+    }
+  }
 
   var exposed = Set<Text>()
   stored_keys = state.holds.all().keys()
@@ -140,6 +176,15 @@ fn replace_holds(edit state: State, list: HoldList) -> Set<Text> {
     invariant every other: Text {
       if state.holds.row(other) is not none {
         list.keys.has(other) or stored_keys[done..].has(other)
+      }
+    }
+
+    invariant every named in exposed { (old state).is_named(named) }
+    invariant every hold in stored_keys[..done] {
+      list.keys.has(hold) or every named: Text {
+        if state.records.row(named) is not none and record_ids.names(hold, named) {
+          exposed.has(named)
+        }
       }
     }
 

@@ -73,6 +73,23 @@ fn create(caller: Admin, request: Request, new: NewSignOff) -> Response {
 }
 
 fn sign(edit state: State, tx: Tx, numbers: LiftNumbers, note: Note) {
+  // An admin may sign any open lifts that aren't their own.
+  claim succeeds
+    == (tx.role >= Role.admin.level and every number in numbers {
+      (old state).lifts.row(number) is some(lift) and lift.made_by() != some(tx.user_id)
+    })
+
+  // Just those are signed. The records, the holds and the other lifts stay as they were.
+  claim identical(state, State { ..old state, lifts: state.lifts, sign_offs: state.sign_offs })
+  claim every number: Int {
+    if succeeds and numbers.has(number) {
+      is_signed(old state, state, tx, number, note)
+    } else {
+      state.lifts.row(number) == (old state).lifts.row(number)
+        and state.sign_offs.row(number) == (old state).sign_offs.row(number)
+    }
+  }
+
   // The route has turned anyone else away, but the store's rule is proved from this test.
   if tx.role < Role.admin.level { fail error.forbidden() }
 
@@ -87,12 +104,31 @@ fn sign(edit state: State, tx: Tx, numbers: LiftNumbers, note: Note) {
   }
 
   by = author(tx)
-  for number in numbers {
+  for done, number in numbers {
+    invariant every other: Int {
+      if numbers[..done].has(other) {
+        is_signed(old state, state, tx, other, note)
+      } else {
+        state.lifts.row(other) == (old state).lifts.row(other)
+          and state.sign_offs.row(other) == (old state).sign_offs.row(other)
+      }
+    }
+
     lift = state.lifts.get(number) else panic("no number comes twice")
     state.lifts.remove(number)
     position = state.sign_offs.size()
     state.sign_offs.insert(number, SignOff { lift, by, at: tx.now, note, position })
   }
+}
+
+spec fn is_signed(before: State, after: State, tx: Tx, number: Int, note: Text) -> Bool {
+  after.lifts.row(number) is none
+    and before.sign_offs.row(number) is none
+    and after.sign_offs.row(number) is some(sign_off)
+    and before.lifts.row(number) == some(sign_off.lift)
+    and sign_off.by.id == tx.user_id
+    and sign_off.at == tx.now
+    and sign_off.note == note
 }
 
 data SignOffView { lift: format.Flat<LiftView>, signed_by: Text, signed_at: Moment, note: Text }

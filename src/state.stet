@@ -129,6 +129,10 @@ pub LiftIndexes is store.Indexes<Int, Lift> {
 
 // Returns the id of the account whose change this was. A release is counsel's.
 pub fn Lift.made_by(self) -> Text? {
+  claim if @cause is :due_earlier(by, _) { result == some(by.id) }
+  claim if @cause is :added_again(by, _) { result == some(by.id) }
+  claim if @cause is :hold_released(_) { result is none }
+
   match @cause {
     :hold_released(_) => none
     :due_earlier(by, _) | :added_again(by, _) => by.id
@@ -386,6 +390,23 @@ pub State is saved_state.Stored {
     if not tx.skips_proof {
       proved require if before.is_valid() { after.is_valid() }
       proved require if before.is_valid() { under_own_key and is_gone }
+
+      // The harm that the rules on lifts are there to prevent.
+      proved require loses_nothing_unseen(before, after)
+    }
+  }
+}
+
+// After a change, a waiting record that has no open lift is protected as well as its id was before.
+spec fn loses_nothing_unseen(before: State, after: State) -> Bool {
+  every key: Text {
+    if after.records.row(key) is some(record) and not after.is_lifted(key) {
+      (after.is_named(key) or not before.is_named(key))
+        and if before.records.row(key) is some(was) {
+          record.due >= was.due
+        } else {
+          before.removals.row(key) is none
+        }
     }
   }
 }
@@ -462,13 +483,22 @@ pub fn State.is_held(self, key: Text) -> Bool {
 
 // Returns the keys of the waiting records that a hold on this id names.
 pub fn State.waiting_named_by(self, hold: Text) -> List<Text> {
+  claim every key in result {
+    @records.row(key) is not none and record_ids.names(hold, key)
+  }
+
   claim every key: Text {
-    result.has(key) == (@records.row(key) is not none and record_ids.names(hold, key))
+    if @records.row(key) is not none and record_ids.names(hold, key) { result.has(key) }
   }
 
   wording = record_ids.wording(hold)
   var found = @records.all_with_key(it => it.wording, index_key(wording)).keys()
   if @records.has(wording) { found.push(wording) }
+  prove every key in found { @records.row(key) is not none }
+  prove every key: Text {
+    if @records.row(key) is not none and record_ids.names(hold, key) { found.has(key) }
+  }
+
   found.filter(key => record_ids.wording(key) == wording)
 }
 
@@ -565,16 +595,46 @@ pub fn State.has_lift(self, key: Text) -> Bool {
 
 // Returns the numbers of the lifts that are open on this id.
 pub fn State.lifts_on(self, key: Text) -> List<Int> {
+  claim every number: Int {
+    result.has(number) == (@lifts.row(number) is some(lift) and lift.key == key)
+  }
+
   @lifts.all_with_key(it => it.key, key).keys()
 }
 
 // Returns the causes of the lifts that have opened on this id since `before`.
 fn State.causes_since(self, before: State, key: Text) -> List<Cause> {
-  @lifts.all_with_key(it => it.key, key).after(before.last_lift).values().map(lift => lift.cause)
+  claim every number: Int {
+    if number > before.last_lift and @lifts.row(number) is some(lift) and lift.key == key {
+      result.has(lift.cause)
+    }
+  }
+
+  claim every cause in result {
+    any number: Int {
+      number > before.last_lift
+        and @lifts.row(number) is some(lift)
+        and lift.key == key
+        and lift.cause == cause
+    }
+  }
+
+  @lifts_on(key)
+    .filter(number => number > before.last_lift)
+    .filter_map(number => @lifts.get(number)?.cause)
 }
 
-// Whether the record has again the protection that this lift took away.
+// Whether the record has again the protection that this lift took away, for claims.
+pub spec fn State.is_undone(self, lift: Lift) -> Bool {
+  (lift.cause is :hold_released(_) and @is_named(lift.key))
+    or (lift.cause is :due_earlier(_, was_due)
+      and @records.row(lift.key) is some(record)
+      and record.due >= was_due)
+}
+
 pub fn State.has_undone(self, lift: Lift) -> Bool {
+  claim result == @is_undone(lift)
+
   match lift.cause {
     :hold_released(_) => @is_held(lift.key)
     :due_earlier(_, was_due) => @records.get(lift.key) is some(record) and record.due >= was_due
