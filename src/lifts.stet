@@ -21,17 +21,7 @@ fn drop_undone(edit state: State, numbers: [Int]) {
     }
   }
 
-  for done, number in numbers {
-    invariant every other: Int {
-      if numbers[..done].has(other)
-          and (old state).lifts.row(other) is some(lift)
-          and (old state).is_undone(lift) {
-        state.lifts.row(other) is none
-      } else {
-        state.lifts.row(other) == (old state).lifts.row(other)
-      }
-    }
-
+  for number in numbers {
     if state.lifts.get(number) is some(lift) and state.has_undone(lift) {
       state.lifts.remove(number)
     }
@@ -83,9 +73,7 @@ pub fn note_snapshot(edit state: State, snapshot: Snapshot, exposed: Set<Text>) 
   }
 
   earlier = state.lifts.all().keys()
-  keys = exposed.keys()
-  for done, key in keys {
-    invariant state.last_lift >= (old state).last_lift
+  for key in exposed {
     invariant every number: Int {
       if (old state).lifts.row(number) is some(lift) {
         state.lifts.row(number) == some(lift)
@@ -96,10 +84,6 @@ pub fn note_snapshot(edit state: State, snapshot: Snapshot, exposed: Set<Text>) 
             and is_release(state, lift, snapshot)
         }
       }
-    }
-
-    invariant every other in keys[..done] {
-      state.is_named(other) or has_new_release(old state, state, other, snapshot)
     }
 
     if state.is_held(key) { continue }

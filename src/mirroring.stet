@@ -179,7 +179,6 @@ fn replace_holds(edit state: State, list: HoldList) -> Set<Text> {
       }
     }
 
-    invariant every named in exposed { (old state).is_named(named) }
     invariant every hold in stored_keys[..done] {
       list.keys.has(hold) or every named: Text {
         if state.records.row(named) is not none and record_ids.names(hold, named) {
