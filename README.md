@@ -3,7 +3,8 @@
 An HTTP service that mirrors legal holds from counsel's system, and clears a record for disposal
 only when the newest snapshot was taken after its due date and doesn't name it. A robot fetches the
 cleared list and reports each destruction, and auditors download the history as CSV. While counsel's
-system is down or answers with garbage, nothing is cleared. NOTES.md has the finer rules.
+system is down or answers with garbage, nothing is cleared. A record that loses some of its
+protection waits for a second person to sign that off. NOTES.md has the finer rules.
 
 ## Running it
 Build it with `stet build`, which writes tmp/main. To try it, a file can stand in for counsel's
@@ -29,6 +30,14 @@ Then, in another shell:
     api $robot /destructions '{"id": "HR-8"}'
     api $ada /history.csv
 
+When counsel releases HR-7, it waits for a sign-off:
+
+    echo '{"taken_at": "2026-12-02T09:00:00Z", "count": 0, "holds": []}' > tmp/counsel/holds
+    sleep 2
+    api $ada /lifts                            # lift 1 is a hold_released on HR-7
+    api $ada /sign-offs '{"lifts": [1], "note": "Matter closed"}'
+    api $robot /cleared                        # now HR-7
+
 | Setting | |
 |-|-|
 | `HOLDS_URL` | The address of counsel's snapshot, in the format above. `count` is the length of `holds`. Required |
@@ -44,6 +53,10 @@ ASCII words, and 2 GB if they're full of compatibility forms that stand for whol
 little, the pull fails as `not_saved`, and clearances stop. The limit is `STET_MEMORY`, as in
 `STET_MEMORY=1G`, or else the container's or the machine's.
 
+**A snapshot that releases 200,000 records needs 512 MB** in all, with ids like `HR-7` and titles of
+100 bytes, and 3 GB with 80-byte ids and the longest titles. Each lift keeps a copy of its record.
+Other writes wait for that pull, which takes 5 to 10 s.
+
 Back up `DATA` before you start a new build on it, since an earlier one may not open it afterwards.
 
 ## Routes
@@ -53,11 +66,14 @@ its own two routes.
 | Route | Who | What |
 |-|-|-|
 | `GET /cleared` | robot, auditor | The records that are cleared now, with the `snapshot` that cleared them. It's empty while `is_stopped` |
-| `POST /destructions` | robot | Reports `{id}` destroyed. Unless it's cleared, that gets 409 `on_hold`, `not_due`, `awaiting_snapshot`, `stopped` or `already_destroyed`, or 404 if there's no such record |
-| `GET /history.csv` | auditor | Each destroyed record, the snapshot that cleared it, and any that flagged it |
+| `POST /destructions` | robot | Reports `{id}` destroyed. Unless it's cleared, that gets 409 `on_hold`, `not_due`, `awaiting_snapshot`, `stopped`, `awaiting_sign_off` or `already_destroyed`, or 404 if there's no such record |
+| `GET /history.csv` | auditor | Each destroyed record, the snapshot that cleared it, any that flagged it, and its latest sign-off |
 | `GET /flags` | auditor | Reported ids that a snapshot named, then or later. `cleared_by` is null if the report was refused, and the record may be gone all the same |
 | `GET /refused-reports` | auditor | Reports of records that weren't cleared, or were `unknown` |
-| `GET /mirror` | auditor | The stored snapshot, and how the last pull went |
+| `GET /mirror` | auditor | The stored snapshot, how the last pull went, and the count of `open_lifts` |
+| `GET /lifts` | auditor | The open `lifts`, lowest number first |
+| `POST /sign-offs` | admin | Signs `{lifts, note}`: 1 to 1,000 different numbers, and up to 1,000 bytes that aren't blank. It signs all, or none with 409 `not_open` or `own_change` |
+| `GET /sign-offs` | auditor | The signed `lifts`, with `signed_by`, `signed_at` and `note` |
 | `GET /records` | auditor | The records that haven't been destroyed |
 | `GET /records/ID` | auditor | One record, with a `status` that says why it isn't cleared. Percent-encode the id |
 | `POST /records` | clerk | Adds `{id, due, title?}` |
@@ -67,10 +83,30 @@ its own two routes.
 | `POST /logout`, `POST /password` | auditor | Ends the session, or sets `{password, new_password}` |
 | `POST /login`, `GET /healthz` | anyone | Gives a token for `{name, password}`, or says that the server is up |
 
-Lists of records, flags and reports come in pages. Pass `limit` (up to 1,000), and a reply's `next`
-as `from`. A hold can arrive after the robot has fetched the list, so it should fetch a few records
-at a time, and report each at once. If a report gets a 5xx or no answer, as when the disk is full,
-it should destroy nothing more, and send that report again.
+Lists of records, lifts, flags and reports come in pages. Pass `limit` (up to 1,000), and a reply's
+`next` as `from`. A hold can arrive after the robot has fetched the list, so it should fetch a few
+records at a time, and report each at once. If a report gets a 5xx or no answer, as when the disk is
+full, it should destroy nothing more, and send that report again.
+
+## Lifts and sign-offs
+A change that takes protection from a record opens a *lift* on its id, whether or not it's due.
+**A record with an open lift isn't cleared.** If nothing else keeps it, its status is
+`awaiting_sign_off`. A lift stays open until it's undone, or signed by an admin who didn't make the
+change, even if the record is removed.
+
+| `kind` | It opens when | It's undone when |
+|-|-|-|
+| `hold_released` | The stored snapshot named a waiting record, and the newer one doesn't | A stored snapshot names the id again |
+| `due_earlier` | Someone moves its due date earlier | The record is due on `was_due` or later |
+| `added_again` | Someone adds a record with the id of one that was removed | Never |
+
+A lift has its `number`, `kind` and `at`, and the record's `id`, `title` and `due` as they were
+then. A release has the newer `snapshot`'s number. The others have `by`, the account's name, and
+`was_due`, the date before the change or the removed record's.
+
+**Sign-offs have two limits.**
+- One person with two accounts counts as two, and any admin can add an account.
+- A record that's added under a new id needs no sign-off, even `HR 7` after `HR-7` was removed.
 
 ## What a hold names
 **A hold names every record whose id has the same words in the same order.** So a hold on `HR–7`
@@ -87,9 +123,9 @@ Unicode calls its `ʼ` (U+02BC) a letter.
 
 ## What's proved
 A record is *cleared* if the stored snapshot doesn't name it and was both taken and stored after its
-due date, that date has ended, the last saved pull went well within the past 15 minutes, and no pull
-has been noted since as failing to save. A snapshot *names* an id if any of its holds has the same
-words. Splitting an id into words is only tested.
+due date, that date has ended, the last saved pull went well within the past 15 minutes, no pull has
+been noted since as failing to save, and no lift is open on its id. A snapshot *names* an id if any
+of its holds has the same words. Splitting an id into words is only tested.
 
 **The list**
 - Each record on it is cleared, and is shown with its own id, title and due date.
@@ -104,9 +140,9 @@ words. Splitting an id into words is only tested.
   in the history as the receipt says, with the snapshot that was in force. A refused report of a
   waiting record, or of an unknown id that's readable, destroys nothing, and the first for each
   reason is kept.
-- No route, even one that's added later, saves a destruction that the saved snapshot and pull don't
-  allow. A stop that hasn't been saved yet, and one for a clock that was just set back, are proved
-  only for today's route.
+- No route, even one that's added later, saves a destruction that the saved snapshot, pull and
+  lifts don't allow. A stop that hasn't been saved yet, and one for a clock that was just set back,
+  are proved only for today's route.
 - Only a caller whose id is an API key's can save a report, accepted or refused, and it's saved
   under that id. That only a live robot key gets such an id is only tested.
 
@@ -119,6 +155,19 @@ words. Splitting an id into words is only tested.
 - A bad pull leaves the snapshot as it was, and after a good one the stored holds are exactly those
   that were read. A newer snapshot, or the stored one again, is a good pull if it's not dated ahead
   of our clock. One that's over 5 minutes ahead is a bad pull.
+
+**Lifts and sign-offs**
+- No route, even one that's added later, releases a waiting record, moves its date earlier or adds
+  a removed id again without opening a new lift of that kind. The lift has the newer snapshot's
+  number, or else the caller's account and the old date.
+- A lift gets a number that hasn't been used, and never changes. It stays open until it's undone, or
+  signed by an admin whose account didn't make the change.
+- A newer snapshot ends just the lifts that it undoes, and opens one only on a waiting record that
+  it releases. Any other pull leaves the lifts alone.
+- An admin's sign-off is refused only if one of its lifts isn't open or is their own, and then signs
+  none. Otherwise it signs just those, and leaves the records, the holds and the mirror alone. So it
+  never clears a record that anything but those lifts had kept.
+- No sign-off is ever changed or dropped.
 
 **The stored records and the history**
 - A record, waiting or destroyed, and a refused report are stored under their own id's key, which is
@@ -144,13 +193,17 @@ change too.
 - Which spellings of an id have the same key or the same words, which ids and dates are readable,
   and which bodies are garbage.
 - That an unknown id is kept as it was sent and gets 404, and that an earlier build's data opens.
+- That a later date undoes a lift, that other edits open none, and that a release opens only one for
+  each record. So are the names on lifts and sign-offs, the record and the time on a person's lift,
+  the limits on a sign-off's request, and which of its errors comes first.
 - That pulls keep coming, that one which can't be saved is noted and its stop outlasts a restart,
   and the settings' ranges.
 - That any record which a clerk can add can be reached by its path.
-- Shutdowns, crashes, power cuts and a failing disk, in the middle of a pull or a report. The
-  thorough run tries each single fault there, but few combinations.
+- Shutdowns, crashes, power cuts and a failing disk, in the middle of a pull, a report or a
+  sign-off. The thorough run tries each single fault there, but few combinations.
 - Who may use which route, including a revoked key and a disabled account, and that no token, key or
   password is shown, logged or saved.
 - The CSV, the auditors' lists and a record's `status`.
 - The whole server against a plain model, and the built one with a million holds, and with a
-  snapshot or a history that's large for its memory.
+  snapshot or a history that's large for its memory. slow/large_release.py, which is run by hand,
+  releases 200,000 records.
