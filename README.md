@@ -55,7 +55,7 @@ little, the pull fails as `not_saved`, and clearances stop. The limit is `STET_M
 
 **A snapshot that releases 200,000 records needs 512 MB** in all, with ids like `HR-7` and titles of
 100 bytes, and 3 GB with 80-byte ids and the longest titles. Each lift keeps a copy of its record.
-Other writes wait for that pull, which takes 5 to 10 s.
+Other writes wait for that pull, which takes about 5 s, or 10 s for the larger.
 
 Back up `DATA` before you start a new build on it, since an earlier one may not open it afterwards.
 

@@ -1,7 +1,7 @@
 #!/usr/bin/env python3
 """One snapshot releases 200,000 records, with the longest titles and as long ids as fit in it.
 
-It takes a minute or two, mostly to add the records. After `stet build`, run it from the project's
+It takes a few minutes, mostly to add the records. After `stet build`, run it from the project's
 top:
 
     PROGRAM=$PWD/tmp/main PORT=8090 slow/large_release.py
