@@ -1,7 +1,13 @@
 # Notes
 
 ## Open questions about the spec
-None.
+The ticket on correcting an id doesn't mention lifts. Each correction that it allows gets its 200,
+but none is a way around a sign-off (rule 8). Are these two stricter than you want?
+- **A held record that's given an id with no hold waits for a sign-off.** The service can't tell
+  whether counsel meant that record, or the box that really has the old id.
+- **The old id counts as removed.** It's free, but the next record to take it waits for a sign-off,
+  even if that's the same one going back. Otherwise a clerk could move a deed aside, and add its id
+  with an earlier date.
 
 ## Rules that must always hold
 1. A record is cleared only if the newest stored snapshot was taken strictly after its due date and
@@ -18,9 +24,12 @@ None.
    list.
 8. A record whose hold was released, whose date was moved earlier or that was added again isn't
    listed, and its report isn't accepted, until that very change is undone, or signed by an admin
-   who didn't make it.
+   who didn't make it. That holds through any correction of its id.
 9. A sign-off never clears a record that rules 1 and 2 wouldn't.
 10. A sign-off is never changed or dropped.
+11. No two records, waiting or destroyed, ever have the same id.
+12. A correction is made whole or not at all. Even in a crash, it never loses a record or leaves it
+    under both ids.
 
 ## Other rules that a user would notice
 - Two ids are the same if they differ only in case, in spaces at either end, in invisible
@@ -62,8 +71,14 @@ None.
   date.
 - A lift is on an id, so it passes to a record that's added again. Adding that record with an
   earlier date's `was_due` or later undoes that lift. Only a sign-off ends an `added_again`.
-- An `added_again` is the change of whoever added the record, and its `was_due` is from the id's
-  latest removal. A removal by a build that had no lifts doesn't count.
+- An `added_again` is the change of whoever added the record or gave it that id, and its `was_due`
+  is from the id's latest removal. A removal by a build that had no lifts doesn't count.
+- A lift follows its record to a corrected id, with the same number, and only what happens under
+  that id undoes it. It also stays on the id that it opened on, but not on any between the two.
+- A record that's corrected from a held id to one that isn't gets a `moved_off_hold` lift, which only
+  a sign-off ends. Respelling an id as the same one opens and moves no lift.
+- A refused report and a flag stay with the id that the robot sent, even if the record's is then
+  corrected. A record's sign-offs go with it into the history.
 - A snapshot is stored together with its lifts or not at all. It opens one for each record that it
   releases, however many holds had named it.
 - A record's latest sign-off is the one that was made last, whatever its lift's number or the clock.
