@@ -77,7 +77,7 @@ its own two routes.
 | `GET /records` | auditor | The records that haven't been destroyed |
 | `GET /records/ID` | auditor | One record, with a `status` that says why it isn't cleared. Percent-encode the id |
 | `POST /records` | clerk | Adds `{id, due, title?}` |
-| `PATCH /records/ID`, `DELETE /records/ID` | clerk | Corrects `{due?, title?}`, or removes a record that was entered by mistake |
+| `PATCH /records/ID`, `DELETE /records/ID` | clerk | Corrects `{id?, due?, title?}`, or removes a record that was entered by mistake. An id that another record has, waiting or destroyed, gets 409 `id_taken` |
 | `POST /robot/keys`, `GET /robot/keys`, `DELETE /robot/keys/ID` | admin | Makes a key from `{label, password}`, lists them, or revokes one |
 | `POST /accounts`, `GET /accounts`, `DELETE /accounts/ID` | admin | Adds `{name, password, role}`, lists them, or disables one |
 | `POST /logout`, `POST /password` | auditor | Ends the session, or sets `{password, new_password}` |

@@ -44,7 +44,8 @@ pub fn note_correction(
   }
 }
 
-// Call this once a new record has been stored. The id may still have lifts from a removed one.
+// Call this once a record has been stored under an id that was free. The id may still have lifts
+// from a removed one.
 pub fn note_addition(edit state: State, key: Text, record: Record, by: Person, at: Moment) {
   removal = state.removals.get(key) else return
   open(edit state, key, record, :added_again(by, removal.due), at)

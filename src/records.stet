@@ -9,7 +9,7 @@ import ./lifts
 import ./paging
 import ./record_ids { NewRecordId }
 import ./roles { Auditor, Clerk }
-import ./state { Record, Removal, Title, author, database }
+import ./state { Person, Record, Removal, State, Title, author, database }
 import ./unsaved_pull { UnsavedPull }
 
 pub fn add_routes(edit router: http.Router<Text>) {
@@ -26,15 +26,24 @@ fn view(record: Record) -> RecordView {
   RecordView { id: record.id, title: record.title, due: record.due }
 }
 
+fn check_free(state: State, key: Text) {
+  if state.records.has(key) or state.destructions.has(key) {
+    fail error.conflict("That id is in use.", code: "id_taken")
+  }
+}
+
+// The id is remembered, since the next record to have it needs a sign-off.
+fn vacate(edit state: State, key: Text, record: Record) {
+  state.records.remove(key)
+  state.removals.put(key, Removal { due: record.due })
+}
+
 data NewRecord is Json { id: NewRecordId, title: Title = "", due: Date }
 
 fn create(clerk: Clerk, request: Request, new: NewRecord) -> Response {
   database.write(request, clerk.caller, (state, tx) => {
     key = record_ids.key(new.id)
-    if state.records.has(key) or state.destructions.has(key) {
-      fail error.conflict("That id is in use.", code: "id_taken")
-    }
-
+    check_free(state, key)
     record = Record { id: new.id, title: new.title, due: new.due }
     state.records.insert(key, record)
     lifts.note_addition(edit state, key, record, author(tx), tx.now)
@@ -76,20 +85,44 @@ fn show(_: Auditor, id: WithSlashes) -> RecordStatus {
   }
 }
 
-data Correction { title: Title?, due: Date? }
+data Correction { id: NewRecordId?, title: Title?, due: Date? }
 Correction is Json { null_is_none = false }
 
 fn correct(clerk: Clerk, request: Request, id: WithSlashes, correction: Correction) -> Response {
   key = record_ids.key(id.text)
   database.write(request, clerk.caller, (state, tx) => {
-    was = error.found(state.records.get(key))
-    var record = was
-    if correction.title is some(title) { record.title = title }
-    if correction.due is some(due) { record.due = due }
-    state.records.put(key, record)
-    lifts.note_correction(edit state, key, was, record, author(tx), tx.now)
-    http.json_of(200, view(record))
+    http.json_of(200, view(store_correction(edit state, key, correction, author(tx), tx.now)))
   })
+}
+
+// Returns the record as it now is.
+fn store_correction(
+  edit state: State,
+  key: Text,
+  correction: Correction,
+  by: Person,
+  at: Moment,
+) -> Record {
+  was = error.found(state.records.get(key))
+  var record = was, new_key = key
+  if correction.title is some(title) { record.title = title }
+  if correction.due is some(due) { record.due = due }
+  if correction.id is some(id) {
+    record.id = id
+    new_key = record_ids.key(id)
+  }
+
+  if new_key == key {
+    state.records.put(key, record)
+  } else {
+    check_free(state, new_key)
+    vacate(edit state, key, was)
+    state.records.insert(new_key, record)
+    lifts.note_addition(edit state, new_key, record, by, at)
+  }
+
+  lifts.note_correction(edit state, new_key, was, record, by, at)
+  record
 }
 
 // For a record that was entered by mistake.
@@ -97,8 +130,7 @@ fn remove(clerk: Clerk, request: Request, id: WithSlashes) -> Response {
   key = record_ids.key(id.text)
   database.write(request, clerk.caller, (state, _) => {
     record = error.found(state.records.get(key))
-    state.records.remove(key)
-    state.removals.put(key, Removal { due: record.due })
+    vacate(edit state, key, record)
     http.empty(204)
   })
 }

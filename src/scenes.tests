@@ -120,6 +120,20 @@ pub fn move_due(client: TestClient, id: Str, due: Str) {
   expect client.patch("/records/{id.percent_encode()}", correction).status() == 200
 }
 
+pub fn patch_id(client: TestClient, id: Str, new_id: Str) -> Reply {
+  client.patch("/records/{id.percent_encode()}", json.object().put("id", new_id).finish())
+}
+
+pub fn correct_id(client: TestClient, id: Str, new_id: Str) {
+  expect patch_id(client, id, new_id).status() == 200
+}
+
+// Returns the ids on the first page of /records.
+pub fn waiting(client: TestClient) -> List<Text> {
+  page = client.get("/records")
+  List.filled_by(page.int_at("records.size"), i => page.text_at("records.{i}.id"))
+}
+
 // Returns the numbers in /lifts or /sign-offs, from all of its pages.
 pub fn lift_numbers(client: TestClient, path: Str = "/lifts") -> List<Int> {
   var numbers = List<Int>(), from = ""

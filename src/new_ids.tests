@@ -1,0 +1,191 @@
+// Tests of correcting a record's id.
+import tasks
+import server/scenarios { Peers, kill, power_loss, start, wait }
+import ./scenes {
+  Counsel, add_record, admin, cleared, correct_id, hire, history, lift_numbers, new_robot, patch_id,
+  post_record, send_report, sign, status, waiting, with_server,
+}
+
+with scenarios, Peers = Counsel { taken_at: "2026-12-01T09:00:00Z" }
+
+const due = "2026-06-30"
+
+test "a record is listed, fetched and reported under its new id" {
+  with_server(() => {
+    (cleo, robot) = (hire("cleo", "clerk"), new_robot())
+    added = cleo.post("/records", `{"id":"HR-71","title":"Payroll 2019","due":"2026-06-30"}`)
+    corrected = patch_id(cleo, "HR-71", "HR-17")
+    expect added.status() == 201 and corrected.status() == 200
+    expect corrected.body == `{"id":"HR-17","title":"Payroll 2019","due":"2026-06-30"}`
+    expect cleo.get("/records/HR-71").status() == 404
+    expect waiting(cleo) == ["HR-17"] and cleared(robot) == ["HR-17"]
+
+    expect send_report(robot, "HR-71").status() == 404
+    expect send_report(robot, "HR-17").status() == 201
+    expect history(cleo).map(row => (row.record, row.title)) == [("HR-17", "Payroll 2019")]
+  })
+}
+
+test "a record's own id isn't taken, in any spelling" {
+  with_server(() => {
+    cleo = hire("cleo", "clerk")
+    add_record(cleo, "hr-7", due)
+    correct_id(cleo, "HR-7", "HR-7")
+    expect cleared(cleo) == ["HR-7"]
+
+    whole = `{"id":"HR-7","title":"Leases","due":"2026-06-30"}`
+    expect cleo.patch("/records/HR-7", whole).status() == 200
+    expect cleo.get("/records/HR-7").text_at("title") == "Leases"
+    expect status(cleo, "HR-7") == "cleared" and lift_numbers(cleo).is_empty()
+  })
+}
+
+test "another record's id is taken, and only a waiting record can be corrected" {
+  with_server(() => {
+    cleo = hire("cleo", "clerk")
+    for id in ["HR-1", "HR-2", "HR-3"] { add_record(cleo, id, due) }
+    expect send_report(new_robot(), "HR-3").status() == 201
+    before = cleo.get("/records").body
+
+    for body in [`{"id":"hr-2","title":"New"}`, `{"id":"HR-3"}`] {
+      refused = cleo.patch("/records/HR-1", body)
+      expect refused.status() == 409 and refused.text_at("error") == "id_taken"
+    }
+
+    for id in ["HR-3", "HR-9"] {
+      for new_id in ["HR-4", "HR-2"] { expect patch_id(cleo, id, new_id).status() == 404 }
+    }
+
+    expect cleo.get("/records").body == before and cleo.get("/records/HR-4").status() == 404
+  })
+}
+
+test "a new id has the limits of any other, and only a clerk gives one" {
+  with_server(() => {
+    cleo = hire("cleo", "clerk")
+    add_record(cleo, "HR-1", due)
+    for id in ["", "a/../b", "x".repeat(501)] { expect patch_id(cleo, "HR-1", id).status() == 400 }
+    for body in [`{"id":null}`, `{"id":7}`, `{"id":"HR-2","due":"2026-02-30"}`] {
+      expect cleo.patch("/records/HR-1", body).status() == 400
+    }
+
+    expect patch_id(hire("aud", "auditor"), "HR-1", "HR-2").status() == 403
+    expect patch_id(new_robot(), "HR-1", "HR-2").status() == 401
+    expect waiting(cleo) == ["HR-1"]
+
+    correct_id(cleo, "HR-1", "x".repeat(500))
+    expect cleared(cleo) == ["x".repeat(500)]
+  })
+}
+
+test "an id, a title and a date change together, outlast a crash, and free the old id" {
+  with_server(() => {
+    cleo = hire("cleo", "clerk")
+    add_record(cleo, "D-4", due)
+    correction = `{"id":"Deeds/1998 #4","title":"Deed","due":"2035-06-30"}`
+    expect cleo.patch("/records/D-4", correction).status() == 200
+    kill()
+    start([])
+    expect waiting(cleo) == ["Deeds/1998 #4"]
+    expect cleo.get("/records/Deeds%2F1998%20%234").body
+      == `{"id":"Deeds/1998 #4","title":"Deed","due":"2035-06-30","status":"not_due"}`
+    expect post_record(cleo, "D-4", due).status() == 201
+  })
+}
+
+test "a hold on the new id protects the record at once" {
+  Peers.set_holds([each("HR-17", "(hr 17)")])
+  with_server(() => {
+    cleo = hire("cleo", "clerk")
+    add_record(cleo, "HR-71", due)
+    expect status(cleo, "HR-71") == "cleared"
+    correct_id(cleo, "HR-71", "HR-17")
+    expect status(cleo, "HR-17") == "on_hold" and cleared(cleo).is_empty()
+  })
+}
+
+test "an earlier date needs a sign-off even if it comes with a new id" {
+  with_server(() => {
+    (ada, cleo) = (admin(), hire("cleo", "clerk"))
+    add_record(cleo, "Dead", "2035-06-30")
+    expect cleo.patch("/records/Dead", `{"id":"Deed","due":"2015-06-30"}`).status() == 200
+    lifts = cleo.get("/lifts")
+    expect lifts.text_at("lifts.0.kind") == "due_earlier" and lifts.text_at("lifts.0.id") == "Deed"
+    expect lifts.text_at("lifts.0.was_due") == "2035-06-30"
+    expect status(cleo, "Deed") == "awaiting_sign_off"
+    expect sign(ada, [1]).status() == 201 and status(cleo, "Deed") == "cleared"
+  })
+}
+
+test "an id that was removed or corrected away needs a sign-off, however a record gets it" {
+  (was_removed, is_added) = (each(true, false), each(true, false))
+  with_server(() => {
+    (ada, cleo) = (admin(), hire("cleo", "clerk"))
+    add_record(cleo, "Deed", "2035-06-30")
+    if was_removed {
+      expect cleo.delete("/records/Deed").status() == 204
+    } else {
+      correct_id(cleo, "Deed", "Aside")
+    }
+
+    add_record(cleo, if is_added { "Deed" } else { "Other" }, due)
+    if not is_added { correct_id(cleo, "Other", "Deed") }
+    lifts = cleo.get("/lifts")
+    expect lifts.text_at("lifts.0.kind") == "added_again" and lifts.text_at("lifts.0.by") == "cleo"
+    expect lifts.text_at("lifts.0.was_due") == "2035-06-30"
+    expect status(cleo, "Deed") == "awaiting_sign_off"
+    expect sign(ada, [1]).status() == 201 and status(cleo, "Deed") == "cleared"
+  })
+}
+
+test "of those who want one id at the same time, just one gets it" {
+  with_server(() => {
+    cleo = hire("cleo", "clerk")
+    ids = ["A", "B"]
+    for id in ids { add_record(cleo, id, due) }
+    statuses = simulate(only: [], () => tasks.map_index(3, i => {
+      reply = if i < 2 { patch_id(cleo, ids[i], "C") } else { post_record(cleo, "C", due) }
+      reply.status()
+    }))
+
+    expect [[200, 409, 409], [409, 200, 409], [409, 409, 201]].any(one => statuses == one)
+    expect waiting(cleo).has("C")
+    for i, id in ids { expect waiting(cleo).has(id) == (statuses[i] == 409) }
+  })
+}
+
+test "a correction that races with a report leaves the record destroyed or moved, never both" {
+  with_server(() => {
+    (cleo, robot) = (hire("cleo", "clerk"), new_robot())
+    add_record(cleo, "A", due)
+    statuses = simulate(only: [], () => tasks.map_index(2, i => {
+      reply = if i == 0 { patch_id(cleo, "A", "B") } else { send_report(robot, "A") }
+      reply.status()
+    }))
+
+    if statuses[0] == 200 {
+      expect statuses[1] == 404 and waiting(cleo) == ["B"] and history(cleo).is_empty()
+    } else {
+      expect statuses == [404, 201] and waiting(cleo).is_empty() and history(cleo).size == 1
+    }
+  })
+}
+
+test "whatever fails, a correction is whole or isn't made, and an accepted one is kept" {
+  set_time_limit(120s)
+  with_server(() => {
+    cleo = hire("cleo", "clerk")
+    add_record(cleo, "A", due)
+    correction = `{"id":"B","title":"New","due":"2025-06-30"}`
+    reply = simulate(() => cleo.patch("/records/A", correction))
+
+    wait(91s)
+    power_loss()
+    start([])
+    is_made = waiting(cleo) == ["B"]
+    if reply.end is :status(200) { expect is_made }
+    expect cleo.get("/records").json_at("records")
+      == if is_made { "[{correction}]" } else { `[{"id":"A","title":"","due":"2026-06-30"}]` }
+    expect lift_numbers(cleo).size == if is_made { 1 } else { 0 }
+  })
+}
