@@ -1,6 +1,7 @@
 // How lifts open and end. A lift is a change that took some of a record's protection away, and the
 // record isn't cleared while it's open. `State.rules` sees to it that no change goes without one.
 import ./clearance { Snapshot }
+import ./record_ids { RecordId }
 import ./state { Cause, Lift, Person, Record, State }
 
 fn open(edit state: State, key: Text, record: Record, cause: Cause, at: Moment) {
@@ -50,6 +51,29 @@ pub fn note_addition(edit state: State, key: Text, record: Record, by: Person, a
   removal = state.removals.get(key) else return
   open(edit state, key, record, :added_again(by, removal.due), at)
   drop_undone(edit state, state.lifts_on(key))
+}
+
+// Call this once the record that had `old_key` has been stored under `key`.
+pub fn note_new_id(
+  edit state: State,
+  old_key: Text,
+  key: Text,
+  record: Record,
+  by: Person,
+  at: Moment,
+) {
+  follow(edit state, old_key, record.id)
+  note_addition(edit state, key, record, by, at)
+  drop_undone(edit state, state.lifts_on(key))
+}
+
+// The old id may also have lifts whose own record had already moved on. Those stay with that one.
+fn follow(edit state: State, old_key: Text, id: RecordId) {
+  for number in state.lifts_on(old_key) {
+    if state.lifts.get(number) is some(lift) and lift.current_key() == old_key {
+      state.lifts.put(number, Lift { ..lift, moved_to: id })
+    }
+  }
 }
 
 // Call this once a newer snapshot has been stored. `exposed` has the keys of the waiting records

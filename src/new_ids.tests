@@ -3,12 +3,18 @@ import tasks
 import server/scenarios { Peers, kill, power_loss, start, wait }
 import ./scenes {
   Counsel, add_record, admin, cleared, correct_id, hire, history, lift_numbers, new_robot, patch_id,
-  post_record, send_report, sign, status, waiting, with_server,
+  move_due, wait_for_pull, post_record, send_report, sign, status, waiting, with_server,
 }
 
 with scenarios, Peers = Counsel { taken_at: "2026-12-01T09:00:00Z" }
 
 const due = "2026-06-30"
+
+fn pull_snapshot(number: Int, take holds: List<Text>) {
+  Peers.set_taken_at("2026-12-{number.zero_pad(2)}T09:00:00Z")
+  Peers.set_holds(holds)
+  wait_for_pull()
+}
 
 test "a record is listed, fetched and reported under its new id" {
   with_server(() => {
@@ -135,6 +141,96 @@ test "an id that was removed or corrected away needs a sign-off, however a recor
     expect lifts.text_at("lifts.0.was_due") == "2035-06-30"
     expect status(cleo, "Deed") == "awaiting_sign_off"
     expect sign(ada, [1]).status() == 201 and status(cleo, "Deed") == "cleared"
+  })
+}
+
+test "a lift of any kind follows its record from id to id, until it's signed" {
+  kind = each("hold_released", "due_earlier", "added_again")
+  with_server(() => {
+    (ada, cleo, robot) = (admin(), hire("cleo", "clerk"), new_robot())
+    add_record(cleo, "A", due)
+    if kind == "hold_released" {
+      pull_snapshot(2, ["A"])
+      pull_snapshot(3, [])
+    } else if kind == "due_earlier" {
+      move_due(cleo, "A", "2015-06-30")
+    } else {
+      expect cleo.delete("/records/A").status() == 204
+      add_record(cleo, "A", due)
+    }
+
+    opened = cleo.get("/lifts").json_at("lifts.0")
+    for (id, new_id) in [("A", "a"), ("A", "B"), ("B", "C")] { correct_id(cleo, id, new_id) }
+    power_loss()
+    start([])
+    expect cleo.get("/lifts").json_at("lifts")
+      == "[" + opened.trim_suffix("\}") + `,"moved_to":"C"}]`
+    expect status(cleo, "C") == "awaiting_sign_off" and cleared(robot).is_empty()
+    expect send_report(robot, "C").text_at("error") == "awaiting_sign_off"
+
+    expect sign(ada, [1]).status() == 201 and cleared(robot) == ["C"]
+    expect cleo.get("/sign-offs").text_at("lifts.0.moved_to") == "C"
+  })
+}
+
+test "an admin's change is still their own after someone else corrects the id" {
+  with_server(() => {
+    ada = admin()
+    add_record(ada, "A", due)
+    move_due(ada, "A", "2015-06-30")
+    correct_id(hire("cleo", "clerk"), "A", "B")
+    expect sign(ada, [1]).text_at("error") == "own_change"
+  })
+}
+
+test "an earlier date is undone by its own record, and not by the next to have the old id" {
+  with_new_id = each(true, false)
+  with_server(() => {
+    cleo = hire("cleo", "clerk")
+    add_record(cleo, "A", "2035-06-30")
+    move_due(cleo, "A", due)
+    correct_id(cleo, "A", "B")
+    add_record(cleo, "A", "2040-06-30")
+    correct_id(cleo, "A", "Z")
+    move_due(cleo, "Z", "2041-06-30")
+    expect lift_numbers(cleo) == [1, 2] and status(cleo, "B") == "awaiting_sign_off"
+
+    restored = if with_new_id { `{"id":"C","due":"2035-06-30"}` } else { `{"due":"2035-06-30"}` }
+    expect cleo.patch("/records/B", restored).status() == 200 and lift_numbers(cleo) == [2]
+  })
+}
+
+test "a release is undone by a hold on the record's new id, and not on its old one" {
+  Peers.set_holds(["A"])
+  with_server(() => {
+    cleo = hire("cleo", "clerk")
+    add_record(cleo, "A", due)
+    pull_snapshot(2, [])
+    correct_id(cleo, "A", "B")
+    pull_snapshot(3, ["A"])
+    expect lift_numbers(cleo) == [1] and status(cleo, "B") == "awaiting_sign_off"
+
+    pull_snapshot(4, ["B"])
+    expect lift_numbers(cleo).is_empty() and status(cleo, "B") == "on_hold"
+
+    pull_snapshot(5, ["C"])
+    expect lift_numbers(cleo) == [2]
+    correct_id(cleo, "B", "C")
+    expect lift_numbers(cleo).is_empty() and status(cleo, "C") == "on_hold"
+  })
+}
+
+test "moving a record aside and removing it leaves its lift on both ids" {
+  id = each("Deed", "Aside")
+  with_server(() => {
+    (ada, cleo) = (admin(), hire("cleo", "clerk"))
+    add_record(cleo, "Deed", "2035-06-30")
+    move_due(cleo, "Deed", due)
+    correct_id(cleo, "Deed", "Aside")
+    expect cleo.delete("/records/Aside").status() == 204
+    add_record(cleo, id, due)
+    expect sign(ada, [2]).status() == 201 and status(ada, id) == "awaiting_sign_off"
+    expect sign(ada, [1]).status() == 201 and status(ada, id) == "cleared"
   })
 }
 

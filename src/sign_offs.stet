@@ -27,6 +27,7 @@ data LiftView {
   id: Text,
   title: Text,
   due: Date,
+  moved_to: Text??,  // It's left out unless the record's id has been corrected since.
 }
 
 LiftView is Json { writes_null = true }
@@ -40,7 +41,8 @@ fn view(number: Int, lift: Lift) -> LiftView {
   }
 
   Record { id, title, due } = record
-  LiftView { number, kind, at, by, snapshot, was_due, id, title, due }
+  moved_to: Text?? = if lift.moved_to is some(new_id) { some(some(new_id)) } else { none }
+  LiftView { number, kind, at, by, snapshot, was_due, id, title, due, moved_to }
 }
 
 data LiftList { lifts: List<LiftView>, next: Text? }

@@ -118,13 +118,24 @@ pub type Cause =
   | added_again(by: Person, was_due: Date)
 
 // A loss of protection that nobody has signed off yet. It's on the id with this `key`, so it
-// outlasts the record, which is copied here as it was when the lift opened.
-pub data Lift { key: Text, record: Record, cause: Cause, at: Moment }
+// outlasts the record, which is copied here as it was when the lift opened. If the record's id has
+// been corrected since, the lift is also on the latest one, `moved_to`.
+pub data Lift { key: Text, record: Record, cause: Cause, at: Moment, moved_to: RecordId? = none }
+
+// Returns the key that the lift's record has now, or had when it was removed.
+pub fn Lift.current_key(self) -> Text {
+  if @moved_to is some(id) { record_ids.key(id) } else { @key }
+}
+
+pub spec fn Lift.is_on(self, key: Text) -> Bool { @key == key or @current_key() == key }
 
 pub data LiftIndexes { key: store.Index<Text> }
 
 pub LiftIndexes is store.Indexes<Int, Lift> {
-  fn add_keys(edit self, _number: Int, lift: Lift) { @key.add(lift.key) }
+  fn add_keys(edit self, _number: Int, lift: Lift) {
+    @key.add(lift.key)
+    if lift.current_key() != lift.key { @key.add(lift.current_key()) }
+  }
 }
 
 // Returns the id of the account whose change this was. A release is counsel's.
@@ -304,10 +315,15 @@ pub State is saved_state.Stored {
 
     is_numbered = last_lift >= before.last_lift
       and lifts.all_changes(before.lifts, (number, was, row) => {
-        row is none or (was is none and before.last_lift < number <= last_lift)
+        lift = row else return true
+        previous = was else return before.last_lift < number <= last_lift
+        after.any_new_id(before, previous.current_key(), (_, record) => {
+          lift == Lift { ..previous, moved_to: record.id }
+        })
       })
 
-    kept_numbered = tx.keeps_rule("a lift gets a new number, and never changes", is_numbered)
+    kept_numbered =
+      tx.keeps_rule("a lift gets a new number, and only changes to follow its record", is_numbered)
     proved require kept_numbered
 
     lifts_release = holds.all_changes(before.holds, (hold, _, row) => {
@@ -323,9 +339,7 @@ pub State is saved_state.Stored {
 
     lifts_date = records.all_changes(before.records, (key, was, row) => {
       (some(previous), some(record)) = (was, row) else return true
-      record.due >= previous.due or after.causes_since(before, key).any(cause => {
-        cause is :due_earlier(by, was_due) and by.id == tx.user_id and was_due == previous.due
-      })
+      after.accounts_for_date(before, key, previous.due, record.due, tx.user_id)
     })
 
     kept_lifts_date = tx.keeps_rule("an earlier date opens a lift", lifts_date)
@@ -354,11 +368,39 @@ pub State is saved_state.Stored {
 
     stays_open = lifts.all_changes(before.lifts, (number, was, _) => {
       lift = was else return true
-      after.has_undone(lift) or (sign_offs.has(number) and not before.sign_offs.has(number))
+      lifts.has(number)
+        or after.has_undone(lift)
+        or (sign_offs.has(number) and not before.sign_offs.has(number))
+        or after.any_new_id(before, lift.current_key(), (_, record) => {
+          after.has_undone(Lift { ..lift, moved_to: record.id })
+        })
     })
 
     kept_open = tx.keeps_rule("a lift stays open until it's signed or undone", stays_open)
     proved require kept_open
+
+    lifts_follow = records.all_changes(before.records, (key, _, _) => {
+      after.all_new_ids(before, key, (new_key, _) => {
+        before.lifts_on(key).all(number => {
+          before.lifts.get(number)?.current_key() != key
+            or (lifts.get(number)?.current_key() else new_key) == new_key
+        })
+      })
+    })
+
+    kept_following = tx.keeps_rule("a lift follows its record to a new id", lifts_follow)
+    proved require kept_following
+
+    lifts_moved_date = records.all_changes(before.records, (key, was, _) => {
+      previous = was else return true
+      after.all_new_ids(before, key, (new_key, record) => {
+        after.accounts_for_date(before, new_key, previous.due, record.due, tx.user_id)
+      })
+    })
+
+    kept_lifts_moved_date =
+      tx.keeps_rule("an earlier date opens a lift under a new id too", lifts_moved_date)
+    proved require kept_lifts_moved_date
 
     sign_offs_stay = sign_offs.all_old_rows(before.sign_offs, _ => false)
     kept_sign_offs = tx.keeps_rule("a sign-off is never changed or dropped", sign_offs_stay)
@@ -395,6 +437,27 @@ pub State is saved_state.Stored {
       proved require loses_nothing_unseen(before, after)
     }
   }
+}
+
+// The rules only see rows come and go. So if a change takes the record with this key away, they
+// take each record that it adds to be that one under a new id. `test` is given its key and its row.
+fn State.all_new_ids(self, before: State, key: Text, test: fn(Text, Record) -> Bool) -> Bool {
+  if @records.has(key) or not before.records.has(key) { return true }
+  @records.all_changes(before.records, (new_key, was, row) => {
+    record = row else return true
+    was is not none or test(new_key, record)
+  })
+}
+
+fn State.any_new_id(self, before: State, key: Text, test: fn(Text, Record) -> Bool) -> Bool {
+  not @all_new_ids(before, key, (new_key, record) => not test(new_key, record))
+}
+
+// Whether the new date is no earlier, or else a lift has opened for it, as this account's change.
+fn State.accounts_for_date(self, before: State, key: Text, was: Date, due: Date, by: Text) -> Bool {
+  due >= was or @causes_since(before, key).any(cause => {
+    cause is :due_earlier(person, was_due) and person.id == by and was_due == was
+  })
 }
 
 // After a change, a waiting record that has no open lift is protected as well as its id was before.
@@ -584,7 +647,7 @@ pub fn State.flag(edit self, key: Text) {
 
 // Whether a lift is open on this id, for claims.
 pub spec fn State.is_lifted(self, key: Text) -> Bool {
-  any number: Int { @lifts.row(number) is some(lift) and lift.key == key }
+  any number: Int { @lifts.row(number) is some(lift) and lift.is_on(key) }
 }
 
 pub fn State.has_lift(self, key: Text) -> Bool {
@@ -596,7 +659,7 @@ pub fn State.has_lift(self, key: Text) -> Bool {
 // Returns the numbers of the lifts that are open on this id.
 pub fn State.lifts_on(self, key: Text) -> List<Int> {
   claim every number: Int {
-    result.has(number) == (@lifts.row(number) is some(lift) and lift.key == key)
+    result.has(number) == (@lifts.row(number) is some(lift) and lift.is_on(key))
   }
 
   @lifts.all_with_key(it => it.key, key).keys()
@@ -605,7 +668,7 @@ pub fn State.lifts_on(self, key: Text) -> List<Int> {
 // Returns the causes of the lifts that have opened on this id since `before`.
 fn State.causes_since(self, before: State, key: Text) -> List<Cause> {
   claim every number: Int {
-    if number > before.last_lift and @lifts.row(number) is some(lift) and lift.key == key {
+    if number > before.last_lift and @lifts.row(number) is some(lift) and lift.is_on(key) {
       result.has(lift.cause)
     }
   }
@@ -614,7 +677,7 @@ fn State.causes_since(self, before: State, key: Text) -> List<Cause> {
     any number: Int {
       number > before.last_lift
         and @lifts.row(number) is some(lift)
-        and lift.key == key
+        and lift.is_on(key)
         and lift.cause == cause
     }
   }
@@ -626,9 +689,9 @@ fn State.causes_since(self, before: State, key: Text) -> List<Cause> {
 
 // Whether the record has again the protection that this lift took away, for claims.
 pub spec fn State.is_undone(self, lift: Lift) -> Bool {
-  (lift.cause is :hold_released(_) and @is_named(lift.key))
+  (lift.cause is :hold_released(_) and @is_named(lift.current_key()))
     or (lift.cause is :due_earlier(_, was_due)
-      and @records.row(lift.key) is some(record)
+      and @records.row(lift.current_key()) is some(record)
       and record.due >= was_due)
 }
 
@@ -636,8 +699,9 @@ pub fn State.has_undone(self, lift: Lift) -> Bool {
   claim result == @is_undone(lift)
 
   match lift.cause {
-    :hold_released(_) => @is_held(lift.key)
-    :due_earlier(_, was_due) => @records.get(lift.key) is some(record) and record.due >= was_due
+    :hold_released(_) => @is_held(lift.current_key())
+    :due_earlier(_, was_due) =>
+      @records.get(lift.current_key()) is some(record) and record.due >= was_due
     :added_again(_, _) => false
   }
 }

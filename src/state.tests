@@ -279,8 +279,8 @@ test "a record with an open lift wasn't cleared" {
   }) == "a record was cleared when it was reported"
 }
 
-test "a lift gets a new number, and never changes" {
-  rule = "a lift gets a new number, and never changes"
+test "a lift gets a new number, and only changes to follow its record" {
+  rule = "a lift gets a new number, and only changes to follow its record"
   var before = after_move()
   before.last_lift = 2
   expect broken_rule(before, clerk(), state => add_lift(edit state, date_lift)) == ""
@@ -423,4 +423,39 @@ test "a release opens a lift" {
   expect release_with([each("b", "(b)")], :hold_released(2)) == rule
   expect release_with(["b", "(b)"], each(:hold_released(1), date_lift.cause)) == rule
   expect release_with([], :hold_released(2), "#b") == ""
+}
+
+// Returns the rule that's broken if Cleo stores this in place of record A, with these other edits.
+fn move_with(before: State, stored: Record, make_edit: fn(edit State)) -> Text {
+  broken_rule(before, clerk(), state => {
+    remove_a(edit state, before.records.get("a")?.due else panic("no record A"))
+    state.records.put(record_ids.key(stored.id), stored)
+    make_edit(edit state)
+  })
+}
+
+test "a lift follows its record to a new id, and goes nowhere else" {
+  (as_z, followed) = (Record { ..moved, id: "Z" }, Lift { ..date_lift, moved_to: "Z" })
+  expect move_with(after_move(), as_z, state => state.lifts.put(1, followed)) == ""
+  expect move_with(after_move(), as_z, _ => {}) == "a lift follows its record to a new id"
+
+  rule = "a lift gets a new number, and only changes to follow its record"
+  expect broken_rule(after_move(), clerk(), state => state.lifts.put(1, followed)) == rule
+  for wrong in [Lift { ..followed, moved_to: "B" }, Lift { ..followed, key: "z" }] {
+    expect move_with(after_move(), as_z, state => state.lifts.put(1, wrong)) == rule
+  }
+}
+
+test "a new id only ends a lift that's undone under it" {
+  expect move_with(after_move(), Record { ..record, id: "Z" }, state => state.lifts.remove(1)) == ""
+  expect move_with(after_move(), Record { ..moved, id: "Z" }, state => state.lifts.remove(1))
+    == "a lift stays open until it's signed or undone"
+}
+
+test "an earlier date opens a lift under a new id too" {
+  rule = "an earlier date opens a lift under a new id too"
+  (as_z, on_z) = (Record { ..moved, id: "Z" }, Lift { ..date_lift, key: "z" })
+  expect move_with(mirrored(), as_z, state => add_lift(edit state, on_z)) == ""
+  expect move_with(mirrored(), as_z, state => add_lift(edit state, date_lift)) == rule
+  expect move_with(mirrored(), as_z, _ => {}) == rule
 }
