@@ -53,16 +53,21 @@ pub fn note_addition(edit state: State, key: Text, record: Record, by: Person, a
   drop_undone(edit state, state.lifts_on(key))
 }
 
-// Call this once the record that had `old_key` has been stored under `key`.
+// Call this once the record that had `old_key` has been stored under `key`. `was_id` is its old id.
 pub fn note_new_id(
   edit state: State,
   old_key: Text,
+  was_id: RecordId,
   key: Text,
   record: Record,
   by: Person,
   at: Moment,
 ) {
   follow(edit state, old_key, record.id)
+  if state.is_held(old_key) and not state.is_held(key) {
+    open(edit state, key, record, :moved_off_hold(by, was_id), at)
+  }
+
   note_addition(edit state, key, record, by, at)
   drop_undone(edit state, state.lifts_on(key))
 }

@@ -234,6 +234,44 @@ test "moving a record aside and removing it leaves its lift on both ids" {
   })
 }
 
+test "a record that's moved off its hold waits for another admin's sign-off" {
+  Peers.set_holds(["hr/71"])
+  with_server(() => {
+    (ada, bob, robot) = (admin(), hire("bob", "admin"), new_robot())
+    add_record(ada, "HR-71", due)
+    correct_id(ada, "HR-71", "HR-17")
+    lifts = ada.get("/lifts")
+    expect lifts.is_time_near("lifts.0.at", 0s)
+    expect lifts.json_at("lifts")
+      == `[{"number":1,"kind":"moved_off_hold","at":`
+        + lifts.json_at("lifts.0.at")
+        + `,"by":"ada","snapshot":null,"was_due":null,`
+        + `"id":"HR-17","title":"","due":"2026-06-30","was_id":"HR-71"}]`
+
+    expect cleared(robot).is_empty()
+    expect send_report(robot, "HR-17").text_at("error") == "awaiting_sign_off"
+
+    // Neither a passing hold on the new id nor the old one's release ends it.
+    pull_snapshot(2, ["HR-17"])
+    pull_snapshot(3, [])
+    expect sign(ada, [2]).status() == 201 and status(ada, "HR-17") == "awaiting_sign_off"
+    expect sign(ada, [1]).text_at("error") == "own_change"
+    expect sign(bob, [1]).status() == 201 and cleared(robot) == ["HR-17"]
+  })
+}
+
+test "a record that's still held under its new id needs no sign-off" {
+  Peers.set_holds(["HR-7", "HR-8"])
+  with_server(() => {
+    ada = admin()
+    add_record(ada, "hr-7", due)
+    for (id, new_id) in [("hr-7", "HR-7"), ("HR-7", "HR 7"), ("HR 7", "HR-8")] {
+      correct_id(ada, id, new_id)
+      expect status(ada, new_id) == "on_hold" and lift_numbers(ada).is_empty()
+    }
+  })
+}
+
 test "of those who want one id at the same time, just one gets it" {
   with_server(() => {
     cleo = hire("cleo", "clerk")

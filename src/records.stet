@@ -118,7 +118,7 @@ fn store_correction(
     check_free(state, new_key)
     vacate(edit state, key, was)
     state.records.insert(new_key, record)
-    lifts.note_new_id(edit state, key, new_key, record, by, at)
+    lifts.note_new_id(edit state, key, was.id, new_key, record, by, at)
   }
 
   lifts.note_correction(edit state, new_key, was, record, by, at)

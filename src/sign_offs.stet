@@ -27,6 +27,7 @@ data LiftView {
   id: Text,
   title: Text,
   due: Date,
+  was_id: Text??,    // It's left out of other kinds than `moved_off_hold`.
   moved_to: Text??,  // It's left out unless the record's id has been corrected since.
 }
 
@@ -38,11 +39,13 @@ fn view(number: Int, lift: Lift) -> LiftView {
     :hold_released(newer) => ("hold_released", none, newer, none)
     :due_earlier(person, date) => ("due_earlier", person.name, none, date)
     :added_again(person, date) => ("added_again", person.name, none, date)
+    :moved_off_hold(person, _) => ("moved_off_hold", person.name, none, none)
   }
 
   Record { id, title, due } = record
+  was_id: Text?? = if cause is :moved_off_hold(_, old_id) { some(some(old_id)) } else { none }
   moved_to: Text?? = if lift.moved_to is some(new_id) { some(some(new_id)) } else { none }
-  LiftView { number, kind, at, by, snapshot, was_due, id, title, due, moved_to }
+  LiftView { number, kind, at, by, snapshot, was_due, id, title, due, was_id, moved_to }
 }
 
 data LiftList { lifts: List<LiftView>, next: Text? }

@@ -116,6 +116,7 @@ pub type Cause =
   | hold_released(snapshot: Int)  // the number of the newer one, which doesn't name it
   | due_earlier(by: Person, was_due: Date)
   | added_again(by: Person, was_due: Date)
+  | moved_off_hold(by: Person, was_id: RecordId)  // A hold named that id, and none the new one.
 
 // A loss of protection that nobody has signed off yet. It's on the id with this `key`, so it
 // outlasts the record, which is copied here as it was when the lift opened. If the record's id has
@@ -142,11 +143,12 @@ pub LiftIndexes is store.Indexes<Int, Lift> {
 pub fn Lift.made_by(self) -> Text? {
   claim if @cause is :due_earlier(by, _) { result == some(by.id) }
   claim if @cause is :added_again(by, _) { result == some(by.id) }
+  claim if @cause is :moved_off_hold(by, _) { result == some(by.id) }
   claim if @cause is :hold_released(_) { result is none }
 
   match @cause {
     :hold_released(_) => none
-    :due_earlier(by, _) | :added_again(by, _) => by.id
+    :due_earlier(by, _) | :added_again(by, _) | :moved_off_hold(by, _) => by.id
   }
 }
 
@@ -401,6 +403,20 @@ pub State is saved_state.Stored {
     kept_lifts_moved_date =
       tx.keeps_rule("an earlier date opens a lift under a new id too", lifts_moved_date)
     proved require kept_lifts_moved_date
+
+    lifts_moved_hold = records.all_changes(before.records, (key, was, _) => {
+      previous = was else return true
+      after.all_new_ids(before, key, (new_key, _) => {
+        not before.is_held(key)
+          or after.is_held(new_key)
+          or after.causes_since(before, new_key).any(cause => {
+            cause is :moved_off_hold(by, was_id) and by.id == tx.user_id and was_id == previous.id
+          })
+      })
+    })
+
+    kept_lifts_moved_hold = tx.keeps_rule("leaving a held id opens a lift", lifts_moved_hold)
+    proved require kept_lifts_moved_hold
 
     sign_offs_stay = sign_offs.all_old_rows(before.sign_offs, _ => false)
     kept_sign_offs = tx.keeps_rule("a sign-off is never changed or dropped", sign_offs_stay)
@@ -702,6 +718,6 @@ pub fn State.has_undone(self, lift: Lift) -> Bool {
     :hold_released(_) => @is_held(lift.current_key())
     :due_earlier(_, was_due) =>
       @records.get(lift.current_key()) is some(record) and record.due >= was_due
-    :added_again(_, _) => false
+    :added_again(_, _) | :moved_off_hold(_, _) => false
   }
 }

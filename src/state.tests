@@ -459,3 +459,22 @@ test "an earlier date opens a lift under a new id too" {
   expect move_with(mirrored(), as_z, state => add_lift(edit state, date_lift)) == rule
   expect move_with(mirrored(), as_z, _ => {}) == rule
 }
+
+test "leaving a held id opens a lift" {
+  rule = "leaving a held id opens a lift"
+  var before = mirrored()
+  before.holds.put("a", Hold {})
+  as_z = Record { ..record, id: "Z" }
+  lift = Lift { ..date_lift, key: "z", cause: :moved_off_hold(cleo, "A") }
+  expect move_with(before, as_z, state => add_lift(edit state, lift)) == ""
+  expect move_with(before, Record { ..record, id: "(A)" }, _ => {}) == ""
+  expect move_with(before, as_z, _ => {}) == rule
+  for wrong in [
+    Lift { ..lift, key: "a" },
+    Lift { ..lift, cause: :hold_released(1) },
+    Lift { ..lift, cause: :moved_off_hold(cleo, "B") },
+    Lift { ..lift, cause: :moved_off_hold(Person { ..cleo, id: "ada" }, "A") },
+  ] {
+    expect move_with(before, as_z, state => add_lift(edit state, wrong)) == rule
+  }
+}
