@@ -75,13 +75,9 @@ fn send_history(_: Auditor, edit out: http.Stream, request: Request) {
 fn history_batch(state: State, from: Str) -> store.Page<List<Text>> {
   oldest_first = state.destructions.all_by(it => it.reported_at)
   oldest_first.page(from, rows_per_batch, (key, row) => {
-    history_row(row, state.flags.get(key), latest_sign_off(state, key))
+    // No lift is open on a destroyed record, so its latest sign-off doesn't change.
+    history_row(row, state.flags.get(key), state.latest_sign_off(key).map(it => it.1))
   })
-}
-
-// No lift is open on a destroyed record, so this doesn't change once it's in the history.
-fn latest_sign_off(state: State, key: Text) -> SignOff? {
-  state.sign_offs.all_by(it => it.in_order).under(key).reversed().limit(1).values().first()
 }
 
 // `cleared_by` is null if no report had been accepted when the flag was raised.

@@ -2,7 +2,7 @@
 // record isn't cleared while it's open. `State.rules` sees to it that no change goes without one.
 import ./clearance { Snapshot }
 import ./record_ids { RecordId }
-import ./state { Cause, Lift, Person, Record, State }
+import ./state { BroughtSignOff, Cause, Lift, Person, Record, State }
 
 fn open(edit state: State, key: Text, record: Record, cause: Cause, at: Moment) {
   state.last_lift += 1
@@ -64,6 +64,10 @@ pub fn note_new_id(
   at: Moment,
 ) {
   follow(edit state, old_key, record.id)
+  if state.latest_sign_off(old_key) is some((number, _)) {
+    state.brought_sign_offs.put(key, BroughtSignOff { number })
+  }
+
   if state.is_held(old_key) and not state.is_held(key) {
     open(edit state, key, record, :moved_off_hold(by, was_id), at)
   }

@@ -272,6 +272,46 @@ test "a record that's still held under its new id needs no sign-off" {
   })
 }
 
+test "the history shows a record's latest sign-off, under whichever id it was made" {
+  with_server(() => {
+    (ada, bob, cleo) = (admin(), hire("bob", "admin"), hire("cleo", "clerk"))
+    for id in ["A", "B"] {
+      add_record(cleo, id, due)
+      move_due(cleo, id, "2025-06-30")
+    }
+
+    move_due(cleo, "B", "2024-06-30")
+    expect sign(ada, [1, 3]).status() == 201
+    for id in ["A", "B"] { correct_id(cleo, id, "{id}2") }
+    expect sign(bob, [2]).status() == 201
+    for id in ["A", "B"] { correct_id(cleo, "{id}2", "{id}3") }
+
+    // Another record takes A's first id, and has a sign-off of its own.
+    add_record(cleo, "A", due)
+    expect sign(bob, [4]).status() == 201
+
+    power_loss()
+    start([])
+    robot = new_robot()
+    for id in ["A3", "B3", "A"] { expect send_report(robot, id).status() == 201 }
+    expect history(ada).map(row => (row.record, row.signed_off_by else ""))
+      == [("A3", "ada"), ("B3", "bob"), ("A", "bob")]
+  })
+}
+
+test "a refused report and its flag stay with the id that the robot sent" {
+  with_server(() => {
+    cleo = hire("cleo", "clerk")
+    add_record(cleo, "A", "2035-06-30")
+    expect send_report(new_robot(), "A").text_at("error") == "not_due"
+    correct_id(cleo, "A", "B")
+    pull_snapshot(2, ["A", "B"])
+    flags = cleo.get("/flags")
+    expect flags.int_at("flags.size") == 1 and flags.text_at("flags.0.id") == "A"
+    expect cleo.get("/refused-reports").text_at("reports.0.id") == "A"
+  })
+}
+
 test "of those who want one id at the same time, just one gets it" {
   with_server(() => {
     cleo = hire("cleo", "clerk")

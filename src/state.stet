@@ -159,10 +159,15 @@ pub data SignOff { lift: Lift, by: Person, at: Moment, note: Text, position: Int
 pub data SignOffIndexes { in_order: store.Index<(Text, Int)> }
 
 pub SignOffIndexes is store.Indexes<Int, SignOff> {
-  fn add_keys(edit self, _number: Int, row: SignOff) { @in_order.add((row.lift.key, row.position)) }
+  fn add_keys(edit self, _number: Int, row: SignOff) {
+    @in_order.add((row.lift.current_key(), row.position))
+  }
 }
 
-// A record with this id has been removed. `due` is that of the last one.
+// The number of the latest sign-off that a record had when it was corrected to this id.
+pub data BroughtSignOff { number: Int }
+
+// A record with this id has been removed, or corrected to another. `due` is that of the last one.
 pub data Removal { due: Date }
 
 // A table's key is a lift's number, or else the `record_ids.key` of a record's id. A record moves
@@ -179,6 +184,7 @@ pub type State {
   pub last_lift: Int = 0,  // the last number that was used
   pub sign_offs: store.Table<Int, SignOff, store.InMemory, SignOffIndexes> = store.Table(),
   pub removals: store.Table<Text, Removal> = store.Table(),
+  pub brought_sign_offs: store.Table<Text, BroughtSignOff> = store.Table(),
 }
 
 pub State is store.Tables
@@ -201,6 +207,7 @@ pub State is saved_state.Stored {
       last_lift,
       sign_offs,
       removals,
+      brought_sign_offs,
     } = after
 
     // Holds are looked up by key, so a record under another key would escape its hold.
@@ -442,6 +449,15 @@ pub State is saved_state.Stored {
     kept_by_other_admin =
       tx.keeps_rule("only an admin who didn't make a change signs it", by_other_admin)
     proved require kept_by_other_admin
+
+    // So a destroyed record's row in the history never gets another.
+    came_with_record = brought_sign_offs.all_changes(before.brought_sign_offs, (key, _, row) => {
+      row is not none and records.has(key) and not before.records.has(key)
+    })
+
+    kept_came_with_record =
+      tx.keeps_rule("a sign-off only comes to an id with its record", came_with_record)
+    proved require kept_came_with_record
 
     // The rules above that have only a guard are proved here, as they rest on the rows that are
     // already stored. Only the tests that break a rule on purpose skip this.
@@ -720,4 +736,14 @@ pub fn State.has_undone(self, lift: Lift) -> Bool {
       @records.get(lift.current_key()) is some(record) and record.due >= was_due
     :added_again(_, _) | :moved_off_hold(_, _) => false
   }
+}
+
+// Returns the latest sign-off of the record with this key, under any id, and its number.
+pub fn State.latest_sign_off(self, key: Text) -> (Int, SignOff)? {
+  var found = @sign_offs.all_by(it => it.in_order).under(key).reversed().limit(1).to_list()
+  if @brought_sign_offs.get(key) is some(BroughtSignOff { number }) {
+    found.push((number, @sign_offs.get(number) else panic("a sign-off is never dropped")))
+  }
+
+  found.max_by(((_, sign_off)) => sign_off.position)
 }

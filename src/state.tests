@@ -478,3 +478,16 @@ test "leaving a held id opens a lift" {
     expect move_with(before, as_z, state => add_lift(edit state, wrong)) == rule
   }
 }
+
+test "a sign-off only comes to an id with its record" {
+  (as_z, brought) = (Record { ..record, id: "Z" }, BroughtSignOff { number: 1 })
+  expect move_with(mirrored(), as_z, state => state.brought_sign_offs.put("z", brought)) == ""
+
+  rule = "a sign-off only comes to an id with its record"
+  var before = after_disposal()
+  expect broken_rule(before, clerk(), state => state.brought_sign_offs.put(each("a", "b"), brought))
+    == rule
+
+  before.brought_sign_offs.put("a", brought)
+  expect broken_rule(before, clerk(), state => state.brought_sign_offs.remove("a")) == rule
+}
