@@ -34,6 +34,7 @@ table TimeOfDay | since_midnight: Duration {
 type Step =
   | add(Name, due: DaysAgo)
   | correct(Name, due: DaysAgo)
+  | correct_id(Name, to: Name, due: DaysAgo?)
   | remove(Name)
   | report(Name)
   | sign(Name, by: Admin)  // Signs all the lifts that are open on it.
@@ -61,7 +62,14 @@ data Lift {
   by: Text? = none,
   was_due: Int? = none,
   snapshot: Int? = none,
+  was_id: Name? = none,
+  moved_to: Name? = none,
 }
+
+// The name that the lift's record has now.
+fn Lift.record(self) -> Name { @moved_to else @name }
+
+fn Lift.keeps(self, name: Name) -> Bool { @name == name or @record() == name }
 
 const first_published = Published { taken: -16h, held: Set() }
 
@@ -78,8 +86,9 @@ data Model {
   refused: Set<(Text, Text)> = Set(),
   lifts: Map<Int, Lift> = Map(),  // the open ones, by number
   lifts_opened: Int = 0,
-  removed: Map<Name, Int> = Map(),          // with the day that each was due
-  signed: Map<Int, (Lift, Admin)> = Map(),  // in the order that they were signed
+  removed: Map<Name, Int> = Map(),  // with the day that each was due
+  signed: Map<Int, (Lift, Admin)> = Map(),
+  last_signer: Map<Name, Admin> = Map(),
 }
 
 // Returns none if there's no such record.
@@ -90,7 +99,7 @@ fn Model.status(self, name: Name) -> Text? {
   if @today <= due { return "not_due" }
   if @is_stopped { return "stopped" }
   if @stored.taken < 24h * (due + 1) { return "awaiting_snapshot" }
-  if @lifts.any((_, lift) => lift.name == name) { "awaiting_sign_off" } else { "cleared" }
+  if @lifts.any((_, lift) => lift.keeps(name)) { "awaiting_sign_off" } else { "cleared" }
 }
 
 fn Model.open(edit self, lift: Lift) {
@@ -98,20 +107,45 @@ fn Model.open(edit self, lift: Lift) {
   @lifts[@lifts_opened] = lift
 }
 
-fn Model.set_due(edit self, name: Name, due: Int, by: Text) {
-  if @due.get(name) is some(was_due) and due < was_due {
-    @open(Lift { name, kind: "due_earlier", due, by, was_due })
+// `from` is the name that the record had before, if it isn't a new one.
+fn Model.store(edit self, from: Name?, name: Name, due: Int, by: Text) {
+  earlier_due = from.map(was => @due[was])
+  if from is some(was) and was != name {
+    @remove(was)
+    if @last_signer.swap_remove(was) is some(signer) { @last_signer[name] = signer }
+    for number in @lifts.keys() {
+      if @lifts[number].record() == was { @lifts[number].moved_to = name }
+    }
+
+    if @held.has(was) and not @held.has(name) {
+      @open(Lift { name, kind: "moved_off_hold", due, by, was_id: was })
+    }
   }
 
   if not @due.has(name) and @removed.get(name) is some(was_due) {
     @open(Lift { name, kind: "added_again", due, by, was_due })
   }
 
+  if earlier_due is some(was_due) and due < was_due {
+    @open(Lift { name, kind: "due_earlier", due, by, was_due })
+  }
+
   @due[name] = due
   @lifts.retain((_, lift) => {
     is_back = lift.was_due is some(was_due) and due >= was_due
-    not (lift.name == name and lift.kind == "due_earlier" and is_back)
+    not (lift.record() == name and lift.kind == "due_earlier" and is_back)
   })
+
+  @undo_releases()
+}
+
+fn Model.remove(edit self, name: Name) {
+  if @due.swap_remove(name) is some(due) { @removed[name] = due }
+}
+
+fn Model.undo_releases(edit self) {
+  held = copy @held
+  @lifts.retain((_, lift) => not (lift.kind == "hold_released" and held.has(lift.record())))
 }
 
 fn Model.pull(edit self) {
@@ -131,7 +165,7 @@ fn Model.pull(edit self) {
   }
 
   @held = offered.held
-  @lifts.retain((_, lift) => not (lift.kind == "hold_released" and offered.held.has(lift.name)))
+  @undo_releases()
 }
 
 // Whatever the robot reported, accepted or refused, is flagged once the stored snapshot names it.
@@ -210,7 +244,11 @@ fn sign_off(edit model: Model, clients: Clients, numbers: List<Int>, by: Admin) 
     expect reply.status() == 409 and reply.text_at("error") == "own_change"
   } else {
     expect reply.status() == 201 and reply.int_at("signed") == numbers.size
-    for number in numbers { model.signed[number] = (model.lifts[number], by) }
+    for number in numbers {
+      model.signed[number] = (model.lifts[number], by)
+      model.last_signer[model.lifts[number].record()] = by
+    }
+
     model.lifts.retain((number, _) => not numbers.has(number))
   }
 }
@@ -235,28 +273,45 @@ fn cut_off_pull(edit model: Model, held: Set<Name>, by: Stop) {
   start([])
 }
 
+fn correct_id(edit model: Model, ada: TestClient, name: Name, to: Name, ago: DaysAgo?) {
+  new_due = ago.map(days => model.today - days)
+  var correction = json.object().put("id", to.name)
+  if new_due is some(due) { correction = correction.put("due", date(due)) }
+  reply = ada.patch("/records/{name.name.upper_ascii()}", correction.finish())
+  if not model.due.has(name) {
+    expect reply.status() == 404
+  } else if to != name and model.status(to) is not none {
+    expect reply.status() == 409 and reply.text_at("error") == "id_taken"
+  } else {
+    due = new_due else model.due[name]
+    expect reply.status() == 200 and reply.text_at("due") == date(due)
+    model.store(name, to, due, "ada")
+  }
+}
+
 fn take_step(edit model: Model, clients: Clients, step: Step) {
   Clients { ada, robot, .. } = clients
   match step {
     :add(name, ago) => {
       status = post_record(ada, name.name, date(model.today - ago)).status()
       expect status == if model.status(name) is none { 201 } else { 409 }
-      if status == 201 { model.set_due(name, model.today - ago, "ada") }
+      if status == 201 { model.store(none, name, model.today - ago, "ada") }
     }
     :correct(name, ago) => {
       correction = json.object().put("due", date(model.today - ago)).finish()
       status = ada.patch("/records/{name.name.upper_ascii()}", correction).status()
       expect status == if model.due.has(name) { 200 } else { 404 }
-      if status == 200 { model.set_due(name, model.today - ago, "ada") }
+      if status == 200 { model.store(name, name, model.today - ago, "ada") }
     }
+    :correct_id(name, to, ago) => correct_id(edit model, ada, name, to, ago)
     :remove(name) => {
       status = ada.delete("/records/{name.name.upper_ascii()}").status()
       expect status == if model.due.has(name) { 204 } else { 404 }
-      if model.due.swap_remove(name) is some(due) { model.removed[name] = due }
+      model.remove(name)
     }
     :report(name) => report(edit model, robot, name)
     :sign(name, by) => {
-      numbers = model.lifts.keys().filter(number => model.lifts[number].name == name)
+      numbers = model.lifts.keys().filter(number => model.lifts[number].keeps(name))
       sign_off(edit model, clients, numbers, by)
     }
     :sign_one(number, by) => sign_off(edit model, clients, [number], by)
@@ -330,6 +385,10 @@ fn expect_same_lift(page: Reply, i: Int, number: Int, lift: Lift) {
   expect page.json_at("lifts.{i}.by") == json.encode(lift.by)
   expect page.json_at("lifts.{i}.snapshot") == json.encode(lift.snapshot)
   expect page.json_at("lifts.{i}.was_due") == json.encode(lift.was_due.map(day => date(day)))
+
+  shown = json.parse(page.json_at("lifts.{i}"))
+  expect shown.at("was_id").opt_text() == lift.was_id.map(name => "{name}")
+  expect shown.at("moved_to").opt_text() == lift.moved_to.map(name => "{name}")
 }
 
 // One snapshot's lifts may be numbered in any order, so those after `last_seen` take the server's.
@@ -365,10 +424,8 @@ fn expect_same_history(model: Model, ada: TestClient) {
     expect row.flagged_by_snapshot == flagged_by?.number
     expect row.flagged_by_snapshot_taken_at == flagged_by.map(it => moment(it.taken))
 
-    signers =
-      model.signed.values().filter(((lift, _)) => lift.name == name).map(((_, by)) => "{by}")
-    expect row.signed_off_by == signers.last()
-    expect (row.signed_off_at is none) == signers.is_empty()
+    signer = model.last_signer.get(name).map(by => "{by}")
+    expect row.signed_off_by == signer and (row.signed_off_at is none) == (signer is none)
   }
 
   refused = ada.get("/refused-reports")
@@ -451,6 +508,42 @@ test "it agrees after records have lost their protection, too" (steps: History) 
   play(first + steps)
 }
 
+type RecordStep = Step
+  where it is :add(..)
+    | :correct(..)
+    | :correct_id(..)
+    | :remove(_)
+    | :report(_)
+    | :sign(..)
+    | :hold(_)
+
+type RecordHistory = List<RecordStep> where it.size <= 16
+
+test "it agrees after ids have been corrected, too" (steps: RecordHistory) {
+  set_time_limit(5m)
+  var history: List<Step> = [:add(:a, 1), :correct(:a, 2), :correct_id(:a, :b, none)]
+  for step in steps { history.push(step) }
+  play(history)
+}
+
+test "it agrees on any two corrections of an id, with the record held, released or neither" {
+  set_time_limit(5m)
+  (first, second) = (each(Name.b, :c), each(Name.all))
+  play([
+    :add(:a, 1),
+    :correct(:a, 2),
+    :hold(Set.of([Name.a, :c])),
+    :hold(Set.of([each(Name.a, :c)])),
+    :correct_id(:a, first, each(none, some(1))),
+    :add(:a, 0),
+    :correct_id(first, second, 2),
+    :hold(Set()),
+    :sign(second, :bob),
+    :report(second),
+    :report(first),
+  ])
+}
+
 test "a flag shows the report that was accepted by then, or else the earliest that was refused" {
   play([
     :report(:a),
@@ -500,6 +593,7 @@ test "it agrees on a history that has each kind of step" {
     :add(:c, 2),
     :publish(0, :first_moment, Set()),
     :report(:c),
+    :correct_id(:c, :b, none),
     :sign(:c, :ada),
     :sign_one(1, :bob),
     :sign(:c, :bob),
