@@ -1,0 +1,2 @@
+
+559980748 6775 13 2 5136

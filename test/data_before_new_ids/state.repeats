@@ -1,0 +1,2 @@
+ธแกล4ๅึ\ฐๅห
+ปเาฏhMQ๕ีÿBฺ(๗๛ั
