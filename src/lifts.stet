@@ -29,60 +29,134 @@ fn drop_undone(edit state: State, numbers: [Int]) {
   }
 }
 
-// Call this once a correction has been stored. `was` is the record before it.
+// Call this once a correction has been stored. `was` is the record before it, under `old_key`.
 pub fn note_correction(
   edit state: State,
-  key: Text,
-  was: Record,
-  record: Record,
-  by: Person,
-  at: Moment,
-) {
-  if record.due < was.due {
-    open(edit state, key, record, :due_earlier(by, was.due), at)
-  } else {
-    drop_undone(edit state, state.lifts_on(key))
-  }
-}
-
-// Call this once a record has been stored under an id that was free. The id may still have lifts
-// from a removed one.
-pub fn note_addition(edit state: State, key: Text, record: Record, by: Person, at: Moment) {
-  removal = state.removals.get(key) else return
-  open(edit state, key, record, :added_again(by, removal.due), at)
-  drop_undone(edit state, state.lifts_on(key))
-}
-
-// Call this once the record that had `old_key` has been stored under `key`. `was_id` is its old id.
-pub fn note_new_id(
-  edit state: State,
   old_key: Text,
-  was_id: RecordId,
+  was: Record,
   key: Text,
   record: Record,
   by: Person,
   at: Moment,
 ) {
-  follow(edit state, old_key, record.id)
-  if state.latest_sign_off(old_key) is some((number, _)) {
-    state.brought_sign_offs.put(key, BroughtSignOff { number })
+  proved require state.records.row(key) == some(record)
+  claim identical(state, State {
+    ..old state,
+    lifts: state.lifts,
+    last_lift: state.last_lift,
+    brought_sign_offs: state.brought_sign_offs,
+  })
+
+  claim state.brought_sign_offs.differs_only_at((old state).brought_sign_offs, key)
+  claim state.last_lift >= (old state).last_lift
+
+  // The record's lifts follow it, and a lift only ends if it's undone.
+  claim every number: Int {
+    if (old state).lifts.row(number) is some(lift) {
+      if key != old_key and lift.current_key() == old_key {
+        is_kept_or_undone(state, number, Lift { ..lift, moved_to: record.id })
+      } else {
+        is_kept_or_undone(state, number, lift)
+      }
+    }
   }
 
-  if state.is_held(old_key) and not state.is_held(key) {
-    open(edit state, key, record, :moved_off_hold(by, was_id), at)
+  // A lift opens for each protection that's lost, and for nothing else.
+  claim every number: Int {
+    if (old state).lifts.row(number) is none and state.lifts.row(number) is some(lift) {
+      (old state).last_lift < number <= state.last_lift
+        and lift == Lift { key, record, cause: lift.cause, at }
+        and is_loss(state, old_key, was, key, record, by, lift.cause)
+    }
   }
 
-  note_addition(edit state, key, record, by, at)
+  claim every cause: Cause {
+    if is_loss(state, old_key, was, key, record, by, cause) {
+      any number: Int {
+        number > (old state).last_lift
+          and state.lifts.row(number) == some(Lift { key, record, cause, at })
+      }
+    }
+  }
+
+  if key != old_key {
+    follow(edit state, old_key, record.id)
+    if state.latest_sign_off(old_key) is some((number, _)) {
+      state.brought_sign_offs.put(key, BroughtSignOff { number })
+    }
+
+    if state.is_held(old_key) and not state.is_held(key) {
+      open(edit state, key, record, :moved_off_hold(by, was.id), at)
+    }
+
+    if state.removals.get(key) is some(removal) {
+      open(edit state, key, record, :added_again(by, removal.due), at)
+    }
+  }
+
+  if record.due < was.due { open(edit state, key, record, :due_earlier(by, was.due), at) }
   drop_undone(edit state, state.lifts_on(key))
+}
+
+spec fn is_kept_or_undone(state: State, number: Int, lift: Lift) -> Bool {
+  state.lifts.row(number) == some(lift)
+    or (state.lifts.row(number) is none and state.is_undone(lift))
+}
+
+// Whether correcting `was` to `record` takes away protection in this way.
+spec fn is_loss(
+  state: State,
+  old_key: Text,
+  was: Record,
+  key: Text,
+  record: Record,
+  by: Person,
+  cause: Cause,
+) -> Bool {
+  match cause {
+    :hold_released(_) => false
+    :due_earlier(person, was_due) => person == by and was_due == was.due and record.due < was_due
+    :added_again(person, was_due) =>
+      person == by and key != old_key and state.removals.row(key)?.due == some(was_due)
+    :moved_off_hold(person, was_id) =>
+      person == by and was_id == was.id and state.is_named(old_key) and not state.is_named(key)
+  }
 }
 
 // The old id may also have lifts whose own record had already moved on. Those stay with that one.
 fn follow(edit state: State, old_key: Text, id: RecordId) {
-  for number in state.lifts_on(old_key) {
+  claim identical(state, State { ..old state, lifts: state.lifts })
+  claim every number: Int {
+    if (old state).lifts.row(number) is some(lift) and lift.current_key() == old_key {
+      state.lifts.row(number) == some(Lift { ..lift, moved_to: id })
+    } else {
+      state.lifts.row(number) == (old state).lifts.row(number)
+    }
+  }
+
+  numbers = state.lifts_on(old_key)
+  for done, number in numbers {
+    invariant every other: Int {
+      if numbers[..done].has(other)
+          and (old state).lifts.row(other) is some(lift)
+          and lift.current_key() == old_key {
+        state.lifts.row(other) == some(Lift { ..lift, moved_to: id })
+      } else {
+        state.lifts.row(other) == (old state).lifts.row(other)
+      }
+    }
+
     if state.lifts.get(number) is some(lift) and lift.current_key() == old_key {
       state.lifts.put(number, Lift { ..lift, moved_to: id })
     }
   }
+}
+
+// Call this once a new record has been stored. The id may still have lifts from a removed one.
+pub fn note_addition(edit state: State, key: Text, record: Record, by: Person, at: Moment) {
+  removal = state.removals.get(key) else return
+  open(edit state, key, record, :added_again(by, removal.due), at)
+  drop_undone(edit state, state.lifts_on(key))
 }
 
 // Call this once a newer snapshot has been stored. `exposed` has the keys of the waiting records

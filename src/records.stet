@@ -9,7 +9,7 @@ import ./lifts
 import ./paging
 import ./record_ids { NewRecordId }
 import ./roles { Auditor, Clerk }
-import ./state { Person, Record, Removal, State, Title, author, database }
+import ./state { Lift, Person, Record, Removal, State, Title, author, database }
 import ./unsaved_pull { UnsavedPull }
 
 pub fn add_routes(edit router: http.Router<Text>) {
@@ -103,6 +103,57 @@ fn store_correction(
   by: Person,
   at: Moment,
 ) -> Record {
+  spec final_key = if correction.id is some(id) { record_ids.key(id) } else { key }
+
+  // A waiting record may take any id that no other record has, waiting or destroyed.
+  claim succeeds
+    == ((old state).records.row(key) is not none
+      and (final_key == key
+        or ((old state).records.row(final_key) is none
+          and (old state).destructions.row(final_key) is none)))
+
+  claim if fails { identical(state, old state) }
+
+  // It keeps whatever the correction leaves out.
+  claim if succeeds and (old state).records.row(key) is some(before) {
+    result.id == (correction.id else before.id)
+      and result.title == (correction.title else before.title)
+      and result.due == (correction.due else before.due)
+  }
+
+  // It's then under that id alone, and no other record has changed.
+  claim if succeeds {
+    state.records.row(final_key) == some(result)
+      and (final_key == key or state.records.row(key) is none)
+      and every other: Text {
+        other == key
+          or other == final_key
+          or state.records.row(other) == (old state).records.row(other)
+      }
+  }
+
+  // An earlier date opens a lift, and no lift ends unless it's undone.
+  claim if succeeds and (old state).records.row(key) is some(before) and result.due < before.due {
+    any number: Int {
+      number > (old state).last_lift
+        and state.lifts.row(number) is some(lift)
+        and lift.key == final_key
+        and lift.cause == :due_earlier(by, before.due)
+    }
+  }
+
+  claim if succeeds {
+    every number: Int {
+      if (old state).lifts.row(number) is some(lift) and state.lifts.row(number) is none {
+        if final_key != key and lift.current_key() == key {
+          state.is_undone(Lift { ..lift, moved_to: result.id })
+        } else {
+          state.is_undone(lift)
+        }
+      }
+    }
+  }
+
   was = error.found(state.records.get(key))
   var record = was, new_key = key
   if correction.title is some(title) { record.title = title }
@@ -118,10 +169,9 @@ fn store_correction(
     check_free(state, new_key)
     vacate(edit state, key, was)
     state.records.insert(new_key, record)
-    lifts.note_new_id(edit state, key, was.id, new_key, record, by, at)
   }
 
-  lifts.note_correction(edit state, new_key, was, record, by, at)
+  lifts.note_correction(edit state, key, was, new_key, record, by, at)
   record
 }
 

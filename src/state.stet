@@ -380,9 +380,10 @@ pub State is saved_state.Stored {
       lifts.has(number)
         or after.has_undone(lift)
         or (sign_offs.has(number) and not before.sign_offs.has(number))
-        or after.any_new_id(before, lift.current_key(), (_, record) => {
-          after.has_undone(Lift { ..lift, moved_to: record.id })
-        })
+        or (after.any_new_id(before, lift.current_key(), (_, _) => true)
+          and after.all_new_ids(before, lift.current_key(), (_, record) => {
+            after.has_undone(Lift { ..lift, moved_to: record.id })
+          }))
     })
 
     kept_open = tx.keeps_rule("a lift stays open until it's signed or undone", stays_open)
@@ -467,6 +468,7 @@ pub State is saved_state.Stored {
 
       // The harm that the rules on lifts are there to prevent.
       proved require loses_nothing_unseen(before, after)
+      proved require escapes_nothing_by_new_id(before, after)
     }
   }
 }
@@ -502,6 +504,25 @@ spec fn loses_nothing_unseen(before: State, after: State) -> Bool {
         } else {
           before.removals.row(key) is none
         }
+    }
+  }
+}
+
+// If a record comes out of a change with a new id, and with no hold or lift, then it had no hold
+// and isn't due any sooner. Its only lifts were for earlier dates, which the change has taken back.
+spec fn escapes_nothing_by_new_id(before: State, after: State) -> Bool {
+  every key: Text, new_key: Text {
+    if before.records.row(key) is some(was)
+        and after.records.row(key) is none
+        and before.records.row(new_key) is none
+        and after.records.row(new_key) is some(record)
+        and not after.is_named(new_key)
+        and not after.is_lifted(new_key) {
+      not before.is_named(key) and record.due >= was.due and every number: Int {
+        if before.lifts.row(number) is some(lift) and lift.current_key() == key {
+          lift.cause is :due_earlier(_, was_due) and record.due >= was_due
+        }
+      }
     }
   }
 }
