@@ -98,11 +98,16 @@ change, even if the record is removed.
 |-|-|-|
 | `hold_released` | The stored snapshot named a waiting record, and the newer one doesn't | A stored snapshot names the id again |
 | `due_earlier` | Someone moves its due date earlier | The record is due on `was_due` or later |
-| `added_again` | Someone adds a record with the id of one that was removed | Never |
+| `added_again` | Someone adds or corrects a record to an id whose last one was removed, or corrected to another id | Never |
+| `moved_off_hold` | Someone corrects a held record's id to one that isn't held | Never |
 
 A lift has its `number`, `kind` and `at`, and the record's `id`, `title` and `due` as they were
-then. A release has the newer `snapshot`'s number. The others have `by`, the account's name, and
-`was_due`, the date before the change or the removed record's.
+then. A release has the newer `snapshot`'s number, and the others have `by`, the account's name. A
+`moved_off_hold` has `was_id`, the held id. The other two have `was_due`, the date before the change
+or the removed record's.
+
+**Correcting an id doesn't shed a lift.** Each open one follows the record, and then also has
+`moved_to`, the new id.
 
 **Sign-offs have two limits.**
 - One person with two accounts counts as two, and any admin can add an account.
@@ -156,12 +161,22 @@ of its holds has the same words. Splitting an id into words is only tested.
   that were read. A newer snapshot, or the stored one again, is a good pull if it's not dated ahead
   of our clock. One that's over 5 minutes ahead is a bad pull.
 
+**Corrections**
+- One goes through exactly when the record is waiting, and no other record, waiting or destroyed,
+  has the id that it asks for. Otherwise it changes nothing.
+- The record is then under that id alone, with whatever the request left out as it was. No other
+  record changes.
+- On any route, a record that comes out of a change with a new id, and with no hold or lift, had no
+  hold and isn't due any sooner. Any lift that it had was for an earlier date that's now undone.
+- A correction opens a lift for an earlier date, for a new id that was removed and for leaving a
+  hold, and for nothing else.
+
 **Lifts and sign-offs**
 - No route, even one that's added later, releases a waiting record, moves its date earlier or adds
   a removed id again without opening a new lift of that kind. The lift has the newer snapshot's
   number, or else the caller's account and the old date.
-- A lift gets a number that hasn't been used, and never changes. It stays open until it's undone, or
-  signed by an admin whose account didn't make the change.
+- A lift gets a number that hasn't been used, and only changes to follow its record to a new id. It
+  stays open until it's undone, or signed by an admin whose account didn't make the change.
 - A newer snapshot ends just the lifts that it undoes, and opens one only on a waiting record that
   it releases. Any other pull leaves the lifts alone.
 - An admin's sign-off is refused only if one of its lifts isn't open or is their own, and then signs
@@ -193,14 +208,16 @@ change too.
 - Which spellings of an id have the same key or the same words, which ids and dates are readable,
   and which bodies are garbage.
 - That an unknown id is kept as it was sent and gets 404, and that an earlier build's data opens.
-- That a later date undoes a lift, that other edits open none, and that a release opens only one for
-  each record. So are the names on lifts and sign-offs, the record and the time on a person's lift,
-  the limits on a sign-off's request, and which of its errors comes first.
+- That a later date undoes a lift, that other edits open none, and that a release or a correction
+  opens only one for each loss. So are the names on lifts and sign-offs, the record and the time on a
+  person's lift, the limits on a sign-off's request, and which of its errors comes first.
+- The limits on a corrected id, which error a refused correction gets, and that the history has a
+  sign-off from before a correction.
 - That pulls keep coming, that one which can't be saved is noted and its stop outlasts a restart,
   and the settings' ranges.
 - That any record which a clerk can add can be reached by its path.
-- Shutdowns, crashes, power cuts and a failing disk, in the middle of a pull, a report or a
-  sign-off. The thorough run tries each single fault there, but few combinations.
+- Shutdowns, crashes, power cuts and a failing disk, in the middle of a pull, a report, a correction
+  or a sign-off. The thorough run tries each single fault there, but few combinations.
 - Who may use which route, including a revoked key and a disabled account, and that no token, key or
   password is shown, logged or saved.
 - The CSV, the auditors' lists and a record's `status`.
