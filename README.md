@@ -167,7 +167,8 @@ of its holds has the same words. Splitting an id into words is only tested.
 - The record is then under that id alone, with whatever the request left out as it was. No other
   record changes.
 - On any route, a record that comes out of a change with a new id, and with no hold or lift, had no
-  hold and isn't due any sooner. Any lift that it had was for an earlier date that's now undone.
+  hold and isn't due any sooner. Any lift of its own was for an earlier date that's now undone. A
+  lift that has followed the id's previous record elsewhere is that record's.
 - A correction opens a lift for an earlier date, for a new id that was removed and for leaving a
   hold, and for nothing else.
 
