@@ -127,78 +127,84 @@ protects `HR-7`, `hr 7` and `(HR/7)`, though those are three separate records.
 Unicode calls its `ʼ` (U+02BC) a letter.
 
 ## What's proved
-A record is *cleared* if the stored snapshot doesn't name it and was both taken and stored after its
-due date, that date has ended, the last saved pull went well within the past 15 minutes, no pull has
-been noted since as failing to save, and no lift is open on its id. A snapshot *names* an id if any
-of its holds has the same words. Splitting an id into words is only tested.
+A record is *cleared* when all of these are true:
+- The stored snapshot doesn't *name* it, which means that no hold has the same words as its id.
+- Its due date has ended, and the snapshot was both taken and stored after that.
+- The last pull was good, was saved, and ended within the past 15 minutes.
+- No lift is open on its id.
 
 **The list**
 - Each record on it is cleared, and is shown with its own id, title and due date.
-- It says `is_stopped` exactly when there's no snapshot, or the pulls aren't going well in that
-  sense. It's then empty, and otherwise its `snapshot` is the stored one.
-- Every cleared record is among the rows that it pages through, and passes its filter. That the
-  paging then reaches each one is only tested.
+- It says `is_stopped`, and is empty, whenever there's no snapshot or the last pull isn't as above.
+  Otherwise it isn't stopped, and its `snapshot` is the stored one.
+- The search for cleared records misses none. That the pages then show each one is only tested.
 
 **Reports**
-- The robot's report is accepted exactly when its record is cleared, both by the clock and at the
-  time that's saved with it. Those differ only just after the clock is set back. The record is then
-  in the history as the receipt says, with the snapshot that was in force. A refused report of a
-  waiting record, or of an unknown id that's readable, destroys nothing, and the first for each
-  reason is kept.
+- The robot's report is accepted exactly when its record is cleared. Just after the clock is set
+  back, it has to be cleared by the time before that too.
+- An accepted report is in the history as its receipt says, with the snapshot that was in force.
+- A refused report destroys nothing. An id's first for each reason is kept, unless the id is
+  unreadable or already destroyed.
 - No route, even one that's added later, saves a destruction that the saved snapshot, pull and
-  lifts don't allow. A stop that hasn't been saved yet, and one for a clock that was just set back,
-  are proved only for today's route.
-- Only a caller whose id is an API key's can save a report, accepted or refused, and it's saved
-  under that id. That only a live robot key gets such an id is only tested.
+  lifts don't allow. Only today's route is also proved to heed a pull that couldn't be saved, and a
+  clock that was just set back.
+- Only an API key can save a report, and the report names that key. That no person or revoked key
+  can pass for one is only tested.
 
 **Snapshots**
-- One is taken as whole exactly when it has as many holds as it says, up to a million, and its
-  date and each id are readable. No hold is then dropped or made up. An answer other than a whole
-  200 is a fault, unless the pull was canceled.
+- Any answer but a complete 200 is a bad pull, unless the pull was canceled, as by a shutdown. So is
+  one of over 16 MiB, however few holds it has, though that limit is only tested.
+- A snapshot is *whole* exactly when it has as many holds as it says, up to a million, and its date
+  and each id are readable. Reading it drops no hold, and makes up none.
+- A whole snapshot is a good pull if it's newer than the stored one or the same again, and isn't
+  dated ahead of our clock. One that's older, or over 5 minutes ahead, is a bad pull.
+- A bad pull leaves the stored snapshot as it was. After a good one, the stored holds are exactly
+  those that were read.
 - Only a newer snapshot replaces the stored one, and no signed-in caller changes it. It gets the
   next number, and the time when it was stored.
-- A bad pull leaves the snapshot as it was, and after a good one the stored holds are exactly those
-  that were read. A newer snapshot, or the stored one again, is a good pull if it's not dated ahead
-  of our clock. One that's over 5 minutes ahead is a bad pull.
 
 **Corrections**
-- One goes through exactly when the record is waiting, and no other record, waiting or destroyed,
-  has the id that it asks for. Otherwise it changes nothing.
+- A well-formed correction goes through exactly when the record is waiting, and no other record,
+  waiting or destroyed, has the id that it asks for. Otherwise it changes nothing.
 - The record is then under that id alone, with whatever the request left out as it was. No other
   record changes.
-- On any route, a record that comes out of a change with a new id, and with no hold or lift, had no
-  hold and isn't due any sooner. Any lift of its own was for an earlier date that's now undone. A
-  lift that has followed the id's previous record elsewhere is that record's.
-- A correction opens a lift for an earlier date, for a new id that was removed and for leaving a
-  hold, and for nothing else.
+- It opens a lift if the date is earlier, if the new id had been removed, or if the old id is held
+  and the new one isn't.
+- On any route, a record that's held or has a lift of its own still has a hold or a lift once it's
+  given a new id. The one exception is a lift for an earlier date that the same change undoes.
+- **That hold needn't be the same one.** A record that's moved between two held ids gets no lift for
+  it, and is free of the first hold.
 
 **Lifts and sign-offs**
 - No route, even one that's added later, releases a waiting record, moves its date earlier or adds
   a removed id again without opening a new lift of that kind. The lift has the newer snapshot's
   number, or else the caller's account and the old date.
-- A lift gets a number that hasn't been used, and only changes to follow its record to a new id. It
-  stays open until it's undone, or signed by an admin whose account didn't make the change.
+- A lift gets a number that hasn't been used, and only changes to follow its record to a new id.
+- A lift stays open until it's undone, or signed by an admin whose account didn't make the change.
+  Correcting a released record to an id that's held undoes the release.
 - A newer snapshot ends just the lifts that it undoes, and opens one only on a waiting record that
   it releases. Any other pull leaves the lifts alone.
-- An admin's sign-off is refused only if one of its lifts isn't open or is their own, and then signs
-  none. Otherwise it signs just those, and leaves the records, the holds and the mirror alone. So it
-  never clears a record that anything but those lifts had kept.
+- An admin's well-formed sign-off is refused only if one of its lifts isn't open or is their own,
+  and then signs none. Otherwise it signs just those, and changes no record, hold or other lift.
 - No sign-off is ever changed or dropped.
 
-**The stored records and the history**
-- A record, waiting or destroyed, and a refused report are stored under their own id's key, which is
-  how their holds are found. No record is both waiting and destroyed.
-- An id with an accepted or a kept refused report is flagged as soon as the stored snapshot names
-  it, and only then. The flag names that snapshot.
-- The flag has the id's earliest refused report, unless one had been accepted by then. In that case
-  its snapshot is later than the one that cleared the record.
-- Once a newer snapshot is stored, no flag is owed, even in data from an earlier build.
+**Flags and the history**
+- No two records, waiting or destroyed, have the same id.
+- An id with an accepted report, or a refused one that was kept, is flagged as soon as the stored
+  snapshot names it, and only then. The flag names that snapshot.
+- If a report had been accepted by then, that snapshot is later than the one that cleared the
+  record. Otherwise the flag shows the id's earliest refused report.
+- A flag that an earlier build didn't raise is raised by the next newer snapshot that names the id.
 - No destruction, flag or refused report is ever changed or dropped.
 
-The proofs take the store's word for what it saves and finds, and treat two ids as the same if they
-have the same key. Those about all stored rows start from an empty server, so they don't cover data
-that was edited by other means, or the flags that an earlier build left owing. They end at the value
-that a handler makes: its JSON is only tested.
+**Where the proofs stop**
+- They go by ids, and not by boxes. A hold on an id that a record used to have doesn't protect it.
+  Nor does a hold on its new id flag a report that was refused under the old one.
+- They cover the decisions, and what may be stored. That each route and pull passes on just what it
+  received, and sends back the right answer as JSON, is mostly only tested.
+- They trust the code that tells whether two ids are the same or have the same words, and they
+  trust the store to save and find what it's given.
+- They don't cover data that was edited by other means.
 
 ## What's checked at run time
 A change is refused if anyone below a clerk adds, edits or removes a record, other than by the
@@ -212,8 +218,8 @@ change too.
 - That a later date undoes a lift, that other edits open none, and that a release or a correction
   opens only one for each loss. So are the names on lifts and sign-offs, the record and the time on a
   person's lift, the limits on a sign-off's request, and which of its errors comes first.
-- The limits on a corrected id, which error a refused correction gets, and that the history has a
-  sign-off from before a correction.
+- The limits on a corrected id, which error a refused correction or report gets, and that the
+  history has a sign-off from before a correction.
 - That pulls keep coming, that one which can't be saved is noted and its stop outlasts a restart,
   and the settings' ranges.
 - That any record which a clerk can add can be reached by its path.
