@@ -51,3 +51,50 @@ These can hurt too, but earlier tickets accepted them, and they work as describe
 - An admin can add a second account, and sign their own change with it.
 - After a restart, the previous snapshot clears records for up to 30 s while counsel doesn't answer.
 - An older snapshot that names a destroyed record raises no flag.
+
+## 2027-01-07, at 62e3098
+**No bug found.** This review looked where the one above didn't, and that one's gaps still stand.
+
+### What was tried
+All of it was on the built server.
+- A full disk and a failing one, by making the server's writes or syncs fail, during reports,
+  corrections and pulls. Then recovery, and a restart while the disk was still full.
+- Its clock set back by seconds and by years, set years ahead, and run over the midnight that ends
+  a due date, with counsel's clock a little ahead.
+- README.md's memory figures. In 640 MB, five snapshots of a million new holds, with kills between.
+  In 512 MB, 200,000 records held, released, signed, reported, flagged and downloaded, with
+  shutdowns and kills around the release. Also 64 MB filled with records.
+- Counsel's address with a query, escapes or a last slash. Repeated, extra and null fields, two
+  documents in one answer, a dropped keep-alive connection, and a body that trickles.
+- Ids whose keys or words grow the most, through holds, flags and cursors. Odd account names, an
+  admin disabling themselves under another spelling, and a restart with the first admin disabled.
+- The data folder linked, deleted, and swapped for a copy while in use. After the swap, one report
+  still got 201 and was gone after a restart. Within seconds, writes got 503 and clearances stopped.
+
+### For the owner to decide
+Worst first. Records are due on 2026-06-30 unless it says otherwise.
+
+1. **A clerk can hide an earlier date from the admin who signs.** `Deed` is due on 2035-06-30.
+   `cleo` moves it to 2015-06-30, which opens lift 1. She corrects it to
+   `{"id": "X", "due": "2035-06-30"}`, which undoes that lift, removes `X`, and adds `Deed`, due on
+   2015-06-30. The only lift is an `added_again` whose `due` and `was_due` are both 2015-06-30. `bob`
+   signs what looks like no change, and the report gets 201. No lift, sign-off or row of the history
+   shows 2035. Should a lift stay open on its first id when it's undone under another?
+2. **Some reports leave no trace, even of a held record.** Counsel holds `A`. A robot that sends the
+   record back as `/cleared` gives it, with `title` and `due`, gets 400. One whose key has just been
+   revoked gets 401. Neither is in `/refused-reports` or `/flags`, though the box may be gone.
+   README.md only tells the robot to stop after a 5xx or no answer. Should the first be taken, or the
+   robot be told to stop on these too?
+3. **If both clocks are wrong for one pull, clearances stop until that date comes.** Ours and
+   counsel's both say 2035, as they might with one time source. That snapshot is stored, and lists a
+   deed that's due in 2030. Once the clocks are right, each pull is `older`, even after a restart,
+   and no route resets that. If only ours is ahead, nothing goes early, but a report is dated 2035
+   for good. Should there be a way to set such a snapshot aside?
+4. **An answer with an error in it can count as a snapshot.** A 200 with a new `taken_at` and
+   `"count": 0, "holds": [], "error": "database down"` is a good pull, as is one with
+   `"next": "page2"`. Records that it releases wait for a sign-off, but clearances don't stop. Should
+   an unknown field be garbage?
+5. **Held records slow the robot's list.** With 200,000 that are held and due before the cleared
+   ones, a first page of `/cleared?limit=5` takes 0.6 s, and up to 9 s with 16 callers at once. A
+   robot that fetches a few at a time, as README.md advises, pays that each time that it starts from
+   the top. Is that fast enough?
