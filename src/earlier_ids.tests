@@ -1,0 +1,71 @@
+// Tests of holds and reports on the ids that a record was corrected from.
+import server/scenarios { Peers, TestClient, kill, start }
+import ./scenes {
+  Counsel, add_record, admin, cleared, correct_id, hire, lift_numbers, new_robot, send_report, sign,
+  status, wait_for_pull, with_server,
+}
+
+with scenarios, Peers = Counsel { taken_at: "2026-12-01T09:00:00Z" }
+
+const due = "2026-06-30"
+
+fn pull_snapshot(number: Int, take holds: List<Text>) {
+  Peers.set_taken_at("2026-12-{number.zero_pad(2)}T09:00:00Z")
+  Peers.set_holds(holds)
+  wait_for_pull()
+}
+
+// Describes each open `moved_off_hold`, as in "cleo moved B off A".
+fn moves(client: TestClient) -> List<Text> {
+  page = client.get("/lifts")
+  var found = List<Text>()
+  for i in 0..page.int_at("lifts.size") {
+    if page.text_at("lifts.{i}.kind") != "moved_off_hold" { continue }
+    (by, id) = (page.text_at("lifts.{i}.by"), page.text_at("lifts.{i}.id"))
+    found.push("{by} moved {id} off {page.text_at("lifts.{i}.was_id")}")
+  }
+
+  found
+}
+
+test "a hold that comes to an earlier id needs a sign-off, even after a crash" {
+  with_server(() => {
+    (ada, cleo, robot) = (admin(), hire("cleo", "clerk"), new_robot())
+    add_record(cleo, "TAX-5", due)
+    correct_id(cleo, "TAX-5", "TAX5")
+    correct_id(cleo, "TAX5", "T5")
+    expect lift_numbers(ada).is_empty() and status(ada, "T5") == "cleared"
+
+    kill()
+    start([])
+    pull_snapshot(2, ["tax 5"])
+    expect status(ada, "T5") == "awaiting_sign_off" and cleared(robot).is_empty()
+    expect moves(ada) == ["cleo moved T5 off TAX-5"]
+    expect ada.get("/lifts").json_at("lifts.0.snapshot") == "null"
+
+    pull_snapshot(3, ["tax 5"])
+    expect lift_numbers(ada) == [1]
+    expect sign(ada, [1]).status() == 201 and send_report(robot, "T5").status() == 201
+  })
+}
+
+test "going from one hold to another needs a sign-off, unless they have the same words" {
+  Peers.set_holds(["HR-17", "Box-5", "OLD-1"])
+  with_server(() => {
+    (ada, bob, cleo) = (admin(), hire("bob", "admin"), hire("cleo", "clerk"))
+    for id in ["HR-17", "Box-5"] { add_record(cleo, id, due) }
+    correct_id(cleo, "Box-5", "Box 5")
+    expect lift_numbers(ada).is_empty()
+
+    correct_id(ada, "HR-17", "OLD-1")
+    expect status(ada, "OLD-1") == "on_hold" and moves(ada) == ["ada moved OLD-1 off HR-17"]
+
+    pull_snapshot(2, ["HR-17", "Box-5"])
+    page = ada.get("/lifts")
+    expect lift_numbers(ada) == [1, 2]
+    expect page.text_at("lifts.1.kind") == "hold_released" and page.text_at("lifts.1.id") == "OLD-1"
+    expect sign(ada, [2]).status() == 201 and sign(ada, [1]).text_at("error") == "own_change"
+    expect status(ada, "OLD-1") == "awaiting_sign_off"
+    expect sign(bob, [1]).status() == 201 and status(ada, "OLD-1") == "cleared"
+  })
+}
