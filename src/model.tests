@@ -13,11 +13,14 @@ import ./scenes {
 with scenarios, Peers = Counsel {}
 
 // Counsel spells each name in a way that has the same words.
-table Name | as_held: Text {
-  a        | "A"
-  b        | "Ｂ"
-  c        | "\u{2018}c\u{2019}"
+table Name | words: Text | as_held: Text {
+  a        | "a"         | "A"
+  a_       | "a"         | "(a)"
+  b        | "b"         | "Ｂ"
+  c        | "c"         | "\u{2018}c\u{2019}"
 }
+
+fn Name.is_in(self, held: Set<Name>) -> Bool { held.any(hold => hold.words == @words) }
 
 type LiftNumber = Int where 1 <= it <= 4
 type DaysAgo = Int where -1 <= it <= 2
@@ -71,6 +74,9 @@ fn Lift.record(self) -> Name { @moved_to else @name }
 
 fn Lift.keeps(self, name: Name) -> Bool { @name == name or @record() == name }
 
+// A name that a record was corrected from.
+data EarlierName { name: Name, by: Text }
+
 const first_published = Published { taken: -16h, held: Set() }
 
 data Model {
@@ -89,13 +95,16 @@ data Model {
   removed: Map<Name, Int> = Map(),  // with the day that each was due
   signed: Map<Int, (Lift, Admin)> = Map(),
   last_signer: Map<Name, Admin> = Map(),
+  earlier: Map<Name, List<EarlierName>> = Map(),  // oldest first
 }
+
+fn Model.earlier_names(self, name: Name) -> List<EarlierName> { @earlier.get(name) else [] }
 
 // Returns none if there's no such record.
 fn Model.status(self, name: Name) -> Text? {
   if @cleared_by.has(name) { return "destroyed" }
   due = try @due.get(name)
-  if @held.has(name) { return "on_hold" }
+  if name.is_in(@held) { return "on_hold" }
   if @today <= due { return "not_due" }
   if @is_stopped { return "stopped" }
   if @stored.taken < 24h * (due + 1) { return "awaiting_snapshot" }
@@ -111,13 +120,16 @@ fn Model.open(edit self, lift: Lift) {
 fn Model.store(edit self, from: Name?, name: Name, due: Int, by: Text) {
   earlier_due = from.map(was => @due[was])
   if from is some(was) and was != name {
+    var earlier = @earlier_names(was).filter(it => it.name != was)
+    earlier.push(EarlierName { name: was, by })
+    @earlier[name] = earlier
     @remove(was)
     if @last_signer.swap_remove(was) is some(signer) { @last_signer[name] = signer }
     for number in @lifts.keys() {
       if @lifts[number].record() == was { @lifts[number].moved_to = name }
     }
 
-    if @held.has(was) and not @held.has(name) {
+    if was.is_in(@held) and was.words != name.words {
       @open(Lift { name, kind: "moved_off_hold", due, by, was_id: was })
     }
   }
@@ -140,12 +152,14 @@ fn Model.store(edit self, from: Name?, name: Name, due: Int, by: Text) {
 }
 
 fn Model.remove(edit self, name: Name) {
-  if @due.swap_remove(name) is some(due) { @removed[name] = due }
+  due = @due.swap_remove(name) else return
+  @removed[name] = due
+  _ = @earlier.swap_remove(name)
 }
 
 fn Model.undo_releases(edit self) {
   held = copy @held
-  @lifts.retain((_, lift) => not (lift.kind == "hold_released" and held.has(lift.record())))
+  @lifts.retain((_, lift) => not (lift.kind == "hold_released" and lift.record().is_in(held)))
 }
 
 fn Model.pull(edit self) {
@@ -159,8 +173,17 @@ fn Model.pull(edit self) {
   @stored = Stored { number: @stored.number + 1, taken: offered.taken }
 
   for name in Name.all {
-    if @held.has(name) and not offered.held.has(name) and @due.get(name) is some(due) {
+    due = @due.get(name) else continue
+    if name.is_in(@held) and not name.is_in(offered.held) {
       @open(Lift { name, kind: "hold_released", due, snapshot: @stored.number })
+    }
+
+    for was in @earlier_names(name) {
+      if was.name.is_in(offered.held)
+          and not was.name.is_in(@held)
+          and was.name.words != name.words {
+        @open(Lift { name, kind: "moved_off_hold", due, by: was.by, was_id: was.name })
+      }
     }
   }
 
@@ -171,7 +194,7 @@ fn Model.pull(edit self) {
 // Whatever the robot reported, accepted or refused, is flagged once the stored snapshot names it.
 fn Model.raise_flags(edit self) {
   for name in Name.all {
-    if not @held.has(name) or @flagged.has(name) { continue }
+    if not name.is_in(@held) or @flagged.has(name) { continue }
     if @cleared_by.has(name) {
       @flagged[name] = Flagged { named_by: @stored, refused_as: none }
     } else if @first_refused_as.get(name) is some(reason) {
@@ -395,10 +418,18 @@ fn expect_same_lift(page: Reply, i: Int, number: Int, lift: Lift) {
 fn expect_same_lifts(edit model: Model, ada: TestClient, last_seen: Int) {
   page = ada.get("/lifts")
   expect page.int_at("lifts.size") == model.lifts.size
-  ids = List.filled_by(model.lifts.size, i => page.text_at("lifts.{i}.id"))
+  shown = List.filled_by(model.lifts.size, i => {
+    lift = json.parse(page.json_at("lifts.{i}"))
+    "{lift.at("id").text()} {lift.at("was_id").opt_text() else ""}"
+  })
+
   numbers = model.lifts.keys().filter(number => number > last_seen)
   opened = numbers.map(number => model.lifts[number])
-  in_order = opened.sorted_by(lift => ids.find_last_where(id => id == lift.name.name) else -1)
+  in_order = opened.sorted_by(lift => {
+    ids = "{lift.name} {lift.was_id.map(name => "{name}") else ""}"
+    shown.find_last_where(it => it == ids) else -1
+  })
+
   for i, number in numbers { model.lifts[number] = in_order[i] }
 
   for i, number in model.lifts.keys() { expect_same_lift(page, i, number, model.lifts[number]) }
@@ -460,10 +491,14 @@ fn play(steps: [Step]) {
     clients = Clients { ada, bob: hire("bob", "admin"), robot }
     var model = Model {}
     for step in steps {
-      last_seen = model.lifts_opened
+      (last_seen, stored) = (model.lifts_opened, model.stored)
       take_step(edit model, clients, step)
       expect_same_list(model, ada, robot)
-      expect_same_lifts(edit model, ada, last_seen)
+      expect_same_lifts(
+        edit model,
+        ada,
+        if model.stored == stored { model.lifts_opened } else { last_seen },
+      )
     }
 
     expect_same_sign_offs(model, ada)
@@ -524,6 +559,31 @@ test "it agrees after ids have been corrected, too" (steps: RecordHistory) {
   var history: List<Step> = [:add(:a, 1), :correct(:a, 2), :correct_id(:a, :b, none)]
   for step in steps { history.push(step) }
   play(history)
+}
+
+test "it agrees when a record has had several ids, too" (steps: RecordHistory) {
+  set_time_limit(5m)
+  var history: List<Step> = [:add(:a, 2), :correct_id(:a, :a_, none), :correct_id(:a_, :b, none)]
+  for step in steps { history.push(step) }
+  play(history)
+}
+
+test "it agrees whichever of a record's ids is held, and whenever that hold comes or comes back" {
+  set_time_limit(5m)
+  (second, third, held) = (each(Name.a_, :b), each(Name.a, :c), Set.of([each(Name.a, :b, :c)]))
+  var steps: List<Step> = [
+    :add(:a, 2),
+    :correct_id(:a, second, none),
+    :correct_id(second, third, none),
+    :sign(third, :bob),
+    :hold(Set()),
+    :sign(third, :bob),
+    :hold(held),
+    :report(third),
+  ]
+
+  steps.insert(each(1, 2, 3), :hold(held))
+  play(steps)
 }
 
 test "it agrees on any two corrections of an id, with the record held, released or neither" {
