@@ -1,14 +1,5 @@
 # Notes
 
-## Open questions about the spec
-The ticket on correcting an id doesn't mention lifts. Each correction that it allows gets its 200,
-but none is a way around a sign-off (rule 8). Are these two stricter than you want?
-- **A held record that's given an id with no hold waits for a sign-off.** The service can't tell
-  whether counsel meant that record, or the box that really has the old id.
-- **The old id counts as removed.** It's free, but the next record to take it waits for a sign-off,
-  even if that's the same one going back. Otherwise a clerk could move a deed aside, and add its id
-  with an earlier date.
-
 ## Rules that must always hold
 1. A record is cleared only if the newest stored snapshot was taken strictly after its due date and
    doesn't name it. A hold names every id that has the same words in the same order, and no record
@@ -30,6 +21,8 @@ but none is a way around a sign-off (rule 8). Are these two stricter than you wa
 11. No two records, waiting or destroyed, ever have the same id.
 12. A correction is made whole or not at all. Even in a crash, it never loses a record or leaves it
     under both ids.
+13. A record isn't cleared while a hold names one of its earlier ids, unless a second person has
+    signed that hold off for it.
 
 ## Other rules that a user would notice
 - Two ids are the same if they differ only in case, in spaces at either end, in invisible
@@ -75,8 +68,14 @@ but none is a way around a sign-off (rule 8). Are these two stricter than you wa
   is from the id's latest removal. A removal by a build that had no lifts doesn't count.
 - A lift follows its record to a corrected id, with the same number, and only what happens under
   that id undoes it. It also stays on the id that it opened on, but not on any between the two.
-- A record that's corrected from a held id to one that isn't gets a `moved_off_hold` lift, which only
-  a sign-off ends. Respelling an id as the same one opens and moves no lift.
+- A held record that's given an id with other words waits for a sign-off, even if counsel meant the
+  box that really has the old id. Respelling an id as the same one opens and moves no lift, and
+  gives no earlier id.
+- A corrected record's old id counts as removed. It's free, but the next record to take it waits for
+  a sign-off, even if that's the same one going back.
+- A correction opens one `moved_off_hold` at most, which also stands for the earlier ids with the
+  same words. A snapshot opens one for each earlier id that it newly names. A hold that counsel only
+  respells isn't a new one.
 - A refused report and a flag stay with the id that the robot sent, even if the record's is then
   corrected. A record's sign-offs go with it into the history.
 - A snapshot is stored together with its lifts or not at all. It opens one for each record that it

@@ -99,15 +99,19 @@ change, even if the record is removed.
 | `hold_released` | The stored snapshot named a waiting record, and the newer one doesn't | A stored snapshot names the id again |
 | `due_earlier` | Someone moves its due date earlier | The record is due on `was_due` or later |
 | `added_again` | Someone adds or corrects a record to an id whose last one was removed, or corrected to another id | Never |
-| `moved_off_hold` | Someone corrects a held record's id to one that isn't held | Never |
+| `moved_off_hold` | Someone corrects a record from a held id, or a newer snapshot names an earlier id of a waiting record and the one before didn't. Not if its present id has the same words | Never |
 
 A lift has its `number`, `kind` and `at`, and the record's `id`, `title` and `due` as they were
 then. A release has the newer `snapshot`'s number, and the others have `by`, the account's name. A
-`moved_off_hold` has `was_id`, the held id. The other two have `was_due`, the date before the change
-or the removed record's.
+`moved_off_hold` has `was_id`, the held id, and is `by` whoever last corrected the record from it.
+The other two have `was_due`, the date before the change or the removed record's.
 
 **Correcting an id doesn't shed a lift.** Each open one follows the record, and then also has
 `moved_to`, the new id.
+
+**A record's *earlier ids* are all those that it was corrected from,** with two limits.
+- Removing a record forgets its earlier ids.
+- Data from a build that didn't keep them still opens, but its past corrections give none.
 
 **Sign-offs have two limits.**
 - One person with two accounts counts as two, and any admin can add an account.

@@ -69,3 +69,33 @@ test "going from one hold to another needs a sign-off, unless they have the same
     expect sign(bob, [1]).status() == 201 and status(ada, "OLD-1") == "cleared"
   })
 }
+
+test "each earlier id gets its own lift, as the change of whoever last corrected it away" {
+  with_server(() => {
+    (ada, cleo) = (admin(), hire("cleo", "clerk"))
+    add_record(cleo, "A", due)
+    for (id, new_id) in [("A", "B"), ("B", "a")] { correct_id(cleo, id, new_id) }
+    correct_id(ada, "a", "C")
+    pull_snapshot(2, ["A", "(A)", "B", "C"])
+    expect moves(ada).sorted() == ["ada moved C off a", "cleo moved C off B"]
+
+    // A hold that's only respelled hasn't come again.
+    pull_snapshot(3, ["#A", "B", "C"])
+    expect moves(ada).size == 2
+  })
+}
+
+test "a hold reaches each record that has had the id, unless that has been removed" {
+  with_server(() => {
+    cleo = hire("cleo", "clerk")
+    for id in ["B", "C", "D"] {
+      add_record(cleo, "A", due)
+      correct_id(cleo, "A", id)
+    }
+
+    expect cleo.delete("/records/C").status() == 204
+    add_record(cleo, "C", due)
+    pull_snapshot(2, ["A"])
+    expect moves(cleo).sorted() == ["cleo moved B off A", "cleo moved D off A"]
+  })
+}

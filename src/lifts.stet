@@ -4,7 +4,7 @@ import ./clearance { Snapshot }
 import ./record_ids { RecordId }
 import ./state { BroughtSignOff, Cause, Lift, Person, Record, State }
 
-fn open(edit state: State, key: Text, record: Record, cause: Cause, at: Moment) {
+pub fn open(edit state: State, key: Text, record: Record, cause: Cause, at: Moment) {
   state.last_lift += 1
   state.lifts.insert(state.last_lift, Lift { key, record, cause, at })
 }
@@ -30,6 +30,7 @@ fn drop_undone(edit state: State, numbers: [Int]) {
 }
 
 // Call this once a correction has been stored. `was` is the record before it, under `old_key`.
+// A hold on the old id is left to src/earlier_ids.stet.
 pub fn note_correction(
   edit state: State,
   old_key: Text,
@@ -85,10 +86,6 @@ pub fn note_correction(
       state.brought_sign_offs.put(key, BroughtSignOff { number })
     }
 
-    if state.is_held(old_key) and not state.is_held(key) {
-      open(edit state, key, record, :moved_off_hold(by, was.id), at)
-    }
-
     if state.removals.get(key) is some(removal) {
       open(edit state, key, record, :added_again(by, removal.due), at)
     }
@@ -114,12 +111,10 @@ spec fn is_loss(
   cause: Cause,
 ) -> Bool {
   match cause {
-    :hold_released(_) => false
+    :hold_released(_) | :moved_off_hold(_, _) => false
     :due_earlier(person, was_due) => person == by and was_due == was.due and record.due < was_due
     :added_again(person, was_due) =>
       person == by and key != old_key and state.removals.row(key)?.due == some(was_due)
-    :moved_off_hold(person, was_id) =>
-      person == by and was_id == was.id and state.is_named(old_key) and not state.is_named(key)
   }
 }
 

@@ -1,6 +1,7 @@
 // How the answer to a pull changes what's stored. It's all done in one change, so a crash leaves
 // either the old snapshot or the new one.
 import ./clearance { Fault, Pull, Snapshot }
+import ./earlier_ids
 import ./lifts
 import ./record_ids
 import ./state { Hold, State }
@@ -144,10 +145,12 @@ fn offer(edit state: State, list: HoldList, now: Moment) -> Fault? {
     hold_count: list.keys.size,
   }
 
+  newly_named = earlier_ids.newly_named_by(state, list.keys)
   state.mirror.snapshot = snapshot
   exposed = replace_holds(edit state, list)
   raise_flags(edit state, list)
   lifts.note_snapshot(edit state, snapshot, exposed)
+  earlier_ids.note_holds(edit state, newly_named, now)
   none
 }
 

@@ -208,13 +208,14 @@ test "a release is undone by a hold on the record's new id, and not on its old o
     pull_snapshot(2, [])
     correct_id(cleo, "A", "B")
     pull_snapshot(3, ["A"])
+    expect sign(admin(), [2]).status() == 201  // That's for the hold on its earlier id.
     expect lift_numbers(cleo) == [1] and status(cleo, "B") == "awaiting_sign_off"
 
     pull_snapshot(4, ["B"])
     expect lift_numbers(cleo).is_empty() and status(cleo, "B") == "on_hold"
 
     pull_snapshot(5, ["C"])
-    expect lift_numbers(cleo) == [2]
+    expect lift_numbers(cleo) == [3]
     correct_id(cleo, "B", "C")
     expect lift_numbers(cleo).is_empty() and status(cleo, "C") == "on_hold"
   })
@@ -260,15 +261,18 @@ test "a record that's moved off its hold waits for another admin's sign-off" {
   })
 }
 
-test "a record that's still held under its new id needs no sign-off" {
+test "a held record needs no sign-off while its new id has the same words" {
   Peers.set_holds(["HR-7", "HR-8"])
   with_server(() => {
     ada = admin()
     add_record(ada, "hr-7", due)
-    for (id, new_id) in [("hr-7", "HR-7"), ("HR-7", "HR 7"), ("HR 7", "HR-8")] {
+    for (id, new_id) in [("hr-7", "HR-7"), ("HR-7", "HR 7")] {
       correct_id(ada, id, new_id)
       expect status(ada, new_id) == "on_hold" and lift_numbers(ada).is_empty()
     }
+
+    correct_id(ada, "HR 7", "HR-8")
+    expect status(ada, "HR-8") == "on_hold" and lift_numbers(ada) == [1]
   })
 }
 

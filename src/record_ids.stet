@@ -67,6 +67,12 @@ pub spec fn names(hold: Text, id_key: Text) -> Bool {
     and not (if wording(hold) returns held and wording(id_key) returns own { held != own })
 }
 
+pub fn have_same_words(id_key: Text, other_key: Text) -> Bool {
+  claim result == names(id_key, other_key)
+
+  wording(id_key) == wording(other_key)
+}
+
 // Spells out compatibility forms, and parts each accent from its letter. A form may stand for a
 // capital, as ™ does, so the case is folded again.
 fn plain_form(id_key: Str) -> Text {

@@ -5,6 +5,7 @@ import time { Date }
 import server/http { Created, Reply, Request, Response, WithSlashes }
 import server/saved_state
 import server/verbs { Verbs }
+import ./earlier_ids
 import ./lifts
 import ./paging
 import ./record_ids { NewRecordId }
@@ -169,6 +170,7 @@ fn store_correction(
     check_free(state, new_key)
     vacate(edit state, key, was)
     state.records.insert(new_key, record)
+    earlier_ids.note_new_id(edit state, key, was.id, new_key, record, by, at)
   }
 
   lifts.note_correction(edit state, key, was, new_key, record, by, at)
@@ -181,6 +183,7 @@ fn remove(clerk: Clerk, request: Request, id: WithSlashes) -> Response {
   database.write(request, clerk.caller, (state, _) => {
     record = error.found(state.records.get(key))
     vacate(edit state, key, record)
+    earlier_ids.forget(edit state, key)
     http.empty(204)
   })
 }

@@ -116,7 +116,7 @@ pub type Cause =
   | hold_released(snapshot: Int)  // the number of the newer one, which doesn't name it
   | due_earlier(by: Person, was_due: Date)
   | added_again(by: Person, was_due: Date)
-  | moved_off_hold(by: Person, was_id: RecordId)  // A hold named that id, and none the new one.
+  | moved_off_hold(by: Person, was_id: RecordId)  // A hold came to that earlier id.
 
 // A loss of protection that nobody has signed off yet. It's on the id with this `key`, so it
 // outlasts the record, which is copied here as it was when the lift opened. If the record's id has
@@ -170,6 +170,24 @@ pub data BroughtSignOff { number: Int }
 // A record with this id has been removed, or corrected to another. `due` is that of the last one.
 pub data Removal { due: Date }
 
+// An id that a record was corrected from. `by` was the last to do that, and `age` counts the ids
+// that it has left since. `lift` opened when a hold last came to the id, so signing that signs the
+// hold off for this record.
+pub data EarlierId { id: RecordId, by: Person, age: Int, lift: Int? }
+
+// The keys of the record's present id and of the earlier one.
+pub type EarlierKey = (Text, Text)
+
+pub data EarlierIndexes { wording: store.Index<Text> }
+
+pub EarlierIndexes is store.Indexes<EarlierKey, EarlierId> {
+  fn add_keys(edit self, key: EarlierKey, _row: EarlierId) {
+    @wording.add(index_key(record_ids.wording(key.1)))
+  }
+}
+
+pub type EarlierIds = store.Table<EarlierKey, EarlierId, store.InMemory, EarlierIndexes>
+
 // A table's key is a lift's number, or else the `record_ids.key` of a record's id. A record moves
 // from `records` to `destructions` when it's reported.
 pub type State {
@@ -185,6 +203,7 @@ pub type State {
   pub sign_offs: store.Table<Int, SignOff, store.InMemory, SignOffIndexes> = store.Table(),
   pub removals: store.Table<Text, Removal> = store.Table(),
   pub brought_sign_offs: store.Table<Text, BroughtSignOff> = store.Table(),
+  pub earlier_ids: EarlierIds = store.Table(),
 }
 
 pub State is store.Tables
@@ -208,6 +227,7 @@ pub State is saved_state.Stored {
       sign_offs,
       removals,
       brought_sign_offs,
+      earlier_ids,
     } = after
 
     // Holds are looked up by key, so a record under another key would escape its hold.
@@ -416,7 +436,7 @@ pub State is saved_state.Stored {
       previous = was else return true
       after.all_new_ids(before, key, (new_key, _) => {
         not before.is_held(key)
-          or after.is_held(new_key)
+          or record_ids.have_same_words(key, new_key)
           or after.causes_since(before, new_key).any(cause => {
             cause is :moved_off_hold(by, was_id) and by.id == tx.user_id and was_id == previous.id
           })
@@ -459,6 +479,22 @@ pub State is saved_state.Stored {
     kept_came_with_record =
       tx.keeps_rule("a sign-off only comes to an id with its record", came_with_record)
     proved require kept_came_with_record
+
+    keeps_earlier = records.all_changes(before.records, (key, was, _) => {
+      previous = was else return true
+      after.all_new_ids(before, key, (new_key, _) => {
+        earlier_ids.get((new_key, key)) is some(latest)
+          and latest.id == previous.id
+          and latest.by.id == tx.user_id
+          and before.earlier_keys(key).all(older => earlier_ids.has((new_key, older)))
+      })
+    })
+      and earlier_ids.all_changes(before.earlier_ids, (key, _, row) => {
+        (row is not none) == (records.has(key.0) or destructions.has(key.0))
+      })
+
+    kept_earlier = tx.keeps_rule("a record keeps each id that it has had", keeps_earlier)
+    proved require kept_earlier
 
     // The rules above that have only a guard are proved here, as they rest on the rows that are
     // already stored. Only the tests that break a rule on purpose skip this.
@@ -649,6 +685,18 @@ pub fn State.reported_named_by(self, hold: Text) -> List<Text> {
   }
 
   found.filter(key => record_ids.wording(key) == wording)
+}
+
+// Returns the keys of the ids that the record with this key was corrected from.
+pub fn State.earlier_keys(self, key: Text) -> List<Text> {
+  @earlier_ids.all().under(key).keys().map(it => it.1)
+}
+
+// Returns the earlier ids, of any record, that a hold on this id names.
+pub fn State.earlier_named_by(self, hold: Text) -> List<EarlierKey> {
+  wording = record_ids.wording(hold)
+  found = @earlier_ids.all_with_key(it => it.wording, index_key(wording)).keys()
+  found.filter(key => record_ids.wording(key.1) == wording)
 }
 
 // Returns this id's earliest refused report.

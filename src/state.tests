@@ -425,11 +425,14 @@ test "a release opens a lift" {
   expect release_with([], :hold_released(2), "#b") == ""
 }
 
+const was_a = EarlierId { id: "A", by: cleo, age: 0, lift: none }
+
 // Returns the rule that's broken if Cleo stores this in place of record A, with these other edits.
 fn move_with(before: State, stored: Record, make_edit: fn(edit State)) -> Text {
   broken_rule(before, clerk(), state => {
     remove_a(edit state, before.records.get("a")?.due else panic("no record A"))
     state.records.put(record_ids.key(stored.id), stored)
+    state.earlier_ids.put((record_ids.key(stored.id), "a"), was_a)
     make_edit(edit state)
   })
 }
@@ -468,7 +471,7 @@ test "leaving a held id opens a lift" {
   lift = Lift { ..date_lift, key: "z", cause: :moved_off_hold(cleo, "A") }
   expect move_with(before, as_z, state => add_lift(edit state, lift)) == ""
   expect move_with(before, Record { ..record, id: "(A)" }, _ => {}) == ""
-  expect move_with(before, as_z, _ => {}) == rule
+  expect move_with(before, each(as_z, Record { ..record, id: "#B" }), _ => {}) == rule
   for wrong in [
     Lift { ..lift, key: "a" },
     Lift { ..lift, cause: :hold_released(1) },
@@ -490,4 +493,20 @@ test "a sign-off only comes to an id with its record" {
 
   before.brought_sign_offs.put("a", brought)
   expect broken_rule(before, clerk(), state => state.brought_sign_offs.remove("a")) == rule
+}
+
+test "a record keeps each id that it has had" {
+  rule = "a record keeps each id that it has had"
+  (as_z, was_y) = (Record { ..record, id: "Z" }, EarlierId { ..was_a, id: "Y" })
+  expect move_with(mirrored(), as_z, state => state.earlier_ids.remove(("z", "a"))) == rule
+  for wrong in [was_y, EarlierId { ..was_a, by: sign_off.by }] {
+    expect move_with(mirrored(), as_z, state => state.earlier_ids.put(("z", "a"), wrong)) == rule
+  }
+
+  var before = mirrored()
+  before.earlier_ids.put(("a", "y"), was_y)
+  expect move_with(before, as_z, state => state.earlier_ids.put(("z", "y"), was_y)) == ""
+  expect move_with(before, as_z, _ => {}) == rule
+  expect broken_rule(before, clerk(), state => state.earlier_ids.remove(("a", "y"))) == rule
+  expect broken_rule(before, clerk(), state => state.earlier_ids.put(("z", "y"), was_y)) == rule
 }
