@@ -61,6 +61,29 @@ test "a bad answer stops clearances, and doesn't replace the snapshot" {
   })
 }
 
+test "an answer with any other field is garbage, and releases nothing" {
+  extra = each(`"error":"database down"`, `"next":null`)
+  Peers.set_taken_at("2026-12-01T09:00:00Z")
+  Peers.set_holds(["A", "B"])
+  with_server(() => {
+    ada = admin()
+    add_record(ada, "A", "2026-06-30")
+    body = `{"taken_at":"2026-12-02T09:00:00Z","count":0,"holds":[],` + extra + `}`
+    set_peer_behavior("counsel", Behavior { body })
+    wait_for_pull()
+    expect summary(ada) == "stopped #1 of 2"
+    mirror = ada.get("/mirror")
+    expect mirror.text_at("last_pull.fault") == "garbage" and mirror.int_at("open_lifts") == 0
+
+    for id in ["B", "C"] { add_record(ada, id, "2026-06-30") }
+    expect status(ada, "B") == "on_hold" and status(ada, "C") == "stopped"
+
+    set_peer("counsel", :ok)
+    wait_for_pull()
+    expect status(ada, "C") == "cleared"
+  })
+}
+
 test "a snapshot that's dated at a leap second is garbage, and clears nothing" {
   Peers.set_taken_at("2016-12-31T23:59:60Z")
   with_server(() => {
