@@ -47,6 +47,9 @@ When counsel releases HR-7, it waits for a sign-off:
 | `HOST`, `PORT`, `HOSTS` | Where it listens (127.0.0.1:8080), and the names that it answers to |
 | `DATA` | The folder for its data (data/) |
 
+**Counsel's answer may have no field but `taken_at`, `count` and `holds`.** With any other, even a
+harmless or a null one, it's `garbage`, and clearances stop.
+
 **A million holds need 1 GB of memory,** on top of the records and the history. That's for the pull
 that replaces them all. 640 MB is enough if they're like `HR-7`, with only single hyphens between
 ASCII words, and 2 GB if they're full of compatibility forms that stand for whole phrases. With too

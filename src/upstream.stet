@@ -52,13 +52,15 @@ pub fn fetch(client: web.Client) -> Answer? {
 data Document is Json { taken_at: Text, count: Int, holds: List<Text> }
 
 pub fn parse(body: [u8]) -> Answer {
-  claim if json.decode<Document>(body) returns document {
+  claim if json.decode_strict<Document>(body) returns document {
     identical(result, check_document(document))
   } else {
     result is :unusable(_)
   }
 
-  document = json.decode<Document>(body) catch _ { return :unusable(:garbage) }
+  // Any other field may be saying that the list is wrong or isn't whole, as `error` or `next`
+  // would.
+  document = json.decode_strict<Document>(body) catch _ { return :unusable(:garbage) }
   check_document(document)
 }
 

@@ -16,8 +16,13 @@ test "a snapshot names each record once, however it's spelled" {
     and "{list.taken_at}".starts_with("2027-03-01T09:00")
 }
 
-test "a snapshot may be empty, and have other fields" {
-  expect parse(`{"taken_at":"2027-03-01T09:00:00Z","count":0,"holds":[],"by":"x"}`) is :whole(_)
+test "a snapshot may be empty, but may have no other field" {
+  empty = `{"taken_at":"2027-03-01T09:00:00Z","count":0,"holds":[]}`
+  expect parse(empty) is :whole(_)
+
+  other = each(`"by"`, `"Holds"`, `""`) + ":" + each(`"x"`, "null", "false", "[]")
+  next = each(`"taken_at"`, `"holds"`)
+  expect fault_of(parse(empty.replace(next, "{other},{next}"))) == :garbage
 }
 
 test "no part of a snapshot is taken for a whole one" {
