@@ -1,8 +1,9 @@
 // Tests of holds and reports on the ids that a record was corrected from.
-import server/scenarios { Peers, TestClient, kill, start }
+import json
+import server/scenarios { Peers, TestClient, kill, set_peer, start }
 import ./scenes {
-  Counsel, add_record, admin, cleared, correct_id, hire, lift_numbers, new_robot, send_report, sign,
-  status, wait_for_pull, with_server,
+  Counsel, add_record, admin, cleared, correct_id, hire, history, lift_numbers, new_robot,
+  send_report, sign, status, wait_for_pull, with_server,
 }
 
 with scenarios, Peers = Counsel { taken_at: "2026-12-01T09:00:00Z" }
@@ -28,7 +29,20 @@ fn moves(client: TestClient) -> List<Text> {
   found
 }
 
-test "a hold that comes to an earlier id needs a sign-off, even after a crash" {
+// Describes each flag, as in "B" or "B, which was A".
+fn flags(client: TestClient) -> List<Text> {
+  page = json.parse(client.get("/flags").body)
+  page.at("flags").items().map(flag => {
+    id = flag.at("id").text()
+    if flag.json().contains(`"was_id"`) {
+      "{id}, which was {flag.at("was_id").text()}"
+    } else {
+      "{id}"
+    }
+  })
+}
+
+test "a hold on an earlier id needs a sign-off, and flags the destroyed record if it comes again" {
   with_server(() => {
     (ada, cleo, robot) = (admin(), hire("cleo", "clerk"), new_robot())
     add_record(cleo, "TAX-5", due)
@@ -46,6 +60,16 @@ test "a hold that comes to an earlier id needs a sign-off, even after a crash" {
     pull_snapshot(3, ["tax 5"])
     expect lift_numbers(ada) == [1]
     expect sign(ada, [1]).status() == 201 and send_report(robot, "T5").status() == 201
+
+    pull_snapshot(4, ["tax 5"])
+    expect flags(ada).is_empty()
+
+    pull_snapshot(5, [])
+    pull_snapshot(6, ["TAX-5"])
+    expect flags(ada) == ["T5, which was TAX-5"] and lift_numbers(ada).is_empty()
+    page = ada.get("/flags")
+    expect page.int_at("flags.0.cleared_by.number") == 3
+    expect page.int_at("flags.0.named_by.number") == 6 and history(ada)[0].flagged_by_snapshot == 6
   })
 }
 
@@ -97,5 +121,50 @@ test "a hold reaches each record that has had the id, unless that has been remov
     add_record(cleo, "C", due)
     pull_snapshot(2, ["A"])
     expect moves(cleo).sorted() == ["cleo moved B off A", "cleo moved D off A"]
+  })
+}
+
+test "a report is flagged at once if an earlier id's hold hasn't been signed off" {
+  Peers.set_holds(["L-1"])
+  with_server(() => {
+    (ada, cleo) = (admin(), hire("cleo", "clerk"))
+    add_record(cleo, "L-1", due)
+    pull_snapshot(2, [])
+    correct_id(cleo, "L-1", "L1")
+    pull_snapshot(3, ["L-1"])
+    expect sign(ada, [1]).status() == 201
+    expect lift_numbers(ada) == [2] and moves(ada) == ["cleo moved L1 off L-1"]
+
+    expect send_report(new_robot(), "L1").text_at("error") == "awaiting_sign_off"
+    expect flags(ada) == ["L1, which was L-1"]
+    page = ada.get("/flags")
+    expect page.json_at("flags.0.cleared_by") == "null"
+    expect page.int_at("flags.0.named_by.number") == 3
+  })
+}
+
+test "a hold flags a record that was reported by an earlier id, before or after the correction" {
+  with_server(() => {
+    (cleo, robot) = (hire("cleo", "clerk"), new_robot())
+    for id in ["FIN8", "FIN9"] { add_record(cleo, id, due) }
+    correct_id(cleo, "FIN9", "FIN-9")
+    expect send_report(robot, "FIN9").status() == 404
+
+    set_peer("counsel", :status(503))
+    wait_for_pull()
+    expect send_report(robot, "FIN8").text_at("error") == "stopped"
+    correct_id(cleo, "FIN8", "FIN-8")
+    expect flags(cleo).is_empty()
+
+    set_peer("counsel", :ok)
+    pull_snapshot(2, ["FIN-8", "FIN-9"])
+    expect flags(cleo) == ["FIN-8", "FIN-9"] and lift_numbers(cleo).is_empty()
+    (page, refused) = (cleo.get("/flags"), cleo.get("/refused-reports"))
+    expect refused.int_at("reports.size") == 2
+    for i, id in ["FIN8", "FIN9"] {
+      expect refused.text_at("reports.{i}.id") == id
+      expect page.json_at("flags.{i}.cleared_by") == "null"
+      expect page.text_at("flags.{i}.reported_at") == refused.text_at("reports.{i}.reported_at")
+    }
   })
 }
