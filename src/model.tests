@@ -55,8 +55,8 @@ type Step =
 data Published { taken: Duration, held: Set<Name> }
 data Stored { number: Int, taken: Duration }
 
-// `refused_as` is the reason for the earliest refused report, unless one had been accepted.
-data Flagged { named_by: Stored, refused_as: Text? }
+// `refused` is the id and the reason of the earliest refused report, unless one had been accepted.
+data Flagged { named_by: Stored, refused: (Text, Text)?, was_id: Name? }
 
 data Lift {
   name: Name,
@@ -67,6 +67,7 @@ data Lift {
   snapshot: Int? = none,
   was_id: Name? = none,
   moved_to: Name? = none,
+  is_stale: Bool = false,  // The hold on `was_id` has come again since.
 }
 
 // The name that the lift's record has now.
@@ -88,14 +89,15 @@ data Model {
   due: Map<Name, Int> = Map(),  // of the records that are waiting
   cleared_by: Map<Name, Stored> = Map(),
   flagged: Map<Name, Flagged> = Map(),
-  first_refused_as: Map<Name, Text> = Map(),
-  refused: Set<(Text, Text)> = Set(),
-  lifts: Map<Int, Lift> = Map(),  // the open ones, by number
+  refused: Set<(Text, Text)> = Set(),  // earliest first
+  lifts: Map<Int, Lift> = Map(),       // the open ones, by number
   lifts_opened: Int = 0,
   removed: Map<Name, Int> = Map(),  // with the day that each was due
   signed: Map<Int, (Lift, Admin)> = Map(),
   last_signer: Map<Name, Admin> = Map(),
   earlier: Map<Name, List<EarlierName>> = Map(),  // oldest first
+  // A hold came to an earlier name of a destroyed record.
+  held_too_late: Set<(Name, Name)> = Set(),
 }
 
 fn Model.earlier_names(self, name: Name) -> List<EarlierName> { @earlier.get(name) else [] }
@@ -109,6 +111,25 @@ fn Model.status(self, name: Name) -> Text? {
   if @is_stopped { return "stopped" }
   if @stored.taken < 24h * (due + 1) { return "awaiting_snapshot" }
   if @lifts.any((_, lift) => lift.keeps(name)) { "awaiting_sign_off" } else { "cleared" }
+}
+
+// No lift from before now can sign off the hold on this record's earlier name.
+fn Model.note_hold_came(edit self, name: Name, was: Name) {
+  if @cleared_by.has(name) { @held_too_late.add((name, was)) }
+  for number in @lifts.keys() {
+    lift = @lifts[number]
+    if lift.record() == name and lift.was_id is some(other) and other.words == was.words {
+      @lifts[number].is_stale = true
+    }
+  }
+}
+
+fn Model.has_unsigned_hold(self, name: Name, was: Name) -> Bool {
+  is_open = @lifts.any((_, lift) => {
+    lift.record() == name and not lift.is_stale and lift.was_id == was
+  })
+
+  was.is_in(@held) and (is_open or @held_too_late.has((name, was)))
 }
 
 fn Model.open(edit self, lift: Lift) {
@@ -130,6 +151,7 @@ fn Model.store(edit self, from: Name?, name: Name, due: Int, by: Text) {
     }
 
     if was.is_in(@held) and was.words != name.words {
+      @note_hold_came(name, was)
       @open(Lift { name, kind: "moved_off_hold", due, by, was_id: was })
     }
   }
@@ -173,15 +195,17 @@ fn Model.pull(edit self) {
   @stored = Stored { number: @stored.number + 1, taken: offered.taken }
 
   for name in Name.all {
+    newly_held =
+      @earlier_names(name).filter(was => was.name.is_in(offered.held) and not was.name.is_in(@held))
+    for was in newly_held { @note_hold_came(name, was.name) }
+
     due = @due.get(name) else continue
     if name.is_in(@held) and not name.is_in(offered.held) {
       @open(Lift { name, kind: "hold_released", due, snapshot: @stored.number })
     }
 
-    for was in @earlier_names(name) {
-      if was.name.is_in(offered.held)
-          and not was.name.is_in(@held)
-          and was.name.words != name.words {
+    for was in newly_held {
+      if was.name.words != name.words {
         @open(Lift { name, kind: "moved_off_hold", due, by: was.by, was_id: was.name })
       }
     }
@@ -191,21 +215,23 @@ fn Model.pull(edit self) {
   @undo_releases()
 }
 
-// Whatever the robot reported, accepted or refused, is flagged once the stored snapshot names it.
+// Whatever the robot reported, accepted or refused, and by any name that it has had, is flagged
+// once the stored snapshot names it, or has a hold on an earlier name that hasn't been signed off.
 fn Model.raise_flags(edit self) {
   for name in Name.all {
-    if not name.is_in(@held) or @flagged.has(name) { continue }
+    earlier = @earlier_names(name).map(was => was.name)
+    unsigned = earlier.filter(was => @has_unsigned_hold(name, was))
+    if @flagged.has(name) or (not name.is_in(@held) and unsigned.is_empty()) { continue }
+
+    was_id: Name? = if name.is_in(@held) { none } else { unsigned.last() }
+    refused =
+      @refused.keys().filter(((id, _)) => id == name.name or earlier.any(was => was.name == id))
     if @cleared_by.has(name) {
-      @flagged[name] = Flagged { named_by: @stored, refused_as: none }
-    } else if @first_refused_as.get(name) is some(reason) {
-      @flagged[name] = Flagged { named_by: @stored, refused_as: reason }
+      @flagged[name] = Flagged { named_by: @stored, refused: none, was_id }
+    } else if refused.first() is some(first) {
+      @flagged[name] = Flagged { named_by: @stored, refused: first, was_id }
     }
   }
-}
-
-fn Model.refuse(edit self, name: Name, reason: Str) {
-  @refused.add((name.name, reason))
-  if not @first_refused_as.has(name) { @first_refused_as[name] = reason }
 }
 
 const first_day = Date { year: 2027, month: 3, day: 1 }
@@ -237,7 +263,7 @@ fn report(edit model: Model, robot: TestClient, name: Name) {
   match model.status(name) {
     none => {
       expect reply.status() == 404
-      model.refuse(name, "unknown")
+      model.refused.add((name.name, "unknown"))
     }
     some("destroyed") => expect reply.text_at("error") == "already_destroyed"
     some("cleared") => {
@@ -247,7 +273,7 @@ fn report(edit model: Model, robot: TestClient, name: Name) {
     }
     some(reason) => {
       expect reply.status() == 409 and reply.text_at("error") == reason
-      model.refuse(name, reason)
+      model.refused.add((name.name, reason))
     }
   }
 
@@ -309,6 +335,7 @@ fn correct_id(edit model: Model, ada: TestClient, name: Name, to: Name, ago: Day
     due = new_due else model.due[name]
     expect reply.status() == 200 and reply.text_at("due") == date(due)
     model.store(name, to, due, "ada")
+    model.raise_flags()
   }
 }
 
@@ -474,9 +501,11 @@ fn expect_same_history(model: Model, ada: TestClient) {
     (flag, reported_at) = (model.flagged[name], flags.text_at("flags.{i}.reported_at"))
     expect flags.text_at("flags.{i}.id") == name.name
     expect flags.int_at("flags.{i}.named_by.number") == flag.named_by.number
-    if flag.refused_as is some(reason) {
+    was_id = json.parse(flags.json_at("flags.{i}")).at("was_id").opt_text()
+    expect was_id == flag.was_id.map(was => "{was}")
+    if flag.refused is some(first) {
       expect flags.json_at("flags.{i}.cleared_by") == "null"
-      expect reported_at == refused_at[(name.name, reason)]
+      expect reported_at == refused_at[first]
     } else {
       expect flags.int_at("flags.{i}.cleared_by.number") == model.cleared_by[name].number
       expect rows.any(row => row.record == name.name and row.reported_at == reported_at)
@@ -583,6 +612,19 @@ test "it agrees whichever of a record's ids is held, and whenever that hold come
   ]
 
   steps.insert(each(1, 2, 3), :hold(held))
+  play(steps)
+}
+
+test "it agrees on any order of a report, a hold and two corrections, by any of the record's ids" {
+  set_time_limit(5m)
+  second = each(Name.a_, :b)
+  var steps: List<Step> = [
+    :add(:a, 0),
+    :correct_id(:a, second, none),
+    :correct_id(second, :c, none),
+  ]
+  steps.insert(each(1..=3), :report(each(Name.a, :c)))
+  steps.insert(each(1..=4), :hold(Set.of([each(Name.a, :b, :c)])))
   play(steps)
 }
 
