@@ -23,6 +23,7 @@
     under both ids.
 13. A record isn't cleared while a hold names one of its earlier ids, unless a second person has
     signed that hold off for it.
+14. No correction of an id keeps a reported record from being flagged.
 
 ## Other rules that a user would notice
 - Two ids are the same if they differ only in case, in spaces at either end, in invisible
@@ -56,8 +57,9 @@
 - The first refused report of an id is kept for each reason. A report of an unknown id gets 404, and
   is kept as it was sent, unless it's blank, unreadable or over 500 bytes.
 - A flag names the first snapshot that held the id once it had been reported. It shows the accepted
-  report if there was one by then, and otherwise the refused one with the earliest time. It doesn't
-  stop a later report from being accepted, and the history's row then shows it.
+  report if there was one by then, and otherwise the refused one with the earliest time, by any id
+  that the record has had. It doesn't stop a later report from being accepted, and the history's row
+  then shows it.
 - Only a stored snapshot raises flags, so one that arrives out of order raises none. A flag that an
   earlier build didn't raise waits for the next newer snapshot that names the id.
 - Only the newest snapshot's holds are kept. The history has each clearing snapshot's number and
@@ -76,8 +78,12 @@
 - A correction opens one `moved_off_hold` at most, which also stands for the earlier ids with the
   same words. A snapshot opens one for each earlier id that it newly names. A hold that counsel only
   respells isn't a new one.
-- A refused report and a flag stay with the id that the robot sent, even if the record's is then
-  corrected. A record's sign-offs go with it into the history.
+- A refused report and a flag stay with the id that they were made for, even if the record's is then
+  corrected. So one box may be flagged under several ids, and its row in the history only shows the
+  flag on its last. A record's sign-offs go with it into the history.
+- A hold on an earlier id comes when a snapshot newly names it, and again at each correction from an
+  id with those words. It's signed off once each lift that opened then is signed. An older one
+  doesn't count, even if it's signed later.
 - A snapshot is stored together with its lifts or not at all. It opens one for each record that it
   releases, however many holds had named it.
 - A record's latest sign-off is the one that was made last, whatever its lift's number or the clock.

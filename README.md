@@ -71,7 +71,7 @@ its own two routes.
 | `GET /cleared` | robot, auditor | The records that are cleared now, with the `snapshot` that cleared them. It's empty while `is_stopped` |
 | `POST /destructions` | robot | Reports `{id}` destroyed. Unless it's cleared, that gets 409 `on_hold`, `not_due`, `awaiting_snapshot`, `stopped`, `awaiting_sign_off` or `already_destroyed`, or 404 if there's no such record |
 | `GET /history.csv` | auditor | Each destroyed record, the snapshot that cleared it, any that flagged it, and its latest sign-off |
-| `GET /flags` | auditor | Reported ids that a snapshot named, then or later. `cleared_by` is null if the report was refused, and the record may be gone all the same |
+| `GET /flags` | auditor | Reported ids and records that a snapshot named, then or later. `cleared_by` is null if the report was refused, and the record may be gone all the same |
 | `GET /refused-reports` | auditor | Reports of records that weren't cleared, or were `unknown` |
 | `GET /mirror` | auditor | The stored snapshot, how the last pull went, and the count of `open_lifts` |
 | `GET /lifts` | auditor | The open `lifts`, lowest number first |
@@ -119,6 +119,15 @@ The other two have `was_due`, the date before the change or the removed record's
 **Sign-offs have two limits.**
 - One person with two accounts counts as two, and any admin can add an account.
 - A record that's added under a new id needs no sign-off, even `HR 7` after `HR-7` was removed.
+
+## Flags
+An id that the robot reported, accepted or refused, is flagged once the stored snapshot names it. A
+waiting or destroyed record is also flagged, under its present id, as soon as both of these are true:
+- Its report was accepted, or a report of any id that it has had was ever refused and kept.
+- The stored snapshot names its id, or names an earlier id by a hold that hasn't been signed off for
+  this record since that hold last came.
+
+If only earlier ids are so named, the flag has the latest of them as `was_id`.
 
 ## What a hold names
 **A hold names every record whose id has the same words in the same order.** So a hold on `HR–7`

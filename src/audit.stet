@@ -81,18 +81,27 @@ fn history_batch(state: State, from: Str) -> store.Page<List<Text>> {
 }
 
 // `cleared_by` is null if no report had been accepted when the flag was raised.
-data FlagView { id: Text, reported_at: Moment, cleared_by: Snapshot?, named_by: Snapshot }
+data FlagView {
+  id: Text,
+  reported_at: Moment,
+  cleared_by: Snapshot?,
+  named_by: Snapshot,
+  was_id: Text??,  // It's left out unless only earlier ids were held.
+}
+
 FlagView is Json { writes_null = true }
 
 fn flag_view(state: State, key: Text, flag: Flag) -> FlagView {
-  Flag { named_by, refused } = flag
+  Flag { named_by, refused, .. } = flag
+  was_id: Text?? = if flag.was_id is some(earlier) { some(some(earlier)) } else { none }
   if refused is some(report) {
-    return FlagView { id: report.id, reported_at: report.reported_at, cleared_by: none, named_by }
+    id = flag.id else report.id
+    return FlagView { id, reported_at: report.reported_at, cleared_by: none, named_by, was_id }
   }
 
   Destruction { record, reported_at, cleared_by, .. } =
     state.destructions.get(key) else panic("only a reported id is flagged")
-  FlagView { id: record.id, reported_at, cleared_by, named_by }
+  FlagView { id: record.id, reported_at, cleared_by, named_by, was_id }
 }
 
 data FlagList { flags: List<FlagView>, next: Text? }

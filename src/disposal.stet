@@ -244,10 +244,13 @@ fn record_report(edit state: State, tx: Tx, id: Text, unsaved_at: Moment?, now: 
   }
 }
 
-// The record may be gone all the same, so the report is kept, and flagged if the id is held.
+// The record may be gone all the same, so the report is kept, and flagged if the id is held. The
+// robot may also have meant any waiting record that used to have that id.
 fn refuse(edit state: State, key: Text, refused: RefusedReport) -> Outcome {
   row_key = (key, refused.reason.name)
   if not state.refused_reports.has(row_key) { state.refused_reports.insert(row_key, refused) }
-  if state.is_held(key) { state.flag(key) }
+  var reported = state.corrected_from(key).filter(it => state.records.has(it))
+  reported.push(key)
+  state.raise_flags(reported)
   :refused(refused.reason)
 }

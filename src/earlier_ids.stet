@@ -40,20 +40,20 @@ pub fn forget(edit state: State, key: Text) {
   for was in state.earlier_keys(key) { state.earlier_ids.remove((key, was)) }
 }
 
-// Returns the earlier ids that these holds name, and that the stored snapshot doesn't.
-pub fn newly_named_by(state: State, holds: Set<Text>) -> Set<EarlierKey> {
+// Returns the earlier ids that a hold which isn't stored yet names, or whose records it names.
+pub fn touched_by(state: State, holds: Set<Text>) -> List<EarlierKey> {
   var found = Set<EarlierKey>()
   for hold in holds {
-    if state.holds.has(hold) { continue }
-    found.extend(state.earlier_named_by(hold).filter(key => not state.is_held(key.1)))
+    if not state.holds.has(hold) { found.extend(state.earlier_named_by(hold)) }
   }
 
-  found
+  found.keys()
 }
 
-// Call this once the snapshot that newly names these has been stored.
-pub fn note_holds(edit state: State, named: Set<EarlierKey>, at: Moment) {
-  for (key, was) in named {
+// Call this once a newer snapshot has been stored. The one before named none of `unheld`.
+pub fn note_holds(edit state: State, unheld: [EarlierKey], at: Moment) {
+  for (key, was) in unheld {
+    if not state.is_held(was) { continue }
     var earlier = state.earlier_ids.get((key, was)) else panic("a pull drops no earlier id")
     earlier.lift = none
     if state.records.get(key) is some(record) and not record_ids.have_same_words(was, key) {

@@ -1,8 +1,9 @@
 // Tests of holds and reports on the ids that a record was corrected from.
 import json
-import server/scenarios { Peers, TestClient, kill, set_peer, start }
+import tasks
+import server/scenarios { Peers, TestClient, kill, set_peer, start, wait }
 import ./scenes {
-  Counsel, add_record, admin, cleared, correct_id, hire, history, lift_numbers, new_robot,
+  Counsel, add_record, admin, cleared, correct_id, hire, history, lift_numbers, new_robot, patch_id,
   send_report, sign, status, wait_for_pull, with_server,
 }
 
@@ -166,5 +167,72 @@ test "a hold flags a record that was reported by an earlier id, before or after 
       expect page.json_at("flags.{i}.cleared_by") == "null"
       expect page.text_at("flags.{i}.reported_at") == refused.text_at("reports.{i}.reported_at")
     }
+  })
+}
+
+test "a flag has the record's own spelling, its earliest report, and the latest id that raised it" {
+  with_server(() => {
+    (ada, cleo, robot) = (admin(), hire("cleo", "clerk"), new_robot())
+    add_record(cleo, "Y", "2035-06-30")
+    for (id, new_id) in [("Y", "Z"), ("Z", "X"), ("X", "Box")] { correct_id(cleo, id, new_id) }
+    pull_snapshot(2, ["X"])
+    expect sign(ada, [1]).status() == 201
+
+    for id in ["y", "box"] {
+      _ = send_report(robot, id)
+      wait(1s)
+    }
+
+    expect flags(ada).is_empty()
+    pull_snapshot(3, ["X", "Y", "Z"])
+    expect flags(ada) == ["Box, which was Z", "y"]
+    expect ada.get("/flags").text_at("flags.0.reported_at")
+      == ada.get("/refused-reports").text_at("reports.1.reported_at")
+  })
+}
+
+test "a hold is signed off by the lift from when it last came, and not by an older one" {
+  signed = each(1, 2)
+  Peers.set_holds(["A"])
+  with_server(() => {
+    (ada, cleo) = (admin(), hire("cleo", "clerk"))
+    add_record(cleo, "A", due)
+    correct_id(cleo, "A", "B")
+    pull_snapshot(2, [])
+    pull_snapshot(3, ["A"])
+    expect sign(ada, [signed]).status() == 201
+    expect send_report(new_robot(), "B").text_at("error") == "awaiting_sign_off"
+    expect flags(ada).size == if signed == 1 { 1 } else { 0 }
+  })
+}
+
+test "one sign-off covers a hold that names two of a record's earlier ids" {
+  Peers.set_holds(["Box-5"])
+  with_server(() => {
+    (ada, cleo) = (admin(), hire("cleo", "clerk"))
+    add_record(cleo, "Box-5", due)
+    for (id, new_id) in [("Box-5", "Box 5"), ("Box 5", "X")] { correct_id(cleo, id, new_id) }
+    expect sign(ada, [1]).status() == 201 and send_report(new_robot(), "X").status() == 201
+    pull_snapshot(2, ["box/5"])
+    expect flags(ada).is_empty()
+  })
+}
+
+test "a record is flagged however its report, its correction and a hold race" {
+  held = each("A", "B")
+  with_server(() => {
+    (cleo, robot) = (hire("cleo", "clerk"), new_robot())
+    add_record(cleo, "A", "2035-06-30")
+    Peers.set_taken_at("2026-12-02T09:00:00Z")
+    Peers.set_holds([held])
+    simulate(only: [], () => {
+      start([])  // It pulls at once.
+      _ = tasks.map_index(2, i => {
+        if i == 0 { patch_id(cleo, "A", "B").status() } else { send_report(robot, "A").status() }
+      })
+    })
+
+    wait(1s)
+    expect flags(cleo) == if held == "A" { ["A", "B, which was A"] } else { ["B"] }
   })
 }

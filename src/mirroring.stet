@@ -4,7 +4,7 @@ import ./clearance { Fault, Pull, Snapshot }
 import ./earlier_ids
 import ./lifts
 import ./record_ids
-import ./state { Hold, State }
+import ./state { EarlierKey, Hold, State }
 import ./upstream { Answer, HoldList }
 
 // How far counsel's clock may be ahead of ours. A snapshot that's dated later than that would make
@@ -60,7 +60,7 @@ pub fn record_pull(edit state: State, answer: Answer, now: Moment) -> Fault? {
 
   claim every key: Text {
     if (old state).flags.row(key) is none and state.flags.row(key) is not none {
-      state.was_reported(key) and state.is_named(key) and state.has_new_flag(key)
+      state.is_flag_due(key) and state.has_new_flag(key)
     } else {
       state.flags.row(key) == (old state).flags.row(key)
     }
@@ -145,12 +145,14 @@ fn offer(edit state: State, list: HoldList, now: Moment) -> Fault? {
     hold_count: list.keys.size,
   }
 
-  newly_named = earlier_ids.newly_named_by(state, list.keys)
+  touched = earlier_ids.touched_by(state, list.keys)
+  unheld = touched.filter(key => not state.is_held(key.1))
+
   state.mirror.snapshot = snapshot
   exposed = replace_holds(edit state, list)
-  raise_flags(edit state, list)
   lifts.note_snapshot(edit state, snapshot, exposed)
-  earlier_ids.note_holds(edit state, newly_named, now)
+  earlier_ids.note_holds(edit state, unheld, now)
+  raise_flags(edit state, list, touched)
   none
 }
 
@@ -204,34 +206,8 @@ fn replace_holds(edit state: State, list: HoldList) -> Set<Text> {
 
 // It goes through all the holds, and not just the new ones, since data from an earlier build may
 // lack a flag that's now owed.
-fn raise_flags(edit state: State, list: HoldList) {
-  claim identical(state, State { ..old state, flags: state.flags })
-  claim every key: Text {
-    if (old state).flags.row(key) is none
-        and state.was_reported(key)
-        and any hold in list.keys { record_ids.names(hold, key) } {
-      state.has_new_flag(key)
-    } else {
-      state.flags.row(key) == (old state).flags.row(key)
-    }
-  }
-
-  var named = List<Text>()
+fn raise_flags(edit state: State, list: HoldList, touched: [EarlierKey]) {
+  var named = Set.of(touched.map(key => key.0)).keys()
   for hold in list.keys { named.append(state.reported_named_by(hold)) }
-  prove every key: Text {
-    named.has(key)
-      == (state.was_reported(key) and any hold in list.keys { record_ids.names(hold, key) })
-  }
-
-  for done, key in named {
-    invariant every other: Text {
-      if (old state).flags.row(other) is none and named[..done].has(other) {
-        state.has_new_flag(other)
-      } else {
-        state.flags.row(other) == (old state).flags.row(other)
-      }
-    }
-
-    state.flag(key)
-  }
+  state.raise_flags(named)
 }

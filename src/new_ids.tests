@@ -303,7 +303,7 @@ test "the history shows a record's latest sign-off, under whichever id it was ma
   })
 }
 
-test "a refused report and its flag stay with the id that the robot sent" {
+test "a refused report stays with the id that the robot sent, and both ids can be flagged" {
   with_server(() => {
     cleo = hire("cleo", "clerk")
     add_record(cleo, "A", "2035-06-30")
@@ -311,7 +311,8 @@ test "a refused report and its flag stay with the id that the robot sent" {
     correct_id(cleo, "A", "B")
     pull_snapshot(2, ["A", "B"])
     flags = cleo.get("/flags")
-    expect flags.int_at("flags.size") == 1 and flags.text_at("flags.0.id") == "A"
+    expect flags.int_at("flags.size") == 2
+    expect flags.text_at("flags.0.id") == "A" and flags.text_at("flags.1.id") == "B"
     expect cleo.get("/refused-reports").text_at("reports.0.id") == "A"
   })
 }

@@ -171,6 +171,7 @@ fn store_correction(
     vacate(edit state, key, was)
     state.records.insert(new_key, record)
     earlier_ids.note_new_id(edit state, key, was.id, new_key, record, by, at)
+    state.raise_flags([new_key])
   }
 
   lifts.note_correction(edit state, key, was, new_key, record, by, at)

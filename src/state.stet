@@ -99,8 +99,14 @@ pub RefusedIndexes is store.Indexes<RefusedKey, RefusedReport> {
 pub type RefusedReports = store.Table<RefusedKey, RefusedReport, store.InMemory, RefusedIndexes>
 
 // An id that the robot reported turned out to be held. `named_by` is the first snapshot that said
-// so. `refused` is the id's earliest refused report, unless one had been accepted by then.
-pub data Flag { named_by: Snapshot, refused: RefusedReport? = none }
+// so. `refused` is the earliest refused report, by any id that the record has had, unless one had
+// been accepted by then.
+pub data Flag {
+  named_by: Snapshot,
+  refused: RefusedReport? = none,
+  id: RecordId? = none,  // a waiting record's own, if that report or the hold has an earlier one
+  was_id: RecordId? = none,  // the earlier id that's held, if its own isn't
+}
 
 // Whoever made a change. People are told apart by their account's id, and shown by its name.
 pub data Person { id: Text, name: Text }
@@ -178,10 +184,13 @@ pub data EarlierId { id: RecordId, by: Person, age: Int, lift: Int? }
 // The keys of the record's present id and of the earlier one.
 pub type EarlierKey = (Text, Text)
 
-pub data EarlierIndexes { wording: store.Index<Text> }
+// `was` has the earlier id's key, and `wording` has the words of both ids.
+pub data EarlierIndexes { was: store.Index<Text>, wording: store.Index<Text> }
 
 pub EarlierIndexes is store.Indexes<EarlierKey, EarlierId> {
   fn add_keys(edit self, key: EarlierKey, _row: EarlierId) {
+    @was.add(key.1)
+    @wording.add(index_key(record_ids.wording(key.0)))
     @wording.add(index_key(record_ids.wording(key.1)))
   }
 }
@@ -319,13 +328,12 @@ pub State is saved_state.Stored {
     kept_flags = tx.keeps_rule("a flag is never changed or dropped", flags_stay)
     proved require kept_flags
 
-    has_cause =
-      flags.all_changes(before.flags, (key, _, _) => after.is_held(key) and after.is_reported(key))
+    has_cause = flags.all_changes(before.flags, (key, _, _) => after.deserves_flag(key))
     kept_has_cause = tx.keeps_rule("only a reported id that's held is flagged", has_cause)
     proved require kept_has_cause
 
     shows_report = flags.all_changes(before.flags, (key, _, flag) => {
-      flag?.refused == if destructions.has(key) { none } else { earliest(refused_reports, key) }
+      flag?.refused == if destructions.has(key) { none } else { after.first_refusal(key) }
     })
 
     kept_shows_report =
@@ -692,11 +700,16 @@ pub fn State.earlier_keys(self, key: Text) -> List<Text> {
   @earlier_ids.all().under(key).keys().map(it => it.1)
 }
 
-// Returns the earlier ids, of any record, that a hold on this id names.
+// Returns the present keys of the records that were corrected from this id.
+pub fn State.corrected_from(self, was: Text) -> List<Text> {
+  @earlier_ids.all_with_key(it => it.was, was).keys().map(it => it.0)
+}
+
+// Returns the earlier ids that a hold on this id names, and those of the records that it names.
 pub fn State.earlier_named_by(self, hold: Text) -> List<EarlierKey> {
   wording = record_ids.wording(hold)
   found = @earlier_ids.all_with_key(it => it.wording, index_key(wording)).keys()
-  found.filter(key => record_ids.wording(key.1) == wording)
+  found.filter(key => record_ids.wording(key.0) == wording or record_ids.wording(key.1) == wording)
 }
 
 // Returns this id's earliest refused report.
@@ -728,6 +741,64 @@ fn State.lacks_flag(self, key: Text) -> Bool {
   @is_held(key) and @is_reported(key) and not @flags.has(key)
 }
 
+// Returns the earliest refused report of this id, or of any earlier one of its record.
+fn State.first_refusal(self, key: Text) -> RefusedReport? {
+  var keys: List<Text> = [key]
+  keys.append(@earlier_keys(key))
+  reports = keys.filter_map(it => earliest(@refused_reports, it))
+  reports.min_by(report => report.reported_at)
+}
+
+// Returns the record's latest earlier id that has a hold which hasn't been signed off for it.
+fn State.latest_unsigned(self, key: Text) -> EarlierId? {
+  unsigned = @earlier_keys(key).filter_map(was => {
+    earlier = try @earlier_ids.get((key, was))
+    is_signed = earlier.lift is some(number) and @sign_offs.has(number)
+    if @is_held(was) and not is_signed { earlier } else { none }
+  })
+
+  unsigned.min_by(earlier => earlier.age)
+}
+
+// Whether the robot has reported this id, or any earlier one of its record.
+pub spec fn State.may_be_gone(self, key: Text) -> Bool {
+  require key.size <= Size.max_items()
+
+  @was_reported(key) or any was: Text, reason: Text {
+    @earlier_ids.row((key, was)) is not none and @refused_reports.row((was, reason)) is not none
+  }
+}
+
+// Whether the stored snapshot names this earlier id, by a hold that isn't signed off for the
+// record.
+pub spec fn State.is_unsigned(self, key: Text, was: Text) -> Bool {
+  require key.size <= Size.max_items(), was.size <= Size.max_items()
+
+  @earlier_ids.row((key, was)) is some(earlier)
+    and @is_named(was)
+    and not (earlier.lift is some(number) and @sign_offs.row(number) is not none)
+}
+
+// Whether counsel wants the record kept, as far as we know.
+pub spec fn State.is_wanted(self, key: Text) -> Bool {
+  require key.size <= Size.max_items()
+
+  @is_named(key) or any was: Text { @is_unsigned(key, was) }
+}
+
+pub spec fn State.is_flag_due(self, key: Text) -> Bool {
+  require key.size <= Size.max_items()
+
+  @may_be_gone(key) and @is_wanted(key)
+}
+
+fn State.deserves_flag(self, key: Text) -> Bool {
+  claim result == @is_flag_due(key)
+
+  (@destructions.has(key) or @first_refusal(key) is not none)
+    and (@is_held(key) or @latest_unsigned(key) is not none)
+}
+
 // Whether the id has the flag that it would be given now.
 pub spec fn State.has_new_flag(self, key: Text) -> Bool {
   require key.size <= Size.max_items()
@@ -735,15 +806,32 @@ pub spec fn State.has_new_flag(self, key: Text) -> Bool {
   @flags.row(key) is some(flag)
     and some(flag.named_by) == @mirror.snapshot
     and (flag.refused is none) == (@destructions.row(key) is not none)
-    and if flag.refused is not none { flag.refused == earliest(@refused_reports, key) }
+    and if flag.refused is not none { flag.refused == @first_refusal(key) }
 }
 
-// Flags a reported id that the stored snapshot names, unless it has a flag.
-pub fn State.flag(edit self, key: Text) {
-  if @flags.has(key) { return }
+fn State.flag(edit self, key: Text) {
   named_by = @mirror.snapshot else panic("only a snapshot brings holds")
-  refused = if @destructions.has(key) { none } else { earliest(@refused_reports, key) }
-  @flags.insert(key, Flag { named_by, refused })
+  refused = if @destructions.has(key) { none } else { @first_refusal(key) }
+  was_id = if @is_held(key) { none } else { @latest_unsigned(key)?.id }
+  is_by_own_id = was_id is none and refused == earliest(@refused_reports, key)
+  id = if is_by_own_id { none } else { @records.get(key)?.id }
+  @flags.insert(key, Flag { named_by, refused, id, was_id })
+}
+
+// Flags each of these ids that deserves a flag and has none.
+pub fn State.raise_flags(edit self, keys: [Text]) {
+  claim identical(self, State { ..old self, flags: @flags })
+  claim every key: Text {
+    if keys.has(key) and (old self).flags.row(key) is none and @is_flag_due(key) {
+      @has_new_flag(key)
+    } else {
+      @flags.row(key) == (old self).flags.row(key)
+    }
+  }
+
+  for key in keys {
+    if not @flags.has(key) and @deserves_flag(key) { @flag(key) }
+  }
 }
 
 // Whether a lift is open on this id, for claims.
