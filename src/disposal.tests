@@ -1,8 +1,8 @@
 import tasks
 import server/scenarios { Peers, anonymous, move_clock, power_loss, set_peer, start }
 import ./scenes {
-  Counsel, add_record, admin, cleared, hire, new_key, new_robot, post_record, send_report, sign_all,
-  wait_for_pull, with_server,
+  Counsel, add_record, admin, cleared, hire, history, new_key, new_robot, post_record, send_report,
+  sign_all, wait_for_pull, with_server,
 }
 
 with scenarios, Peers = Counsel { holds: ["held", "not-ours"] }
@@ -103,6 +103,21 @@ test "a report is refused unless the record is cleared at that moment" {
     wait_for_pull()
     expect send_report(robot, "C").text_at("error") == "stopped"
     expect ada.get("/records").int_at("records.size") == 3
+  })
+}
+
+test "a report goes by its id, whatever else it has" {
+  Peers.set_holds(["A"])
+  with_server(() => {
+    (ada, robot) = (admin(), new_robot())
+    for id in ["A", "B", "C"] { add_record(ada, id, "2026-06-30") }
+    held = robot.post("/destructions", `{"id":"A","title":"","due":"2026-06-30"}`)
+    expect held.status() == 409 and held.text_at("error") == "on_hold"
+    expect ada.get("/flags").text_at("flags.0.id") == "A"
+
+    expect robot.post("/destructions", `{"id":"B","title":"Other","bin":4}`).status() == 201
+    expect history(ada).map(row => (row.record, row.title)) == [("B", "")]
+    expect robot.post("/destructions", `{"title":"C"}`).status() == 400
   })
 }
 

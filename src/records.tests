@@ -64,6 +64,18 @@ test "a correction keeps what it leaves out" {
   })
 }
 
+test "a correction ignores a status, and refuses any other unknown field" {
+  with_server(() => {
+    ada = admin()
+    add_record(ada, "C", "2026-06-30")
+    expect ada.patch("/records/C", ada.get("/records/C").body).status() == 200
+    expect ada.patch("/records/C", `{"title":"Leases","status":"on_hold"}`).status() == 200
+    expect ada.patch("/records/C", `{"dew":"2035-06-30"}`).status() == 400
+    expect ada.get("/records/C").body
+      == `{"id":"C","title":"Leases","due":"2026-06-30","status":"cleared"}`
+  })
+}
+
 test "any id can be reached by its path, and removed" {
   with_server(() => {
     ada = admin()
