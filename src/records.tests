@@ -76,6 +76,38 @@ test "a correction ignores a status, and refuses any other unknown field" {
   })
 }
 
+test "a record can be corrected and reported just as any route gave it" {
+  route = each(0..5)
+  with_server(() => {
+    (ada, robot) = (admin(), new_robot())
+    given: List<Text> = [
+      ada.post("/records", `{"id":"A","title":"Leases","due":"2026-06-30"}`).body,
+      ada.patch("/records/A", `{"title":"Leases"}`).body,
+      ada.get("/records/A").body,
+      ada.get("/records").json_at("records.0"),
+      robot.get("/cleared").json_at("records.0"),
+    ]
+
+    corrected = ada.patch("/records/A", given[route])
+    expect corrected.status() == 200 and corrected.body == given[0]
+    expect robot.post("/destructions", given[route]).status() == 201
+  })
+}
+
+test "a field that's ignored may hold anything" (name: Text, text: Text, numbers: List<Int?>) {
+  with_server(() => {
+    (ada, robot) = (admin(), new_robot())
+    values: List<Text> = [json.quote(text), json.encode(numbers), "null", "1e999", `{"id":"Z"}`]
+    for i, value in values {
+      add_record(ada, "R{i}")
+      expect ada.patch("/records/R{i}", `{"status":` + value + `}`).status() == 200
+
+      report = "\{{json.quote("x{name}")}:{value},\"id\":\"R{i}\"\}"
+      expect robot.post("/destructions", report).text_at("id") == "R{i}"
+    }
+  })
+}
+
 test "any id can be reached by its path, and removed" {
   with_server(() => {
     ada = admin()
