@@ -69,7 +69,7 @@ its own two routes.
 | Route | Who | What |
 |-|-|-|
 | `GET /cleared` | robot, auditor | The records that are cleared now, with the `snapshot` that cleared them. It's empty while `is_stopped` |
-| `POST /destructions` | robot | Reports `{id}` destroyed. Unless it's cleared, that gets 409 `on_hold`, `not_due`, `awaiting_snapshot`, `stopped`, `awaiting_sign_off` or `already_destroyed`, or 404 if there's no such record |
+| `POST /destructions` | robot | Reports `{id}` destroyed, and ignores any other field. Unless it's cleared, that gets 409 `on_hold`, `not_due`, `awaiting_snapshot`, `stopped`, `awaiting_sign_off` or `already_destroyed`, or 404 if there's no such record |
 | `GET /history.csv` | auditor | Each destroyed record, the snapshot that cleared it, any that flagged it, and its latest sign-off |
 | `GET /flags` | auditor | Reported ids and records that a snapshot named, then or later. `cleared_by` is null if the report was refused, and the record may be gone all the same |
 | `GET /refused-reports` | auditor | Reports of records that weren't cleared, or were `unknown` |
@@ -80,7 +80,7 @@ its own two routes.
 | `GET /records` | auditor | The records that haven't been destroyed |
 | `GET /records/ID` | auditor | One record, with a `status` that says why it isn't cleared. Percent-encode the id |
 | `POST /records` | clerk | Adds `{id, due, title?}` |
-| `PATCH /records/ID`, `DELETE /records/ID` | clerk | Corrects `{id?, due?, title?}`, or removes a record that was entered by mistake. An id that another record has, waiting or destroyed, gets 409 `id_taken` |
+| `PATCH /records/ID`, `DELETE /records/ID` | clerk | Corrects `{id?, due?, title?}`, or removes a record that was entered by mistake. A correction ignores `status`, and refuses other fields. An id that another record has, waiting or destroyed, gets 409 `id_taken` |
 | `POST /robot/keys`, `GET /robot/keys`, `DELETE /robot/keys/ID` | admin | Makes a key from `{label, password}`, lists them, or revokes one |
 | `POST /accounts`, `GET /accounts`, `DELETE /accounts/ID` | admin | Adds `{name, password, role}`, lists them, or disables one |
 | `POST /logout`, `POST /password` | auditor | Ends the session, or sets `{password, new_password}` |
@@ -88,8 +88,9 @@ its own two routes.
 
 Lists of records, lifts, flags and reports come in pages. Pass `limit` (up to 1,000), and a reply's
 `next` as `from`. A hold can arrive after the robot has fetched the list, so it should fetch a few
-records at a time, and report each at once. If a report gets a 5xx or no answer, as when the disk is
-full, it should destroy nothing more, and send that report again.
+records at a time, and report each at once. **If a report gets a 400, a 401, a 5xx or no answer, the
+robot should destroy nothing more,** since that report may have left no trace. It should send it
+again once the request, the key or the server has been mended.
 
 ## Lifts and sign-offs
 A change that takes protection from a record opens a *lift* on its id, whether or not it's due.

@@ -15,7 +15,10 @@ import ./unsaved_pull { UnsavedPull }
 
 pub fn add_routes(edit router: http.Router<Text>) {
   router.with(roles.people_and_robot, group => { group.read("GET /cleared", list) })
-  router.with(roles.robot_only, group => { group.write("POST /destructions", report) })
+
+  // The record may be gone already, so no field but the id is a reason to turn a report away.
+  lenient = http.Options { ..roles.robot_only, ignores_unknown_names: true }
+  router.with(lenient, group => { group.write("POST /destructions", report) })
 }
 
 // Whether the record with this key may be destroyed now. The list and the report both answer to it.

@@ -86,7 +86,8 @@ fn show(_: Auditor, id: WithSlashes) -> RecordStatus {
   }
 }
 
-data Correction { id: NewRecordId?, title: Title?, due: Date? }
+// `status` is ignored. It's here so that a record can be sent back as `show` gave it.
+data Correction { id: NewRecordId?, title: Title?, due: Date?, status: json.RawJson? }
 Correction is Json { null_is_none = false }
 
 fn correct(clerk: Clerk, request: Request, id: WithSlashes, correction: Correction) -> Response {
