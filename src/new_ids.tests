@@ -235,6 +235,24 @@ test "moving a record aside and removing it leaves its lift on both ids" {
   })
 }
 
+test "a date that was put back under another id still shows when the first is added again" {
+  with_server(() => {
+    cleo = hire("cleo", "clerk")
+    add_record(cleo, "Deed", "2035-06-30")
+    move_due(cleo, "Deed", "2015-06-30")
+    expect lift_numbers(cleo) == [1]
+    expect cleo.patch("/records/Deed", `{"id":"X","due":"2035-06-30"}`).status() == 200
+    expect lift_numbers(cleo).is_empty()
+
+    expect cleo.delete("/records/X").status() == 204
+    add_record(cleo, "Deed", "2015-06-30")
+    lifts = cleo.get("/lifts")
+    expect lift_numbers(cleo) == [2] and lifts.text_at("lifts.0.kind") == "added_again"
+    expect lifts.text_at("lifts.0.due") == "2015-06-30"
+    expect lifts.text_at("lifts.0.was_due") == "2035-06-30"
+  })
+}
+
 test "a record that's moved off its hold waits for another admin's sign-off" {
   Peers.set_holds(["hr/71"])
   with_server(() => {
