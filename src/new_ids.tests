@@ -1,6 +1,7 @@
 // Tests of correcting a record's id.
+import json
 import tasks
-import server/scenarios { Peers, kill, power_loss, start, wait }
+import server/scenarios { Peers, TestClient, kill, power_loss, start, wait }
 import ./scenes {
   Counsel, add_record, admin, cleared, correct_id, hire, history, lift_numbers, new_robot, patch_id,
   move_due, wait_for_pull, post_record, send_report, sign, status, waiting, with_server,
@@ -250,6 +251,52 @@ test "a date that was put back under another id still shows when the first is ad
     expect lift_numbers(cleo) == [2] and lifts.text_at("lifts.0.kind") == "added_again"
     expect lifts.text_at("lifts.0.due") == "2015-06-30"
     expect lifts.text_at("lifts.0.was_due") == "2035-06-30"
+  })
+}
+
+type Id = deed | other
+type Year = Int where 2020 <= it <= 2022
+type Edit = add(Id, Year) | correct(Id, to: Id, Year) | remove(Id)
+type Edits = List<Edit> where it.size <= 20
+
+// The edit may be refused. `latest` has the latest year that a record with each id has been due.
+fn try_edit(clerk: TestClient, change: Edit, edit latest: Map<Id, Int>) {
+  (id, year, reply) = match change {
+    :add(id, year) => (id, year, post_record(clerk, id.name, "{year}-06-30"))
+    :correct(from, id, year) => {
+      correction = json.object().put("id", id.name).put("due", "{year}-06-30").finish()
+      (id, year, clerk.patch("/records/{from}", correction))
+    }
+    :remove(id) => {
+      _ = clerk.delete("/records/{id}")
+      return
+    }
+  }
+
+  expect reply.status() is 200 | 201 | 404 | 409
+  if reply.status() < 400 { latest[id] = max(Int(year), latest.get(id) else year) }
+}
+
+test "whatever a clerk does, the lifts on an id show the latest date that it had" (edits: Edits) {
+  set_time_limit(120s)
+  with_server(() => {
+    cleo = hire("cleo", "clerk")
+    first: List<Edit> = [:add(:deed, 2022), :correct(:deed, :deed, 2021)]
+    last: List<Edit> = [:add(:deed, 2020), :add(:other, 2020)]
+    var latest = Map<Id, Int>()
+    for change in first + edits + last { try_edit(cleo, change, edit latest) }
+
+    page = json.parse(cleo.get("/lifts").body)
+    for id, year in latest {
+      var shown: List<Text> = [cleo.get("/records/{id}").text_at("due")]
+      for lift in page.at("lifts").items() {
+        if lift.at("id").text() == id.name or lift.at("moved_to").opt_text() == id.name {
+          shown.push(lift.at("was_due").text())
+        }
+      }
+
+      expect shown.max() is some(date) and date >= "{year}-06-30"
+    }
   })
 }
 
