@@ -108,7 +108,9 @@ change, even if the record is removed.
 A lift has its `number`, `kind` and `at`, and the record's `id`, `title` and `due` as they were
 then. A release has the newer `snapshot`'s number, and the others have `by`, the account's name. A
 `moved_off_hold` has `was_id`, the held id, and is `by` whoever last corrected the record from it.
-The other two have `was_due`, the date before the change or the removed record's.
+The other two have `was_due`, the date before the change or the removed record's. If a correction
+took that record off the id, it's the latest of its date just before and the `was_due` of each
+`due_earlier` that was open on the id.
 
 **Correcting an id doesn't shed a lift.** Each open one follows the record, and then also has
 `moved_to`, the new id.

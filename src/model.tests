@@ -145,6 +145,12 @@ fn Model.store(edit self, from: Name?, name: Name, due: Int, by: Text) {
     earlier.push(EarlierName { name: was, by })
     @earlier[name] = earlier
     @remove(was)
+    for lift in @lifts.values() {
+      if lift.keeps(was) and lift.kind == "due_earlier" and lift.was_due is some(was_due) {
+        @removed[was] = max(@removed[was], was_due)
+      }
+    }
+
     if @last_signer.swap_remove(was) is some(signer) { @last_signer[name] = signer }
     for number in @lifts.keys() {
       if @lifts[number].record() == was { @lifts[number].moved_to = name }

@@ -34,9 +34,9 @@ fn check_free(state: State, key: Text) {
 }
 
 // The id is remembered, since the next record to have it needs a sign-off.
-fn vacate(edit state: State, key: Text, record: Record) {
+fn vacate(edit state: State, key: Text, due: Date) {
   state.records.remove(key)
-  state.removals.put(key, Removal { due: record.due })
+  state.removals.put(key, Removal { due })
 }
 
 data NewRecord is Json { id: NewRecordId, title: Title = "", due: Date }
@@ -169,7 +169,7 @@ fn store_correction(
     state.records.put(key, record)
   } else {
     check_free(state, new_key)
-    vacate(edit state, key, was)
+    vacate(edit state, key, state.latest_due(key, was.due))
     state.records.insert(new_key, record)
     earlier_ids.note_new_id(edit state, key, was.id, new_key, record, by, at)
     state.raise_flags([new_key])
@@ -184,7 +184,7 @@ fn remove(clerk: Clerk, request: Request, id: WithSlashes) -> Response {
   key = record_ids.key(id.text)
   database.write(request, clerk.caller, (state, _) => {
     record = error.found(state.records.get(key))
-    vacate(edit state, key, record)
+    vacate(edit state, key, record.due)
     earlier_ids.forget(edit state, key)
     http.empty(204)
   })

@@ -174,6 +174,8 @@ pub SignOffIndexes is store.Indexes<Int, SignOff> {
 pub data BroughtSignOff { number: Int }
 
 // A record with this id has been removed, or corrected to another. `due` is that of the last one.
+// After a correction it's the `latest_due`, since a lift that goes with the record may be undone
+// there.
 pub data Removal { due: Date }
 
 // An id that a record was corrected from. `by` was the last to do that, and `age` counts the ids
@@ -384,7 +386,10 @@ pub State is saved_state.Stored {
 
     is_remembered = records.all_changes(before.records, (key, was, row) => {
       previous = was else return true
-      row is not none or destructions.has(key) or removals.get(key)?.due == some(previous.due)
+      if row is not none or destructions.has(key) { return true }
+      has_new_id = after.any_new_id(before, key, (_, _) => true)
+      due = if has_new_id { before.latest_due(key, previous.due) } else { previous.due }
+      removals.get(key)?.due == some(due)
     })
       and removals.all_changes(before.removals, (key, _, row) => {
         row is not none and before.records.has(key) and not records.has(key)
@@ -852,6 +857,18 @@ pub fn State.lifts_on(self, key: Text) -> List<Int> {
   }
 
   @lifts.all_with_key(it => it.key, key).keys()
+}
+
+// Returns the latest of this date and those that the id's open lifts moved earlier.
+pub fn State.latest_due(self, key: Text, due: Date) -> Date {
+  var latest = due
+  for number in @lifts_on(key) {
+    if @lifts.get(number)?.cause is some(:due_earlier(_, was_due)) and was_due > latest {
+      latest = was_due
+    }
+  }
+
+  latest
 }
 
 // Returns the causes of the lifts that have opened on this id since `before`.

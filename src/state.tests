@@ -430,7 +430,7 @@ const was_a = EarlierId { id: "A", by: cleo, age: 0, lift: none }
 // Returns the rule that's broken if Cleo stores this in place of record A, with these other edits.
 fn move_with(before: State, stored: Record, make_edit: fn(edit State)) -> Text {
   broken_rule(before, clerk(), state => {
-    remove_a(edit state, before.records.get("a")?.due else panic("no record A"))
+    remove_a(edit state, record.due)
     state.records.put(record_ids.key(stored.id), stored)
     state.earlier_ids.put((record_ids.key(stored.id), "a"), was_a)
     make_edit(edit state)
@@ -447,6 +447,15 @@ test "a lift follows its record to a new id, and goes nowhere else" {
   for wrong in [Lift { ..followed, moved_to: "B" }, Lift { ..followed, key: "z" }] {
     expect move_with(after_move(), as_z, state => state.lifts.put(1, wrong)) == rule
   }
+}
+
+test "a correction leaves the old id with the date from before its open lifts" {
+  expect move_with(after_move(), Record { ..record, id: "Z" }, state => {
+    state.lifts.remove(1)
+    state.removals.put("a", Removal { due: moved.due })
+  }) == "an id's last removal is remembered"
+
+  expect broken_rule(after_move(), clerk(), state => remove_a(edit state, moved.due)) == ""
 }
 
 test "a new id only ends a lift that's undone under it" {
