@@ -1,0 +1,2 @@
+
+152877493 8373 18 2 5398
