@@ -29,6 +29,16 @@ spec fn is_cleared(state: State, key: Text, unsaved_at: Moment?, now: Moment) ->
     and not state.is_lifted(key)
 }
 
+// A hold on a cleared record's earlier id has been signed off.
+pub proof fn cleared_record_has_no_unsigned_hold(state: State, key: Text, was: Text, now: Moment) {
+  require state.is_valid(), is_cleared(state, key, none, now)
+  claim if state.earlier_ids.row((key, was)) is some(earlier) and state.is_named(was) {
+    earlier.lift is some(number)
+      and state.sign_offs.row(number) is some(sign_off)
+      and sign_off.lift.is_move_off(was)
+  }
+}
+
 data ClearedRecord is Json { id: Text, title: Text, due: Date }
 
 // `snapshot` is the one that cleared these records. It's null while clearances are stopped.
@@ -198,6 +208,9 @@ fn record_report(edit state: State, tx: Tx, id: Text, unsaved_at: Moment?, now: 
       and if state.is_named(id_key) { state.flags.row(id_key) is not none }
   }
 
+  // So is any record that it may have meant.
+  claim if succeeds and (old state).is_valid() { state.has_due_flags() }
+
   // The route has turned anyone else away, but the store's rule is proved from this test.
   if not roles.is_robot(tx.user_id) { fail error.forbidden() }
 
@@ -227,6 +240,9 @@ fn record_report(edit state: State, tx: Tx, id: Text, unsaved_at: Moment?, now: 
 
   match verdict {
     :cleared(cleared_by) => {
+      prove not state.is_named(key) and not state.is_lifted(key)
+      prove every was: Text { not (state.is_named(was) and record_ids.names(was, key)) }
+      prove if state.is_valid() { not state.is_wanted(key) }
       state.records.remove(key)
       state.destructions.insert(key, Destruction {
         record,
@@ -234,6 +250,11 @@ fn record_report(edit state: State, tx: Tx, id: Text, unsaved_at: Moment?, now: 
         reported_by: tx.user_id,
         cleared_by,
       })
+
+      prove if (old state).is_valid() { not state.is_wanted(key) }
+      prove every other: Text {
+        other == key or state.is_flag_due(other) == (old state).is_flag_due(other)
+      }
 
       :accepted(Receipt { id: record.id, reported_at, cleared_by })
     }
@@ -250,10 +271,21 @@ fn record_report(edit state: State, tx: Tx, id: Text, unsaved_at: Moment?, now: 
 // The record may be gone all the same, so the report is kept, and flagged if the id is held. The
 // robot may also have meant any waiting record that used to have that id.
 fn refuse(edit state: State, key: Text, refused: RefusedReport) -> Outcome {
+  claim if (old state).has_due_flags() and (old state).are_earlier_ids_owned() {
+    state.has_due_flags()
+  }
+
   row_key = (key, refused.reason.name)
   if not state.refused_reports.has(row_key) { state.refused_reports.insert(row_key, refused) }
   var reported = state.corrected_from(key).filter(it => state.records.has(it))
   reported.push(key)
+  prove every other: Text {
+    reported.has(other)
+      == (other == key
+        or (state.records.row(other) is not none
+          and state.earlier_ids.row((other, key)) is not none))
+  }
+
   state.raise_flags(reported)
   :refused(refused.reason)
 }

@@ -2,7 +2,7 @@
 // time that a hold comes to one of them, the record waits for a sign-off.
 import ./lifts
 import ./record_ids { RecordId }
-import ./state { EarlierId, EarlierKey, Person, Record, State }
+import ./state { EarlierId, EarlierIds, EarlierKey, Lift, Person, Record, State }
 
 // Call this once a record has been moved from `old_key` to `key`.
 pub fn note_new_id(
@@ -14,8 +14,38 @@ pub fn note_new_id(
   by: Person,
   at: Moment,
 ) {
+  proved require key != old_key
+  spec leaves_hold = (old state).is_named(old_key) and not record_ids.names(old_key, key)
+  claim identical(state, State {
+    ..old state,
+    earlier_ids: state.earlier_ids,
+    lifts: state.lifts,
+    last_lift: state.last_lift,
+  })
+
+  claim if leaves_hold {
+    state.last_lift == (old state).last_lift + 1
+      and state.lifts.differs_only_at((old state).lifts, state.last_lift)
+      and (old state).lifts.row(state.last_lift) is none
+      and state.lifts.row(state.last_lift)
+        == some(Lift { key, record, cause: :moved_off_hold(by, old_id), at })
+  } else {
+    state.last_lift == (old state).last_lift and identical(state.lifts, (old state).lifts)
+  }
+
+  claim if state.is_named(old_key) { leaves_hold or state.is_named(key) }
+  claim are_moved(
+    (old state).earlier_ids,
+    state.earlier_ids,
+    old_key,
+    old_id,
+    key,
+    by,
+    if leaves_hold { some(state.last_lift) } else { none },
+  )
+
   var lift: Int? = none
-  if state.is_held(old_key) and not record_ids.have_same_words(old_key, key) {
+  if not record_ids.have_same_words(old_key, key) and state.is_held(old_key) {
     lifts.open(edit state, key, record, :moved_off_hold(by, old_id), at)
     lift = state.last_lift
   }
@@ -25,9 +55,58 @@ pub fn note_new_id(
   forget(edit state, old_key)
 }
 
+// Whether the record's earlier ids have gone with it to `key`, and the old one has joined them.
+spec fn are_moved(
+  before: EarlierIds,
+  after: EarlierIds,
+  old_key: Text,
+  old_id: RecordId,
+  key: Text,
+  by: Person,
+  lift: Int?,
+) -> Bool {
+  opaque
+  record_ids.names(old_key, old_key)
+    and record_ids.has_wording(old_key)
+    and record_ids.has_wording(key)
+    and every other: Text, was: Text {
+      row = after.row((other, was))
+      if other == old_key {
+        row is none
+      } else if other == key and was == old_key {
+        row is some(latest) and latest.id == old_id and latest.by == by and latest.lift == lift
+      } else if other == key and before.row((old_key, was)) is some(earlier) {
+        is_carried(earlier, row, record_ids.names(was, old_key), lift)
+      } else {
+        row == before.row((other, was))
+      }
+    }
+}
+
 // One hold names all the ids that have the old one's words, so `lift` stands for those too.
 fn carry(edit state: State, old_key: Text, key: Text, lift: Int?) {
-  for was in state.earlier_keys(old_key) {
+  proved require key != old_key
+  claim identical(state, State { ..old state, earlier_ids: state.earlier_ids })
+  claim every other: Text, was: Text {
+    if other == key and (old state).earlier_ids.row((old_key, was)) is some(before) {
+      is_carried(before, state.earlier_ids.row((other, was)), record_ids.names(was, old_key), lift)
+    } else {
+      state.earlier_ids.row((other, was)) == (old state).earlier_ids.row((other, was))
+    }
+  }
+
+  keys = state.earlier_keys(old_key)
+  for done, was in keys {
+    invariant every other: Text, id: Text {
+      if other == key
+          and keys[..done].has(id)
+          and (old state).earlier_ids.row((old_key, id)) is some(before) {
+        is_carried(before, state.earlier_ids.row((other, id)), record_ids.names(id, old_key), lift)
+      } else {
+        state.earlier_ids.row((other, id)) == (old state).earlier_ids.row((other, id))
+      }
+    }
+
     var earlier = state.earlier_ids.get((old_key, was)) else panic("it was just listed")
     earlier.age += 1
     if record_ids.have_same_words(was, old_key) { earlier.lift = lift }
@@ -35,24 +114,101 @@ fn carry(edit state: State, old_key: Text, key: Text, lift: Int?) {
   }
 }
 
+spec fn is_carried(before: EarlierId, row: EarlierId?, shares_hold: Bool, lift: Int?) -> Bool {
+  row is some(after)
+    and after.id == before.id
+    and after.by == before.by
+    and after.lift == if shares_hold { lift } else { before.lift }
+}
+
 // Call this once no record has this key.
 pub fn forget(edit state: State, key: Text) {
-  for was in state.earlier_keys(key) { state.earlier_ids.remove((key, was)) }
+  claim identical(state, State { ..old state, earlier_ids: state.earlier_ids })
+  claim every other: Text, was: Text {
+    state.earlier_ids.row((other, was))
+      == if other == key { none } else { (old state).earlier_ids.row((other, was)) }
+  }
+
+  keys = state.earlier_keys(key)
+  for done, was in keys {
+    invariant every other: Text, id: Text {
+      state.earlier_ids.row((other, id))
+        == if other == key and keys[..done].has(id) {
+          none
+        } else {
+          (old state).earlier_ids.row((other, id))
+        }
+    }
+
+    state.earlier_ids.remove((key, was))
+  }
 }
 
 // Returns the earlier ids that a hold which isn't stored yet names, or whose records it names.
 pub fn touched_by(state: State, holds: Set<Text>) -> List<EarlierKey> {
+  claim every hold: Text, key: Text, was: Text {
+    if holds.has(hold) and is_touched(state, hold, key, was) { result.has((key, was)) }
+  }
+
   var found = Set<EarlierKey>()
   for hold in holds {
+    invariant every seen: Text, key: Text, was: Text {
+      if holds.has(seen) and not _rest.has(seen) and is_touched(state, seen, key, was) {
+        found.has((key, was))
+      }
+    }
+
     if not state.holds.has(hold) { found.extend(state.earlier_named_by(hold)) }
   }
 
   found.keys()
 }
 
+spec fn is_touched(state: State, hold: Text, key: Text, was: Text) -> Bool {
+  require key.size <= Size.max_items(), was.size <= Size.max_items()
+
+  state.holds.row(hold) is none
+    and state.earlier_ids.row((key, was)) is not none
+    and (record_ids.names(hold, key) or record_ids.names(hold, was))
+}
+
 // Call this once a newer snapshot has been stored. The one before named none of `unheld`.
-pub fn note_holds(edit state: State, unheld: [EarlierKey], at: Moment) {
+pub fn note_holds(edit state: State, unheld: Set<EarlierKey>, at: Moment) {
+  claim identical(state, State {
+    ..old state,
+    earlier_ids: state.earlier_ids,
+    lifts: state.lifts,
+    last_lift: state.last_lift,
+  })
+
+  claim state.last_lift >= (old state).last_lift
+  claim every key: Text, was: Text {
+    if unheld.has((key, was)) and state.is_named(was) {
+      has_noted_hold(old state, state, key, was)
+    } else {
+      state.earlier_ids.row((key, was)) == (old state).earlier_ids.row((key, was))
+    }
+  }
+
+  claim every number: Int {
+    if (old state).lifts.row(number) is none and state.lifts.row(number) is some(lift) {
+      (old state).last_lift < number <= state.last_lift and any was: Text {
+        unheld.has((lift.key, was)) and is_for_hold(state, lift, was, at)
+      }
+    } else {
+      state.lifts.row(number) == (old state).lifts.row(number)
+    }
+  }
+
   for (key, was) in unheld {
+    invariant every other: Text, id: Text {
+      if unheld.has((other, id)) and not _rest.has((other, id)) and state.is_named(id) {
+        has_noted_hold(old state, state, other, id)
+      } else {
+        state.earlier_ids.row((other, id)) == (old state).earlier_ids.row((other, id))
+      }
+    }
+
     if not state.is_held(was) { continue }
     var earlier = state.earlier_ids.get((key, was)) else panic("a pull drops no earlier id")
     earlier.lift = none
@@ -62,5 +218,182 @@ pub fn note_holds(edit state: State, unheld: [EarlierKey], at: Moment) {
     }
 
     state.earlier_ids.put((key, was), earlier)
+  }
+}
+
+// Whether this earlier id has dropped its last lift, and has a new one if its record needs that.
+pub spec fn has_noted_hold(before: State, after: State, key: Text, was: Text) -> Bool {
+  require key.size <= Size.max_items(), was.size <= Size.max_items()
+
+  before.earlier_ids.row((key, was)) is some(previous)
+    and after.earlier_ids.row((key, was)) is some(earlier)
+    and earlier == EarlierId { ..previous, lift: earlier.lift }
+    and if after.records.row(key) is not none and not record_ids.names(was, key) {
+      earlier.lift is some(number)
+        and number > before.last_lift
+        and after.lifts.row(number) is some(lift)
+        and lift.key == key
+        and lift.moved_to is none
+        and lift.cause == :moved_off_hold(earlier.by, earlier.id)
+    } else {
+      earlier.lift is none
+    }
+}
+
+// Whether this is the lift that a hold on this earlier id of a waiting record would open.
+pub spec fn is_for_hold(state: State, lift: Lift, was: Text, at: Moment) -> Bool {
+  require was.size <= Size.max_items()
+
+  lift.cause is :moved_off_hold(_, _)
+    and lift.at == at
+    and state.records.row(lift.key) == some(lift.record)
+    and state.earlier_ids.row((lift.key, was)) is not none
+    and state.is_named(was)
+    and not record_ids.names(was, lift.key)
+}
+
+// What the three proofs below need to know of a whole correction to a new id.
+pub spec fn is_new_id(
+  before: State,
+  after: State,
+  old_key: Text,
+  old_id: RecordId,
+  key: Text,
+  by: Person,
+) -> Bool {
+  require old_key.size <= Size.max_items(), key.size <= Size.max_items()
+
+  latest = after.earlier_ids.row((key, old_key)) else return false
+  key != old_key
+    and identical(after.holds, before.holds)
+    and identical(after.sign_offs, before.sign_offs)
+    and identical(after.destructions, before.destructions)
+    and identical(after.refused_reports, before.refused_reports)
+    and (every was: Text { before.earlier_ids.row((key, was)) is none })
+    and are_moved(before.earlier_ids, after.earlier_ids, old_key, old_id, key, by, latest.lift)
+    and (latest.lift is not none)
+      == (before.is_named(old_key) and not record_ids.names(old_key, key))
+}
+
+pub proof fn new_id_hides_nothing(
+  before: State,
+  after: State,
+  old_key: Text,
+  old_id: RecordId,
+  key: Text,
+  by: Person,
+) {
+  require is_new_id(before, after, old_key, old_id, key, by)
+  require before.destructions.row(old_key) is none
+  require if after.earlier_ids.row((key, old_key))?.lift is some(number) {
+    before.sign_offs.row(number) is none
+  }
+
+  claim if before.may_be_gone(old_key) { after.may_be_gone(key) }
+  claim if before.is_wanted(old_key) { after.is_wanted(key) }
+
+  prove every was: Text {
+    if before.earlier_ids.row((old_key, was)) is not none {
+      after.earlier_ids.row((key, was)) is not none
+    }
+  }
+
+  prove if before.is_named(old_key) { after.is_named(key) or after.is_unsigned(key, old_key) }
+  prove every was: Text {
+    if before.is_unsigned(old_key, was) { after.is_unsigned(key, was) }
+  }
+}
+
+pub proof fn new_id_flags_no_other(
+  before: State,
+  after: State,
+  old_key: Text,
+  old_id: RecordId,
+  key: Text,
+  by: Person,
+) {
+  require is_new_id(before, after, old_key, old_id, key, by), before.has_due_flags()
+  require every other: Text {
+    other == key or after.flags.row(other) == before.flags.row(other)
+  }
+
+  require if after.is_flag_due(key) { after.flags.row(key) is not none }
+  claim after.has_due_flags()
+
+  prove every other: Text, was: Text {
+    other == key
+      or after.earlier_ids.row((other, was)) is none
+      or after.earlier_ids.row((other, was)) == before.earlier_ids.row((other, was))
+  }
+
+  prove every other: Text {
+    if other != key and after.may_be_gone(other) { before.may_be_gone(other) }
+  }
+
+  prove every other: Text {
+    if other != key and after.is_wanted(other) { before.is_wanted(other) }
+  }
+}
+
+pub proof fn new_id_owes_no_lift(
+  before: State,
+  after: State,
+  old_key: Text,
+  old_id: RecordId,
+  key: Text,
+  by: Person,
+) {
+  require is_new_id(before, after, old_key, old_id, key, by), before.owes_no_lift()
+  require record_ids.key(old_id) == old_key, before.records.row(old_key) is not none
+  require every other: Text {
+    other == key or after.records.row(other) is none or before.records.row(other) is not none
+  }
+
+  require if after.earlier_ids.row((key, old_key))?.lift is some(number) {
+    after.lifts.row(number) is some(lift)
+      and lift.cause == :moved_off_hold(by, old_id)
+      and lift.current_key() == key
+  }
+
+  require every number: Int {
+    if before.lifts.row(number) is some(lift) and lift.cause is :moved_off_hold(_, _) {
+      after.lifts.row(number) is some(kept)
+        and kept.cause == lift.cause
+        and kept.current_key()
+          == if lift.current_key() == old_key { key } else { lift.current_key() }
+    }
+  }
+
+  claim after.owes_no_lift()
+
+  prove every was: Text {
+    if record_ids.names(was, old_key) and before.is_named(was) and not record_ids.names(was, key) {
+      before.is_named(old_key)
+        and not record_ids.names(old_key, key)
+        and record_ids.names(old_key, was)
+    }
+  }
+
+  prove every other: Text, was: Text {
+    if before.earlier_ids.row((other, was)) is some(earlier)
+        and before.has_lift_for(earlier, other, was) {
+      after.has_lift_for(earlier, if other == old_key { key } else { other }, was)
+    }
+  }
+
+  prove every was: Text {
+    if after.earlier_ids.row((key, was)) is some(earlier)
+        and before.is_named(was)
+        and not record_ids.names(was, key) {
+      after.has_lift_for(earlier, key, was)
+    }
+  } by {
+    cases record_ids.names(was, old_key)
+  }
+
+  prove every other: Text, was: Text {
+    if other != key and after.earlier_ids.row((other, was)) is some(earlier) {
+      other != old_key and before.earlier_ids.row((other, was)) == some(earlier)
+    }
   }
 }

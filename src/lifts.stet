@@ -95,7 +95,7 @@ pub fn note_correction(
   drop_undone(edit state, state.lifts_on(key))
 }
 
-spec fn is_kept_or_undone(state: State, number: Int, lift: Lift) -> Bool {
+pub spec fn is_kept_or_undone(state: State, number: Int, lift: Lift) -> Bool {
   state.lifts.row(number) == some(lift)
     or (state.lifts.row(number) is none and state.is_undone(lift))
 }

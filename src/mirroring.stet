@@ -44,7 +44,10 @@ pub fn record_pull(edit state: State, answer: Answer, now: Moment) -> Fault? {
   // A newer snapshot leaves no flag owed, even in data from an earlier build.
   claim if state.mirror.snapshot != (old state).mirror.snapshot { state.owes_no_flag() }
 
-  // Flags are only added, and only for reported ids that a newer snapshot names.
+  // Nor does it leave a record unflagged that it's the first to name, by any id.
+  claim if (old state).has_due_flags() { state.has_due_flags() }
+
+  // Flags are only added, and only for reported ids and records that a newer snapshot names.
   claim identical(state, State {
     ..old state,
     mirror: state.mirror,
@@ -52,6 +55,7 @@ pub fn record_pull(edit state: State, answer: Answer, now: Moment) -> Fault? {
     flags: state.flags,
     lifts: state.lifts,
     last_lift: state.last_lift,
+    earlier_ids: state.earlier_ids,
   })
 
   claim if state.mirror.snapshot == (old state).mirror.snapshot {
@@ -66,7 +70,8 @@ pub fn record_pull(edit state: State, answer: Answer, now: Moment) -> Fault? {
     }
   }
 
-  // A newer snapshot ends just the lifts that it undoes, and opens one only for a release.
+  // A newer snapshot ends just the lifts that it undoes, and opens one only for a release or for a
+  // new hold on an earlier id.
   claim state.last_lift >= (old state).last_lift
   claim if state.mirror.snapshot != (old state).mirror.snapshot
       and state.mirror.snapshot is some(snapshot) {
@@ -76,8 +81,10 @@ pub fn record_pull(edit state: State, answer: Answer, now: Moment) -> Fault? {
       } else {
         if state.lifts.row(number) is some(lift) {
           (old state).last_lift < number <= state.last_lift
-            and (old state).is_named(lift.key)
-            and lifts.is_release(state, lift, snapshot)
+            and (((old state).is_named(lift.key) and lifts.is_release(state, lift, snapshot))
+              or any was: Text {
+                not (old state).is_named(was) and earlier_ids.is_for_hold(state, lift, was, now)
+              })
         }
       }
     }
@@ -90,6 +97,17 @@ pub fn record_pull(edit state: State, answer: Answer, now: Moment) -> Fault? {
         and not state.is_named(key) {
       state.mirror.snapshot is some(snapshot)
         and lifts.has_new_release(old state, state, key, snapshot)
+    }
+  }
+
+  // Each hold that comes to an earlier id is noted, and no other earlier id changes.
+  claim every key: Text, was: Text {
+    if (old state).earlier_ids.row((key, was)) is not none
+        and state.is_named(was)
+        and not (old state).is_named(was) {
+      earlier_ids.has_noted_hold(old state, state, key, was)
+    } else {
+      state.earlier_ids.row((key, was)) == (old state).earlier_ids.row((key, was))
     }
   }
 
@@ -146,12 +164,15 @@ fn offer(edit state: State, list: HoldList, now: Moment) -> Fault? {
   }
 
   touched = earlier_ids.touched_by(state, list.keys)
-  unheld = touched.filter(key => not state.is_held(key.1))
+  unheld = Set.of(touched.filter(key => not state.is_held(key.1)))
+  prove every key: Text, was: Text {
+    unheld.has((key, was)) == (touched.has((key, was)) and not state.is_named(was))
+  }
 
   state.mirror.snapshot = snapshot
   exposed = replace_holds(edit state, list)
-  lifts.note_snapshot(edit state, snapshot, exposed)
   earlier_ids.note_holds(edit state, unheld, now)
+  lifts.note_snapshot(edit state, snapshot, exposed)
   raise_flags(edit state, list, touched)
   none
 }
@@ -207,7 +228,38 @@ fn replace_holds(edit state: State, list: HoldList) -> Set<Text> {
 // It goes through all the holds, and not just the new ones, since data from an earlier build may
 // lack a flag that's now owed.
 fn raise_flags(edit state: State, list: HoldList, touched: [EarlierKey]) {
-  var named = Set.of(touched.map(key => key.0)).keys()
+  claim identical(state, State { ..old state, flags: state.flags })
+  claim every key: Text {
+    if (old state).flags.row(key) is none and state.flags.row(key) is not none {
+      state.is_flag_due(key) and state.has_new_flag(key)
+    } else {
+      state.flags.row(key) == (old state).flags.row(key)
+    }
+  }
+
+  claim every key: Text {
+    if state.was_reported(key)
+        and state.is_named(key)
+        and any hold in list.keys { record_ids.names(hold, key) } {
+      state.flags.row(key) is not none
+    }
+  }
+
+  claim every key: Text, was: Text {
+    if touched.has((key, was)) and state.is_flag_due(key) { state.flags.row(key) is not none }
+  }
+
+  var named = List<Text>()
   for hold in list.keys { named.append(state.reported_named_by(hold)) }
-  state.raise_flags(named)
+  prove every key: Text {
+    named.has(key)
+      == (state.was_reported(key) and any hold in list.keys { record_ids.names(hold, key) })
+  }
+
+  corrected = Set.of(touched.map(key => key.0)).keys()
+  prove every key: Text, was: Text {
+    if touched.has((key, was)) { corrected.has(key) }
+  }
+
+  state.raise_flags(named + corrected)
 }

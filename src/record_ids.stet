@@ -67,8 +67,15 @@ pub spec fn names(hold: Text, id_key: Text) -> Bool {
     and not (if wording(hold) returns held and wording(id_key) returns own { held != own })
 }
 
+// It's true of any text that a program could hold, but a proof only knows that after a call.
+pub spec fn has_wording(id_key: Text) -> Bool {
+  opaque
+  id_key.size <= Size.max_items() and not (if wording(id_key) returns _ { false })
+}
+
 pub fn have_same_words(id_key: Text, other_key: Text) -> Bool {
   claim result == names(id_key, other_key)
+  claim has_wording(id_key) and has_wording(other_key)
 
   wording(id_key) == wording(other_key)
 }

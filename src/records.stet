@@ -10,7 +10,7 @@ import ./lifts
 import ./paging
 import ./record_ids { NewRecordId }
 import ./roles { Auditor, Clerk }
-import ./state { Lift, Person, Record, Removal, State, Title, author, database }
+import ./state { Cause, Lift, Person, Record, Removal, State, Title, author, database }
 import ./unsaved_pull { UnsavedPull }
 
 pub fn add_routes(edit router: http.Router<Text>) {
@@ -134,26 +134,66 @@ fn store_correction(
       }
   }
 
-  // An earlier date opens a lift, and no lift ends unless it's undone.
+  // An earlier date opens a lift. So does a new id that had been removed, or that leaves a hold.
   claim if succeeds and (old state).records.row(key) is some(before) and result.due < before.due {
-    any number: Int {
-      number > (old state).last_lift
-        and state.lifts.row(number) is some(lift)
-        and lift.key == final_key
-        and lift.cause == :due_earlier(by, before.due)
+    has_opened(old state, state, final_key, :due_earlier(by, before.due))
+  }
+
+  claim if succeeds and final_key != key and (old state).removals.row(final_key) is some(removal) {
+    has_opened(old state, state, final_key, :added_again(by, removal.due))
+  }
+
+  claim if succeeds
+      and final_key != key
+      and (old state).records.row(key) is some(before)
+      and state.is_named(key) {
+    if record_ids.names(key, final_key) {
+      state.is_named(final_key)
+    } else {
+      has_opened(old state, state, final_key, :moved_off_hold(by, before.id))
     }
   }
 
+  // The record's lifts follow it, and no lift ends unless it's undone.
   claim if succeeds {
     every number: Int {
-      if (old state).lifts.row(number) is some(lift) and state.lifts.row(number) is none {
+      if (old state).lifts.row(number) is some(lift) {
         if final_key != key and lift.current_key() == key {
-          state.is_undone(Lift { ..lift, moved_to: result.id })
+          lifts.is_kept_or_undone(state, number, Lift { ..lift, moved_to: result.id })
         } else {
-          state.is_undone(lift)
+          lifts.is_kept_or_undone(state, number, lift)
         }
+      } else {
+        state.lifts.row(number) is none or (old state).last_lift < number <= state.last_lift
       }
     }
+  }
+
+  // A new id has all the record's earlier ids, and the old one too.
+  claim if succeeds and final_key != key and (old state).records.row(key) is some(before) {
+    state.earlier_ids.row((final_key, key)) is some(latest)
+      and latest.id == before.id
+      and latest.by == by
+      and every other: Text, id: Text {
+        (was_there, row) =
+          ((old state).earlier_ids.row((other, id)), state.earlier_ids.row((other, id)))
+        if other == final_key {
+          row is not none or (was_there is none and (old state).earlier_ids.row((key, id)) is none)
+        } else {
+          row == if other == key { none } else { was_there }
+        }
+      }
+  } else {
+    identical(state.earlier_ids, (old state).earlier_ids)
+  }
+
+  // It takes away neither of the two things that get a record flagged, and leaves no flag or lift
+  // owed.
+  claim if succeeds and final_key != key and (old state).is_valid() {
+    (state.may_be_gone(final_key) or not (old state).may_be_gone(key))
+      and (state.is_wanted(final_key) or not (old state).is_wanted(key))
+      and state.has_due_flags()
+      and state.owes_no_lift()
   }
 
   was = error.found(state.records.get(key))
@@ -172,11 +212,31 @@ fn store_correction(
     vacate(edit state, key, state.latest_due(key, was.due))
     state.records.insert(new_key, record)
     earlier_ids.note_new_id(edit state, key, was.id, new_key, record, by, at)
-    state.raise_flags([new_key])
+    state.flag_if_due(new_key)
   }
 
   lifts.note_correction(edit state, key, was, new_key, record, by, at)
+  prove if new_key != key and (old state).is_valid() {
+    (state.may_be_gone(final_key) or not (old state).may_be_gone(key))
+      and (state.is_wanted(final_key) or not (old state).is_wanted(key))
+      and state.has_due_flags()
+      and state.owes_no_lift()
+  } by {
+    earlier_ids.new_id_hides_nothing(old state, state, key, was.id, new_key, by)
+    earlier_ids.new_id_flags_no_other(old state, state, key, was.id, new_key, by)
+    earlier_ids.new_id_owes_no_lift(old state, state, key, was.id, new_key, by)
+  }
+
   record
+}
+
+spec fn has_opened(before: State, after: State, key: Text, cause: Cause) -> Bool {
+  any number: Int {
+    number > before.last_lift
+      and after.lifts.row(number) is some(lift)
+      and lift.key == key
+      and lift.cause == cause
+  }
 }
 
 // For a record that was entered by mistake.

@@ -136,6 +136,11 @@ pub fn Lift.current_key(self) -> Text {
 
 pub spec fn Lift.is_on(self, key: Text) -> Bool { @key == key or @current_key() == key }
 
+// Whether it's for a hold that names this earlier id.
+pub spec fn Lift.is_move_off(self, was: Text) -> Bool {
+  @cause is :moved_off_hold(_, was_id) and record_ids.names(record_ids.key(was_id), was)
+}
+
 pub data LiftIndexes { key: store.Index<Text> }
 
 pub LiftIndexes is store.Indexes<Int, Lift> {
@@ -506,18 +511,20 @@ pub State is saved_state.Stored {
         (row is not none) == (records.has(key.0) or destructions.has(key.0))
       })
 
-    kept_earlier = tx.keeps_rule("a record keeps each id that it has had", keeps_earlier)
-    proved require kept_earlier
+    tx.guard_rule("a record keeps each id that it has had", keeps_earlier)
 
     // The rules above that have only a guard are proved here, as they rest on the rows that are
     // already stored. Only the tests that break a rule on purpose skip this.
     if not tx.skips_proof {
       proved require if before.is_valid() { after.is_valid() }
       proved require if before.is_valid() { under_own_key and is_gone }
+      proved require if before.is_valid() { keeps_earlier }
 
-      // The harm that the rules on lifts are there to prevent.
+      // The harm that the rules on lifts and flags are there to prevent.
       proved require loses_nothing_unseen(before, after)
       proved require escapes_nothing_by_new_id(before, after)
+      proved require misses_no_hold_on_earlier_id(before, after)
+      proved require if before.is_valid() { hides_nothing_by_new_id(before, after) }
     }
   }
 }
@@ -576,6 +583,37 @@ spec fn escapes_nothing_by_new_id(before: State, after: State) -> Bool {
   }
 }
 
+// When a hold comes to a waiting record's earlier id, no old sign-off will do. A lift opens, as the
+// change of whoever corrected the record from that id.
+spec fn misses_no_hold_on_earlier_id(before: State, after: State) -> Bool {
+  every key: Text, was: Text {
+    if after.earlier_ids.row((key, was)) is some(earlier)
+        and after.records.row(key) is not none
+        and after.is_named(was)
+        and not before.is_named(was)
+        and not record_ids.names(was, key) {
+      earlier.lift is some(number)
+        and number > before.last_lift
+        and after.lifts.row(number) is some(lift)
+        and lift.key == key
+        and lift.cause == :moved_off_hold(earlier.by, earlier.id)
+    }
+  }
+}
+
+// A new id takes away neither of the two things that get a record flagged.
+spec fn hides_nothing_by_new_id(before: State, after: State) -> Bool {
+  every key: Text, new_key: Text {
+    if before.records.row(key) is not none
+        and after.records.row(key) is none
+        and before.records.row(new_key) is none
+        and after.records.row(new_key) is not none {
+      (after.may_be_gone(new_key) or not before.may_be_gone(key))
+        and (after.is_wanted(new_key) or not before.is_wanted(key))
+    }
+  }
+}
+
 // What's true of all the stored rows, from a new server on.
 pub spec fn State.is_valid(self) -> Bool {
   every key: Text {
@@ -593,8 +631,52 @@ pub spec fn State.is_valid(self) -> Bool {
     and every key: Text, reason: Text {
       if @refused_reports.row((key, reason)) is some(report) { key == record_ids.key(report.id) }
     }
-    and @owes_no_flag()
+    and @are_earlier_ids_owned()
+    and @are_lifts_counted()
+    and @has_due_flags()
+    and @owes_no_lift()
     and @is_history_in_order()
+}
+
+pub spec fn State.are_earlier_ids_owned(self) -> Bool {
+  every key: Text, was: Text {
+    if @earlier_ids.row((key, was)) is some(earlier) {
+      was == record_ids.key(earlier.id)
+        and (@records.row(key) is not none or @destructions.row(key) is not none)
+    }
+  }
+}
+
+pub spec fn State.are_lifts_counted(self) -> Bool {
+  every number: Int {
+    if number > @last_lift {
+      @lifts.row(number) is none and @sign_offs.row(number) is none
+    }
+  }
+}
+
+pub spec fn State.has_due_flags(self) -> Bool {
+  every key: Text {
+    if @is_flag_due(key) { @flags.row(key) is not none }
+  }
+}
+
+// A hold on a waiting record's earlier id has a lift, which is open on that record or signed.
+pub spec fn State.owes_no_lift(self) -> Bool {
+  every key: Text, was: Text {
+    if @earlier_ids.row((key, was)) is some(earlier)
+        and @records.row(key) is not none
+        and @is_named(was)
+        and not record_ids.names(was, key) {
+      @has_lift_for(earlier, key, was)
+    }
+  }
+}
+
+pub spec fn State.has_lift_for(self, earlier: EarlierId, key: Text, was: Text) -> Bool {
+  earlier.lift is some(number)
+    and ((@lifts.row(number) is some(lift) and lift.is_move_off(was) and lift.current_key() == key)
+      or (@sign_offs.row(number) is some(sign_off) and sign_off.lift.is_move_off(was)))
 }
 
 // Whatever the robot reported, accepted or refused, is flagged if the stored snapshot names it.
@@ -702,16 +784,30 @@ pub fn State.reported_named_by(self, hold: Text) -> List<Text> {
 
 // Returns the keys of the ids that the record with this key was corrected from.
 pub fn State.earlier_keys(self, key: Text) -> List<Text> {
+  claim every was: Text {
+    result.has(was) == (@earlier_ids.row((key, was)) is not none)
+  }
+
   @earlier_ids.all().under(key).keys().map(it => it.1)
 }
 
 // Returns the present keys of the records that were corrected from this id.
 pub fn State.corrected_from(self, was: Text) -> List<Text> {
+  claim every key: Text {
+    result.has(key) == (@earlier_ids.row((key, was)) is not none)
+  }
+
   @earlier_ids.all_with_key(it => it.was, was).keys().map(it => it.0)
 }
 
 // Returns the earlier ids that a hold on this id names, and those of the records that it names.
 pub fn State.earlier_named_by(self, hold: Text) -> List<EarlierKey> {
+  claim every key: Text, was: Text {
+    result.has((key, was))
+      == (@earlier_ids.row((key, was)) is not none
+        and (record_ids.names(hold, key) or record_ids.names(hold, was)))
+  }
+
   wording = record_ids.wording(hold)
   found = @earlier_ids.all_with_key(it => it.wording, index_key(wording)).keys()
   found.filter(key => record_ids.wording(key.0) == wording or record_ids.wording(key.1) == wording)
@@ -746,8 +842,35 @@ fn State.lacks_flag(self, key: Text) -> Bool {
   @is_held(key) and @is_reported(key) and not @flags.has(key)
 }
 
+// Whether `id` is this key, or that of an earlier id of its record.
+spec fn State.has_had(self, key: Text, id: Text) -> Bool {
+  require key.size <= Size.max_items(), id.size <= Size.max_items()
+
+  id == key or @earlier_ids.row((key, id)) is not none
+}
+
+spec fn State.is_first_refusal(self, key: Text, first: RefusedReport) -> Bool {
+  require key.size <= Size.max_items()
+
+  (any id: Text, reason: Text {
+    @has_had(key, id) and @refused_reports.row((id, reason)) == some(first)
+  })
+    and every id: Text, reason: Text {
+      if @has_had(key, id) and @refused_reports.row((id, reason)) is some(report) {
+        first.reported_at <= report.reported_at
+      }
+    }
+}
+
 // Returns the earliest refused report of this id, or of any earlier one of its record.
 fn State.first_refusal(self, key: Text) -> RefusedReport? {
+  claim if result is some(first) { @is_first_refusal(key, first) }
+  claim if result is none {
+    every id: Text, reason: Text {
+      not @has_had(key, id) or @refused_reports.row((id, reason)) is none
+    }
+  }
+
   var keys: List<Text> = [key]
   keys.append(@earlier_keys(key))
   reports = keys.filter_map(it => earliest(@refused_reports, it))
@@ -756,6 +879,16 @@ fn State.first_refusal(self, key: Text) -> RefusedReport? {
 
 // Returns the record's latest earlier id that has a hold which hasn't been signed off for it.
 fn State.latest_unsigned(self, key: Text) -> EarlierId? {
+  claim if result is some(latest) {
+    any was: Text {
+      @is_unsigned(key, was) and @earlier_ids.row((key, was)) == some(latest)
+    }
+  }
+
+  claim if result is none {
+    every was: Text { not @is_unsigned(key, was) }
+  }
+
   unsigned = @earlier_keys(key).filter_map(was => {
     earlier = try @earlier_ids.get((key, was))
     is_signed = earlier.lift is some(number) and @sign_offs.has(number)
@@ -823,7 +956,17 @@ fn State.flag(edit self, key: Text) {
   @flags.insert(key, Flag { named_by, refused, id, was_id })
 }
 
-// Flags each of these ids that deserves a flag and has none.
+pub fn State.flag_if_due(edit self, key: Text) {
+  claim identical(self, State { ..old self, flags: @flags })
+  claim if (old self).flags.row(key) is none and @is_flag_due(key) {
+    @has_new_flag(key) and @flags.differs_only_at((old self).flags, key)
+  } else {
+    identical(@flags, (old self).flags)
+  }
+
+  if not @flags.has(key) and @deserves_flag(key) { @flag(key) }
+}
+
 pub fn State.raise_flags(edit self, keys: [Text]) {
   claim identical(self, State { ..old self, flags: @flags })
   claim every key: Text {
@@ -834,9 +977,7 @@ pub fn State.raise_flags(edit self, keys: [Text]) {
     }
   }
 
-  for key in keys {
-    if not @flags.has(key) and @deserves_flag(key) { @flag(key) }
-  }
+  for key in keys { @flag_if_due(key) }
 }
 
 // Whether a lift is open on this id, for claims.
