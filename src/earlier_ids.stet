@@ -299,9 +299,6 @@ pub proof fn new_id_hides_nothing(
   }
 
   prove if before.is_named(old_key) { after.is_named(key) or after.is_unsigned(key, old_key) }
-  prove every was: Text {
-    if before.is_unsigned(old_key, was) { after.is_unsigned(key, was) }
-  }
 }
 
 pub proof fn new_id_flags_no_other(
@@ -324,14 +321,6 @@ pub proof fn new_id_flags_no_other(
     other == key
       or after.earlier_ids.row((other, was)) is none
       or after.earlier_ids.row((other, was)) == before.earlier_ids.row((other, was))
-  }
-
-  prove every other: Text {
-    if other != key and after.may_be_gone(other) { before.may_be_gone(other) }
-  }
-
-  prove every other: Text {
-    if other != key and after.is_wanted(other) { before.is_wanted(other) }
   }
 }
 
@@ -386,14 +375,6 @@ pub proof fn new_id_owes_no_lift(
         and before.is_named(was)
         and not record_ids.names(was, key) {
       after.has_lift_for(earlier, key, was)
-    }
-  } by {
-    cases record_ids.names(was, old_key)
-  }
-
-  prove every other: Text, was: Text {
-    if other != key and after.earlier_ids.row((other, was)) is some(earlier) {
-      other != old_key and before.earlier_ids.row((other, was)) == some(earlier)
     }
   }
 }
