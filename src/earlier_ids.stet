@@ -275,6 +275,7 @@ pub spec fn is_new_id(
       == (before.is_named(old_key) and not record_ids.names(old_key, key))
 }
 
+// If the record was reported, it still is, and the same goes for being held.
 pub proof fn new_id_hides_nothing(
   before: State,
   after: State,
@@ -301,6 +302,7 @@ pub proof fn new_id_hides_nothing(
   prove if before.is_named(old_key) { after.is_named(key) or after.is_unsigned(key, old_key) }
 }
 
+// Only the new id can come to need a flag.
 pub proof fn new_id_flags_no_other(
   before: State,
   after: State,
@@ -324,6 +326,7 @@ pub proof fn new_id_flags_no_other(
   }
 }
 
+// Each hold on an earlier id has the new lift, or one that has followed the record or been signed.
 pub proof fn new_id_owes_no_lift(
   before: State,
   after: State,

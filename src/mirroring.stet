@@ -163,6 +163,7 @@ fn offer(edit state: State, list: HoldList, now: Moment) -> Fault? {
     hold_count: list.keys.size,
   }
 
+  // These go by the holds from before this snapshot.
   touched = earlier_ids.touched_by(state, list.keys)
   unheld = Set.of(touched.filter(key => not state.is_held(key.1)))
   prove every key: Text, was: Text {
@@ -226,7 +227,7 @@ fn replace_holds(edit state: State, list: HoldList) -> Set<Text> {
 }
 
 // It goes through all the holds, and not just the new ones, since data from an earlier build may
-// lack a flag that's now owed.
+// lack a flag that's now owed. A record with earlier ids needs a new hold, so it's in `touched`.
 fn raise_flags(edit state: State, list: HoldList, touched: [EarlierKey]) {
   claim identical(state, State { ..old state, flags: state.flags })
   claim every key: Text {

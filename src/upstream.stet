@@ -58,8 +58,7 @@ pub fn parse(body: [u8]) -> Answer {
     result is :unusable(_)
   }
 
-  // Any other field may be saying that the list is wrong or isn't whole, as `error` or `next`
-  // would.
+  // Any other field may mean that the list is wrong or isn't whole, as `error` or `next` would.
   document = json.decode_strict<Document>(body) catch _ { return :unusable(:garbage) }
   check_document(document)
 }
