@@ -67,7 +67,8 @@
 - A lift is on an id, so it passes to a record that's added again. Adding that record with an
   earlier date's `was_due` or later undoes that lift. Only a sign-off ends an `added_again`.
 - An `added_again` is the change of whoever added the record or gave it that id, and its `was_due`
-  is from the id's latest removal. A removal by a build that had no lifts doesn't count.
+  is from the id's latest removal or correction. A removal by a build that had no lifts doesn't
+  count.
 - A lift follows its record to a corrected id, with the same number, and only what happens under
   that id undoes it. It also stays on the id that it opened on, but not on any between the two.
 - A held record that's given an id with other words waits for a sign-off, even if counsel meant the

@@ -58,7 +58,8 @@ little, the pull fails as `not_saved`, and clearances stop. The limit is `STET_M
 
 **A snapshot that releases 200,000 records needs 512 MB** in all, with ids like `HR-7` and titles of
 100 bytes, and 3 GB with 80-byte ids and the longest titles. Each lift keeps a copy of its record.
-Other writes wait for that pull, which takes about 5 s, or 10 s for the larger.
+Other writes wait for that pull, which takes about 5 s, or 10 s for the larger. One that holds the
+earlier ids of 200,000 such smaller records fits in 1 GB.
 
 Back up `DATA` before you start a new build on it, since an earlier one may not open it afterwards.
 
@@ -125,7 +126,7 @@ took that record off the id, it's the latest of its date just before and the `wa
 
 ## Flags
 An id that the robot reported, accepted or refused, is flagged once the stored snapshot names it. A
-waiting or destroyed record is also flagged, under its present id, as soon as both of these are true:
+waiting or destroyed record is also flagged, under its present id, as soon as both are true:
 - Its report was accepted, or a report of any id that it has had was ever refused and kept.
 - The stored snapshot names its id, or names an earlier id by a hold that hasn't been signed off for
   this record since that hold last came.
@@ -156,6 +157,8 @@ A record is *cleared* when all of these are true:
 - Each record on it is cleared, and is shown with its own id, title and due date.
 - It says `is_stopped`, and is empty, whenever there's no snapshot or the last pull isn't as above.
   Otherwise it isn't stopped, and its `snapshot` is the stored one.
+- If the stored snapshot names an earlier id of a cleared record, then a `moved_off_hold` for that
+  hold has been signed, by an admin who didn't make its correction.
 - The search for cleared records misses none. That the pages then show each one is only tested.
 
 **Reports**
@@ -188,21 +191,23 @@ A record is *cleared* when all of these are true:
 - The record is then under that id alone, with whatever the request left out as it was. No other
   record changes.
 - It opens a lift if the date is earlier, if the new id had been removed, or if the old id is held
-  and the new one isn't.
+  and the new one has other words.
 - On any route, a record that's held or has a lift of its own still has a hold or a lift once it's
   given a new id. The one exception is a lift for an earlier date that the same change undoes.
-- **That hold needn't be the same one.** A record that's moved between two held ids gets no lift for
-  it, and is free of the first hold.
+- On any route, a record keeps each id that it was corrected from, until it's removed.
+- A new id takes away neither of the two conditions under Flags.
 
 **Lifts and sign-offs**
 - No route, even one that's added later, releases a waiting record, moves its date earlier or adds
   a removed id again without opening a new lift of that kind. The lift has the newer snapshot's
   number, or else the caller's account and the old date.
-- A lift gets a number that hasn't been used, and only changes to follow its record to a new id.
+- Each time that a hold comes to a waiting record's earlier id, a new lift opens, in the name of
+  whoever last corrected it from that id, unless its present id has the same words.
+ hasn't been used, and only changes to follow its record to a new id.
 - A lift stays open until it's undone, or signed by an admin whose account didn't make the change.
   Correcting a released record to an id that's held undoes the release.
 - A newer snapshot ends just the lifts that it undoes, and opens one only on a waiting record that
-  it releases. Any other pull leaves the lifts alone.
+  it releases, or whose earlier id it newly names. Any other pull leaves the lifts alone.
 - An admin's well-formed sign-off is refused only if one of its lifts isn't open or is their own,
   and then signs none. Otherwise it signs just those, and changes no record, hold or other lift.
 - No sign-off is ever changed or dropped.
@@ -210,15 +215,16 @@ A record is *cleared* when all of these are true:
 **Flags and the history**
 - No two records, waiting or destroyed, have the same id.
 - An id with an accepted report, or a refused one that was kept, is flagged as soon as the stored
-  snapshot names it, and only then. The flag names that snapshot.
+  snapshot names it. So is a record, as soon as it meets the two conditions under Flags. Nothing
+  else is flagged, and the flag names the snapshot that's stored then.
 - If a report had been accepted by then, that snapshot is later than the one that cleared the
-  record. Otherwise the flag shows the id's earliest refused report.
+  record. Otherwise the flag shows the earliest refused report, by any id that the record has had.
 - A flag that an earlier build didn't raise is raised by the next newer snapshot that names the id.
 - No destruction, flag or refused report is ever changed or dropped.
 
 **Where the proofs stop**
-- They go by ids, and not by boxes. A hold on an id that a record used to have doesn't protect it.
-  Nor does a hold on its new id flag a report that was refused under the old one.
+- They go by ids, and not by boxes. A box that's removed and added under another id is a new record,
+  so a hold or a report on its old id doesn't reach it.
 - They cover the decisions, and what may be stored. That each route and pull passes on just what it
   received, and sends back the right answer as JSON, is mostly only tested.
 - They trust the code that tells whether two ids are the same or have the same words, and they
@@ -239,7 +245,9 @@ change too.
   person's lift, the limits on a sign-off's request, and which of its errors comes first.
 - The limits on a corrected id, which error a refused correction or report gets, and that the
   history has a sign-off from before a correction.
-- That pulls keep coming, that one which can't be saved is noted and its stop outlasts a restart,
+- The `id` and `was_id` on a flag, and that a corrected id's next `added_again` has the latest date.
+- Which fields a report or a correction ignores.
+, that one which can't be saved is noted and its stop outlasts a restart,
   and the settings' ranges.
 - That any record which a clerk can add can be reached by its path.
 - Shutdowns, crashes, power cuts and a failing disk, in the middle of a pull, a report, a correction
@@ -248,5 +256,5 @@ change too.
   password is shown, logged or saved.
 - The CSV, the auditors' lists and a record's `status`.
 - The whole server against a plain model, and the built one with a million holds, and with a
-  snapshot or a history that's large for its memory. slow/large_release.py, which is run by hand,
-  releases 200,000 records.
+  snapshot or a history that's large for its memory. The scripts in slow/, which are run by hand,
+  release 200,000 records, and hold the earlier ids of as many.
