@@ -1,7 +1,7 @@
 import server/scenarios { Peers, TestClient, checkpoint, move_clock, power_loss, set_peer, start }
 import ./scenes {
-  Counsel, HistoryRow, add_record, admin, hire, history, new_key, new_robot, robot_with,
-  send_report, move_due, sign, sign_all, status, wait_for_pull, with_server,
+  Counsel, HistoryRow, add_record, admin, hire, history, move_due, new_key, new_robot, pages,
+  robot_with, send_report, sign, sign_all, status, wait_for_pull, with_server,
 }
 
 with scenarios, Peers = Counsel {}
@@ -234,13 +234,7 @@ test "a report of a held record is flagged at once, and a later one can still be
 
 // Reads a list one item at a time, and returns this field from each page.
 fn on_each_page(client: TestClient, path: Str, field: Str) -> List<Text> {
-  var found = List<Text>(), from = ""
-  loop {
-    page = client.get("{path}?limit=1&from={from}")
-    found.push(page.text_at(field))
-    if page.json_at("next") == "null" { return found }
-    from = page.text_at("next")
-  }
+  pages(client, path, 1).map(page => page.text_at(field))
 }
 
 test "no flag is lost between pages" {

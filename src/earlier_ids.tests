@@ -3,19 +3,12 @@ import json
 import tasks
 import server/scenarios { Peers, TestClient, kill, set_peer, start, wait }
 import ./scenes {
-  Counsel, add_record, admin, cleared, correct_id, hire, history, lift_numbers, new_robot, patch_id,
-  send_report, sign, status, wait_for_pull, with_server,
+  Counsel, add_record, admin, cleared, correct_id, december, due, hire, history, lift_numbers,
+  new_robot, patch_id, publish_snapshot, pull_snapshot, send_report, sign, status, wait_for_pull,
+  with_server,
 }
 
-with scenarios, Peers = Counsel { taken_at: "2026-12-01T09:00:00Z" }
-
-const due = "2026-06-30"
-
-fn pull_snapshot(number: Int, take holds: List<Text>) {
-  Peers.set_taken_at("2026-12-{number.zero_pad(2)}T09:00:00Z")
-  Peers.set_holds(holds)
-  wait_for_pull()
-}
+with scenarios, Peers = Counsel { taken_at: december(1) }
 
 // Describes each open `moved_off_hold`, as in "cleo moved B off A".
 fn moves(client: TestClient) -> List<Text> {
@@ -223,8 +216,7 @@ test "a record is flagged however its report, its correction and a hold race" {
   with_server(() => {
     (cleo, robot) = (hire("cleo", "clerk"), new_robot())
     add_record(cleo, "A", "2035-06-30")
-    Peers.set_taken_at("2026-12-02T09:00:00Z")
-    Peers.set_holds([held])
+    publish_snapshot(2, [held])
     simulate(only: [], () => {
       start([])  // It pulls at once.
       _ = tasks.map_index(2, i => {

@@ -1,18 +1,10 @@
 import server/scenarios { Peers, power_loss, set_peer, start }
 import ./scenes {
-  Counsel, add_record, admin, cleared, hire, history, lift_numbers, move_due, new_robot,
-  send_report, sign, history, wait_for_pull, status, with_server,
+  Counsel, add_record, admin, cleared, december, due, hire, history, lift_numbers, move_due,
+  new_robot, pull_snapshot, send_report, sign, status, wait_for_pull, with_server,
 }
 
-with scenarios, Peers = Counsel { taken_at: "2026-12-01T09:00:00Z" }
-
-const due = "2026-06-30"
-
-fn pull_snapshot(number: Int, take holds: List<Text>) {
-  Peers.set_taken_at("2026-12-{number.zero_pad(2)}T09:00:00Z")
-  Peers.set_holds(holds)
-  wait_for_pull()
-}
+with scenarios, Peers = Counsel { taken_at: december(1) }
 
 test "a record whose date was moved earlier isn't cleared, even after a power cut" {
   with_server(() => {

@@ -3,11 +3,12 @@
 import json
 import time { Date }
 import server/scenarios {
-  Behavior, Peers, Reply, TestClient, checkpoint, kill, move_clock, power_loss, send_sigterm,
+  Behavior, Peers, Reply, TestClient, checkpoint, move_clock, power_loss, send_sigterm,
   set_disk_fault, set_peer, set_peer_behavior, start, wait,
 }
 import ./scenes {
-  Counsel, admin, cleared, hire, sign, history, new_robot, post_record, send_report, with_server,
+  Counsel, Stop, admin, cleared, hire, history, new_robot, post_record, send_report, sign,
+  stop_server, with_server,
 }
 
 with scenarios, Peers = Counsel {}
@@ -25,7 +26,6 @@ fn Name.is_in(self, held: Set<Name>) -> Bool { held.any(hold => hold.words == @w
 type LiftNumber = Int where 1 <= it <= 4
 type DaysAgo = Int where -1 <= it <= 2
 type Admin = ada | bob
-type Stop = shutdown | crash | power_cut
 
 // The scene's own clock always shows about 09:00.
 table TimeOfDay | since_midnight: Duration {
@@ -317,11 +317,7 @@ fn cut_off_pull(edit model: Model, held: Set<Name>, by: Stop) {
   start([])
   wait(10s)
   expect since.outgoing_calls("GET").size == 1
-  match by {
-    :shutdown => send_sigterm()
-    :crash => kill()
-    :power_cut => power_loss()
-  }
+  stop_server(by)
 
   // The next pull stalls, so the steps that follow see what the stop left.
   fail_with(edit model, Behavior { response: :stall })

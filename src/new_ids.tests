@@ -3,19 +3,12 @@ import json
 import tasks
 import server/scenarios { Peers, TestClient, kill, power_loss, start, wait }
 import ./scenes {
-  Counsel, add_record, admin, cleared, correct_id, hire, history, lift_numbers, new_robot, patch_id,
-  move_due, wait_for_pull, post_record, send_report, sign, status, waiting, with_server,
+  Counsel, add_record, admin, cleared, correct_id, december, due, hire, history, lift_numbers,
+  move_due, new_robot, patch_id, post_record, pull_snapshot, send_report, sign, status, waiting,
+  with_server,
 }
 
-with scenarios, Peers = Counsel { taken_at: "2026-12-01T09:00:00Z" }
-
-const due = "2026-06-30"
-
-fn pull_snapshot(number: Int, take holds: List<Text>) {
-  Peers.set_taken_at("2026-12-{number.zero_pad(2)}T09:00:00Z")
-  Peers.set_holds(holds)
-  wait_for_pull()
-}
+with scenarios, Peers = Counsel { taken_at: december(1) }
 
 test "a record is listed, fetched and reported under its new id" {
   with_server(() => {

@@ -3,7 +3,8 @@ import server/scenarios {
   set_disk_fault, set_peer, set_peer_behavior, start, wait,
 }
 import ./scenes {
-  Counsel, add_record, admin, cleared, new_robot, send_report, status, wait_for_pull, with_server,
+  Counsel, Stop, add_record, admin, cleared, new_robot, send_report, status, stop_server,
+  wait_for_pull, with_server,
 }
 
 with scenarios, Peers = Counsel { holds: ["A"] }
@@ -107,14 +108,9 @@ test "a shutdown or a crash in the middle of a pull leaves the previous snapshot
     wait(70s)  // Half of the second snapshot has arrived.
     expect since.outgoing_calls("GET").size == 1
 
-    match each("shutdown", "crash", "power") {
-      "shutdown" => {
-        send_sigterm()
-        expect since.exit_codes() == [0]
-      }
-      "crash" => kill()
-      else => power_loss()
-    }
+    by = each(Stop.all)
+    stop_server(by)
+    if by == :shutdown { expect since.exit_codes() == [0] }
 
     start([])
     expect summary(ada) == "clearing #1 of 1"
@@ -172,12 +168,7 @@ test "whatever a pull took off the list, no restart puts it back once the disk w
     set_disk_fault(:ok)
     wait(2s)
     set_peer("counsel", :stall)
-    match each("shutdown", "crash", "power") {
-      "shutdown" => send_sigterm()
-      "crash" => kill()
-      else => power_loss()
-    }
-
+    stop_server(each(Stop.all))
     start([])
     expect cleared(robot).is_empty() and send_report(robot, "B").status() == 409
   })

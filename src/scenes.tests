@@ -3,9 +3,12 @@
 import csv
 import json
 import server/scenarios {
-  FakeResponse, PeerRequest, Peers, Reply, TestClient, anonymous, as_user, peer_address, wait,
+  FakeResponse, PeerRequest, Peers, Reply, TestClient, anonymous, as_user, kill, peer_address,
+  power_loss, send_sigterm, wait,
 }
 import ./main
+
+with scenarios, Peers = Counsel {}
 
 // Counsel's system on a good day. Each snapshot is taken as it's asked for, unless `taken_at` is
 // set.
@@ -42,6 +45,32 @@ pub fn with_server(scene: fn()) {
 }
 
 pub fn wait_for_pull() { wait(61s) }
+
+// Scenes that count their snapshots take number N on December N, 2026.
+pub fn december(day: Int) -> Text { "2026-12-{day.zero_pad(2)}T09:00:00Z" }
+
+// A due date that has ended before any of those snapshots.
+pub const due = "2026-06-30"
+
+pub fn publish_snapshot(number: Int, take holds: List<Text>) {
+  Peers.set_taken_at(december(number))
+  Peers.set_holds(holds)
+}
+
+pub fn pull_snapshot(number: Int, take holds: List<Text>) {
+  publish_snapshot(number, holds)
+  wait_for_pull()
+}
+
+pub type Stop = shutdown | crash | power_cut
+
+pub fn stop_server(by: Stop) {
+  match by {
+    :shutdown => send_sigterm()
+    :crash => kill()
+    :power_cut => power_loss()
+  }
+}
 
 pub fn log_in(name: Str) -> TestClient {
   as_user(name)
@@ -92,31 +121,40 @@ pub fn history(client: TestClient) -> List<HistoryRow> {
   csv.decode<HistoryRow>(sheet.body, ',')
 }
 
-// Returns the ids on the cleared list, from all of its pages.
-pub fn cleared(client: TestClient) -> List<Text> {
-  var ids = List<Text>(), from = ""
+// Returns all the pages of a list, with up to `limit` items on each.
+pub fn pages(client: TestClient, path: Str, limit: Int) -> List<Reply> {
+  var found = List<Reply>(), from = ""
   loop {
-    page = client.get("/cleared?limit=2&from={from}")
-    for i in 0..page.int_at("records.size") { ids.push(page.text_at("records.{i}.id")) }
-    if page.json_at("next") == "null" { return ids }
+    page = client.get("{path}?limit={limit}&from={from}")
+    found.push(page)
+    if page.json_at("next") == "null" { return found }
     from = page.text_at("next")
   }
 }
 
-pub fn post_record(client: TestClient, id: Str, due: Str) -> Reply {
-  client.post("/records", json.object().put("id", id).put("due", due).finish())
+fn record_ids_on(page: Reply) -> List<Text> {
+  List.filled_by(page.int_at("records.size"), i => page.text_at("records.{i}.id"))
 }
 
-pub fn add_record(client: TestClient, id: Str, due: Str = "2027-02-01") {
-  expect post_record(client, id, due).status() == 201
+// Returns the ids on the cleared list, from all of its pages.
+pub fn cleared(client: TestClient) -> List<Text> {
+  pages(client, "/cleared", 2).flat_map(page => record_ids_on(page))
+}
+
+pub fn post_record(client: TestClient, id: Str, due_on: Str) -> Reply {
+  client.post("/records", json.object().put("id", id).put("due", due_on).finish())
+}
+
+pub fn add_record(client: TestClient, id: Str, due_on: Str = "2027-02-01") {
+  expect post_record(client, id, due_on).status() == 201
 }
 
 pub fn status(client: TestClient, id: Str) -> Text {
   client.get("/records/{id.percent_encode()}").text_at("status")
 }
 
-pub fn move_due(client: TestClient, id: Str, due: Str) {
-  correction = json.object().put("due", due).finish()
+pub fn move_due(client: TestClient, id: Str, due_on: Str) {
+  correction = json.object().put("due", due_on).finish()
   expect client.patch("/records/{id.percent_encode()}", correction).status() == 200
 }
 
@@ -129,20 +167,13 @@ pub fn correct_id(client: TestClient, id: Str, new_id: Str) {
 }
 
 // Returns the ids on the first page of /records.
-pub fn waiting(client: TestClient) -> List<Text> {
-  page = client.get("/records")
-  List.filled_by(page.int_at("records.size"), i => page.text_at("records.{i}.id"))
-}
+pub fn waiting(client: TestClient) -> List<Text> { record_ids_on(client.get("/records")) }
 
 // Returns the numbers in /lifts or /sign-offs, from all of its pages.
 pub fn lift_numbers(client: TestClient, path: Str = "/lifts") -> List<Int> {
-  var numbers = List<Int>(), from = ""
-  loop {
-    page = client.get("{path}?limit=2&from={from}")
-    for i in 0..page.int_at("lifts.size") { numbers.push(page.int_at("lifts.{i}.number")) }
-    if page.json_at("next") == "null" { return numbers }
-    from = page.text_at("next")
-  }
+  pages(client, path, 2).flat_map(page => {
+    List.filled_by(page.int_at("lifts.size"), i => page.int_at("lifts.{i}.number"))
+  })
 }
 
 pub fn sign(client: TestClient, lifts: List<Int>, note: Str = "Matter closed") -> Reply {

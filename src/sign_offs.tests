@@ -1,11 +1,11 @@
 import tasks
 import server/scenarios { Peers, TestClient, power_loss, set_peer, start, wait }
 import ./scenes {
-  Counsel, add_record, admin, cleared, hire, history, lift_numbers, move_due, new_robot,
-  send_report, status, wait_for_pull, with_server,
+  Counsel, add_record, admin, cleared, december, hire, history, lift_numbers, move_due, new_robot,
+  pull_snapshot, send_report, status, wait_for_pull, with_server,
 }
 
-with scenarios, Peers = Counsel { taken_at: "2026-12-01T09:00:00Z" }
+with scenarios, Peers = Counsel { taken_at: december(1) }
 
 // Opens lift 1.
 fn mistype_deed() -> TestClient {
@@ -127,9 +127,7 @@ test "only an admin signs, and may while clearances are stopped" {
   with_server(() => {
     (ada, robot) = (admin(), new_robot())
     add_record(ada, "HR-1", "2026-06-30")
-    Peers.set_holds([])
-    Peers.set_taken_at("2026-12-02T09:00:00Z")
-    wait_for_pull()
+    pull_snapshot(2, [])
     for person in [hire("cleo", "clerk"), hire("aud", "auditor")] {
       expect scenes.sign(person, [1]).status() == 403
       expect lift_numbers(person) == [1] and lift_numbers(person, "/sign-offs").is_empty()

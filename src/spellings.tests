@@ -2,19 +2,11 @@
 import sim
 import server/scenarios { Peers }
 import ./scenes {
-  Counsel, add_record, admin, cleared, history, new_robot, post_record, send_report, status,
-  wait_for_pull, with_server,
+  Counsel, add_record, admin, cleared, december, due, history, new_robot, post_record,
+  pull_snapshot, send_report, status, wait_for_pull, with_server,
 }
 
-with scenarios, Peers = Counsel { taken_at: "2026-12-01T09:00:00Z" }
-
-const due = "2026-06-30"
-
-fn pull_second_snapshot(take holds: List<Text>) {
-  Peers.set_taken_at("2026-12-02T09:00:00Z")
-  Peers.set_holds(holds)
-  wait_for_pull()
-}
+with scenarios, Peers = Counsel { taken_at: december(1) }
 
 test "a hold names its record through odd spaces, dashes, apostrophes and capitals" {
   Peers.set_holds([
@@ -60,7 +52,7 @@ test "ids with the same words stay separate, and one hold names them all" {
     expect send_report(robot, "Box 5").status() == 201
     expect status(ada, "Box-5") == "cleared"
 
-    pull_second_snapshot(["Box\u{a0}5"])
+    pull_snapshot(2, ["Box\u{a0}5"])
     expect status(ada, "Box-5") == "on_hold"
     flags = ada.get("/flags")
     expect flags.int_at("flags.size") == 1 and flags.text_at("flags.0.id") == "Box 5"
@@ -76,7 +68,7 @@ test "the longest ids are stored and told apart, though their words take eleven 
     for end in [" a", "-a", " b", "-b"] { add_record(ada, long + end, due) }
     for end in [" a", " b"] { expect send_report(robot, long + end).status() == 201 }
 
-    pull_second_snapshot([long + "\u{a0}a", "\u{fdfa}".repeat(666)])
+    pull_snapshot(2, [long + "\u{a0}a", "\u{fdfa}".repeat(666)])
     expect cleared(robot) == [long + "-b"]
     expect history(ada).map(row => row.flagged_by_snapshot) == [some(2), none]
   })
@@ -184,7 +176,7 @@ test "however they're spelled, a hold names just the records that have its words
       }
     }
 
-    pull_second_snapshot([spell(held)])
+    pull_snapshot(2, [spell(held)])
     flagged = history(ada).filter(row => row.flagged_by_snapshot == 2)
     flags = ada.get("/flags")
     flagged_ids = List.filled_by(flagged.size, at => flags.text_at("flags.{at}.id"))
@@ -198,13 +190,11 @@ test "however they're spelled, a hold names just the records that have its words
     }
 
     // Respelling the hold releases none of them, and dropping it releases each once.
-    for (day, holds, is_released) in [
+    for (number, holds, is_released) in [
       (3, List.filled_by(2, _ => spell(held)), false),
       (4, List<Text>(), true),
     ] {
-      Peers.set_taken_at("2026-12-0{day}T09:00:00Z")
-      Peers.set_holds(holds)
-      wait_for_pull()
+      pull_snapshot(number, holds)
       lifts = ada.get("/lifts")
       lifted = List.filled_by(lifts.int_at("lifts.size"), at => lifts.text_at("lifts.{at}.id"))
       released = waiting.filter(((_, is_held)) => is_held and is_released)
