@@ -251,7 +251,7 @@ test "no flag is lost between pages" {
   })
 }
 
-test "a spreadsheet doesn't run a title either" {
+test "a spreadsheet doesn't run a title as a formula" {
   with_server(() => {
     ada = admin()
     expect ada.post("/records", `{"id":"A","title":"=1+1","due":"2020-05-06"}`).status() == 201

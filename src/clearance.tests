@@ -27,7 +27,7 @@ test "a snapshot whose clock is ahead doesn't clear a record on its due date" {
   expect decide("2027-03-01T00:01:00Z", "2027-02-28T23:59:00Z") == :refused(:not_due)
 }
 
-test "nor does it after midnight, if it was stored before" {
+test "a snapshot that was stored on a record's due date doesn't clear it after midnight" {
   stored_at = at("2027-02-28T23:59:00Z")
   mirror = Mirror {
     snapshot: Snapshot { number: 1, taken_at: stored_at + 2m, stored_at, hold_count: 0 },

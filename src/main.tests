@@ -51,7 +51,7 @@ test "a pull is all or nothing through a crash or a power cut" {
   pull_with_faults(except: FaultKind.all.filter(kind => not stops.has(kind)))
 }
 
-test "a pull is all or nothing through any other fault" {
+test "a pull is all or nothing through any fault but a crash or a power cut" {
   set_time_limit(120s)
   pull_with_faults(except: stops)
 }

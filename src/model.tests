@@ -547,19 +547,19 @@ test "the server agrees with a plain model" (steps: History) {
   play(first + steps)
 }
 
-test "it agrees after a record has been destroyed, too" (steps: History) {
+test "the model agrees after a record has been destroyed" (steps: History) {
   set_time_limit(5m)
   first: List<Step> = [:add(:a, 2), :report(:a), :add(:b, 2), :add(:c, 1)]
   play(first + steps)
 }
 
-test "it agrees after reports have been refused, too" (steps: History) {
+test "the model agrees after reports have been refused" (steps: History) {
   set_time_limit(5m)
   first: List<Step> = [:add(:a, 2), :add(:b, 0), :report(:b), :report(:c), :go_down, :report(:a)]
   play(first + steps)
 }
 
-test "it agrees after records have lost their protection, too" (steps: History) {
+test "the model agrees after records have lost their protection" (steps: History) {
   set_time_limit(5m)
   first: List<Step> = [
     :add(:a, 2),
@@ -585,21 +585,21 @@ type RecordStep = Step
 
 type RecordHistory = List<RecordStep> where it.size <= 16
 
-test "it agrees after ids have been corrected, too" (steps: RecordHistory) {
+test "the model agrees after ids have been corrected" (steps: RecordHistory) {
   set_time_limit(5m)
   var history: List<Step> = [:add(:a, 1), :correct(:a, 2), :correct_id(:a, :b, none)]
   for step in steps { history.push(step) }
   play(history)
 }
 
-test "it agrees when a record has had several ids, too" (steps: RecordHistory) {
+test "the model agrees when a record has had several ids" (steps: RecordHistory) {
   set_time_limit(5m)
   var history: List<Step> = [:add(:a, 2), :correct_id(:a, :a_, none), :correct_id(:a_, :b, none)]
   for step in steps { history.push(step) }
   play(history)
 }
 
-test "it agrees whichever of a record's ids is held, and whenever that hold comes or comes back" {
+test "the model agrees whichever of a record's ids is held, and whenever that hold comes or recurs" {
   set_time_limit(5m)
   (second, third, held) = (each(Name.a_, :b), each(Name.a, :c), Set.of([each(Name.a, :b, :c)]))
   var steps: List<Step> = [
@@ -617,7 +617,7 @@ test "it agrees whichever of a record's ids is held, and whenever that hold come
   play(steps)
 }
 
-test "it agrees on any order of a report, a hold and two corrections, by any of the record's ids" {
+test "the model agrees on any order of a report, a hold and two corrections, by any of the ids" {
   set_time_limit(5m)
   second = each(Name.a_, :b)
   var steps: List<Step> = [
@@ -630,7 +630,7 @@ test "it agrees on any order of a report, a hold and two corrections, by any of 
   play(steps)
 }
 
-test "it agrees on any two corrections of an id, with the record held, released or neither" {
+test "the model agrees on any two corrections of an id, with the record held, released or neither" {
   set_time_limit(5m)
   (first, second) = (each(Name.b, :c), each(Name.all))
   play([
@@ -669,7 +669,7 @@ test "a flag shows the report that was accepted by then, or else the earliest th
   ])
 }
 
-test "it agrees on a history that has each kind of step" {
+test "the model agrees on a history that has each kind of step" {
   play([
     :add(:a, 2),
     :add(:b, 1),
@@ -705,7 +705,7 @@ test "it agrees on a history that has each kind of step" {
   ])
 }
 
-test "it agrees when one snapshot releases several records" {
+test "the model agrees when one snapshot releases several records" {
   play([
     :add(:a, 2),
     :add(:b, 2),

@@ -1,4 +1,5 @@
-// Tests of correcting a record's id.
+// Tests of correcting a record's id, and of the lifts and sign-offs that go with it. What becomes
+// of the old id is in src/earlier_ids.tests and src/earlier_id_flags.tests.
 import json
 import tasks
 import server/scenarios { Peers, TestClient, kill, power_loss, start, wait }
@@ -293,47 +294,6 @@ test "whatever a clerk does, the lifts on an id show the latest date that it had
   })
 }
 
-test "a record that's moved off its hold waits for another admin's sign-off" {
-  Peers.set_holds(["hr/71"])
-  with_server(() => {
-    (ada, bob, robot) = (admin(), hire("bob", "admin"), new_robot())
-    add_record(ada, "HR-71", due)
-    correct_id(ada, "HR-71", "HR-17")
-    lifts = ada.get("/lifts")
-    expect lifts.is_time_near("lifts.0.at", 0s)
-    expect lifts.json_at("lifts")
-      == `[{"number":1,"kind":"moved_off_hold","at":`
-        + lifts.json_at("lifts.0.at")
-        + `,"by":"ada","snapshot":null,"was_due":null,`
-        + `"id":"HR-17","title":"","due":"2026-06-30","was_id":"HR-71"}]`
-
-    expect cleared(robot).is_empty()
-    expect send_report(robot, "HR-17").text_at("error") == "awaiting_sign_off"
-
-    // Neither a passing hold on the new id nor the old one's release ends it.
-    pull_snapshot(2, ["HR-17"])
-    pull_snapshot(3, [])
-    expect sign(ada, [2]).status() == 201 and status(ada, "HR-17") == "awaiting_sign_off"
-    expect sign(ada, [1]).text_at("error") == "own_change"
-    expect sign(bob, [1]).status() == 201 and cleared(robot) == ["HR-17"]
-  })
-}
-
-test "a held record needs no sign-off while its new id has the same words" {
-  Peers.set_holds(["HR-7", "HR-8"])
-  with_server(() => {
-    ada = admin()
-    add_record(ada, "hr-7", due)
-    for (id, new_id) in [("hr-7", "HR-7"), ("HR-7", "HR 7")] {
-      correct_id(ada, id, new_id)
-      expect status(ada, new_id) == "on_hold" and lift_numbers(ada).is_empty()
-    }
-
-    correct_id(ada, "HR 7", "HR-8")
-    expect status(ada, "HR-8") == "on_hold" and lift_numbers(ada) == [1]
-  })
-}
-
 test "the history shows a record's latest sign-off, under whichever id it was made" {
   with_server(() => {
     (ada, bob, cleo) = (admin(), hire("bob", "admin"), hire("cleo", "clerk"))
@@ -358,20 +318,6 @@ test "the history shows a record's latest sign-off, under whichever id it was ma
     for id in ["A3", "B3", "A"] { expect send_report(robot, id).status() == 201 }
     expect history(ada).map(row => (row.record, row.signed_off_by else ""))
       == [("A3", "ada"), ("B3", "bob"), ("A", "bob")]
-  })
-}
-
-test "a refused report stays with the id that the robot sent, and both ids can be flagged" {
-  with_server(() => {
-    cleo = hire("cleo", "clerk")
-    add_record(cleo, "A", "2035-06-30")
-    expect send_report(new_robot(), "A").text_at("error") == "not_due"
-    correct_id(cleo, "A", "B")
-    pull_snapshot(2, ["A", "B"])
-    flags = cleo.get("/flags")
-    expect flags.int_at("flags.size") == 2
-    expect flags.text_at("flags.0.id") == "A" and flags.text_at("flags.1.id") == "B"
-    expect cleo.get("/refused-reports").text_at("reports.0.id") == "A"
   })
 }
 

@@ -235,7 +235,7 @@ test "nothing is cleared or reported while the clock is far from the last pull" 
   })
 }
 
-test "nor while the clock is just behind the last pull" {
+test "nothing is cleared or reported while the clock is just behind the last pull" {
   with_server(() => {
     (ada, robot) = (admin(), new_robot())
     add_record(ada, "B")
@@ -244,7 +244,7 @@ test "nor while the clock is just behind the last pull" {
   })
 }
 
-test "a bad pull that can't be saved stops clearances too, for the list and for a report" {
+test "a bad pull that can't be saved stops clearances, for the list and for a report" {
   with_server(() => {
     (ada, robot) = (admin(), new_robot())
     add_record(ada, "B")

@@ -176,6 +176,19 @@ pub fn lift_numbers(client: TestClient, path: Str = "/lifts") -> List<Int> {
   })
 }
 
+// Describes each open `moved_off_hold`, as in "cleo moved B off A".
+pub fn moves(client: TestClient) -> List<Text> {
+  page = client.get("/lifts")
+  var found = List<Text>()
+  for i in 0..page.int_at("lifts.size") {
+    if page.text_at("lifts.{i}.kind") != "moved_off_hold" { continue }
+    (by, id) = (page.text_at("lifts.{i}.by"), page.text_at("lifts.{i}.id"))
+    found.push("{by} moved {id} off {page.text_at("lifts.{i}.was_id")}")
+  }
+
+  found
+}
+
 pub fn sign(client: TestClient, lifts: List<Int>, note: Str = "Matter closed") -> Reply {
   client.post("/sign-offs", json.object().put("lifts", lifts).put("note", note).finish())
 }

@@ -20,11 +20,11 @@ test "the server doesn't start if PULL_EVERY is out of its range" {
   expect_refused(["HOLDS_URL={peer_address("counsel")}", "PULL_EVERY={interval}"], "PULL_EVERY")
 }
 
-test "nor without an address for counsel's system" {
+test "the server doesn't start without an address for counsel's system" {
   expect_refused(if each(true, false) { ["HOLDS_URL=counsel"] } else { [] }, "HOLDS_URL")
 }
 
-test "it pulls at either end of that range, and clearances never lapse in between" {
+test "the server pulls at either end of PULL_EVERY's range, and clearances never lapse in between" {
   interval = each(1s, 10m)
   with_server(() => {
     ada = admin()

@@ -194,7 +194,7 @@ fn after_refusal() -> State {
   state
 }
 
-test "so is an id whose report was refused, whether the hold or the report comes first" {
+test "a held id whose report was refused is flagged, whether the hold or the report comes first" {
   rule = "a reported id that's held is flagged"
   expect broken_rule(after_refusal(), puller(), state => hold_a(edit state)) == rule
   expect broken_rule(after_refusal(), puller(), state => state.flag("a")) == "only {rule}"
