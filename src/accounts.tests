@@ -1,5 +1,8 @@
 import server/scenarios { Peers, anonymous, as_user }
-import ./scenes { Counsel, admin, hire, post_record, with_server }
+import ./scenes {
+  Counsel, add_record, admin, due, hire, lift_numbers, move_due, post_record, sign, status,
+  with_server,
+}
 
 with scenarios, Peers = Counsel {}
 
@@ -23,6 +26,22 @@ test "a disabled account is shut out, and an admin can't disable their own" {
     expect ada.delete("/accounts/{accounts.text_at("accounts.1.id")}").status() == 204
     expect bea.get("/accounts").status() == 401
     expect anonymous().post("/login", "name=bea&password=bea+password", :form).status() == 403
+  })
+}
+
+test "a disabled account's change still needs a sign-off" {
+  with_server(() => {
+    (ada, bob, cleo) = (admin(), hire("bob", "admin"), hire("cleo", "clerk"))
+    add_record(cleo, "A", due)
+    move_due(bob, "A", "2025-06-30")
+    expect ada.delete("/accounts/{ada.get("/accounts").text_at("accounts.1.id")}").status() == 204
+    page = ada.get("/accounts")
+    expect List.filled_by(page.int_at("accounts.size"), i => {
+      (page.text_at("accounts.{i}.name"), page.json_at("accounts.{i}.disabled"))
+    }) == [("ada", "false"), ("bob", "true"), ("cleo", "false")]
+
+    expect lift_numbers(ada) == [1] and ada.get("/lifts").text_at("lifts.0.by") == "bob"
+    expect sign(ada, [1]).status() == 201 and status(ada, "A") == "cleared"
   })
 }
 

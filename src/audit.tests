@@ -260,6 +260,17 @@ test "a spreadsheet doesn't run a title as a formula" {
   })
 }
 
+test "a spreadsheet doesn't run a formula that follows a comma or a line break" {
+  with_server(() => {
+    ada = admin()
+    record = `{"id":"Box 5,+ annex","title":"Files\n- payroll","due":"2026-06-30"}`
+    expect ada.post("/records", record).status() == 201
+    expect send_report(new_robot(), "Box 5,+ annex").status() == 201
+    expect history(ada).map(row => (row.record, row.title))
+      == [("Box 5,'+ annex", "Files\n'- payroll")]
+  })
+}
+
 test "the history ends with the sign-off that was made last, whatever its number or the clock" {
   with_server(() => {
     (ada, bond, cleo) = (admin(), hire("007", "admin"), hire("cleo", "clerk"))

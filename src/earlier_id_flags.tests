@@ -178,3 +178,25 @@ test "a record is flagged however its report, its correction and a hold race" {
     expect flags(cleo) == if held == "A" { ["A", "B, which was A"] } else { ["B"] }
   })
 }
+
+test "a snapshot that names two earlier ids needs both signed off, and the flag has the other" {
+  with_server(() => {
+    (ada, cleo, robot) = (admin(), hire("cleo", "clerk"), new_robot())
+    add_record(cleo, "Box-5", due)
+    for (id, new_id) in [("Box-5", "Box 5"), ("Box 5", "X")] { correct_id(cleo, id, new_id) }
+    pull_snapshot(2, ["box/5"])
+    expect lift_numbers(ada) == [1, 2]
+    expect moves(ada).sorted() == ["cleo moved X off Box 5", "cleo moved X off Box-5"]
+
+    (first, other) = if moves(ada)[0] == "cleo moved X off Box 5" { (1, 2) } else { (2, 1) }
+    expect sign(ada, [first]).status() == 201
+    refused = send_report(robot, "X")
+    expect refused.status() == 409 and refused.text_at("error") == "awaiting_sign_off"
+    flagged = ada.get("/flags")
+    expect flags(ada) == ["X, which was Box-5"] and flagged.json_at("flags.0.cleared_by") == "null"
+
+    expect sign(ada, [other]).status() == 201 and send_report(robot, "X").status() == 201
+    expect ada.get("/flags").body == flagged.body
+    expect history(ada).map(row => (row.snapshot, row.flagged_by_snapshot)) == [(2, some(2))]
+  })
+}

@@ -99,3 +99,22 @@ test "a hold reaches each record that has had the id, unless that has been remov
     expect moves(cleo).sorted() == ["cleo moved B off A", "cleo moved D off A"]
   })
 }
+
+test "a record that goes back to its first id is held by that, and has the other as an earlier id" {
+  with_server(() => {
+    (ada, cleo) = (admin(), hire("cleo", "clerk"))
+    add_record(cleo, "A", due)
+    for (id, new_id) in [("A", "B"), ("B", "A")] { correct_id(cleo, id, new_id) }
+    expect lift_numbers(ada) == [1] and ada.get("/lifts").text_at("lifts.0.kind") == "added_again"
+    expect sign(ada, [1]).status() == 201
+
+    pull_snapshot(2, ["A"])
+    expect status(ada, "A") == "on_hold" and lift_numbers(ada).is_empty()
+
+    pull_snapshot(3, ["B"])
+    page = ada.get("/lifts")
+    kinds = List.filled_by(page.int_at("lifts.size"), i => page.text_at("lifts.{i}.kind"))
+    expect kinds.sorted() == ["hold_released", "moved_off_hold"]
+    expect status(ada, "A") == "awaiting_sign_off" and moves(ada) == ["cleo moved A off B"]
+  })
+}

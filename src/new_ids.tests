@@ -139,6 +139,33 @@ test "an id that was removed or corrected away needs a sign-off, however a recor
   })
 }
 
+test "one correction can open three lifts, and the record waits for them all" {
+  Peers.set_holds(["A"])
+  with_server(() => {
+    (ada, bob, cleo) = (admin(), hire("bob", "admin"), hire("cleo", "clerk"))
+    add_record(cleo, "A", "2035-06-30")
+    add_record(cleo, "B", "2030-06-30")
+    expect cleo.delete("/records/B").status() == 204
+    expect cleo.patch("/records/A", `{"id":"B","due":"2026-06-30"}`).status() == 200
+
+    page = cleo.get("/lifts")
+    expect lift_numbers(cleo) == [1, 2, 3]
+    for i, (kind, field, value) in [
+      ("moved_off_hold", "was_id", "A"),
+      ("added_again", "was_due", "2030-06-30"),
+      ("due_earlier", "was_due", "2035-06-30"),
+    ] {
+      expect page.text_at("lifts.{i}.kind") == kind and page.text_at("lifts.{i}.id") == "B"
+      expect page.text_at("lifts.{i}.{field}") == value
+    }
+
+    expect sign(ada, [1, 2]).status() == 201 and status(ada, "B") == "awaiting_sign_off"
+    expect sign(bob, [3]).status() == 201 and send_report(new_robot(), "B").status() == 201
+    expect ada.get("/flags").json_at("flags") == "[]"
+    expect history(ada).map(row => (row.record, row.signed_off_by else "")) == [("B", "bob")]
+  })
+}
+
 test "a lift of any kind follows its record from id to id, until it's signed" {
   kind = each("hold_released", "due_earlier", "added_again")
   with_server(() => {

@@ -2,9 +2,10 @@ import server/scenarios {
   Behavior, Peers, TestClient, checkpoint, kill, move_clock, peer_address, power_loss, send_sigterm,
   set_disk_fault, set_peer, set_peer_behavior, start, wait,
 }
+import ./main
 import ./scenes {
-  Counsel, Stop, add_record, admin, cleared, new_robot, send_report, status, stop_server,
-  wait_for_pull, with_server,
+  Counsel, Stop, add_record, admin, cleared, new_robot, pull_snapshot, send_report, server_settings,
+  status, stop_server, wait_for_pull, with_server,
 }
 
 with scenarios, Peers = Counsel { holds: ["A"] }
@@ -254,5 +255,30 @@ test "a bad pull that can't be saved stops clearances, for the list and for a re
     set_disk_fault(:ok)
     expect cleared(robot).is_empty() and ada.get("/records/B").text_at("status") == "stopped"
     expect send_report(robot, "B").text_at("error") == "stopped"
+  })
+}
+
+test "the mirror says what's wrong in words, from before the first pull until a good one" {
+  scenarios.run(main.main, autostart: false, settings: server_settings(), () => {
+    set_peer_behavior("counsel", Behavior { delay: 20s, response: :status(503) })
+    start([])
+    ada = admin()
+    expect ada.get("/mirror").body
+      == `{"is_stopped":true,"snapshot":null,"last_pull":null,"problem":null,"open_lifts":0}`
+
+    wait(21s)
+    expect ada.get("/mirror").text_at("problem") == "counsel's system didn't answer with a snapshot"
+
+    body = `{"taken_at":"2026-12-01T09:00:00Z","count":2,"holds":["A"]}`
+    set_peer_behavior("counsel", Behavior { body })
+    wait_for_pull()
+    expect ada.get("/mirror").text_at("problem") == "the snapshot was incomplete"
+
+    set_peer_behavior("counsel", Behavior {})
+    pull_snapshot(1, [])
+    mirror = ada.get("/mirror")
+    expect summary(ada) == "clearing #1 of 0" and mirror.json_at("problem") == "null"
+    expect mirror.json_at("last_pull")
+      == `{"ended_at":` + mirror.json_at("last_pull.ended_at") + "\}"
   })
 }

@@ -2,8 +2,8 @@ import json
 import tasks
 import server/scenarios { Peers, TestClient, anonymous, kill, move_clock, set_peer, start }
 import ./scenes {
-  Counsel, add_record, admin, new_robot, post_record, send_report, sign_all, wait_for_pull,
-  with_server,
+  Counsel, add_record, admin, hire, new_robot, post_record, record_ids_on, send_report, sign_all,
+  wait_for_pull, with_server,
 }
 
 with scenarios, Peers = Counsel {}
@@ -49,6 +49,20 @@ test "records are listed in pages, in the order of their ids" {
     expect first.text_at("records.0.id") == "A" and first.text_at("records.1.id") == "b"
     last = ada.get("/records?limit=2&from={first.text_at("next")}")
     expect last.text_at("records.0.id") == "c" and last.json_at("next") == "null"
+  })
+}
+
+test "a page of records has 100 unless a limit is given" {
+  with_server(() => {
+    cleo = hire("cleo", "clerk")
+    ids = List.filled_by(101, i => "R-{(i + 1).zero_pad(3)}")
+    for id in ids { add_record(cleo, id, "2026-06-30") }
+    for path in ["/records", "/cleared"] {
+      first = cleo.get(path)
+      expect record_ids_on(first) == ids[..100]
+      last = cleo.get("{path}?from={first.text_at("next")}")
+      expect record_ids_on(last) == ["R-101"] and last.json_at("next") == "null"
+    }
   })
 }
 

@@ -29,16 +29,18 @@ pub fn Counsel.set_holds(edit self, take holds: List<Text>) { @holds = holds }
 
 pub fn Counsel.set_taken_at(edit self, take taken_at: Text?) { @taken_at = taken_at }
 
-// Runs the scene once the first pull has ended.
-pub fn with_server(scene: fn()) {
-  settings: [Str] = [
+pub fn server_settings() -> List<Text> {
+  [
     "ADMIN_NAME=ada",
     "ADMIN_PASSWORD=ada password",
     "HOLDS_URL={peer_address("counsel")}/holds",
     "HOLDS_TOKEN=counsel-token",
   ]
+}
 
-  scenarios.run(main.main, settings: settings, () => {
+// Runs the scene once the first pull has ended.
+pub fn with_server(scene: fn()) {
+  scenarios.run(main.main, settings: server_settings(), () => {
     wait(1s)
     scene()
   })
@@ -132,7 +134,7 @@ pub fn pages(client: TestClient, path: Str, limit: Int) -> List<Reply> {
   }
 }
 
-fn record_ids_on(page: Reply) -> List<Text> {
+pub fn record_ids_on(page: Reply) -> List<Text> {
   List.filled_by(page.int_at("records.size"), i => page.text_at("records.{i}.id"))
 }
 
