@@ -4,11 +4,7 @@
 That build wrote data_before_earlier_ids/. Snapshot 1 holds H-1 and R. cleo corrected TAX-5 to TAX5,
 and H-1 to H-2, which opened lift 1. A report of R was refused and flagged.
 """
-import os
-import shutil
-from pathlib import Path
-
-from harness import call, cleared, in_force, publish, sign_in, start, start_counsel, wait_for_mirror
+from harness import Server, call, cleared, in_force, publish, sign_in, wait_for_mirror
 
 # As that build gave them.
 LIFT = {
@@ -24,14 +20,8 @@ FLAG = {
     },
 }
 
-os.mkdir("data", 0o700)
-for file in (Path(__file__).parent / "data_before_earlier_ids").iterdir():
-    shutil.copy(file, "data")
-
-start_counsel()
 publish(["H-1", "R", "TAX-5"], "2026-12-02T09:00:00Z")
-server = start()
-try:
+with Server("data_before_earlier_ids"):
     ada, robot = sign_in()
     wait_for_mirror(ada, "a hold on a forgotten id", in_force(2))
     assert call(ada, "GET", "/lifts")["lifts"] == [LIFT]
@@ -43,6 +33,3 @@ try:
     wait_for_mirror(ada, "a hold on an earlier id", in_force(3))
     assert [lift["was_id"] for lift in call(ada, "GET", "/lifts")["lifts"]] == ["H-1", "TAX5"]
     assert cleared(robot) == []
-finally:
-    server.kill()
-    server.wait()

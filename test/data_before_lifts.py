@@ -4,22 +4,10 @@
 That build wrote data_before_lifts/. It stored the records HR-1 to HR-4, and the first snapshot
 below. It accepted a report of HR-3, and then HR-4 was removed.
 """
-import os
-import shutil
-from pathlib import Path
+from harness import Server, call, cleared, history, in_force, publish, sign_in, wait_for_mirror
 
-from harness import (
-    call, cleared, history, in_force, publish, sign_in, start, start_counsel, wait_for_mirror,
-)
-
-os.mkdir("data", 0o700)
-for file in (Path(__file__).parent / "data_before_lifts").iterdir():
-    shutil.copy(file, "data")
-
-start_counsel()
 publish(["HR-1"], "2026-12-01T09:00:00Z")
-server = start()
-try:
+with Server("data_before_lifts") as server:
     ada, robot = sign_in()
     last_pull = call(ada, "GET", "/mirror")["last_pull"]
     wait_for_mirror(ada, "the same snapshot", lambda m: m["last_pull"] != last_pull)
@@ -33,11 +21,6 @@ try:
     [lift] = call(ada, "GET", "/lifts")["lifts"]
     assert (lift["number"], lift["kind"], lift["id"]) == (1, "hold_released", "HR-1")
 
-    server.kill()
-    server.wait()
-    server = start()
+    server.kill_and_start()
     assert call(ada, "GET", "/lifts")["lifts"] == [lift]
     assert call(ada, "GET", "/records/HR-1")["status"] == "awaiting_sign_off"
-finally:
-    server.kill()
-    server.wait()

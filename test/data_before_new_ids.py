@@ -4,22 +4,10 @@
 That build wrote data_before_new_ids/. Snapshot 2 released HR-1, and ada signed that lift. Snapshot
 3 released HR-2, and that lift is still open.
 """
-import os
-import shutil
-from pathlib import Path
+from harness import Server, call, cleared, history, publish, sign_all, sign_in, wait_for_mirror
 
-from harness import (
-    call, cleared, history, publish, sign_all, sign_in, start, start_counsel, wait_for_mirror,
-)
-
-os.mkdir("data", 0o700)
-for file in (Path(__file__).parent / "data_before_new_ids").iterdir():
-    shutil.copy(file, "data")
-
-start_counsel()
 publish([], "2026-12-03T09:00:00Z")
-server = start()
-try:
+with Server("data_before_new_ids") as server:
     ada, robot = sign_in()
     last_pull = call(ada, "GET", "/mirror")["last_pull"]
     wait_for_mirror(ada, "the same snapshot", lambda m: m["last_pull"] != last_pull)
@@ -30,9 +18,7 @@ try:
     first, second = "A" * 500, "İ" * 250
     call(ada, "PATCH", "/records/HR-1", {"id": first, "title": "t" * 1000})
     call(ada, "PATCH", "/records/HR-2", {"id": second, "title": "t" * 1000})
-    server.kill()
-    server.wait()
-    server = start()
+    server.kill_and_start()
     assert call(ada, "GET", "/lifts")["lifts"] == [lift | {"moved_to": second}]
     assert cleared(robot) == [first]
 
@@ -41,6 +27,3 @@ try:
         call(robot, "POST", "/destructions", {"id": id}, 201)
     signers = [(row["record"], row["signed_off_by"]) for row in history(ada)]
     assert signers == [(first, "ada"), (second, "ada")]
-finally:
-    server.kill()
-    server.wait()

@@ -1,7 +1,7 @@
 """What the scripts share.
 
-Each runs in an empty folder, with the program's path in PROGRAM and a free port in PORT. Counsel's
-system is played at the next port.
+Each is run with the program's path in PROGRAM and a free port in PORT. Counsel's system is played
+at the next port.
 """
 import csv
 import http.client
@@ -9,10 +9,14 @@ import http.server
 import io
 import json
 import os
+import shutil
 import subprocess
+import tempfile
 import threading
 import time
+from concurrent.futures import ThreadPoolExecutor
 from datetime import datetime, timezone
+from pathlib import Path
 
 PORT = int(os.environ["PORT"])
 PASSWORD = "a long password"
@@ -46,39 +50,100 @@ def publish(holds, taken_at=None):
     Counsel.body = json.dumps(snapshot, separators=(",", ":")).encode()
 
 
-def start_counsel():
-    counsel = http.server.ThreadingHTTPServer(("127.0.0.1", PORT + 1), Counsel)
-    threading.Thread(target=counsel.serve_forever, daemon=True).start()
+class Server:
+    """Runs the program and counsel's system for a `with` block, in a new folder.
+
+    `data` names a folder in test/ that an earlier build wrote. The program starts on a copy of it.
+    """
+
+    def __init__(self, data=None, **more_settings):
+        self.folder = tempfile.TemporaryDirectory()
+        self.log = Path(self.folder.name) / "server.log"
+        self.settings = {
+            "HOLDS_URL": f"http://127.0.0.1:{PORT + 1}/holds",
+            "PULL_EVERY": "1s",
+            "ADMIN_NAME": "ada",
+            "ADMIN_PASSWORD": PASSWORD,
+        } | more_settings
+        if data:
+            copy = Path(self.folder.name) / "data"
+            copy.mkdir(0o700)
+            for file in (Path(__file__).parent / data).iterdir():
+                shutil.copy(file, copy)
+
+    def __enter__(self):
+        counsel = http.server.ThreadingHTTPServer(("127.0.0.1", PORT + 1), Counsel)
+        threading.Thread(target=counsel.serve_forever, daemon=True).start()
+        self.start()
+        return self
+
+    def __exit__(self, failure, *_):
+        self.kill()
+        if failure:
+            print("The server's log ends:", *self.log.read_text().splitlines()[-20:], sep="\n")
+        self.folder.cleanup()
+
+    def start(self):
+        self.process = subprocess.Popen(
+            [os.environ["PROGRAM"]],
+            cwd=self.folder.name,
+            env=os.environ | self.settings,
+            stdout=subprocess.PIPE,
+            stderr=self.log.open("a"),
+        )
+        assert self.process.stdout.readline(), "the server didn't start"
+
+    def kill(self):
+        self.process.kill()
+        self.process.wait()
+
+    def shut_down(self):
+        self.process.terminate()
+        assert self.process.wait(20) == 0, "the server didn't stop cleanly"
+
+    def kill_and_start(self):
+        self.kill()
+        self.start()
 
 
-def start(**more_settings):
-    settings = {
-        "HOLDS_URL": f"http://127.0.0.1:{PORT + 1}/holds",
-        "PULL_EVERY": "1s",
-        "ADMIN_NAME": "ada",
-        "ADMIN_PASSWORD": PASSWORD,
-    }
-    process = subprocess.Popen(
-        [os.environ["PROGRAM"]],
-        env=os.environ | settings | more_settings,
-        stdout=subprocess.PIPE,
-        stderr=open("server.log", "a"),
-    )
-    assert process.stdout.readline(), "the server didn't start"
-    return process
+class Client:
+    """Keeps one connection open, which is much faster than a new one for each call."""
+
+    def __init__(self):
+        self.connection = http.client.HTTPConnection("127.0.0.1", PORT, timeout=60)
+
+    def __enter__(self):
+        return self
+
+    def __exit__(self, *_):
+        self.connection.close()
+
+    def call(self, token, method, path, body=None, status=200):
+        headers = {"content-type": "application/json"}
+        if token:
+            headers["authorization"] = f"Bearer {token}"
+        self.connection.request(method, path, json.dumps(body).encode() if body else None, headers)
+        reply = self.connection.getresponse()
+        text = reply.read().decode("utf-8-sig")
+        assert reply.status == status, f"{method} {path}: {reply.status} {text}"
+        return text if path.endswith(".csv") else json.loads(text)
 
 
 def call(token, method, path, body=None, status=200):
-    connection = http.client.HTTPConnection("127.0.0.1", PORT, timeout=60)
-    headers = {"content-type": "application/json"}
-    if token:
-        headers["authorization"] = f"Bearer {token}"
-    connection.request(method, path, json.dumps(body) if body else None, headers)
-    reply = connection.getresponse()
-    text = reply.read().decode("utf-8-sig")
-    connection.close()
-    assert reply.status == status, f"{method} {path}: {reply.status} {text}"
-    return text if path.endswith(".csv") else json.loads(text)
+    with Client() as client:
+        return client.call(token, method, path, body, status)
+
+
+def in_parallel(handle, items, clients=16):
+    """Calls `handle(client, item)` for each item, from several clients at once."""
+
+    def handle_share(first):
+        with Client() as client:
+            for item in items[first::clients]:
+                handle(client, item)
+
+    with ThreadPoolExecutor(clients) as pool:
+        list(pool.map(handle_share, range(clients)))
 
 
 def sign_in():

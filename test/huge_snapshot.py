@@ -1,15 +1,9 @@
 #!/usr/bin/env python3
 """Sends a snapshot that doesn't fit in the server's memory. A scene has no memory limit."""
-from harness import (
-    Counsel, call, cleared, in_force, publish, sign_in, start, start_counsel, wait_for_mirror,
-)
+from harness import Counsel, Server, call, cleared, in_force, publish, sign_in, wait_for_mirror
 
-LIMITS = {"STET_MEMORY": "64M", "STET_CORES": "2"}
-
-start_counsel()
 publish([])
-server = start(**LIMITS)
-try:
+with Server(STET_MEMORY="64M", STET_CORES="2") as server:
     ada, robot = sign_in()
     wait_for_mirror(ada, "the first snapshot", in_force(1))
     for id in ["free", "held"]:
@@ -22,19 +16,14 @@ try:
     # The operator sees that and restarts the server, whose first pull is slow.
     Counsel.stalls = True
     assert Counsel.has_stalled.wait(30)
-    server.terminate()
-    assert server.wait(20) == 0, "the server didn't stop cleanly"
-    server = start(**LIMITS)
+    server.shut_down()
+    server.start()
     assert cleared(robot) == [], "the restart lifted the stop"
     assert call(robot, "POST", "/destructions", {"id": "held"}, 409)["error"] == "stopped"
 
     server.kill()
-    server.wait()
     Counsel.stalls = False
     publish(["held"])
-    server = start(**LIMITS)
+    server.start()
     wait_for_mirror(ada, "a snapshot that fits", in_force(2))
     assert cleared(robot) == ["free"]
-finally:
-    server.kill()
-    server.wait()

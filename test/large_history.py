@@ -5,9 +5,7 @@ The history here takes about a quarter of the server's memory.
 """
 from concurrent.futures import ThreadPoolExecutor
 
-from harness import (
-    call, history, in_force, listed, publish, sign_in, start, start_counsel, wait_for_mirror,
-)
+from harness import Server, call, history, in_force, listed, publish, sign_in, wait_for_mirror
 
 TITLE = "t" * 1000
 
@@ -30,10 +28,8 @@ def audit():
     assert times == sorted(times)
 
 
-start_counsel()
 publish([])
-server = start(STET_MEMORY="64M", STET_CORES="2")
-try:
+with Server(STET_MEMORY="64M", STET_CORES="2"):
     ada, robot = sign_in()
     wait_for_mirror(ada, "the first snapshot", in_force(1))
     ids = [f"R-{n:06}" for n in range(15_000)]
@@ -51,6 +47,3 @@ try:
             dispose_of(f"later-{n}")
         for each in audits:
             each.result()
-finally:
-    server.kill()
-    server.wait()

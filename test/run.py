@@ -4,8 +4,8 @@ import os
 from concurrent.futures import ThreadPoolExecutor
 
 from harness import (
-    Counsel, call, cleared, history, in_force, listed, publish, sign_all, sign_in, start,
-    start_counsel, wait_for_mirror,
+    Counsel, Server, call, cleared, history, in_force, listed, publish, sign_all, sign_in,
+    wait_for_mirror,
 )
 
 MAX_HOLDS = 1_000_000
@@ -17,12 +17,10 @@ def padded(holds, prefix):
     return holds + [f"{prefix}{n:011}" for n in range(MAX_HOLDS - len(holds))]
 
 
-start_counsel()
 ids = [f"R-{n:06}" for n in range(RECORDS)]
 held, free = ids[::2], ids[1::2]
 publish(held)
-server = start()
-try:
+with Server() as server:
     ada, robot = sign_in()
     wait_for_mirror(ada, "the first snapshot", in_force(1))
 
@@ -37,23 +35,19 @@ try:
     Counsel.stalls = True
     assert Counsel.has_stalled.wait(30)
     publish(padded(ids, "A "))
-    server.terminate()
-    assert server.wait(20) == 0, "the server didn't stop cleanly"
-    server = start()
+    server.shut_down()
+    server.start()
     assert cleared(robot) == free[:1]
 
     server.kill()
-    server.wait()
     Counsel.stalls = False
-    server = start()
+    server.start()
     wait_for_mirror(ada, "the largest snapshot", in_force(2))
     assert cleared(robot) == []
 
     publish(padded([], "B-"))
     wait_for_mirror(ada, "replacing all of it", in_force(3))
-    server.kill()
-    server.wait()
-    server = start()
+    server.kill_and_start()
     assert cleared(robot) == []
     assert sorted(listed(ada, "/lifts", "lifts")) == sorted(held + free[:1])
     sign_all(ada)
@@ -66,6 +60,3 @@ try:
     publish(padded([], "B-") + ["one more"])
     wait_for_mirror(ada, "one hold too many", lambda m: m["last_pull"].get("fault") == "too_large")
     assert cleared(robot) == []
-finally:
-    server.kill()
-    server.wait()
