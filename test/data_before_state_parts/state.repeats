@@ -1,0 +1,1 @@
+–¡­¥אqÝÜtטk	js6פד‰`üב•¾\ֹJװץ•€¯c
