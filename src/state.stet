@@ -1,4 +1,6 @@
 // The stored data, and the rules that every change to it has to pass.
+part state/records, state/holds
+
 import time { Date }
 import server/saved_state { Tx }
 import server/store
@@ -6,40 +8,9 @@ import ./clearance { Mirror, Refusal, Snapshot }
 import ./record_ids { RecordId }
 import ./roles { Role }
 
-pub type Title = Text where it.size <= 1_000
-
-// A record that's waiting for disposal. `id` is spelled as the team entered it.
-pub data Record { id: RecordId, title: Title, due: Date }
-
-// `due_from` is the start of the due date, since a proof knows the order of times but not of dates.
-// `wording` leaves out a key that's its own wording, as the holds' index does.
-pub data RecordIndexes { due_from: store.Index<Moment>, wording: store.Index<Text> }
-
-pub RecordIndexes is store.Indexes<Text, Record> {
-  fn add_keys(edit self, key: Text, record: Record) {
-    @due_from.add(record.due.start_of_day())
-    wording = record_ids.wording(key)
-    if wording != key { @wording.add(index_key(wording)) }
-  }
-}
-
 // A wording can be too long for an index, as one character may stand for a whole phrase. So the
 // indexes have just its start, and a row that's found by that is checked.
 fn index_key(wording: Str) -> Text { wording.first_bytes(2_000) }
-
-// The stored snapshot has this id. It needn't be one of our records, and it may name several.
-pub data Hold {}
-
-// Most keys, such as "hr-7", are their own wording, and the table finds those by itself. Indexing
-// them too would make a large snapshot take twice as long to store.
-pub data HoldIndexes { wording: store.Index<Text> }
-
-pub HoldIndexes is store.Indexes<Text, Hold> {
-  fn add_keys(edit self, key: Text, _hold: Hold) {
-    wording = record_ids.wording(key)
-    if wording != key { @wording.add(index_key(wording)) }
-  }
-}
 
 // A record that has been destroyed, as it was then. `reported_by` is the robot's id as a caller.
 // The snapshot is copied here, since the mirror only keeps the newest.
@@ -178,11 +149,6 @@ pub SignOffIndexes is store.Indexes<Int, SignOff> {
 // The number of the latest sign-off that a record had when it was corrected to this id.
 pub data BroughtSignOff { number: Int }
 
-// A record with this id has been removed, or corrected to another. `due` is that of the last one.
-// After a correction it's the `latest_due`, since a lift that goes with the record may be undone
-// there.
-pub data Removal { due: Date }
-
 // An id that a record was corrected from. `by` was the last to do that, and `age` counts the ids
 // that it has left since. `lift` opened when a hold last came to the id, so signing that signs the
 // hold off for this record.
@@ -241,49 +207,13 @@ pub State is saved_state.Stored {
       lifts,
       last_lift,
       sign_offs,
-      removals,
+      removals: _,
       brought_sign_offs,
       earlier_ids,
     } = after
 
-    // Holds are looked up by key, so a record under another key would escape its hold.
-    under_own_key = records.all_changes(before.records, (key, _, row) => {
-      if row is some(record) { key == record_ids.key(record.id) } else { true }
-    })
-
-    tx.guard_rule("a record is stored under its own id", under_own_key)
-
-    by_clerk = records.all_changes(before.records, (key, _, _) => {
-      tx.role >= Role.clerk.level or destructions.has(key)
-    })
-
-    tx.guard_rule("only a clerk changes records", by_clerk)
-
-    is_newer = match (before.mirror.snapshot, mirror.snapshot) {
-      (some(previous), some(next)) => next.taken_at > previous.taken_at
-      (_, next) => next is not none
-    }
-
-    is_same = mirror.snapshot == before.mirror.snapshot
-      and holds.all_changes(before.holds, (_, _, _) => false)
-
-    moves_forward =
-      tx.keeps_rule("only a newer snapshot replaces the stored one", is_same or is_newer)
-    proved require moves_forward
-
-    // A pull has no caller.
-    by_pull = tx.user_id == "" or (is_same and mirror == before.mirror)
-    kept_by_pull = tx.keeps_rule("no caller changes the mirror", by_pull)
-    proved require kept_by_pull
-
-    // The history tells snapshots apart by number, and a verdict relies on `stored_at`.
-    is_stamped = is_same
-      or (mirror.snapshot is some(next)
-        and next.number - 1 == (before.mirror.snapshot?.number else 0)
-        and next.stored_at == tx.now)
-
-    kept_stamped = tx.keeps_rule("a new snapshot gets the next number and the time", is_stamped)
-    proved require kept_stamped
+    record_rules(before, after, edit tx)
+    hold_rules(before, after, edit tx)
 
     was_cleared = destructions.all_changes(before.destructions, (key, _, row) => {
       destruction = row else return true
@@ -388,20 +318,6 @@ pub State is saved_state.Stored {
 
     kept_lifts_date = tx.keeps_rule("an earlier date opens a lift", lifts_date)
     proved require kept_lifts_date
-
-    is_remembered = records.all_changes(before.records, (key, was, row) => {
-      previous = was else return true
-      if row is not none or destructions.has(key) { return true }
-      has_new_id = after.any_new_id(before, key, (_, _) => true)
-      due = if has_new_id { before.latest_due(key, previous.due) } else { previous.due }
-      removals.get(key)?.due == some(due)
-    })
-      and removals.all_changes(before.removals, (key, _, row) => {
-        row is not none and before.records.has(key) and not records.has(key)
-      })
-
-    kept_remembered = tx.keeps_rule("an id's last removal is remembered", is_remembered)
-    proved require kept_remembered
 
     lifts_addition = records.all_changes(before.records, (key, was, _) => {
       removal = before.removals.get(key) else return true
@@ -517,7 +433,7 @@ pub State is saved_state.Stored {
     // already stored. Only the tests that break a rule on purpose skip this.
     if not tx.skips_proof {
       proved require if before.is_valid() { after.is_valid() }
-      proved require if before.is_valid() { under_own_key and is_gone }
+      proved require if before.is_valid() { is_gone }
       proved require if before.is_valid() { keeps_earlier }
 
       // The harm that the rules on lifts and flags are there to prevent.
@@ -527,20 +443,6 @@ pub State is saved_state.Stored {
       proved require if before.is_valid() { hides_nothing_by_new_id(before, after) }
     }
   }
-}
-
-// The rules only see rows come and go. So if a change takes the record with this key away, they
-// take each record that it adds to be that one under a new id. `test` is given its key and its row.
-fn State.all_new_ids(self, before: State, key: Text, test: fn(Text, Record) -> Bool) -> Bool {
-  if @records.has(key) or not before.records.has(key) { return true }
-  @records.all_changes(before.records, (new_key, was, row) => {
-    record = row else return true
-    was is not none or test(new_key, record)
-  })
-}
-
-fn State.any_new_id(self, before: State, key: Text, test: fn(Text, Record) -> Bool) -> Bool {
-  not @all_new_ids(before, key, (new_key, record) => not test(new_key, record))
 }
 
 // Whether the new date is no earlier, or else a lift has opened for it, as this account's change.
@@ -616,11 +518,7 @@ spec fn hides_nothing_by_new_id(before: State, after: State) -> Bool {
 
 // What's true of all the stored rows, from a new server on.
 pub spec fn State.is_valid(self) -> Bool {
-  every key: Text {
-    if @records.row(key) is some(record) {
-      key == record_ids.key(record.id) and @destructions.row(key) is none
-    }
-  }
+  @are_records_in_place()
     and every key: Text {
       if @destructions.row(key) is some(destruction) {
         key == record_ids.key(destruction.record.id)
@@ -710,44 +608,6 @@ spec fn State.is_history_in_order(self) -> Bool {
 }
 
 pub proof fn new_state_is_valid() { claim State {}.is_valid() }
-
-// Whether the stored snapshot names this id, for claims.
-pub spec fn State.is_named(self, key: Text) -> Bool {
-  any hold: Text { @holds.row(hold) is not none and record_ids.names(hold, key) }
-}
-
-pub fn State.is_held(self, key: Text) -> Bool {
-  claim result == @is_named(key)
-
-  wording = record_ids.wording(key)
-  if @holds.has(wording) and record_ids.wording(wording) == wording { return true }
-  for hold in @holds.all_with_key(it => it.wording, index_key(wording)) {
-    if record_ids.wording(hold.key()) == wording { return true }
-  }
-
-  false
-}
-
-// Returns the keys of the waiting records that a hold on this id names.
-pub fn State.waiting_named_by(self, hold: Text) -> List<Text> {
-  claim every key in result {
-    @records.row(key) is not none and record_ids.names(hold, key)
-  }
-
-  claim every key: Text {
-    if @records.row(key) is not none and record_ids.names(hold, key) { result.has(key) }
-  }
-
-  wording = record_ids.wording(hold)
-  var found = @records.all_with_key(it => it.wording, index_key(wording)).keys()
-  if @records.has(wording) { found.push(wording) }
-  prove every key in found { @records.row(key) is not none }
-  prove every key: Text {
-    if @records.row(key) is not none and record_ids.names(hold, key) { found.has(key) }
-  }
-
-  found.filter(key => record_ids.wording(key) == wording)
-}
 
 // Returns the keys of the reported ids that a hold on this id names. One may come several times.
 pub fn State.reported_named_by(self, hold: Text) -> List<Text> {
