@@ -1,5 +1,5 @@
 // The stored data, and the rules that every change to it has to pass.
-part state/records, state/holds
+part state/records, state/holds, state/reports, state/flags
 
 import time { Date }
 import server/saved_state { Tx }
@@ -11,73 +11,6 @@ import ./roles { Role }
 // A wording can be too long for an index, as one character may stand for a whole phrase. So the
 // indexes have just its start, and a row that's found by that is checked.
 fn index_key(wording: Str) -> Text { wording.first_bytes(2_000) }
-
-// A record that has been destroyed, as it was then. `reported_by` is the robot's id as a caller.
-// The snapshot is copied here, since the mirror only keeps the newest.
-pub data Destruction {
-  record: Record,
-  reported_at: Moment,
-  reported_by: Text,
-  cleared_by: Snapshot,
-}
-
-pub data DestructionIndexes { reported_at: store.Index<Moment>, wording: store.Index<Text> }
-
-pub DestructionIndexes is store.Indexes<Text, Destruction> {
-  fn add_keys(edit self, key: Text, row: Destruction) {
-    @reported_at.add(row.reported_at)
-    @wording.add(index_key(record_ids.wording(key)))
-  }
-}
-
-// The robot reported an id that wasn't cleared. It may have destroyed the record all the same. If
-// there was no such record, `id` is spelled as the robot sent it.
-pub data RefusedReport {
-  id: RecordId,
-  record: Record?,
-  reported_at: Moment,
-  reported_by: Text,
-  reason: Refusal,
-}
-
-pub RefusedReport is store.Row {
-  version = 2
-  fn upgrade(take old: RefusedReportV1) -> RefusedReport {
-    RefusedReport {
-      id: old.record.id,
-      record: old.record,
-      reported_at: old.reported_at,
-      reported_by: old.reported_by,
-      reason: old.reason,
-    }
-  }
-}
-
-data RefusedReportV1 { record: Record, reported_at: Moment, reported_by: Text, reason: Refusal }
-pub RefusedReportV1 is store.Row
-
-// The id's key and the reason's name, so a robot that keeps retrying adds no more rows.
-pub type RefusedKey = (Text, Text)
-
-pub data RefusedIndexes { wording: store.Index<Text> }
-
-pub RefusedIndexes is store.Indexes<RefusedKey, RefusedReport> {
-  fn add_keys(edit self, key: RefusedKey, _row: RefusedReport) {
-    @wording.add(index_key(record_ids.wording(key.0)))
-  }
-}
-
-pub type RefusedReports = store.Table<RefusedKey, RefusedReport, store.InMemory, RefusedIndexes>
-
-// An id that the robot reported turned out to be held. `named_by` is the first snapshot that said
-// so. `refused` is the earliest refused report, by any id that the record has had, unless one had
-// been accepted by then.
-pub data Flag {
-  named_by: Snapshot,
-  refused: RefusedReport? = none,
-  id: RecordId? = none,  // a waiting record's own, if that report or the hold has an earlier one
-  was_id: RecordId? = none,  // the earlier id that's held, if its own isn't
-}
 
 // Whoever made a change. People are told apart by their account's id, and shown by its name.
 pub data Person { id: Text, name: Text }
@@ -202,8 +135,8 @@ pub State is saved_state.Stored {
       mirror,
       holds,
       destructions,
-      flags,
-      refused_reports,
+      flags: _,
+      refused_reports: _,
       lifts,
       last_lift,
       sign_offs,
@@ -214,78 +147,8 @@ pub State is saved_state.Stored {
 
     record_rules(before, after, edit tx)
     hold_rules(before, after, edit tx)
-
-    was_cleared = destructions.all_changes(before.destructions, (key, _, row) => {
-      destruction = row else return true
-      (is_held, has_lift) = (before.is_held(key), before.has_lift(key))
-      verdict = before.mirror.verdict(destruction.record.due, is_held, has_lift, tx.now)
-      before.records.get(key) == some(destruction.record)
-        and verdict == :cleared(destruction.cleared_by)
-        and destruction.reported_at == tx.now
-    })
-
-    kept_was_cleared = tx.keeps_rule("a record was cleared when it was reported", was_cleared)
-    proved require kept_was_cleared
-
-    history_is_fixed = destructions.all_old_rows(before.destructions, _ => false)
-    kept_history = tx.keeps_rule("a destruction is never changed or dropped", history_is_fixed)
-    proved require kept_history
-
-    is_moved = destructions.all_changes(before.destructions, (key, _, _) => not records.has(key))
-    stays_destroyed =
-      records.all_changes(before.records, (key, _, row) => row is none or not destructions.has(key))
-    is_gone = is_moved and stays_destroyed
-    tx.guard_rule("a destroyed record isn't waiting too", is_gone)
-
-    // A refused report counts too, since auditors take it that the record may be gone.
-    is_robot = roles.is_robot(tx.user_id)
-    by_robot = destructions.all_changes(before.destructions, (_, _, row) => {
-      is_robot and row?.reported_by == tx.user_id
-    })
-      and refused_reports.all_changes(before.refused_reports, (_, _, row) => {
-        row is none or (is_robot and row?.reported_by == tx.user_id)
-      })
-
-    kept_by_robot = tx.keeps_rule("only the robot reports, and in its own name", by_robot)
-    proved require kept_by_robot
-
-    // An id can come to be both held and reported by a change to any of these tables.
-    is_flagged = holds.all_changes(before.holds, (hold, _, row) => {
-      row is none or after.reported_named_by(hold).all(key => flags.has(key))
-    })
-      and destructions.all_changes(before.destructions, (key, _, _) => not after.lacks_flag(key))
-      and refused_reports.all_changes(before.refused_reports, (key, _, _) => {
-        not after.lacks_flag(key.0)
-      })
-
-    kept_flagged = tx.keeps_rule("a reported id that's held is flagged", is_flagged)
-    proved require kept_flagged
-
-    flags_stay = flags.all_old_rows(before.flags, _ => false)
-    kept_flags = tx.keeps_rule("a flag is never changed or dropped", flags_stay)
-    proved require kept_flags
-
-    has_cause = flags.all_changes(before.flags, (key, _, _) => after.deserves_flag(key))
-    kept_has_cause = tx.keeps_rule("only a reported id that's held is flagged", has_cause)
-    proved require kept_has_cause
-
-    shows_report = flags.all_changes(before.flags, (key, _, flag) => {
-      flag?.refused == if destructions.has(key) { none } else { after.first_refusal(key) }
-    })
-
-    kept_shows_report =
-      tx.keeps_rule("a new flag shows the accepted report, or else the earliest", shows_report)
-    proved require kept_shows_report
-
-    // A flag is raised as soon as it's owed, and never changes. So this makes it the first.
-    names_current =
-      flags.all_changes(before.flags, (_, _, flag) => flag?.named_by == mirror.snapshot)
-    kept_names_current = tx.keeps_rule("a new flag names the snapshot that's stored", names_current)
-    proved require kept_names_current
-
-    refusals_stay = refused_reports.all_old_rows(before.refused_reports, _ => false)
-    kept_refusals = tx.keeps_rule("a refused report is never changed or dropped", refusals_stay)
-    proved require kept_refusals
+    report_rules(before, after, edit tx)
+    flag_rules(before, after, edit tx)
 
     is_numbered = last_lift >= before.last_lift
       and lifts.all_changes(before.lifts, (number, was, row) => {
@@ -433,14 +296,12 @@ pub State is saved_state.Stored {
     // already stored. Only the tests that break a rule on purpose skip this.
     if not tx.skips_proof {
       proved require if before.is_valid() { after.is_valid() }
-      proved require if before.is_valid() { is_gone }
       proved require if before.is_valid() { keeps_earlier }
 
       // The harm that the rules on lifts and flags are there to prevent.
       proved require loses_nothing_unseen(before, after)
       proved require escapes_nothing_by_new_id(before, after)
       proved require misses_no_hold_on_earlier_id(before, after)
-      proved require if before.is_valid() { hides_nothing_by_new_id(before, after) }
     }
   }
 }
@@ -503,32 +364,11 @@ spec fn misses_no_hold_on_earlier_id(before: State, after: State) -> Bool {
   }
 }
 
-// A new id takes away neither of the two things that get a record flagged.
-spec fn hides_nothing_by_new_id(before: State, after: State) -> Bool {
-  every key: Text, new_key: Text {
-    if before.records.row(key) is not none
-        and after.records.row(key) is none
-        and before.records.row(new_key) is none
-        and after.records.row(new_key) is not none {
-      (after.may_be_gone(new_key) or not before.may_be_gone(key))
-        and (after.is_wanted(new_key) or not before.is_wanted(key))
-    }
-  }
-}
-
 // What's true of all the stored rows, from a new server on.
 pub spec fn State.is_valid(self) -> Bool {
   @are_records_in_place()
-    and every key: Text {
-      if @destructions.row(key) is some(destruction) {
-        key == record_ids.key(destruction.record.id)
-      } else {
-        if @flags.row(key) is some(flag) { flag.refused is not none }
-      }
-    }
-    and every key: Text, reason: Text {
-      if @refused_reports.row((key, reason)) is some(report) { key == record_ids.key(report.id) }
-    }
+    and @are_reports_in_place()
+    and @has_report_for_each_flag()
     and @are_earlier_ids_owned()
     and @are_lifts_counted()
     and @has_due_flags()
@@ -553,12 +393,6 @@ pub spec fn State.are_lifts_counted(self) -> Bool {
   }
 }
 
-pub spec fn State.has_due_flags(self) -> Bool {
-  every key: Text {
-    if @is_flag_due(key) { @flags.row(key) is not none }
-  }
-}
-
 // A hold on a waiting record's earlier id has a lift, which is open on that record or signed.
 pub spec fn State.owes_no_lift(self) -> Bool {
   every key: Text, was: Text {
@@ -577,70 +411,7 @@ pub spec fn State.has_lift_for(self, earlier: EarlierId, key: Text, was: Text) -
       or (@sign_offs.row(number) is some(sign_off) and sign_off.lift.is_move_off(was)))
 }
 
-// Whatever the robot reported, accepted or refused, is flagged if the stored snapshot names it.
-pub spec fn State.owes_no_flag(self) -> Bool {
-  every key: Text {
-    if @was_reported(key) and @is_named(key) { @flags.row(key) is not none }
-  }
-}
-
-pub spec fn State.was_reported(self, key: Text) -> Bool {
-  require key.size <= Size.max_items()
-
-  @destructions.row(key) is not none
-    or any reason: Text { @refused_reports.row((key, reason)) is not none }
-}
-
-// No record was cleared by a snapshot that's still to come. If it was flagged after it had been
-// accepted, that was by a later snapshot than the one that cleared it.
-spec fn State.is_history_in_order(self) -> Bool {
-  every key: Text {
-    if @destructions.row(key) is some(destruction) {
-      @mirror.snapshot is some(newest)
-        and destruction.cleared_by.number <= newest.number
-        and destruction.cleared_by.taken_at <= newest.taken_at
-        and if @flags.row(key) is some(flag) and flag.refused is none {
-          flag.named_by.number > destruction.cleared_by.number
-            and flag.named_by.taken_at > destruction.cleared_by.taken_at
-        }
-    }
-  }
-}
-
 pub proof fn new_state_is_valid() { claim State {}.is_valid() }
-
-// Returns the keys of the reported ids that a hold on this id names. One may come several times.
-pub fn State.reported_named_by(self, hold: Text) -> List<Text> {
-  claim every key in result { @was_reported(key) and record_ids.names(hold, key) }
-  claim every key: Text {
-    if @was_reported(key) and record_ids.names(hold, key) { result.has(key) }
-  }
-
-  wording = record_ids.wording(hold)
-  start = index_key(wording)
-  accepted = @destructions.all_with_key(it => it.wording, start).keys()
-  refused = @refused_reports.all_with_key(it => it.wording, start).keys()
-  prove every key in accepted { @was_reported(key) }
-  prove every key in refused { @refused_reports.row((key.0, key.1)) is not none }
-  prove every key in refused { @was_reported(key.0) }
-  prove every key: Text {
-    if @destructions.row(key) is not none and record_ids.names(hold, key) { accepted.has(key) }
-  }
-
-  prove every key: Text, reason: Text {
-    if @refused_reports.row((key, reason)) is not none and record_ids.names(hold, key) {
-      refused.has((key, reason))
-    }
-  }
-
-  found = accepted + refused.map(key => key.0)
-  prove every key in found { @was_reported(key) }
-  prove every key: Text {
-    if @was_reported(key) and record_ids.names(hold, key) { found.has(key) }
-  }
-
-  found.filter(key => record_ids.wording(key) == wording)
-}
 
 // Returns the keys of the ids that the record with this key was corrected from.
 pub fn State.earlier_keys(self, key: Text) -> List<Text> {
@@ -673,70 +444,6 @@ pub fn State.earlier_named_by(self, hold: Text) -> List<EarlierKey> {
   found.filter(key => record_ids.wording(key.0) == wording or record_ids.wording(key.1) == wording)
 }
 
-// Returns this id's earliest refused report.
-fn earliest(reports: RefusedReports, key: Text) -> RefusedReport? {
-  claim if result is some(first) {
-    any reason: Text { reports.row((key, reason)) == some(first) }
-  }
-
-  claim every reason: Text {
-    if reports.row((key, reason)) is some(report) {
-      result is some(first) and first.reported_at <= report.reported_at
-    }
-  }
-
-  rows = reports.all().under(key).to_list()
-  (row_key, first) = try rows.min_by(((_, report)) => report.reported_at)
-  prove row_key.0 == key
-  prove reports.row((key, row_key.1)) == some(first)
-  first
-}
-
-fn State.is_reported(self, key: Text) -> Bool {
-  claim result == @was_reported(key)
-
-  @destructions.has(key) or earliest(@refused_reports, key) is not none
-}
-
-fn State.lacks_flag(self, key: Text) -> Bool {
-  @is_held(key) and @is_reported(key) and not @flags.has(key)
-}
-
-// Whether `id` is this key, or that of an earlier id of its record.
-spec fn State.has_had(self, key: Text, id: Text) -> Bool {
-  require key.size <= Size.max_items(), id.size <= Size.max_items()
-
-  id == key or @earlier_ids.row((key, id)) is not none
-}
-
-spec fn State.is_first_refusal(self, key: Text, first: RefusedReport) -> Bool {
-  require key.size <= Size.max_items()
-
-  (any id: Text, reason: Text {
-    @has_had(key, id) and @refused_reports.row((id, reason)) == some(first)
-  })
-    and every id: Text, reason: Text {
-      if @has_had(key, id) and @refused_reports.row((id, reason)) is some(report) {
-        first.reported_at <= report.reported_at
-      }
-    }
-}
-
-// Returns the earliest refused report of this id, or of any earlier one of its record.
-fn State.first_refusal(self, key: Text) -> RefusedReport? {
-  claim if result is some(first) { @is_first_refusal(key, first) }
-  claim if result is none {
-    every id: Text, reason: Text {
-      not @has_had(key, id) or @refused_reports.row((id, reason)) is none
-    }
-  }
-
-  var keys: List<Text> = [key]
-  keys.append(@earlier_keys(key))
-  reports = keys.filter_map(it => earliest(@refused_reports, it))
-  reports.min_by(report => report.reported_at)
-}
-
 // Returns the record's latest earlier id that has a hold which hasn't been signed off for it.
 fn State.latest_unsigned(self, key: Text) -> EarlierId? {
   claim if result is some(latest) {
@@ -758,15 +465,6 @@ fn State.latest_unsigned(self, key: Text) -> EarlierId? {
   unsigned.min_by(earlier => earlier.age)
 }
 
-// Whether the robot has reported this id, or any earlier one of its record.
-pub spec fn State.may_be_gone(self, key: Text) -> Bool {
-  require key.size <= Size.max_items()
-
-  @was_reported(key) or any was: Text, reason: Text {
-    @earlier_ids.row((key, was)) is not none and @refused_reports.row((was, reason)) is not none
-  }
-}
-
 // Whether the stored snapshot names this earlier id, by a hold that isn't signed off for the
 // record.
 pub spec fn State.is_unsigned(self, key: Text, was: Text) -> Bool {
@@ -775,69 +473,6 @@ pub spec fn State.is_unsigned(self, key: Text, was: Text) -> Bool {
   @earlier_ids.row((key, was)) is some(earlier)
     and @is_named(was)
     and not (earlier.lift is some(number) and @sign_offs.row(number) is not none)
-}
-
-// Whether counsel wants the record kept, as far as we know.
-pub spec fn State.is_wanted(self, key: Text) -> Bool {
-  require key.size <= Size.max_items()
-
-  @is_named(key) or any was: Text { @is_unsigned(key, was) }
-}
-
-pub spec fn State.is_flag_due(self, key: Text) -> Bool {
-  require key.size <= Size.max_items()
-
-  @may_be_gone(key) and @is_wanted(key)
-}
-
-fn State.deserves_flag(self, key: Text) -> Bool {
-  claim result == @is_flag_due(key)
-
-  (@destructions.has(key) or @first_refusal(key) is not none)
-    and (@is_held(key) or @latest_unsigned(key) is not none)
-}
-
-// Whether the id has the flag that it would be given now.
-pub spec fn State.has_new_flag(self, key: Text) -> Bool {
-  require key.size <= Size.max_items()
-
-  @flags.row(key) is some(flag)
-    and some(flag.named_by) == @mirror.snapshot
-    and (flag.refused is none) == (@destructions.row(key) is not none)
-    and if flag.refused is not none { flag.refused == @first_refusal(key) }
-}
-
-fn State.flag(edit self, key: Text) {
-  named_by = @mirror.snapshot else panic("only a snapshot brings holds")
-  refused = if @destructions.has(key) { none } else { @first_refusal(key) }
-  was_id = if @is_held(key) { none } else { @latest_unsigned(key)?.id }
-  is_by_own_id = was_id is none and refused == earliest(@refused_reports, key)
-  id = if is_by_own_id { none } else { @records.get(key)?.id }
-  @flags.insert(key, Flag { named_by, refused, id, was_id })
-}
-
-pub fn State.flag_if_due(edit self, key: Text) {
-  claim identical(self, State { ..old self, flags: @flags })
-  claim if (old self).flags.row(key) is none and @is_flag_due(key) {
-    @has_new_flag(key) and @flags.differs_only_at((old self).flags, key)
-  } else {
-    identical(@flags, (old self).flags)
-  }
-
-  if not @flags.has(key) and @deserves_flag(key) { @flag(key) }
-}
-
-pub fn State.raise_flags(edit self, keys: [Text]) {
-  claim identical(self, State { ..old self, flags: @flags })
-  claim every key: Text {
-    if keys.has(key) and (old self).flags.row(key) is none and @is_flag_due(key) {
-      @has_new_flag(key)
-    } else {
-      @flags.row(key) == (old self).flags.row(key)
-    }
-  }
-
-  for key in keys { @flag_if_due(key) }
 }
 
 // Whether a lift is open on this id, for claims.

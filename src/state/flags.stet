@@ -1,0 +1,154 @@
+// The flags on what the robot reported and counsel holds.
+part of state
+
+// An id that the robot reported turned out to be held. `named_by` is the first snapshot that said
+// so. `refused` is the earliest refused report, by any id that the record has had, unless one had
+// been accepted by then.
+pub data Flag {
+  named_by: Snapshot,
+  refused: RefusedReport? = none,
+  id: RecordId? = none,  // a waiting record's own, if that report or the hold has an earlier one
+  was_id: RecordId? = none,  // the earlier id that's held, if its own isn't
+}
+
+fn flag_rules(before: State, after: State, edit tx: Tx) {
+  State { mirror, holds, destructions, flags, refused_reports, .. } = after
+
+  // An id can come to be both held and reported by a change to any of these tables.
+  is_flagged = holds.all_changes(before.holds, (hold, _, row) => {
+    row is none or after.reported_named_by(hold).all(key => flags.has(key))
+  })
+    and destructions.all_changes(before.destructions, (key, _, _) => not after.lacks_flag(key))
+    and refused_reports.all_changes(before.refused_reports, (key, _, _) => {
+      not after.lacks_flag(key.0)
+    })
+
+  kept_flagged = tx.keeps_rule("a reported id that's held is flagged", is_flagged)
+  proved require kept_flagged
+
+  flags_stay = flags.all_old_rows(before.flags, _ => false)
+  kept_flags = tx.keeps_rule("a flag is never changed or dropped", flags_stay)
+  proved require kept_flags
+
+  has_cause = flags.all_changes(before.flags, (key, _, _) => after.deserves_flag(key))
+  kept_has_cause = tx.keeps_rule("only a reported id that's held is flagged", has_cause)
+  proved require kept_has_cause
+
+  shows_report = flags.all_changes(before.flags, (key, _, flag) => {
+    flag?.refused == if destructions.has(key) { none } else { after.first_refusal(key) }
+  })
+
+  kept_shows_report =
+    tx.keeps_rule("a new flag shows the accepted report, or else the earliest", shows_report)
+  proved require kept_shows_report
+
+  // A flag is raised as soon as it's owed, and never changes. So this makes it the first.
+  names_current = flags.all_changes(before.flags, (_, _, flag) => flag?.named_by == mirror.snapshot)
+  kept_names_current = tx.keeps_rule("a new flag names the snapshot that's stored", names_current)
+  proved require kept_names_current
+
+  if not tx.skips_proof {
+    proved require if before.is_valid() { hides_nothing_by_new_id(before, after) }
+  }
+}
+
+// A new id takes away neither of the two things that get a record flagged.
+spec fn hides_nothing_by_new_id(before: State, after: State) -> Bool {
+  every key: Text, new_key: Text {
+    if before.records.row(key) is not none
+        and after.records.row(key) is none
+        and before.records.row(new_key) is none
+        and after.records.row(new_key) is not none {
+      (after.may_be_gone(new_key) or not before.may_be_gone(key))
+        and (after.is_wanted(new_key) or not before.is_wanted(key))
+    }
+  }
+}
+
+spec fn State.has_report_for_each_flag(self) -> Bool {
+  every key: Text {
+    if @flags.row(key) is some(flag) {
+      @destructions.row(key) is not none or flag.refused is not none
+    }
+  }
+}
+
+pub spec fn State.has_due_flags(self) -> Bool {
+  every key: Text {
+    if @is_flag_due(key) { @flags.row(key) is not none }
+  }
+}
+
+// Whatever the robot reported, accepted or refused, is flagged if the stored snapshot names it.
+pub spec fn State.owes_no_flag(self) -> Bool {
+  every key: Text {
+    if @was_reported(key) and @is_named(key) { @flags.row(key) is not none }
+  }
+}
+
+fn State.lacks_flag(self, key: Text) -> Bool {
+  @is_held(key) and @is_reported(key) and not @flags.has(key)
+}
+
+// Whether counsel wants the record kept, as far as we know.
+pub spec fn State.is_wanted(self, key: Text) -> Bool {
+  require key.size <= Size.max_items()
+
+  @is_named(key) or any was: Text { @is_unsigned(key, was) }
+}
+
+pub spec fn State.is_flag_due(self, key: Text) -> Bool {
+  require key.size <= Size.max_items()
+
+  @may_be_gone(key) and @is_wanted(key)
+}
+
+fn State.deserves_flag(self, key: Text) -> Bool {
+  claim result == @is_flag_due(key)
+
+  (@destructions.has(key) or @first_refusal(key) is not none)
+    and (@is_held(key) or @latest_unsigned(key) is not none)
+}
+
+// Whether the id has the flag that it would be given now.
+pub spec fn State.has_new_flag(self, key: Text) -> Bool {
+  require key.size <= Size.max_items()
+
+  @flags.row(key) is some(flag)
+    and some(flag.named_by) == @mirror.snapshot
+    and (flag.refused is none) == (@destructions.row(key) is not none)
+    and if flag.refused is not none { flag.refused == @first_refusal(key) }
+}
+
+fn State.flag(edit self, key: Text) {
+  named_by = @mirror.snapshot else panic("only a snapshot brings holds")
+  refused = if @destructions.has(key) { none } else { @first_refusal(key) }
+  was_id = if @is_held(key) { none } else { @latest_unsigned(key)?.id }
+  is_by_own_id = was_id is none and refused == earliest(@refused_reports, key)
+  id = if is_by_own_id { none } else { @records.get(key)?.id }
+  @flags.insert(key, Flag { named_by, refused, id, was_id })
+}
+
+pub fn State.flag_if_due(edit self, key: Text) {
+  claim identical(self, State { ..old self, flags: @flags })
+  claim if (old self).flags.row(key) is none and @is_flag_due(key) {
+    @has_new_flag(key) and @flags.differs_only_at((old self).flags, key)
+  } else {
+    identical(@flags, (old self).flags)
+  }
+
+  if not @flags.has(key) and @deserves_flag(key) { @flag(key) }
+}
+
+pub fn State.raise_flags(edit self, keys: [Text]) {
+  claim identical(self, State { ..old self, flags: @flags })
+  claim every key: Text {
+    if keys.has(key) and (old self).flags.row(key) is none and @is_flag_due(key) {
+      @has_new_flag(key)
+    } else {
+      @flags.row(key) == (old self).flags.row(key)
+    }
+  }
+
+  for key in keys { @flag_if_due(key) }
+}
