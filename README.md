@@ -233,7 +233,7 @@ A record is *cleared* when all of these are true:
 
 ## What's checked at run time
 A change is refused if anyone below a clerk adds, edits or removes a record, other than by the
-robot's report. That isn't proved. The rules in src/state.stet that are proved are checked on every
+robot's report. That isn't proved. The rules in src/state/ that are proved are checked on every
 change too.
 
 ## What's only tested

@@ -1,5 +1,5 @@
 // A service that mirrors legal holds from counsel's system, and says which records a robot may
-// destroy. NOTES.md lists what must always hold, and state.stet has the rules on every change.
+// destroy. NOTES.md lists what must always hold, and src/state/ has the rules on every change.
 
 import client
 import cores
