@@ -7,6 +7,7 @@ import server/saved_state { Tx }
 import server/store
 import server/verbs { Verbs }
 import ./clearance { Refusal, Snapshot }
+import ./flagging
 import ./paging
 import ./record_ids { RecordId }
 import ./roles
@@ -286,6 +287,6 @@ fn refuse(edit state: State, key: Text, refused: RefusedReport) -> Outcome {
           and state.earlier_ids.row((other, key)) is not none))
   }
 
-  state.raise_flags(reported)
+  flagging.raise_each(edit state, reported)
   :refused(refused.reason)
 }

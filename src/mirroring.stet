@@ -2,9 +2,10 @@
 // either the old snapshot or the new one.
 import ./clearance { Fault, Pull, Snapshot }
 import ./earlier_ids
+import ./flagging
 import ./lifts
 import ./record_ids
-import ./state { EarlierKey, Hold, State }
+import ./state { Hold, State }
 import ./upstream { Answer, HoldList }
 
 // How far counsel's clock may be ahead of ours. A snapshot that's dated later than that would make
@@ -174,7 +175,7 @@ fn offer(edit state: State, list: HoldList, now: Moment) -> Fault? {
   exposed = replace_holds(edit state, list)
   earlier_ids.note_holds(edit state, unheld, now)
   lifts.note_snapshot(edit state, snapshot, exposed)
-  raise_flags(edit state, list, touched)
+  flagging.note_snapshot(edit state, list.keys, touched)
   none
 }
 
@@ -224,43 +225,4 @@ fn replace_holds(edit state: State, list: HoldList) -> Set<Text> {
   }
 
   exposed
-}
-
-// It goes through all the holds, and not just the new ones, since data from an earlier build may
-// lack a flag that's now owed. A record with earlier ids needs a new hold, so it's in `touched`.
-fn raise_flags(edit state: State, list: HoldList, touched: [EarlierKey]) {
-  claim identical(state, State { ..old state, flags: state.flags })
-  claim every key: Text {
-    if (old state).flags.row(key) is none and state.flags.row(key) is not none {
-      state.is_flag_due(key) and state.has_new_flag(key)
-    } else {
-      state.flags.row(key) == (old state).flags.row(key)
-    }
-  }
-
-  claim every key: Text {
-    if state.was_reported(key)
-        and state.is_named(key)
-        and any hold in list.keys { record_ids.names(hold, key) } {
-      state.flags.row(key) is not none
-    }
-  }
-
-  claim every key: Text, was: Text {
-    if touched.has((key, was)) and state.is_flag_due(key) { state.flags.row(key) is not none }
-  }
-
-  var named = List<Text>()
-  for hold in list.keys { named.append(state.reported_named_by(hold)) }
-  prove every key: Text {
-    named.has(key)
-      == (state.was_reported(key) and any hold in list.keys { record_ids.names(hold, key) })
-  }
-
-  corrected = Set.of(touched.map(key => key.0)).keys()
-  prove every key: Text, was: Text {
-    if touched.has((key, was)) { corrected.has(key) }
-  }
-
-  state.raise_flags(named + corrected)
 }

@@ -6,6 +6,7 @@ import server/http { Created, Reply, Request, Response, WithSlashes }
 import server/saved_state
 import server/verbs { Verbs }
 import ./earlier_ids
+import ./flagging
 import ./lifts
 import ./paging
 import ./record_ids { NewRecordId }
@@ -212,7 +213,7 @@ fn store_correction(
     vacate(edit state, key, state.latest_due(key, was.due))
     state.records.insert(new_key, record)
     earlier_ids.note_new_id(edit state, key, was.id, new_key, record, by, at)
-    state.flag_if_due(new_key)
+    flagging.raise_if_deserved(edit state, new_key)
   }
 
   lifts.note_correction(edit state, key, was, new_key, record, by, at)

@@ -1,5 +1,6 @@
 // These tests break each rule in `State.rules` on purpose. The routes never do, so nothing else
 // would notice if a rule were weakened or removed.
+import ./flagging
 
 const record = Record { id: "A", title: "", due: Date { year: 2027, month: 2, day: 1 } }
 
@@ -171,6 +172,8 @@ test "only the robot reports, and in its own name" {
   }
 }
 
+fn add_flag(edit state: State, key: Text) { state.flags.insert(key, flagging.new_flag(state, key)) }
+
 fn hold_a(edit state: State) {
   move_snapshot(edit state, 1ms)
   state.holds.put(each("a", "#a"), Hold {})
@@ -179,11 +182,11 @@ fn hold_a(edit state: State) {
 test "a destroyed record that's held is flagged, and no other is" {
   expect broken_rule(after_disposal(), puller(), state => hold_a(edit state))
     == "a reported id that's held is flagged"
-  expect broken_rule(after_disposal(), puller(), state => state.flag(each("a", "b")))
+  expect broken_rule(after_disposal(), puller(), state => add_flag(edit state, each("a", "b")))
     == "only a reported id that's held is flagged"
   expect broken_rule(after_disposal(), puller(), state => {
     hold_a(edit state)
-    state.flag("a")
+    add_flag(edit state, "a")
   }) == ""
 }
 
@@ -197,13 +200,13 @@ fn after_refusal() -> State {
 test "a held id whose report was refused is flagged, whether the hold or the report comes first" {
   rule = "a reported id that's held is flagged"
   expect broken_rule(after_refusal(), puller(), state => hold_a(edit state)) == rule
-  expect broken_rule(after_refusal(), puller(), state => state.flag("a")) == "only {rule}"
+  expect broken_rule(after_refusal(), puller(), state => add_flag(edit state, "a")) == "only {rule}"
 
   of_held = RefusedReport { ..refused, id: "(B)", record: none, reason: :unknown }
   is_flagged = each(true, false)
   expect broken_rule(mirrored(), robot(), state => {
     state.refused_reports.put(("(b)", "unknown"), of_held)
-    if is_flagged { state.flag("(b)") }
+    if is_flagged { add_flag(edit state, "(b)") }
   }) == if is_flagged { "" } else { rule }
 }
 
@@ -237,7 +240,7 @@ test "a new flag names the snapshot that's stored" {
 
 test "a flag is never changed or dropped" {
   var flagged = after_disposal()
-  flagged.flag("a")
+  add_flag(edit flagged, "a")
   expect broken_rule(flagged, puller(), state => state.flags.remove("a"))
     == "a flag is never changed or dropped"
 }

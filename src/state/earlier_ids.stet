@@ -133,7 +133,7 @@ pub spec fn State.is_unsigned(self, key: Text, was: Text) -> Bool {
 }
 
 // Returns the record's latest earlier id that has a hold which hasn't been signed off for it.
-fn State.latest_unsigned(self, key: Text) -> EarlierId? {
+pub fn State.latest_unsigned(self, key: Text) -> EarlierId? {
   claim if result is some(latest) {
     any was: Text {
       @is_unsigned(key, was) and @earlier_ids.row((key, was)) == some(latest)

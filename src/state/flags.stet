@@ -103,7 +103,7 @@ pub spec fn State.is_flag_due(self, key: Text) -> Bool {
   @may_be_gone(key) and @is_wanted(key)
 }
 
-fn State.deserves_flag(self, key: Text) -> Bool {
+pub fn State.deserves_flag(self, key: Text) -> Bool {
   claim result == @is_flag_due(key)
 
   (@destructions.has(key) or @first_refusal(key) is not none)
@@ -118,37 +118,4 @@ pub spec fn State.has_new_flag(self, key: Text) -> Bool {
     and some(flag.named_by) == @mirror.snapshot
     and (flag.refused is none) == (@destructions.row(key) is not none)
     and if flag.refused is not none { flag.refused == @first_refusal(key) }
-}
-
-fn State.flag(edit self, key: Text) {
-  named_by = @mirror.snapshot else panic("only a snapshot brings holds")
-  refused = if @destructions.has(key) { none } else { @first_refusal(key) }
-  was_id = if @is_held(key) { none } else { @latest_unsigned(key)?.id }
-  is_by_own_id = was_id is none and refused == earliest(@refused_reports, key)
-  id = if is_by_own_id { none } else { @records.get(key)?.id }
-  @flags.insert(key, Flag { named_by, refused, id, was_id })
-}
-
-pub fn State.flag_if_due(edit self, key: Text) {
-  claim identical(self, State { ..old self, flags: @flags })
-  claim if (old self).flags.row(key) is none and @is_flag_due(key) {
-    @has_new_flag(key) and @flags.differs_only_at((old self).flags, key)
-  } else {
-    identical(@flags, (old self).flags)
-  }
-
-  if not @flags.has(key) and @deserves_flag(key) { @flag(key) }
-}
-
-pub fn State.raise_flags(edit self, keys: [Text]) {
-  claim identical(self, State { ..old self, flags: @flags })
-  claim every key: Text {
-    if keys.has(key) and (old self).flags.row(key) is none and @is_flag_due(key) {
-      @has_new_flag(key)
-    } else {
-      @flags.row(key) == (old self).flags.row(key)
-    }
-  }
-
-  for key in keys { @flag_if_due(key) }
 }

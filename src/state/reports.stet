@@ -139,7 +139,7 @@ pub spec fn State.was_reported(self, key: Text) -> Bool {
 fn State.is_reported(self, key: Text) -> Bool {
   claim result == @was_reported(key)
 
-  @destructions.has(key) or earliest(@refused_reports, key) is not none
+  @destructions.has(key) or earliest_refusal(@refused_reports, key) is not none
 }
 
 // Whether the robot has reported this id, or any earlier one of its record.
@@ -185,7 +185,7 @@ pub fn State.reported_named_by(self, hold: Text) -> List<Text> {
 }
 
 // Returns this id's earliest refused report.
-fn earliest(reports: RefusedReports, key: Text) -> RefusedReport? {
+pub fn earliest_refusal(reports: RefusedReports, key: Text) -> RefusedReport? {
   claim if result is some(first) {
     any reason: Text { reports.row((key, reason)) == some(first) }
   }
@@ -224,7 +224,7 @@ spec fn State.is_first_refusal(self, key: Text, first: RefusedReport) -> Bool {
 }
 
 // Returns the earliest refused report of this id, or of any earlier one of its record.
-fn State.first_refusal(self, key: Text) -> RefusedReport? {
+pub fn State.first_refusal(self, key: Text) -> RefusedReport? {
   claim if result is some(first) { @is_first_refusal(key, first) }
   claim if result is none {
     every id: Text, reason: Text {
@@ -234,6 +234,6 @@ fn State.first_refusal(self, key: Text) -> RefusedReport? {
 
   var keys: List<Text> = [key]
   keys.append(@earlier_keys(key))
-  reports = keys.filter_map(it => earliest(@refused_reports, it))
+  reports = keys.filter_map(it => earliest_refusal(@refused_reports, it))
   reports.min_by(report => report.reported_at)
 }
