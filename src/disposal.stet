@@ -210,7 +210,7 @@ fn record_report(edit state: State, tx: Tx, id: Text, unsaved_at: Moment?, now: 
   }
 
   // So is any record that it may have meant.
-  claim if succeeds and (old state).is_valid() { state.has_due_flags() }
+  claim if succeeds and (old state).is_valid() { state.owes_no_flag_by_any_id() }
 
   // The route has turned anyone else away, but the store's rule is proved from this test.
   if not roles.is_robot(tx.user_id) { fail error.forbidden() }
@@ -254,7 +254,7 @@ fn record_report(edit state: State, tx: Tx, id: Text, unsaved_at: Moment?, now: 
 
       prove if (old state).is_valid() { not state.is_wanted(key) }
       prove every other: Text {
-        other == key or state.is_flag_due(other) == (old state).is_flag_due(other)
+        other == key or state.deserves_flag_spec(other) == (old state).deserves_flag_spec(other)
       }
 
       :accepted(Receipt { id: record.id, reported_at, cleared_by })
@@ -272,8 +272,8 @@ fn record_report(edit state: State, tx: Tx, id: Text, unsaved_at: Moment?, now: 
 // The record may be gone all the same, so the report is kept, and flagged if the id is held. The
 // robot may also have meant any waiting record that used to have that id.
 fn refuse(edit state: State, key: Text, refused: RefusedReport) -> Outcome {
-  claim if (old state).has_due_flags() and (old state).are_earlier_ids_owned() {
-    state.has_due_flags()
+  claim if (old state).owes_no_flag_by_any_id() and (old state).are_earlier_ids_owned() {
+    state.owes_no_flag_by_any_id()
   }
 
   row_key = (key, refused.reason.name)

@@ -311,13 +311,13 @@ pub proof fn new_id_flags_no_other(
   key: Text,
   by: Person,
 ) {
-  require is_new_id(before, after, old_key, old_id, key, by), before.has_due_flags()
+  require is_new_id(before, after, old_key, old_id, key, by), before.owes_no_flag_by_any_id()
   require every other: Text {
     other == key or after.flags.row(other) == before.flags.row(other)
   }
 
-  require if after.is_flag_due(key) { after.flags.row(key) is not none }
-  claim after.has_due_flags()
+  require if after.deserves_flag_spec(key) { after.flags.row(key) is not none }
+  claim after.owes_no_flag_by_any_id()
 
   prove every other: Text, was: Text {
     other == key

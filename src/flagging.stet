@@ -14,7 +14,7 @@ pub fn new_flag(state: State, key: Text) -> Flag {
 
 pub fn raise_if_deserved(edit state: State, key: Text) {
   claim identical(state, State { ..old state, flags: state.flags })
-  claim if (old state).flags.row(key) is none and state.is_flag_due(key) {
+  claim if (old state).flags.row(key) is none and state.deserves_flag_spec(key) {
     state.has_new_flag(key) and state.flags.differs_only_at((old state).flags, key)
   } else {
     identical(state.flags, (old state).flags)
@@ -28,7 +28,7 @@ pub fn raise_if_deserved(edit state: State, key: Text) {
 pub fn raise_each(edit state: State, keys: [Text]) {
   claim identical(state, State { ..old state, flags: state.flags })
   claim every key: Text {
-    if keys.has(key) and (old state).flags.row(key) is none and state.is_flag_due(key) {
+    if keys.has(key) and (old state).flags.row(key) is none and state.deserves_flag_spec(key) {
       state.has_new_flag(key)
     } else {
       state.flags.row(key) == (old state).flags.row(key)
@@ -45,7 +45,7 @@ pub fn note_snapshot(edit state: State, holds: Set<Text>, touched: [EarlierKey])
   claim identical(state, State { ..old state, flags: state.flags })
   claim every key: Text {
     if (old state).flags.row(key) is none and state.flags.row(key) is not none {
-      state.is_flag_due(key) and state.has_new_flag(key)
+      state.deserves_flag_spec(key) and state.has_new_flag(key)
     } else {
       state.flags.row(key) == (old state).flags.row(key)
     }
@@ -60,7 +60,9 @@ pub fn note_snapshot(edit state: State, holds: Set<Text>, touched: [EarlierKey])
   }
 
   claim every key: Text, was: Text {
-    if touched.has((key, was)) and state.is_flag_due(key) { state.flags.row(key) is not none }
+    if touched.has((key, was)) and state.deserves_flag_spec(key) {
+      state.flags.row(key) is not none
+    }
   }
 
   var named = List<Text>()

@@ -43,10 +43,10 @@ pub fn record_pull(edit state: State, answer: Answer, now: Moment) -> Fault? {
   }
 
   // A newer snapshot leaves no flag owed, even in data from an earlier build.
-  claim if state.mirror.snapshot != (old state).mirror.snapshot { state.owes_no_flag() }
+  claim if state.mirror.snapshot != (old state).mirror.snapshot { state.owes_no_flag_by_own_id() }
 
   // Nor does it leave a record unflagged that it's the first to name, by any id.
-  claim if (old state).has_due_flags() { state.has_due_flags() }
+  claim if (old state).owes_no_flag_by_any_id() { state.owes_no_flag_by_any_id() }
 
   // Flags are only added, and only for reported ids and records that a newer snapshot names.
   claim identical(state, State {
@@ -65,7 +65,7 @@ pub fn record_pull(edit state: State, answer: Answer, now: Moment) -> Fault? {
 
   claim every key: Text {
     if (old state).flags.row(key) is none and state.flags.row(key) is not none {
-      state.is_flag_due(key) and state.has_new_flag(key)
+      state.deserves_flag_spec(key) and state.has_new_flag(key)
     } else {
       state.flags.row(key) == (old state).flags.row(key)
     }

@@ -193,7 +193,7 @@ fn store_correction(
   claim if succeeds and final_key != key and (old state).is_valid() {
     (state.may_be_gone(final_key) or not (old state).may_be_gone(key))
       and (state.is_wanted(final_key) or not (old state).is_wanted(key))
-      and state.has_due_flags()
+      and state.owes_no_flag_by_any_id()
       and state.owes_no_lift()
   }
 
@@ -220,7 +220,7 @@ fn store_correction(
   prove if new_key != key and (old state).is_valid() {
     (state.may_be_gone(final_key) or not (old state).may_be_gone(key))
       and (state.is_wanted(final_key) or not (old state).is_wanted(key))
-      and state.has_due_flags()
+      and state.owes_no_flag_by_any_id()
       and state.owes_no_lift()
   } by {
     earlier_ids.new_id_hides_nothing(old state, state, key, was.id, new_key, by)

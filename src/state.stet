@@ -95,7 +95,7 @@ pub spec fn State.is_valid(self) -> Bool {
     and @has_report_for_each_flag()
     and @are_earlier_ids_owned()
     and @are_lifts_counted()
-    and @has_due_flags()
+    and @owes_no_flag_by_any_id()
     and @owes_no_lift()
     and @is_history_in_order()
 }

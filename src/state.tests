@@ -183,7 +183,7 @@ test "a destroyed record that's held is flagged, and no other is" {
   expect broken_rule(after_disposal(), puller(), state => hold_a(edit state))
     == "a reported id that's held is flagged"
   expect broken_rule(after_disposal(), puller(), state => add_flag(edit state, each("a", "b")))
-    == "only a reported id that's held is flagged"
+    == "only what's reported and held, by any of its ids, is flagged"
   expect broken_rule(after_disposal(), puller(), state => {
     hold_a(edit state)
     add_flag(edit state, "a")
@@ -200,7 +200,8 @@ fn after_refusal() -> State {
 test "a held id whose report was refused is flagged, whether the hold or the report comes first" {
   rule = "a reported id that's held is flagged"
   expect broken_rule(after_refusal(), puller(), state => hold_a(edit state)) == rule
-  expect broken_rule(after_refusal(), puller(), state => add_flag(edit state, "a")) == "only {rule}"
+  expect broken_rule(after_refusal(), puller(), state => add_flag(edit state, "a"))
+    == "only what's reported and held, by any of its ids, is flagged"
 
   of_held = RefusedReport { ..refused, id: "(B)", record: none, reason: :unknown }
   is_flagged = each(true, false)

@@ -1,4 +1,12 @@
 // The flags on what the robot reported and counsel holds.
+//
+// A record *deserves* a flag once it's both reported and held, by any of the ids that it has had.
+// A flag is *owed* if it's deserved and hasn't been raised. That none is owed is said in two ways,
+// and neither makes the other needless:
+// - `by_any_id` is the whole promise. It's part of `is_valid`, so each change is only proved to
+//   keep it true. Data from an earlier build may not meet it in the first place.
+// - `by_own_id` leaves earlier ids out, and needs nothing of the data before. So a rule checks it
+//   on every change, and `record_pull` proves that a newer snapshot makes it true of any data.
 part of state
 
 // An id that the robot reported turned out to be held. `named_by` is the first snapshot that said
@@ -18,9 +26,12 @@ fn flag_rules(before: State, after: State, edit tx: Tx) {
   is_flagged = holds.all_changes(before.holds, (hold, _, row) => {
     row is none or after.reported_named_by(hold).all(key => flags.has(key))
   })
-    and destructions.all_changes(before.destructions, (key, _, _) => not after.lacks_flag(key))
+    and destructions.all_changes(
+      before.destructions,
+      (key, _, _) => not after.owes_flag_by_own_id(key),
+    )
     and refused_reports.all_changes(before.refused_reports, (key, _, _) => {
-      not after.lacks_flag(key.0)
+      not after.owes_flag_by_own_id(key.0)
     })
 
   kept_flagged = tx.keeps_rule("a reported id that's held is flagged", is_flagged)
@@ -31,7 +42,8 @@ fn flag_rules(before: State, after: State, edit tx: Tx) {
   proved require kept_flags
 
   has_cause = flags.all_changes(before.flags, (key, _, _) => after.deserves_flag(key))
-  kept_has_cause = tx.keeps_rule("only a reported id that's held is flagged", has_cause)
+  kept_has_cause =
+    tx.keeps_rule("only what's reported and held, by any of its ids, is flagged", has_cause)
   proved require kept_has_cause
 
   shows_report = flags.all_changes(before.flags, (key, _, flag) => {
@@ -73,20 +85,21 @@ spec fn State.has_report_for_each_flag(self) -> Bool {
   }
 }
 
-pub spec fn State.has_due_flags(self) -> Bool {
+// Whatever deserves a flag has one.
+pub spec fn State.owes_no_flag_by_any_id(self) -> Bool {
   every key: Text {
-    if @is_flag_due(key) { @flags.row(key) is not none }
+    if @deserves_flag_spec(key) { @flags.row(key) is not none }
   }
 }
 
 // Whatever the robot reported, accepted or refused, is flagged if the stored snapshot names it.
-pub spec fn State.owes_no_flag(self) -> Bool {
+pub spec fn State.owes_no_flag_by_own_id(self) -> Bool {
   every key: Text {
     if @was_reported(key) and @is_named(key) { @flags.row(key) is not none }
   }
 }
 
-fn State.lacks_flag(self, key: Text) -> Bool {
+fn State.owes_flag_by_own_id(self, key: Text) -> Bool {
   @is_held(key) and @is_reported(key) and not @flags.has(key)
 }
 
@@ -97,14 +110,14 @@ pub spec fn State.is_wanted(self, key: Text) -> Bool {
   @is_named(key) or any was: Text { @is_unsigned(key, was) }
 }
 
-pub spec fn State.is_flag_due(self, key: Text) -> Bool {
+pub spec fn State.deserves_flag_spec(self, key: Text) -> Bool {
   require key.size <= Size.max_items()
 
   @may_be_gone(key) and @is_wanted(key)
 }
 
 pub fn State.deserves_flag(self, key: Text) -> Bool {
-  claim result == @is_flag_due(key)
+  claim result == @deserves_flag_spec(key)
 
   (@destructions.has(key) or @first_refusal(key) is not none)
     and (@is_held(key) or @latest_unsigned(key) is not none)
