@@ -26,14 +26,14 @@ pub fn add_routes(edit router: http.Router<Text>) {
 spec fn is_cleared(state: State, key: Text, unsaved_at: Moment?, now: Moment) -> Bool {
   unsaved_at is none
     and state.records.row(key) is some(record)
-    and state.mirror.clears(record.due, state.is_named(key), now)
-    and not state.is_lifted(key)
+    and state.mirror.clears(record.due, state.is_held_spec(key), now)
+    and not state.has_lift_spec(key)
 }
 
 // A hold on a cleared record's earlier id has been signed off.
 pub proof fn cleared_record_has_no_unsigned_hold(state: State, key: Text, was: Text, now: Moment) {
   require state.is_valid(), is_cleared(state, key, none, now)
-  claim if state.earlier_ids.row((key, was)) is some(earlier) and state.is_named(was) {
+  claim if state.earlier_ids.row((key, was)) is some(earlier) and state.is_held_spec(was) {
     earlier.lift is some(number)
       and state.sign_offs.row(number) is some(sign_off)
       and sign_off.lift.is_move_off(was)
@@ -206,7 +206,7 @@ fn record_report(edit state: State, tx: Tx, id: Text, unsaved_at: Moment?, now: 
     })
       and state.refused_reports.row((id_key, reason.name)) is not none
       and (reason == :unknown) == (state.records.row(id_key) is none)
-      and if state.is_named(id_key) { state.flags.row(id_key) is not none }
+      and if state.is_held_spec(id_key) { state.flags.row(id_key) is not none }
   }
 
   // So is any record that it may have meant.
@@ -241,8 +241,8 @@ fn record_report(edit state: State, tx: Tx, id: Text, unsaved_at: Moment?, now: 
 
   match verdict {
     :cleared(cleared_by) => {
-      prove not state.is_named(key) and not state.is_lifted(key)
-      prove every was: Text { not (state.is_named(was) and record_ids.names(was, key)) }
+      prove not state.is_held_spec(key) and not state.has_lift_spec(key)
+      prove every was: Text { not (state.is_held_spec(was) and record_ids.names(was, key)) }
       prove if state.is_valid() { not state.is_wanted(key) }
       state.records.remove(key)
       state.destructions.insert(key, Destruction {

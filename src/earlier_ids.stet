@@ -15,7 +15,7 @@ pub fn note_new_id(
   at: Moment,
 ) {
   proved require key != old_key
-  spec leaves_hold = (old state).is_named(old_key) and not record_ids.names(old_key, key)
+  spec leaves_hold = (old state).is_held_spec(old_key) and not record_ids.names(old_key, key)
   claim identical(state, State {
     ..old state,
     earlier_ids: state.earlier_ids,
@@ -33,7 +33,7 @@ pub fn note_new_id(
     state.last_lift == (old state).last_lift and identical(state.lifts, (old state).lifts)
   }
 
-  claim if state.is_named(old_key) { leaves_hold or state.is_named(key) }
+  claim if state.is_held_spec(old_key) { leaves_hold or state.is_held_spec(key) }
   claim are_moved(
     (old state).earlier_ids,
     state.earlier_ids,
@@ -183,7 +183,7 @@ pub fn note_holds(edit state: State, unheld: Set<EarlierKey>, at: Moment) {
 
   claim state.last_lift >= (old state).last_lift
   claim every key: Text, was: Text {
-    if unheld.has((key, was)) and state.is_named(was) {
+    if unheld.has((key, was)) and state.is_held_spec(was) {
       has_noted_hold(old state, state, key, was)
     } else {
       state.earlier_ids.row((key, was)) == (old state).earlier_ids.row((key, was))
@@ -202,7 +202,7 @@ pub fn note_holds(edit state: State, unheld: Set<EarlierKey>, at: Moment) {
 
   for (key, was) in unheld {
     invariant every other: Text, id: Text {
-      if unheld.has((other, id)) and not _rest.has((other, id)) and state.is_named(id) {
+      if unheld.has((other, id)) and not _rest.has((other, id)) and state.is_held_spec(id) {
         has_noted_hold(old state, state, other, id)
       } else {
         state.earlier_ids.row((other, id)) == (old state).earlier_ids.row((other, id))
@@ -248,7 +248,7 @@ pub spec fn is_for_hold(state: State, lift: Lift, was: Text, at: Moment) -> Bool
     and lift.at == at
     and state.records.row(lift.key) == some(lift.record)
     and state.earlier_ids.row((lift.key, was)) is not none
-    and state.is_named(was)
+    and state.is_held_spec(was)
     and not record_ids.names(was, lift.key)
 }
 
@@ -272,7 +272,7 @@ pub spec fn is_new_id(
     and (every was: Text { before.earlier_ids.row((key, was)) is none })
     and are_moved(before.earlier_ids, after.earlier_ids, old_key, old_id, key, by, latest.lift)
     and (latest.lift is not none)
-      == (before.is_named(old_key) and not record_ids.names(old_key, key))
+      == (before.is_held_spec(old_key) and not record_ids.names(old_key, key))
 }
 
 // If the record was reported, it still is, and the same goes for being held.
@@ -299,7 +299,9 @@ pub proof fn new_id_hides_nothing(
     }
   }
 
-  prove if before.is_named(old_key) { after.is_named(key) or after.is_unsigned(key, old_key) }
+  prove if before.is_held_spec(old_key) {
+    after.is_held_spec(key) or after.is_unsigned(key, old_key)
+  }
 }
 
 // Only the new id can come to need a flag.
@@ -359,8 +361,10 @@ pub proof fn new_id_owes_no_lift(
   claim after.owes_no_lift()
 
   prove every was: Text {
-    if record_ids.names(was, old_key) and before.is_named(was) and not record_ids.names(was, key) {
-      before.is_named(old_key)
+    if record_ids.names(was, old_key)
+        and before.is_held_spec(was)
+        and not record_ids.names(was, key) {
+      before.is_held_spec(old_key)
         and not record_ids.names(old_key, key)
         and record_ids.names(old_key, was)
     }
@@ -375,7 +379,7 @@ pub proof fn new_id_owes_no_lift(
 
   prove every was: Text {
     if after.earlier_ids.row((key, was)) is some(earlier)
-        and before.is_named(was)
+        and before.is_held_spec(was)
         and not record_ids.names(was, key) {
       after.has_lift_for(earlier, key, was)
     }

@@ -52,8 +52,8 @@ pub fn note_snapshot(edit state: State, holds: Set<Text>, touched: [EarlierKey])
   }
 
   claim every key: Text {
-    if state.was_reported(key)
-        and state.is_named(key)
+    if state.is_reported_spec(key)
+        and state.is_held_spec(key)
         and any hold in holds { record_ids.names(hold, key) } {
       state.flags.row(key) is not none
     }
@@ -69,7 +69,7 @@ pub fn note_snapshot(edit state: State, holds: Set<Text>, touched: [EarlierKey])
   for hold in holds { named.append(state.reported_named_by(hold)) }
   prove every key: Text {
     named.has(key)
-      == (state.was_reported(key) and any hold in holds { record_ids.names(hold, key) })
+      == (state.is_reported_spec(key) and any hold in holds { record_ids.names(hold, key) })
   }
 
   corrected = Set.of(touched.map(key => key.0)).keys()

@@ -15,7 +15,7 @@ fn drop_undone(edit state: State, numbers: [Int]) {
   claim every number: Int {
     if numbers.has(number)
         and (old state).lifts.row(number) is some(lift)
-        and (old state).is_undone(lift) {
+        and (old state).is_undone_spec(lift) {
       state.lifts.row(number) is none
     } else {
       state.lifts.row(number) == (old state).lifts.row(number)
@@ -23,7 +23,7 @@ fn drop_undone(edit state: State, numbers: [Int]) {
   }
 
   for number in numbers {
-    if state.lifts.get(number) is some(lift) and state.has_undone(lift) {
+    if state.lifts.get(number) is some(lift) and state.is_undone(lift) {
       state.lifts.remove(number)
     }
   }
@@ -97,7 +97,7 @@ pub fn note_correction(
 
 pub spec fn is_kept_or_undone(state: State, number: Int, lift: Lift) -> Bool {
   state.lifts.row(number) == some(lift)
-    or (state.lifts.row(number) is none and state.is_undone(lift))
+    or (state.lifts.row(number) is none and state.is_undone_spec(lift))
 }
 
 // Whether correcting `was` to `record` takes away protection in this way.
@@ -161,7 +161,7 @@ pub fn note_snapshot(edit state: State, snapshot: Snapshot, exposed: Set<Text>) 
   claim state.last_lift >= (old state).last_lift
   claim every number: Int {
     if (old state).lifts.row(number) is some(lift) {
-      state.lifts.row(number) == if state.is_undone(lift) { none } else { some(lift) }
+      state.lifts.row(number) == if state.is_undone_spec(lift) { none } else { some(lift) }
     } else {
       if state.lifts.row(number) is some(lift) {
         (old state).last_lift < number <= state.last_lift
@@ -172,7 +172,7 @@ pub fn note_snapshot(edit state: State, snapshot: Snapshot, exposed: Set<Text>) 
   }
 
   claim every key in exposed {
-    state.is_named(key) or has_new_release(old state, state, key, snapshot)
+    state.is_held_spec(key) or has_new_release(old state, state, key, snapshot)
   }
 
   earlier = state.lifts.all().keys()
@@ -203,7 +203,7 @@ pub spec fn is_release(state: State, lift: Lift, snapshot: Snapshot) -> Bool {
     and number == snapshot.number
     and lift.at == snapshot.stored_at
     and state.records.row(lift.key) == some(lift.record)
-    and not state.is_named(lift.key)
+    and not state.is_held_spec(lift.key)
 }
 
 pub spec fn has_new_release(before: State, after: State, key: Text, snapshot: Snapshot) -> Bool {

@@ -78,13 +78,13 @@ pub fn record_pull(edit state: State, answer: Answer, now: Moment) -> Fault? {
       and state.mirror.snapshot is some(snapshot) {
     every number: Int {
       if (old state).lifts.row(number) is some(lift) {
-        state.lifts.row(number) == if state.is_undone(lift) { none } else { some(lift) }
+        state.lifts.row(number) == if state.is_undone_spec(lift) { none } else { some(lift) }
       } else {
         if state.lifts.row(number) is some(lift) {
           (old state).last_lift < number <= state.last_lift
-            and (((old state).is_named(lift.key) and lifts.is_release(state, lift, snapshot))
+            and (((old state).is_held_spec(lift.key) and lifts.is_release(state, lift, snapshot))
               or any was: Text {
-                not (old state).is_named(was) and earlier_ids.is_for_hold(state, lift, was, now)
+                not (old state).is_held_spec(was) and earlier_ids.is_for_hold(state, lift, was, now)
               })
         }
       }
@@ -94,8 +94,8 @@ pub fn record_pull(edit state: State, answer: Answer, now: Moment) -> Fault? {
   // No waiting record loses its hold without one.
   claim every key: Text {
     if state.records.row(key) is not none
-        and (old state).is_named(key)
-        and not state.is_named(key) {
+        and (old state).is_held_spec(key)
+        and not state.is_held_spec(key) {
       state.mirror.snapshot is some(snapshot)
         and lifts.has_new_release(old state, state, key, snapshot)
     }
@@ -104,8 +104,8 @@ pub fn record_pull(edit state: State, answer: Answer, now: Moment) -> Fault? {
   // Each hold that comes to an earlier id is noted, and no other earlier id changes.
   claim every key: Text, was: Text {
     if (old state).earlier_ids.row((key, was)) is not none
-        and state.is_named(was)
-        and not (old state).is_named(was) {
+        and state.is_held_spec(was)
+        and not (old state).is_held_spec(was) {
       earlier_ids.has_noted_hold(old state, state, key, was)
     } else {
       state.earlier_ids.row((key, was)) == (old state).earlier_ids.row((key, was))
@@ -168,7 +168,7 @@ fn offer(edit state: State, list: HoldList, now: Moment) -> Fault? {
   touched = earlier_ids.touched_by(state, list.keys)
   unheld = Set.of(touched.filter(key => not state.is_held(key.1)))
   prove every key: Text, was: Text {
-    unheld.has((key, was)) == (touched.has((key, was)) and not state.is_named(was))
+    unheld.has((key, was)) == (touched.has((key, was)) and not state.is_held_spec(was))
   }
 
   state.mirror.snapshot = snapshot
@@ -188,7 +188,7 @@ fn has_same_holds(state: State, list: HoldList) -> Bool {
 // keys of the waiting records that were named by a hold that's now gone.
 fn replace_holds(edit state: State, list: HoldList) -> Set<Text> {
   claim every key: Text { (state.holds.row(key) is not none) == list.keys.has(key) }
-  claim every key in result { (old state).is_named(key) }
+  claim every key in result { (old state).is_held_spec(key) }
   claim every hold: Text, key: Text {
     if (old state).holds.row(hold) is not none
         and not list.keys.has(hold)

@@ -147,9 +147,9 @@ fn store_correction(
   claim if succeeds
       and final_key != key
       and (old state).records.row(key) is some(before)
-      and state.is_named(key) {
+      and state.is_held_spec(key) {
     if record_ids.names(key, final_key) {
-      state.is_named(final_key)
+      state.is_held_spec(final_key)
     } else {
       has_opened(old state, state, final_key, :moved_off_hold(by, before.id))
     }

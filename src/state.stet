@@ -3,6 +3,9 @@
 //
 // A rule is checked on every change. One that's given to `keeps_rule` is also proved from any data.
 // One that's given to `guard_rule` may be proved from valid data, at the end of its function.
+//
+// `x_spec` says what `x` has to return, in the words that claims use. The two are written apart, so
+// that one slip can't change both.
 part state/records
 part state/holds
 part state/reports

@@ -52,8 +52,8 @@ spec fn misses_no_hold_on_earlier_id(before: State, after: State) -> Bool {
   every key: Text, was: Text {
     if after.earlier_ids.row((key, was)) is some(earlier)
         and after.records.row(key) is not none
-        and after.is_named(was)
-        and not before.is_named(was)
+        and after.is_held_spec(was)
+        and not before.is_held_spec(was)
         and not record_ids.names(was, key) {
       earlier.lift is some(number)
         and number > before.last_lift
@@ -78,7 +78,7 @@ pub spec fn State.owes_no_lift(self) -> Bool {
   every key: Text, was: Text {
     if @earlier_ids.row((key, was)) is some(earlier)
         and @records.row(key) is not none
-        and @is_named(was)
+        and @is_held_spec(was)
         and not record_ids.names(was, key) {
       @has_lift_for(earlier, key, was)
     }
@@ -128,7 +128,7 @@ pub spec fn State.is_unsigned(self, key: Text, was: Text) -> Bool {
   require key.size <= Size.max_items(), was.size <= Size.max_items()
 
   @earlier_ids.row((key, was)) is some(earlier)
-    and @is_named(was)
+    and @is_held_spec(was)
     and not (earlier.lift is some(number) and @sign_offs.row(number) is not none)
 }
 

@@ -95,7 +95,7 @@ pub spec fn State.owes_no_flag_by_any_id(self) -> Bool {
 // Whatever the robot reported, accepted or refused, is flagged if the stored snapshot names it.
 pub spec fn State.owes_no_flag_by_own_id(self) -> Bool {
   every key: Text {
-    if @was_reported(key) and @is_named(key) { @flags.row(key) is not none }
+    if @is_reported_spec(key) and @is_held_spec(key) { @flags.row(key) is not none }
   }
 }
 
@@ -107,7 +107,7 @@ fn State.owes_flag_by_own_id(self, key: Text) -> Bool {
 pub spec fn State.is_wanted(self, key: Text) -> Bool {
   require key.size <= Size.max_items()
 
-  @is_named(key) or any was: Text { @is_unsigned(key, was) }
+  @is_held_spec(key) or any was: Text { @is_unsigned(key, was) }
 }
 
 pub spec fn State.deserves_flag_spec(self, key: Text) -> Bool {

@@ -45,13 +45,13 @@ fn hold_rules(before: State, after: State, edit tx: Tx) {
   proved require kept_stamped
 }
 
-// Whether the stored snapshot names this id, for claims.
-pub spec fn State.is_named(self, key: Text) -> Bool {
+// Whether the stored snapshot names this id.
+pub spec fn State.is_held_spec(self, key: Text) -> Bool {
   any hold: Text { @holds.row(hold) is not none and record_ids.names(hold, key) }
 }
 
 pub fn State.is_held(self, key: Text) -> Bool {
-  claim result == @is_named(key)
+  claim result == @is_held_spec(key)
 
   wording = record_ids.wording(key)
   if @holds.has(wording) and record_ids.wording(wording) == wording { return true }

@@ -120,11 +120,11 @@ fn lift_rules(before: State, after: State, edit tx: Tx) {
   stays_open = lifts.all_changes(before.lifts, (number, was, _) => {
     lift = was else return true
     lifts.has(number)
-      or after.has_undone(lift)
+      or after.is_undone(lift)
       or (sign_offs.has(number) and not before.sign_offs.has(number))
       or (after.any_new_id(before, lift.current_key(), (_, _) => true)
         and after.all_new_ids(before, lift.current_key(), (_, record) => {
-          after.has_undone(Lift { ..lift, moved_to: record.id })
+          after.is_undone(Lift { ..lift, moved_to: record.id })
         }))
   })
 
@@ -182,8 +182,8 @@ fn State.causes_since(self, before: State, key: Text) -> List<Cause> {
 // After a change, a waiting record that has no open lift is protected as well as its id was before.
 spec fn loses_nothing_unseen(before: State, after: State) -> Bool {
   every key: Text {
-    if after.records.row(key) is some(record) and not after.is_lifted(key) {
-      (after.is_named(key) or not before.is_named(key))
+    if after.records.row(key) is some(record) and not after.has_lift_spec(key) {
+      (after.is_held_spec(key) or not before.is_held_spec(key))
         and if before.records.row(key) is some(was) {
           record.due >= was.due
         } else {
@@ -201,9 +201,9 @@ spec fn escapes_nothing_by_new_id(before: State, after: State) -> Bool {
         and after.records.row(key) is none
         and before.records.row(new_key) is none
         and after.records.row(new_key) is some(record)
-        and not after.is_named(new_key)
-        and not after.is_lifted(new_key) {
-      not before.is_named(key) and record.due >= was.due and every number: Int {
+        and not after.is_held_spec(new_key)
+        and not after.has_lift_spec(new_key) {
+      not before.is_held_spec(key) and record.due >= was.due and every number: Int {
         if before.lifts.row(number) is some(lift) and lift.current_key() == key {
           lift.cause is :due_earlier(_, was_due) and record.due >= was_due
         }
@@ -220,13 +220,13 @@ pub spec fn State.are_lifts_counted(self) -> Bool {
   }
 }
 
-// Whether a lift is open on this id, for claims.
-pub spec fn State.is_lifted(self, key: Text) -> Bool {
+// Whether a lift is open on this id.
+pub spec fn State.has_lift_spec(self, key: Text) -> Bool {
   any number: Int { @lifts.row(number) is some(lift) and lift.is_on(key) }
 }
 
 pub fn State.has_lift(self, key: Text) -> Bool {
-  claim result == @is_lifted(key)
+  claim result == @has_lift_spec(key)
 
   @lifts.count_by(it => it.key, key) > 0
 }
@@ -252,16 +252,16 @@ pub fn State.latest_due(self, key: Text, due: Date) -> Date {
   latest
 }
 
-// Whether the record has again the protection that this lift took away, for claims.
-pub spec fn State.is_undone(self, lift: Lift) -> Bool {
-  (lift.cause is :hold_released(_) and @is_named(lift.current_key()))
+// Whether the record has again the protection that this lift took away.
+pub spec fn State.is_undone_spec(self, lift: Lift) -> Bool {
+  (lift.cause is :hold_released(_) and @is_held_spec(lift.current_key()))
     or (lift.cause is :due_earlier(_, was_due)
       and @records.row(lift.current_key()) is some(record)
       and record.due >= was_due)
 }
 
-pub fn State.has_undone(self, lift: Lift) -> Bool {
-  claim result == @is_undone(lift)
+pub fn State.is_undone(self, lift: Lift) -> Bool {
+  claim result == @is_undone_spec(lift)
 
   match lift.cause {
     :hold_released(_) => @is_held(lift.current_key())

@@ -129,7 +129,8 @@ spec fn State.is_history_in_order(self) -> Bool {
   }
 }
 
-pub spec fn State.was_reported(self, key: Text) -> Bool {
+// Whether the robot has reported this very id, and that was accepted, or refused and kept.
+pub spec fn State.is_reported_spec(self, key: Text) -> Bool {
   require key.size <= Size.max_items()
 
   @destructions.row(key) is not none
@@ -137,7 +138,7 @@ pub spec fn State.was_reported(self, key: Text) -> Bool {
 }
 
 fn State.is_reported(self, key: Text) -> Bool {
-  claim result == @was_reported(key)
+  claim result == @is_reported_spec(key)
 
   @destructions.has(key) or earliest_refusal(@refused_reports, key) is not none
 }
@@ -146,25 +147,25 @@ fn State.is_reported(self, key: Text) -> Bool {
 pub spec fn State.may_be_gone(self, key: Text) -> Bool {
   require key.size <= Size.max_items()
 
-  @was_reported(key) or any was: Text, reason: Text {
+  @is_reported_spec(key) or any was: Text, reason: Text {
     @earlier_ids.row((key, was)) is not none and @refused_reports.row((was, reason)) is not none
   }
 }
 
 // Returns the keys of the reported ids that a hold on this id names. One may come several times.
 pub fn State.reported_named_by(self, hold: Text) -> List<Text> {
-  claim every key in result { @was_reported(key) and record_ids.names(hold, key) }
+  claim every key in result { @is_reported_spec(key) and record_ids.names(hold, key) }
   claim every key: Text {
-    if @was_reported(key) and record_ids.names(hold, key) { result.has(key) }
+    if @is_reported_spec(key) and record_ids.names(hold, key) { result.has(key) }
   }
 
   wording = record_ids.wording(hold)
   start = index_key(wording)
   accepted = @destructions.all_with_key(it => it.wording, start).keys()
   refused = @refused_reports.all_with_key(it => it.wording, start).keys()
-  prove every key in accepted { @was_reported(key) }
+  prove every key in accepted { @is_reported_spec(key) }
   prove every key in refused { @refused_reports.row((key.0, key.1)) is not none }
-  prove every key in refused { @was_reported(key.0) }
+  prove every key in refused { @is_reported_spec(key.0) }
   prove every key: Text {
     if @destructions.row(key) is not none and record_ids.names(hold, key) { accepted.has(key) }
   }
@@ -176,9 +177,9 @@ pub fn State.reported_named_by(self, hold: Text) -> List<Text> {
   }
 
   found = accepted + refused.map(key => key.0)
-  prove every key in found { @was_reported(key) }
+  prove every key in found { @is_reported_spec(key) }
   prove every key: Text {
-    if @was_reported(key) and record_ids.names(hold, key) { found.has(key) }
+    if @is_reported_spec(key) and record_ids.names(hold, key) { found.has(key) }
   }
 
   found.filter(key => record_ids.wording(key) == wording)
