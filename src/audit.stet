@@ -93,7 +93,7 @@ FlagView is Json { writes_null = true }
 
 fn flag_view(state: State, key: Text, flag: Flag) -> FlagView {
   Flag { named_by, refused, .. } = flag
-  was_id: Text?? = if flag.was_id is some(earlier) { some(some(earlier)) } else { none }
+  was_id: Text?? = if flag.was_id is some(old_id) { some(some(old_id)) } else { none }
   if refused is some(report) {
     id = flag.id else report.id
     return FlagView { id, reported_at: report.reported_at, cleared_by: none, named_by, was_id }

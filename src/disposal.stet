@@ -31,12 +31,18 @@ spec fn is_cleared(state: State, key: Text, unsaved_at: Moment?, now: Moment) ->
 }
 
 // A hold on a cleared record's earlier id has been signed off.
-pub proof fn cleared_record_has_no_unsigned_hold(state: State, key: Text, was: Text, now: Moment) {
+pub proof fn cleared_record_has_no_unsigned_hold(
+  state: State,
+  key: Text,
+  earlier_key: Text,
+  now: Moment,
+) {
   require state.is_valid(), is_cleared(state, key, none, now)
-  claim if state.earlier_ids.row((key, was)) is some(earlier) and state.is_held_spec(was) {
+  claim if state.earlier_ids.row((key, earlier_key)) is some(earlier)
+      and state.is_held_spec(earlier_key) {
     earlier.lift is some(number)
       and state.sign_offs.row(number) is some(sign_off)
-      and sign_off.lift.is_move_off(was)
+      and sign_off.lift.is_move_off(earlier_key)
   }
 }
 
@@ -242,7 +248,10 @@ fn record_report(edit state: State, tx: Tx, id: Text, unsaved_at: Moment?, now: 
   match verdict {
     :cleared(cleared_by) => {
       prove not state.is_held_spec(key) and not state.has_lift_spec(key)
-      prove every was: Text { not (state.is_held_spec(was) and record_ids.names(was, key)) }
+      prove every earlier_key: Text {
+        not (state.is_held_spec(earlier_key) and record_ids.names(earlier_key, key))
+      }
+
       prove if state.is_valid() { not state.is_wanted(key) }
       state.records.remove(key)
       state.destructions.insert(key, Destruction {

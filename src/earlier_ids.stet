@@ -69,16 +69,16 @@ spec fn are_moved(
   record_ids.names(old_key, old_key)
     and record_ids.has_wording(old_key)
     and record_ids.has_wording(key)
-    and every other: Text, was: Text {
-      row = after.row((other, was))
+    and every other: Text, earlier_key: Text {
+      row = after.row((other, earlier_key))
       if other == old_key {
         row is none
-      } else if other == key and was == old_key {
+      } else if other == key and earlier_key == old_key {
         row is some(latest) and latest.id == old_id and latest.by == by and latest.lift == lift
-      } else if other == key and before.row((old_key, was)) is some(earlier) {
-        is_carried(earlier, row, record_ids.names(was, old_key), lift)
+      } else if other == key and before.row((old_key, earlier_key)) is some(earlier) {
+        is_carried(earlier, row, record_ids.names(earlier_key, old_key), lift)
       } else {
-        row == before.row((other, was))
+        row == before.row((other, earlier_key))
       }
     }
 }
@@ -87,30 +87,42 @@ spec fn are_moved(
 fn carry(edit state: State, old_key: Text, key: Text, lift: Int?) {
   proved require key != old_key
   claim identical(state, State { ..old state, earlier_ids: state.earlier_ids })
-  claim every other: Text, was: Text {
-    if other == key and (old state).earlier_ids.row((old_key, was)) is some(before) {
-      is_carried(before, state.earlier_ids.row((other, was)), record_ids.names(was, old_key), lift)
+  claim every other: Text, earlier_key: Text {
+    if other == key and (old state).earlier_ids.row((old_key, earlier_key)) is some(before) {
+      is_carried(
+        before,
+        state.earlier_ids.row((other, earlier_key)),
+        record_ids.names(earlier_key, old_key),
+        lift,
+      )
     } else {
-      state.earlier_ids.row((other, was)) == (old state).earlier_ids.row((other, was))
+      state.earlier_ids.row((other, earlier_key))
+        == (old state).earlier_ids.row((other, earlier_key))
     }
   }
 
   keys = state.earlier_keys(old_key)
-  for done, was in keys {
-    invariant every other: Text, id: Text {
+  for done, earlier_key in keys {
+    invariant every other: Text, other_earlier: Text {
       if other == key
-          and keys[..done].has(id)
-          and (old state).earlier_ids.row((old_key, id)) is some(before) {
-        is_carried(before, state.earlier_ids.row((other, id)), record_ids.names(id, old_key), lift)
+          and keys[..done].has(other_earlier)
+          and (old state).earlier_ids.row((old_key, other_earlier)) is some(before) {
+        is_carried(
+          before,
+          state.earlier_ids.row((other, other_earlier)),
+          record_ids.names(other_earlier, old_key),
+          lift,
+        )
       } else {
-        state.earlier_ids.row((other, id)) == (old state).earlier_ids.row((other, id))
+        state.earlier_ids.row((other, other_earlier))
+          == (old state).earlier_ids.row((other, other_earlier))
       }
     }
 
-    var earlier = state.earlier_ids.get((old_key, was)) else panic("it was just listed")
+    var earlier = state.earlier_ids.get((old_key, earlier_key)) else panic("it was just listed")
     earlier.age += 1
-    if record_ids.have_same_words(was, old_key) { earlier.lift = lift }
-    state.earlier_ids.put((key, was), earlier)
+    if record_ids.have_same_words(earlier_key, old_key) { earlier.lift = lift }
+    state.earlier_ids.put((key, earlier_key), earlier)
   }
 }
 
@@ -124,37 +136,39 @@ spec fn is_carried(before: EarlierId, row: EarlierId?, shares_hold: Bool, lift: 
 // Call this once no record has this key.
 pub fn forget(edit state: State, key: Text) {
   claim identical(state, State { ..old state, earlier_ids: state.earlier_ids })
-  claim every other: Text, was: Text {
-    state.earlier_ids.row((other, was))
-      == if other == key { none } else { (old state).earlier_ids.row((other, was)) }
+  claim every other: Text, earlier_key: Text {
+    state.earlier_ids.row((other, earlier_key))
+      == if other == key { none } else { (old state).earlier_ids.row((other, earlier_key)) }
   }
 
   keys = state.earlier_keys(key)
-  for done, was in keys {
-    invariant every other: Text, id: Text {
-      state.earlier_ids.row((other, id))
-        == if other == key and keys[..done].has(id) {
+  for done, earlier_key in keys {
+    invariant every other: Text, other_earlier: Text {
+      state.earlier_ids.row((other, other_earlier))
+        == if other == key and keys[..done].has(other_earlier) {
           none
         } else {
-          (old state).earlier_ids.row((other, id))
+          (old state).earlier_ids.row((other, other_earlier))
         }
     }
 
-    state.earlier_ids.remove((key, was))
+    state.earlier_ids.remove((key, earlier_key))
   }
 }
 
 // Returns the earlier ids that a hold which isn't stored yet names, or whose records it names.
 pub fn touched_by(state: State, holds: Set<Text>) -> List<EarlierKey> {
-  claim every hold: Text, key: Text, was: Text {
-    if holds.has(hold) and is_touched(state, hold, key, was) { result.has((key, was)) }
+  claim every hold: Text, key: Text, earlier_key: Text {
+    if holds.has(hold) and is_touched(state, hold, key, earlier_key) {
+      result.has((key, earlier_key))
+    }
   }
 
   var found = Set<EarlierKey>()
   for hold in holds {
-    invariant every seen: Text, key: Text, was: Text {
-      if holds.has(seen) and not _rest.has(seen) and is_touched(state, seen, key, was) {
-        found.has((key, was))
+    invariant every seen: Text, key: Text, earlier_key: Text {
+      if holds.has(seen) and not _rest.has(seen) and is_touched(state, seen, key, earlier_key) {
+        found.has((key, earlier_key))
       }
     }
 
@@ -164,12 +178,12 @@ pub fn touched_by(state: State, holds: Set<Text>) -> List<EarlierKey> {
   found.keys()
 }
 
-spec fn is_touched(state: State, hold: Text, key: Text, was: Text) -> Bool {
-  require key.size <= Size.max_items(), was.size <= Size.max_items()
+spec fn is_touched(state: State, hold: Text, key: Text, earlier_key: Text) -> Bool {
+  require key.size <= Size.max_items(), earlier_key.size <= Size.max_items()
 
   state.holds.row(hold) is none
-    and state.earlier_ids.row((key, was)) is not none
-    and (record_ids.names(hold, key) or record_ids.names(hold, was))
+    and state.earlier_ids.row((key, earlier_key)) is not none
+    and (record_ids.names(hold, key) or record_ids.names(hold, earlier_key))
 }
 
 // Call this once a newer snapshot has been stored. The one before named none of `unheld`.
@@ -182,53 +196,56 @@ pub fn note_holds(edit state: State, unheld: Set<EarlierKey>, at: Moment) {
   })
 
   claim state.last_lift >= (old state).last_lift
-  claim every key: Text, was: Text {
-    if unheld.has((key, was)) and state.is_held_spec(was) {
-      has_noted_hold(old state, state, key, was)
+  claim every key: Text, earlier_key: Text {
+    if unheld.has((key, earlier_key)) and state.is_held_spec(earlier_key) {
+      has_noted_hold(old state, state, key, earlier_key)
     } else {
-      state.earlier_ids.row((key, was)) == (old state).earlier_ids.row((key, was))
+      state.earlier_ids.row((key, earlier_key)) == (old state).earlier_ids.row((key, earlier_key))
     }
   }
 
   claim every number: Int {
     if (old state).lifts.row(number) is none and state.lifts.row(number) is some(lift) {
-      (old state).last_lift < number <= state.last_lift and any was: Text {
-        unheld.has((lift.key, was)) and is_for_hold(state, lift, was, at)
+      (old state).last_lift < number <= state.last_lift and any earlier_key: Text {
+        unheld.has((lift.key, earlier_key)) and is_for_hold(state, lift, earlier_key, at)
       }
     } else {
       state.lifts.row(number) == (old state).lifts.row(number)
     }
   }
 
-  for (key, was) in unheld {
-    invariant every other: Text, id: Text {
-      if unheld.has((other, id)) and not _rest.has((other, id)) and state.is_held_spec(id) {
-        has_noted_hold(old state, state, other, id)
+  for (key, earlier_key) in unheld {
+    invariant every other: Text, other_earlier: Text {
+      if unheld.has((other, other_earlier))
+          and not _rest.has((other, other_earlier))
+          and state.is_held_spec(other_earlier) {
+        has_noted_hold(old state, state, other, other_earlier)
       } else {
-        state.earlier_ids.row((other, id)) == (old state).earlier_ids.row((other, id))
+        state.earlier_ids.row((other, other_earlier))
+          == (old state).earlier_ids.row((other, other_earlier))
       }
     }
 
-    if not state.is_held(was) { continue }
-    var earlier = state.earlier_ids.get((key, was)) else panic("a pull drops no earlier id")
+    if not state.is_held(earlier_key) { continue }
+    var earlier = state.earlier_ids.get((key, earlier_key)) else panic("a pull drops no earlier id")
     earlier.lift = none
-    if state.records.get(key) is some(record) and not record_ids.have_same_words(was, key) {
+    if state.records.get(key) is some(record) and not record_ids.have_same_words(earlier_key, key) {
       lifts.open(edit state, key, record, :moved_off_hold(earlier.by, earlier.id), at)
       earlier.lift = state.last_lift
     }
 
-    state.earlier_ids.put((key, was), earlier)
+    state.earlier_ids.put((key, earlier_key), earlier)
   }
 }
 
 // Whether this earlier id has dropped its last lift, and has a new one if its record needs that.
-pub spec fn has_noted_hold(before: State, after: State, key: Text, was: Text) -> Bool {
-  require key.size <= Size.max_items(), was.size <= Size.max_items()
+pub spec fn has_noted_hold(before: State, after: State, key: Text, earlier_key: Text) -> Bool {
+  require key.size <= Size.max_items(), earlier_key.size <= Size.max_items()
 
-  before.earlier_ids.row((key, was)) is some(previous)
-    and after.earlier_ids.row((key, was)) is some(earlier)
+  before.earlier_ids.row((key, earlier_key)) is some(previous)
+    and after.earlier_ids.row((key, earlier_key)) is some(earlier)
     and earlier == EarlierId { ..previous, lift: earlier.lift }
-    and if after.records.row(key) is not none and not record_ids.names(was, key) {
+    and if after.records.row(key) is not none and not record_ids.names(earlier_key, key) {
       earlier.lift is some(number)
         and number > before.last_lift
         and after.lifts.row(number) is some(lift)
@@ -241,15 +258,15 @@ pub spec fn has_noted_hold(before: State, after: State, key: Text, was: Text) ->
 }
 
 // Whether this is the lift that a hold on this earlier id of a waiting record would open.
-pub spec fn is_for_hold(state: State, lift: Lift, was: Text, at: Moment) -> Bool {
-  require was.size <= Size.max_items()
+pub spec fn is_for_hold(state: State, lift: Lift, earlier_key: Text, at: Moment) -> Bool {
+  require earlier_key.size <= Size.max_items()
 
   lift.cause is :moved_off_hold(_, _)
     and lift.at == at
     and state.records.row(lift.key) == some(lift.record)
-    and state.earlier_ids.row((lift.key, was)) is not none
-    and state.is_held_spec(was)
-    and not record_ids.names(was, lift.key)
+    and state.earlier_ids.row((lift.key, earlier_key)) is not none
+    and state.is_held_spec(earlier_key)
+    and not record_ids.names(earlier_key, lift.key)
 }
 
 // What the three proofs below need to know of a whole correction to a new id.
@@ -269,7 +286,7 @@ pub spec fn is_new_id(
     and identical(after.sign_offs, before.sign_offs)
     and identical(after.destructions, before.destructions)
     and identical(after.refused_reports, before.refused_reports)
-    and (every was: Text { before.earlier_ids.row((key, was)) is none })
+    and (every earlier_key: Text { before.earlier_ids.row((key, earlier_key)) is none })
     and are_moved(before.earlier_ids, after.earlier_ids, old_key, old_id, key, by, latest.lift)
     and (latest.lift is not none)
       == (before.is_held_spec(old_key) and not record_ids.names(old_key, key))
@@ -293,9 +310,9 @@ pub proof fn new_id_hides_nothing(
   claim if before.may_be_gone(old_key) { after.may_be_gone(key) }
   claim if before.is_wanted(old_key) { after.is_wanted(key) }
 
-  prove every was: Text {
-    if before.earlier_ids.row((old_key, was)) is not none {
-      after.earlier_ids.row((key, was)) is not none
+  prove every earlier_key: Text {
+    if before.earlier_ids.row((old_key, earlier_key)) is not none {
+      after.earlier_ids.row((key, earlier_key)) is not none
     }
   }
 
@@ -321,10 +338,10 @@ pub proof fn new_id_flags_no_other(
   require if after.deserves_flag_spec(key) { after.flags.row(key) is not none }
   claim after.owes_no_flag_by_any_id()
 
-  prove every other: Text, was: Text {
+  prove every other: Text, earlier_key: Text {
     other == key
-      or after.earlier_ids.row((other, was)) is none
-      or after.earlier_ids.row((other, was)) == before.earlier_ids.row((other, was))
+      or after.earlier_ids.row((other, earlier_key)) is none
+      or after.earlier_ids.row((other, earlier_key)) == before.earlier_ids.row((other, earlier_key))
   }
 }
 
@@ -360,28 +377,28 @@ pub proof fn new_id_owes_no_lift(
 
   claim after.owes_no_lift()
 
-  prove every was: Text {
-    if record_ids.names(was, old_key)
-        and before.is_held_spec(was)
-        and not record_ids.names(was, key) {
+  prove every earlier_key: Text {
+    if record_ids.names(earlier_key, old_key)
+        and before.is_held_spec(earlier_key)
+        and not record_ids.names(earlier_key, key) {
       before.is_held_spec(old_key)
         and not record_ids.names(old_key, key)
-        and record_ids.names(old_key, was)
+        and record_ids.names(old_key, earlier_key)
     }
   }
 
-  prove every other: Text, was: Text {
-    if before.earlier_ids.row((other, was)) is some(earlier)
-        and before.has_lift_for(earlier, other, was) {
-      after.has_lift_for(earlier, if other == old_key { key } else { other }, was)
+  prove every other: Text, earlier_key: Text {
+    if before.earlier_ids.row((other, earlier_key)) is some(earlier)
+        and before.has_lift_for(earlier, other, earlier_key) {
+      after.has_lift_for(earlier, if other == old_key { key } else { other }, earlier_key)
     }
   }
 
-  prove every was: Text {
-    if after.earlier_ids.row((key, was)) is some(earlier)
-        and before.is_held_spec(was)
-        and not record_ids.names(was, key) {
-      after.has_lift_for(earlier, key, was)
+  prove every earlier_key: Text {
+    if after.earlier_ids.row((key, earlier_key)) is some(earlier)
+        and before.is_held_spec(earlier_key)
+        and not record_ids.names(earlier_key, key) {
+      after.has_lift_for(earlier, key, earlier_key)
     }
   }
 }

@@ -59,8 +59,8 @@ pub fn note_snapshot(edit state: State, holds: Set<Text>, touched: [EarlierKey])
     }
   }
 
-  claim every key: Text, was: Text {
-    if touched.has((key, was)) and state.deserves_flag_spec(key) {
+  claim every key: Text, earlier_key: Text {
+    if touched.has((key, earlier_key)) and state.deserves_flag_spec(key) {
       state.flags.row(key) is not none
     }
   }
@@ -72,9 +72,9 @@ pub fn note_snapshot(edit state: State, holds: Set<Text>, touched: [EarlierKey])
       == (state.is_reported_spec(key) and any hold in holds { record_ids.names(hold, key) })
   }
 
-  corrected = Set.of(touched.map(key => key.0)).keys()
-  prove every key: Text, was: Text {
-    if touched.has((key, was)) { corrected.has(key) }
+  corrected = Set.of(touched.map(((key, _)) => key)).keys()
+  prove every key: Text, earlier_key: Text {
+    if touched.has((key, earlier_key)) { corrected.has(key) }
   }
 
   raise_each(edit state, named + corrected)

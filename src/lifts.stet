@@ -29,12 +29,12 @@ fn drop_undone(edit state: State, numbers: [Int]) {
   }
 }
 
-// Call this once a correction has been stored. `was` is the record before it, under `old_key`.
-// A hold on the old id is left to src/earlier_ids.stet.
+// Call this once a correction has been stored. `old_record` is the record before it, under
+// `old_key`. A hold on the old id is left to src/earlier_ids.stet.
 pub fn note_correction(
   edit state: State,
   old_key: Text,
-  was: Record,
+  old_record: Record,
   key: Text,
   record: Record,
   by: Person,
@@ -67,12 +67,12 @@ pub fn note_correction(
     if (old state).lifts.row(number) is none and state.lifts.row(number) is some(lift) {
       (old state).last_lift < number <= state.last_lift
         and lift == Lift { key, record, cause: lift.cause, at }
-        and is_loss(state, old_key, was, key, record, by, lift.cause)
+        and is_loss(state, old_key, old_record, key, record, by, lift.cause)
     }
   }
 
   claim every cause: Cause {
-    if is_loss(state, old_key, was, key, record, by, cause) {
+    if is_loss(state, old_key, old_record, key, record, by, cause) {
       any number: Int {
         number > (old state).last_lift
           and state.lifts.row(number) == some(Lift { key, record, cause, at })
@@ -91,7 +91,10 @@ pub fn note_correction(
     }
   }
 
-  if record.due < was.due { open(edit state, key, record, :due_earlier(by, was.due), at) }
+  if record.due < old_record.due {
+    open(edit state, key, record, :due_earlier(by, old_record.due), at)
+  }
+
   drop_undone(edit state, state.lifts_on(key))
 }
 
@@ -100,11 +103,11 @@ pub spec fn is_kept_or_undone(state: State, number: Int, lift: Lift) -> Bool {
     or (state.lifts.row(number) is none and state.is_undone_spec(lift))
 }
 
-// Whether correcting `was` to `record` takes away protection in this way.
+// Whether correcting `old_record` to `record` takes away protection in this way.
 spec fn is_loss(
   state: State,
   old_key: Text,
-  was: Record,
+  old_record: Record,
   key: Text,
   record: Record,
   by: Person,
@@ -112,7 +115,8 @@ spec fn is_loss(
 ) -> Bool {
   match cause {
     :hold_released(_) | :moved_off_hold(_, _) => false
-    :due_earlier(person, was_due) => person == by and was_due == was.due and record.due < was_due
+    :due_earlier(person, was_due) =>
+      person == by and was_due == old_record.due and record.due < was_due
     :added_again(person, was_due) =>
       person == by and key != old_key and state.removals.row(key)?.due == some(was_due)
   }
@@ -175,7 +179,7 @@ pub fn note_snapshot(edit state: State, snapshot: Snapshot, exposed: Set<Text>) 
     state.is_held_spec(key) or has_new_release(old state, state, key, snapshot)
   }
 
-  earlier = state.lifts.all().keys()
+  already_open = state.lifts.all().keys()
   for key in exposed {
     invariant every number: Int {
       if (old state).lifts.row(number) is some(lift) {
@@ -194,7 +198,7 @@ pub fn note_snapshot(edit state: State, snapshot: Snapshot, exposed: Set<Text>) 
     open(edit state, key, record, :hold_released(snapshot.number), snapshot.stored_at)
   }
 
-  drop_undone(edit state, earlier)
+  drop_undone(edit state, already_open)
 }
 
 // Whether this is the lift that this snapshot would open on a record that it doesn't name.

@@ -83,8 +83,9 @@ pub fn record_pull(edit state: State, answer: Answer, now: Moment) -> Fault? {
         if state.lifts.row(number) is some(lift) {
           (old state).last_lift < number <= state.last_lift
             and (((old state).is_held_spec(lift.key) and lifts.is_release(state, lift, snapshot))
-              or any was: Text {
-                not (old state).is_held_spec(was) and earlier_ids.is_for_hold(state, lift, was, now)
+              or any earlier_key: Text {
+                not (old state).is_held_spec(earlier_key)
+                  and earlier_ids.is_for_hold(state, lift, earlier_key, now)
               })
         }
       }
@@ -102,13 +103,13 @@ pub fn record_pull(edit state: State, answer: Answer, now: Moment) -> Fault? {
   }
 
   // Each hold that comes to an earlier id is noted, and no other earlier id changes.
-  claim every key: Text, was: Text {
-    if (old state).earlier_ids.row((key, was)) is not none
-        and state.is_held_spec(was)
-        and not (old state).is_held_spec(was) {
-      earlier_ids.has_noted_hold(old state, state, key, was)
+  claim every key: Text, earlier_key: Text {
+    if (old state).earlier_ids.row((key, earlier_key)) is not none
+        and state.is_held_spec(earlier_key)
+        and not (old state).is_held_spec(earlier_key) {
+      earlier_ids.has_noted_hold(old state, state, key, earlier_key)
     } else {
-      state.earlier_ids.row((key, was)) == (old state).earlier_ids.row((key, was))
+      state.earlier_ids.row((key, earlier_key)) == (old state).earlier_ids.row((key, earlier_key))
     }
   }
 
@@ -166,9 +167,10 @@ fn offer(edit state: State, list: HoldList, now: Moment) -> Fault? {
 
   // These go by the holds from before this snapshot.
   touched = earlier_ids.touched_by(state, list.keys)
-  unheld = Set.of(touched.filter(key => not state.is_held(key.1)))
-  prove every key: Text, was: Text {
-    unheld.has((key, was)) == (touched.has((key, was)) and not state.is_held_spec(was))
+  unheld = Set.of(touched.filter(((_, earlier_key)) => not state.is_held(earlier_key)))
+  prove every key: Text, earlier_key: Text {
+    unheld.has((key, earlier_key))
+      == (touched.has((key, earlier_key)) and not state.is_held_spec(earlier_key))
   }
 
   state.mirror.snapshot = snapshot

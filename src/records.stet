@@ -175,13 +175,16 @@ fn store_correction(
     state.earlier_ids.row((final_key, key)) is some(latest)
       and latest.id == before.id
       and latest.by == by
-      and every other: Text, id: Text {
-        (was_there, row) =
-          ((old state).earlier_ids.row((other, id)), state.earlier_ids.row((other, id)))
+      and every other: Text, earlier_key: Text {
+        (old_row, row) = (
+          (old state).earlier_ids.row((other, earlier_key)),
+          state.earlier_ids.row((other, earlier_key)),
+        )
         if other == final_key {
-          row is not none or (was_there is none and (old state).earlier_ids.row((key, id)) is none)
+          row is not none
+            or (old_row is none and (old state).earlier_ids.row((key, earlier_key)) is none)
         } else {
-          row == if other == key { none } else { was_there }
+          row == if other == key { none } else { old_row }
         }
       }
   } else {
@@ -197,8 +200,8 @@ fn store_correction(
       and state.owes_no_lift()
   }
 
-  was = error.found(state.records.get(key))
-  var record = was, new_key = key
+  old_record = error.found(state.records.get(key))
+  var record = old_record, new_key = key
   if correction.title is some(title) { record.title = title }
   if correction.due is some(due) { record.due = due }
   if correction.id is some(id) {
@@ -210,22 +213,22 @@ fn store_correction(
     state.records.put(key, record)
   } else {
     check_free(state, new_key)
-    vacate(edit state, key, state.latest_due(key, was.due))
+    vacate(edit state, key, state.latest_due(key, old_record.due))
     state.records.insert(new_key, record)
-    earlier_ids.note_new_id(edit state, key, was.id, new_key, record, by, at)
+    earlier_ids.note_new_id(edit state, key, old_record.id, new_key, record, by, at)
     flagging.raise_if_deserved(edit state, new_key)
   }
 
-  lifts.note_correction(edit state, key, was, new_key, record, by, at)
+  lifts.note_correction(edit state, key, old_record, new_key, record, by, at)
   prove if new_key != key and (old state).is_valid() {
     (state.may_be_gone(final_key) or not (old state).may_be_gone(key))
       and (state.is_wanted(final_key) or not (old state).is_wanted(key))
       and state.owes_no_flag_by_any_id()
       and state.owes_no_lift()
   } by {
-    earlier_ids.new_id_hides_nothing(old state, state, key, was.id, new_key, by)
-    earlier_ids.new_id_flags_no_other(old state, state, key, was.id, new_key, by)
-    earlier_ids.new_id_owes_no_lift(old state, state, key, was.id, new_key, by)
+    earlier_ids.new_id_hides_nothing(old state, state, key, old_record.id, new_key, by)
+    earlier_ids.new_id_flags_no_other(old state, state, key, old_record.id, new_key, by)
+    earlier_ids.new_id_owes_no_lift(old state, state, key, old_record.id, new_key, by)
   }
 
   record

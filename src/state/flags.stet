@@ -30,8 +30,8 @@ fn flag_rules(before: State, after: State, edit tx: Tx) {
       before.destructions,
       (key, _, _) => not after.owes_flag_by_own_id(key),
     )
-    and refused_reports.all_changes(before.refused_reports, (key, _, _) => {
-      not after.owes_flag_by_own_id(key.0)
+    and refused_reports.all_changes(before.refused_reports, ((key, _), _, _) => {
+      not after.owes_flag_by_own_id(key)
     })
 
   kept_flagged = tx.keeps_rule("a reported id that's held is flagged", is_flagged)
@@ -107,7 +107,7 @@ fn State.owes_flag_by_own_id(self, key: Text) -> Bool {
 pub spec fn State.is_wanted(self, key: Text) -> Bool {
   require key.size <= Size.max_items()
 
-  @is_held_spec(key) or any was: Text { @is_unsigned(key, was) }
+  @is_held_spec(key) or any earlier_key: Text { @is_unsigned(key, earlier_key) }
 }
 
 pub spec fn State.deserves_flag_spec(self, key: Text) -> Bool {

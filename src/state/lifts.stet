@@ -21,8 +21,8 @@ pub fn Lift.current_key(self) -> Text {
 pub spec fn Lift.is_on(self, key: Text) -> Bool { @key == key or @current_key() == key }
 
 // Whether it's for a hold that names this earlier id.
-pub spec fn Lift.is_move_off(self, was: Text) -> Bool {
-  @cause is :moved_off_hold(_, was_id) and record_ids.names(record_ids.key(was_id), was)
+pub spec fn Lift.is_move_off(self, earlier_key: Text) -> Bool {
+  @cause is :moved_off_hold(_, was_id) and record_ids.names(record_ids.key(was_id), earlier_key)
 }
 
 // Returns the id of the account whose change this was. A release is counsel's.
@@ -51,9 +51,9 @@ fn lift_rules(before: State, after: State, edit tx: Tx) {
   State { records, mirror, holds, lifts, last_lift, sign_offs, .. } = after
 
   is_numbered = last_lift >= before.last_lift
-    and lifts.all_changes(before.lifts, (number, was, row) => {
+    and lifts.all_changes(before.lifts, (number, old_row, row) => {
       lift = row else return true
-      previous = was else return before.last_lift < number <= last_lift
+      previous = old_row else return before.last_lift < number <= last_lift
       after.any_new_id(before, previous.current_key(), (_, record) => {
         lift == Lift { ..previous, moved_to: record.id }
       })
@@ -74,17 +74,17 @@ fn lift_rules(before: State, after: State, edit tx: Tx) {
   kept_lifts_release = tx.keeps_rule("a release opens a lift", lifts_release)
   proved require kept_lifts_release
 
-  lifts_date = records.all_changes(before.records, (key, was, row) => {
-    (some(previous), some(record)) = (was, row) else return true
+  lifts_date = records.all_changes(before.records, (key, old_row, row) => {
+    (some(previous), some(record)) = (old_row, row) else return true
     after.accounts_for_date(before, key, previous.due, record.due, tx.user_id)
   })
 
   kept_lifts_date = tx.keeps_rule("an earlier date opens a lift", lifts_date)
   proved require kept_lifts_date
 
-  lifts_addition = records.all_changes(before.records, (key, was, _) => {
+  lifts_addition = records.all_changes(before.records, (key, old_row, _) => {
     removal = before.removals.get(key) else return true
-    was is not none or after.causes_since(before, key).any(cause => {
+    old_row is not none or after.causes_since(before, key).any(cause => {
       cause is :added_again(by, was_due) and by.id == tx.user_id and was_due == removal.due
     })
   })
@@ -92,8 +92,8 @@ fn lift_rules(before: State, after: State, edit tx: Tx) {
   kept_lifts_addition = tx.keeps_rule("adding a removed id again opens a lift", lifts_addition)
   proved require kept_lifts_addition
 
-  lifts_moved_date = records.all_changes(before.records, (key, was, _) => {
-    previous = was else return true
+  lifts_moved_date = records.all_changes(before.records, (key, old_row, _) => {
+    previous = old_row else return true
     after.all_new_ids(before, key, (new_key, record) => {
       after.accounts_for_date(before, new_key, previous.due, record.due, tx.user_id)
     })
@@ -103,8 +103,8 @@ fn lift_rules(before: State, after: State, edit tx: Tx) {
     tx.keeps_rule("an earlier date opens a lift under a new id too", lifts_moved_date)
   proved require kept_lifts_moved_date
 
-  lifts_moved_hold = records.all_changes(before.records, (key, was, _) => {
-    previous = was else return true
+  lifts_moved_hold = records.all_changes(before.records, (key, old_row, _) => {
+    previous = old_row else return true
     after.all_new_ids(before, key, (new_key, _) => {
       not before.is_held(key)
         or record_ids.have_same_words(key, new_key)
@@ -117,8 +117,8 @@ fn lift_rules(before: State, after: State, edit tx: Tx) {
   kept_lifts_moved_hold = tx.keeps_rule("leaving a held id opens a lift", lifts_moved_hold)
   proved require kept_lifts_moved_hold
 
-  stays_open = lifts.all_changes(before.lifts, (number, was, _) => {
-    lift = was else return true
+  stays_open = lifts.all_changes(before.lifts, (number, old_row, _) => {
+    lift = old_row else return true
     lifts.has(number)
       or after.is_undone(lift)
       or (sign_offs.has(number) and not before.sign_offs.has(number))
@@ -151,9 +151,16 @@ fn lift_rules(before: State, after: State, edit tx: Tx) {
 }
 
 // Whether the new date is no earlier, or else a lift has opened for it, as this account's change.
-fn State.accounts_for_date(self, before: State, key: Text, was: Date, due: Date, by: Text) -> Bool {
-  due >= was or @causes_since(before, key).any(cause => {
-    cause is :due_earlier(person, was_due) and person.id == by and was_due == was
+fn State.accounts_for_date(
+  self,
+  before: State,
+  key: Text,
+  old_due: Date,
+  due: Date,
+  by: Text,
+) -> Bool {
+  due >= old_due or @causes_since(before, key).any(cause => {
+    cause is :due_earlier(person, was_due) and person.id == by and was_due == old_due
   })
 }
 
@@ -184,8 +191,8 @@ spec fn loses_nothing_unseen(before: State, after: State) -> Bool {
   every key: Text {
     if after.records.row(key) is some(record) and not after.has_lift_spec(key) {
       (after.is_held_spec(key) or not before.is_held_spec(key))
-        and if before.records.row(key) is some(was) {
-          record.due >= was.due
+        and if before.records.row(key) is some(old_record) {
+          record.due >= old_record.due
         } else {
           before.removals.row(key) is none
         }
@@ -197,13 +204,13 @@ spec fn loses_nothing_unseen(before: State, after: State) -> Bool {
 // and isn't due any sooner. Its only lifts were for earlier dates, which the change has taken back.
 spec fn escapes_nothing_by_new_id(before: State, after: State) -> Bool {
   every key: Text, new_key: Text {
-    if before.records.row(key) is some(was)
+    if before.records.row(key) is some(old_record)
         and after.records.row(key) is none
         and before.records.row(new_key) is none
         and after.records.row(new_key) is some(record)
         and not after.is_held_spec(new_key)
         and not after.has_lift_spec(new_key) {
-      not before.is_held_spec(key) and record.due >= was.due and every number: Int {
+      not before.is_held_spec(key) and record.due >= old_record.due and every number: Int {
         if before.lifts.row(number) is some(lift) and lift.current_key() == key {
           lift.cause is :due_earlier(_, was_due) and record.due >= was_due
         }

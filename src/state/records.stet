@@ -39,8 +39,8 @@ fn record_rules(before: State, after: State, edit tx: Tx) {
 
   tx.guard_rule("only a clerk changes records", by_clerk)
 
-  is_remembered = records.all_changes(before.records, (key, was, row) => {
-    previous = was else return true
+  is_remembered = records.all_changes(before.records, (key, old_row, row) => {
+    previous = old_row else return true
     if row is not none or destructions.has(key) { return true }
     has_new_id = after.any_new_id(before, key, (_, _) => true)
     due = if has_new_id { before.latest_due(key, previous.due) } else { previous.due }
@@ -62,9 +62,9 @@ fn record_rules(before: State, after: State, edit tx: Tx) {
 // take each record that it adds to be that one under a new id. `test` is given its key and its row.
 fn State.all_new_ids(self, before: State, key: Text, test: fn(Text, Record) -> Bool) -> Bool {
   if @records.has(key) or not before.records.has(key) { return true }
-  @records.all_changes(before.records, (new_key, was, row) => {
+  @records.all_changes(before.records, (new_key, old_row, row) => {
     record = row else return true
-    was is not none or test(new_key, record)
+    old_row is not none or test(new_key, record)
   })
 }
 

@@ -51,8 +51,9 @@ pub type RefusedKey = (Text, Text)
 pub data RefusedIndexes { wording: store.Index<Text> }
 
 pub RefusedIndexes is store.Indexes<RefusedKey, RefusedReport> {
-  fn add_keys(edit self, key: RefusedKey, _row: RefusedReport) {
-    @wording.add(index_key(record_ids.wording(key.0)))
+  fn add_keys(edit self, row_key: RefusedKey, _row: RefusedReport) {
+    (key, _) = row_key
+    @wording.add(index_key(record_ids.wording(key)))
   }
 }
 
@@ -147,8 +148,9 @@ fn State.is_reported(self, key: Text) -> Bool {
 pub spec fn State.may_be_gone(self, key: Text) -> Bool {
   require key.size <= Size.max_items()
 
-  @is_reported_spec(key) or any was: Text, reason: Text {
-    @earlier_ids.row((key, was)) is not none and @refused_reports.row((was, reason)) is not none
+  @is_reported_spec(key) or any earlier_key: Text, reason: Text {
+    @earlier_ids.row((key, earlier_key)) is not none
+      and @refused_reports.row((earlier_key, reason)) is not none
   }
 }
 
@@ -164,8 +166,8 @@ pub fn State.reported_named_by(self, hold: Text) -> List<Text> {
   accepted = @destructions.all_with_key(it => it.wording, start).keys()
   refused = @refused_reports.all_with_key(it => it.wording, start).keys()
   prove every key in accepted { @is_reported_spec(key) }
-  prove every key in refused { @refused_reports.row((key.0, key.1)) is not none }
-  prove every key in refused { @is_reported_spec(key.0) }
+  prove every (key, reason) in refused { @refused_reports.row((key, reason)) is not none }
+  prove every (key, _) in refused { @is_reported_spec(key) }
   prove every key: Text {
     if @destructions.row(key) is not none and record_ids.names(hold, key) { accepted.has(key) }
   }
@@ -176,7 +178,7 @@ pub fn State.reported_named_by(self, hold: Text) -> List<Text> {
     }
   }
 
-  found = accepted + refused.map(key => key.0)
+  found = accepted + refused.map(((key, _)) => key)
   prove every key in found { @is_reported_spec(key) }
   prove every key: Text {
     if @is_reported_spec(key) and record_ids.names(hold, key) { found.has(key) }
@@ -198,9 +200,9 @@ pub fn earliest_refusal(reports: RefusedReports, key: Text) -> RefusedReport? {
   }
 
   rows = reports.all().under(key).to_list()
-  (row_key, first) = try rows.min_by(((_, report)) => report.reported_at)
-  prove row_key.0 == key
-  prove reports.row((key, row_key.1)) == some(first)
+  ((found_key, found_reason), first) = try rows.min_by(((_, report)) => report.reported_at)
+  prove found_key == key
+  prove reports.row((key, found_reason)) == some(first)
   first
 }
 
