@@ -9,6 +9,12 @@ pub fn open(edit state: State, key: Text, record: Record, cause: Cause, at: Mome
   state.lifts.insert(state.last_lift, Lift { key, record, cause, at })
 }
 
+// Call this when a record comes to an id, whether it's added or corrected.
+pub fn open_if_added_again(edit state: State, key: Text, record: Record, by: Person, at: Moment) {
+  removal = state.removals.get(key) else return
+  open(edit state, key, record, :added_again(by, removal.due), at)
+}
+
 // Goes by the records and the holds as they're stored now, so call it after the edit.
 fn drop_undone(edit state: State, numbers: [Int]) {
   claim identical(state, State { ..old state, lifts: state.lifts })
@@ -86,9 +92,7 @@ pub fn note_correction(
       state.brought_sign_offs.put(key, BroughtSignOff { number })
     }
 
-    if state.removals.get(key) is some(removal) {
-      open(edit state, key, record, :added_again(by, removal.due), at)
-    }
+    open_if_added_again(edit state, key, record, by, at)
   }
 
   if record.due < old_record.due {
@@ -153,8 +157,7 @@ fn follow(edit state: State, old_key: Text, id: RecordId) {
 
 // Call this once a new record has been stored. The id may still have lifts from a removed one.
 pub fn note_addition(edit state: State, key: Text, record: Record, by: Person, at: Moment) {
-  removal = state.removals.get(key) else return
-  open(edit state, key, record, :added_again(by, removal.due), at)
+  open_if_added_again(edit state, key, record, by, at)
   drop_undone(edit state, state.lifts_on(key))
 }
 

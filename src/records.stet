@@ -11,7 +11,7 @@ import ./lifts
 import ./paging
 import ./record_ids { NewRecordId }
 import ./roles { Auditor, Clerk }
-import ./state { Cause, Lift, Person, Record, Removal, State, Title, author, database }
+import ./state { Cause, Lift, Person, Record, State, Title, author, database }
 import ./unsaved_pull { UnsavedPull }
 
 pub fn add_routes(edit router: http.Router<Text>) {
@@ -28,24 +28,12 @@ fn view(record: Record) -> RecordView {
   RecordView { id: record.id, title: record.title, due: record.due }
 }
 
-fn check_free(state: State, key: Text) {
-  if state.records.has(key) or state.destructions.has(key) {
-    fail error.conflict("That id is in use.", code: "id_taken")
-  }
-}
-
-// The id is remembered, since the next record to have it needs a sign-off.
-fn vacate(edit state: State, key: Text, due: Date) {
-  state.records.remove(key)
-  state.removals.put(key, Removal { due })
-}
-
 data NewRecord is Json { id: NewRecordId, title: Title = "", due: Date }
 
 fn create(clerk: Clerk, request: Request, new: NewRecord) -> Response {
   database.write(request, clerk.caller, (state, tx) => {
     key = record_ids.key(new.id)
-    check_free(state, key)
+    state.check_free(key)
     record = Record { id: new.id, title: new.title, due: new.due }
     state.records.insert(key, record)
     lifts.note_addition(edit state, key, record, author(tx), tx.now)
@@ -212,8 +200,8 @@ fn store_correction(
   if new_key == key {
     state.records.put(key, record)
   } else {
-    check_free(state, new_key)
-    vacate(edit state, key, state.latest_due(key, old_record.due))
+    state.check_free(new_key)
+    state.vacate(key, state.latest_due(key, old_record.due))
     state.records.insert(new_key, record)
     earlier_ids.note_new_id(edit state, key, old_record.id, new_key, record, by, at)
     flagging.raise_if_deserved(edit state, new_key)
@@ -248,7 +236,7 @@ fn remove(clerk: Clerk, request: Request, id: WithSlashes) -> Response {
   key = record_ids.key(id.text)
   database.write(request, clerk.caller, (state, _) => {
     record = error.found(state.records.get(key))
-    vacate(edit state, key, record.due)
+    state.vacate(key, record.due)
     earlier_ids.forget(edit state, key)
     http.empty(204)
   })

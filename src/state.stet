@@ -14,6 +14,7 @@ part state/lifts
 part state/sign_offs
 part state/earlier_ids
 
+import error
 import time { Date }
 import server/saved_state { Tx }
 import server/store

@@ -100,3 +100,15 @@ pub fn State.waiting_named_by(self, hold: Text) -> List<Text> {
 
   found.filter(key => record_ids.wording(key) == wording)
 }
+
+pub fn State.check_free(self, key: Text) {
+  if @records.has(key) or @destructions.has(key) {
+    fail error.conflict("That id is in use.", code: "id_taken")
+  }
+}
+
+// The id is remembered, since the next record to have it needs a sign-off.
+pub fn State.vacate(edit self, key: Text, due: Date) {
+  @records.remove(key)
+  @removals.put(key, Removal { due })
+}
