@@ -1,94 +1,49 @@
 // A record keeps the ids that it was corrected from, since counsel may still know it by one. Each
 // time that a hold comes to one of them, the record waits for a sign-off.
 import ./lifts
-import ./record_ids { RecordId }
-import ./state { EarlierId, EarlierIds, EarlierKey, Lift, Person, Record, State }
+import ./record_ids
+import ./state { EarlierId, EarlierIds, EarlierKey, Lift, State }
 
-// Call this once a record has been moved from `old_key` to `key`.
-pub fn note_new_id(
-  edit state: State,
-  old_key: Text,
-  old_id: RecordId,
-  key: Text,
-  record: Record,
-  by: Person,
-  at: Moment,
-) {
-  proved require key != old_key
-  spec leaves_hold = (old state).is_held_spec(old_key) and not record_ids.names(old_key, key)
-  claim identical(state, State {
-    ..old state,
-    earlier_ids: state.earlier_ids,
-    lifts: state.lifts,
-    last_lift: state.last_lift,
-  })
+// Call this once a record has been moved to a new id. `latest` is the id that it has just left.
+pub fn move(edit state: State, old_key: Text, new_key: Text, latest: EarlierId) {
+  proved require new_key != old_key
+  claim identical(state, State { ..old state, earlier_ids: state.earlier_ids })
+  claim are_moved((old state).earlier_ids, state.earlier_ids, old_key, new_key, latest)
 
-  claim if leaves_hold {
-    state.last_lift == (old state).last_lift + 1
-      and state.lifts.differs_only_at((old state).lifts, state.last_lift)
-      and (old state).lifts.row(state.last_lift) is none
-      and state.lifts.row(state.last_lift)
-        == some(Lift { key, record, cause: :moved_off_hold(by, old_id), at })
-  } else {
-    state.last_lift == (old state).last_lift and identical(state.lifts, (old state).lifts)
-  }
-
-  claim if state.is_held_spec(old_key) { leaves_hold or state.is_held_spec(key) }
-  claim are_moved(
-    (old state).earlier_ids,
-    state.earlier_ids,
-    old_key,
-    old_id,
-    key,
-    by,
-    if leaves_hold { some(state.last_lift) } else { none },
-  )
-
-  var lift: Int? = none
-  if not record_ids.have_same_words(old_key, key) and state.is_held(old_key) {
-    lifts.open(edit state, key, record, :moved_off_hold(by, old_id), at)
-    lift = state.last_lift
-  }
-
-  carry(edit state, old_key, key, lift)
-  state.earlier_ids.put((key, old_key), EarlierId { id: old_id, by, age: 0, lift })
+  carry(edit state, old_key, new_key, latest.lift)
+  state.earlier_ids.put((new_key, old_key), latest)
   forget(edit state, old_key)
 }
 
-// Whether the record's earlier ids have gone with it to `key`, and the old one has joined them.
-spec fn are_moved(
+// Whether the record's earlier ids have gone with it to its new one, and `latest` has joined them.
+pub spec fn are_moved(
   before: EarlierIds,
   after: EarlierIds,
   old_key: Text,
-  old_id: RecordId,
-  key: Text,
-  by: Person,
-  lift: Int?,
+  new_key: Text,
+  latest: EarlierId,
 ) -> Bool {
   opaque
-  record_ids.names(old_key, old_key)
-    and record_ids.has_wording(old_key)
-    and record_ids.has_wording(key)
-    and every other: Text, earlier_key: Text {
-      row = after.row((other, earlier_key))
-      if other == old_key {
-        row is none
-      } else if other == key and earlier_key == old_key {
-        row is some(latest) and latest.id == old_id and latest.by == by and latest.lift == lift
-      } else if other == key and before.row((old_key, earlier_key)) is some(earlier) {
-        is_carried(earlier, row, record_ids.names(earlier_key, old_key), lift)
-      } else {
-        row == before.row((other, earlier_key))
-      }
+  every other: Text, earlier_key: Text {
+    row = after.row((other, earlier_key))
+    if other == old_key {
+      row is none
+    } else if other == new_key and earlier_key == old_key {
+      row == some(latest)
+    } else if other == new_key and before.row((old_key, earlier_key)) is some(earlier) {
+      is_carried(earlier, row, record_ids.names(earlier_key, old_key), latest.lift)
+    } else {
+      row == before.row((other, earlier_key))
     }
+  }
 }
 
 // One hold names all the ids that have the old one's words, so `lift` stands for those too.
-fn carry(edit state: State, old_key: Text, key: Text, lift: Int?) {
-  proved require key != old_key
+fn carry(edit state: State, old_key: Text, new_key: Text, lift: Int?) {
+  proved require new_key != old_key
   claim identical(state, State { ..old state, earlier_ids: state.earlier_ids })
   claim every other: Text, earlier_key: Text {
-    if other == key and (old state).earlier_ids.row((old_key, earlier_key)) is some(before) {
+    if other == new_key and (old state).earlier_ids.row((old_key, earlier_key)) is some(before) {
       is_carried(
         before,
         state.earlier_ids.row((other, earlier_key)),
@@ -104,7 +59,7 @@ fn carry(edit state: State, old_key: Text, key: Text, lift: Int?) {
   keys = state.earlier_keys(old_key)
   for done, earlier_key in keys {
     invariant every other: Text, other_earlier: Text {
-      if other == key
+      if other == new_key
           and keys[..done].has(other_earlier)
           and (old state).earlier_ids.row((old_key, other_earlier)) is some(before) {
         is_carried(
@@ -122,7 +77,7 @@ fn carry(edit state: State, old_key: Text, key: Text, lift: Int?) {
     var earlier = state.earlier_ids.get((old_key, earlier_key)) else panic("it was just listed")
     earlier.age += 1
     if record_ids.have_same_words(earlier_key, old_key) { earlier.lift = lift }
-    state.earlier_ids.put((key, earlier_key), earlier)
+    state.earlier_ids.put((new_key, earlier_key), earlier)
   }
 }
 
@@ -267,138 +222,4 @@ pub spec fn is_for_hold(state: State, lift: Lift, earlier_key: Text, at: Moment)
     and state.earlier_ids.row((lift.key, earlier_key)) is not none
     and state.is_held_spec(earlier_key)
     and not record_ids.names(earlier_key, lift.key)
-}
-
-// What the three proofs below need to know of a whole correction to a new id.
-pub spec fn is_new_id(
-  before: State,
-  after: State,
-  old_key: Text,
-  old_id: RecordId,
-  key: Text,
-  by: Person,
-) -> Bool {
-  require old_key.size <= Size.max_items(), key.size <= Size.max_items()
-
-  latest = after.earlier_ids.row((key, old_key)) else return false
-  key != old_key
-    and identical(after.holds, before.holds)
-    and identical(after.sign_offs, before.sign_offs)
-    and identical(after.destructions, before.destructions)
-    and identical(after.refused_reports, before.refused_reports)
-    and (every earlier_key: Text { before.earlier_ids.row((key, earlier_key)) is none })
-    and are_moved(before.earlier_ids, after.earlier_ids, old_key, old_id, key, by, latest.lift)
-    and (latest.lift is not none)
-      == (before.is_held_spec(old_key) and not record_ids.names(old_key, key))
-}
-
-// If the record was reported, it still is, and the same goes for being held.
-pub proof fn new_id_hides_nothing(
-  before: State,
-  after: State,
-  old_key: Text,
-  old_id: RecordId,
-  key: Text,
-  by: Person,
-) {
-  require is_new_id(before, after, old_key, old_id, key, by)
-  require before.destructions.row(old_key) is none
-  require if after.earlier_ids.row((key, old_key))?.lift is some(number) {
-    before.sign_offs.row(number) is none
-  }
-
-  claim if before.may_be_gone(old_key) { after.may_be_gone(key) }
-  claim if before.is_wanted(old_key) { after.is_wanted(key) }
-
-  prove every earlier_key: Text {
-    if before.earlier_ids.row((old_key, earlier_key)) is not none {
-      after.earlier_ids.row((key, earlier_key)) is not none
-    }
-  }
-
-  prove if before.is_held_spec(old_key) {
-    after.is_held_spec(key) or after.is_unsigned(key, old_key)
-  }
-}
-
-// Only the new id can come to need a flag.
-pub proof fn new_id_flags_no_other(
-  before: State,
-  after: State,
-  old_key: Text,
-  old_id: RecordId,
-  key: Text,
-  by: Person,
-) {
-  require is_new_id(before, after, old_key, old_id, key, by), before.owes_no_flag_by_any_id()
-  require every other: Text {
-    other == key or after.flags.row(other) == before.flags.row(other)
-  }
-
-  require if after.deserves_flag_spec(key) { after.flags.row(key) is not none }
-  claim after.owes_no_flag_by_any_id()
-
-  prove every other: Text, earlier_key: Text {
-    other == key
-      or after.earlier_ids.row((other, earlier_key)) is none
-      or after.earlier_ids.row((other, earlier_key)) == before.earlier_ids.row((other, earlier_key))
-  }
-}
-
-// Each hold on an earlier id has the new lift, or one that has followed the record or been signed.
-pub proof fn new_id_owes_no_lift(
-  before: State,
-  after: State,
-  old_key: Text,
-  old_id: RecordId,
-  key: Text,
-  by: Person,
-) {
-  require is_new_id(before, after, old_key, old_id, key, by), before.owes_no_lift()
-  require record_ids.key(old_id) == old_key, before.records.row(old_key) is not none
-  require every other: Text {
-    other == key or after.records.row(other) is none or before.records.row(other) is not none
-  }
-
-  require if after.earlier_ids.row((key, old_key))?.lift is some(number) {
-    after.lifts.row(number) is some(lift)
-      and lift.cause == :moved_off_hold(by, old_id)
-      and lift.current_key() == key
-  }
-
-  require every number: Int {
-    if before.lifts.row(number) is some(lift) and lift.cause is :moved_off_hold(_, _) {
-      after.lifts.row(number) is some(kept)
-        and kept.cause == lift.cause
-        and kept.current_key()
-          == if lift.current_key() == old_key { key } else { lift.current_key() }
-    }
-  }
-
-  claim after.owes_no_lift()
-
-  prove every earlier_key: Text {
-    if record_ids.names(earlier_key, old_key)
-        and before.is_held_spec(earlier_key)
-        and not record_ids.names(earlier_key, key) {
-      before.is_held_spec(old_key)
-        and not record_ids.names(old_key, key)
-        and record_ids.names(old_key, earlier_key)
-    }
-  }
-
-  prove every other: Text, earlier_key: Text {
-    if before.earlier_ids.row((other, earlier_key)) is some(earlier)
-        and before.has_lift_for(earlier, other, earlier_key) {
-      after.has_lift_for(earlier, if other == old_key { key } else { other }, earlier_key)
-    }
-  }
-
-  prove every earlier_key: Text {
-    if after.earlier_ids.row((key, earlier_key)) is some(earlier)
-        and before.is_held_spec(earlier_key)
-        and not record_ids.names(earlier_key, key) {
-      after.has_lift_for(earlier, key, earlier_key)
-    }
-  }
 }

@@ -1,8 +1,9 @@
 // How lifts open and end. A lift is a change that took some of a record's protection away, and the
-// record isn't cleared while it's open. `State.rules` sees to it that no change goes without one.
+// record isn't cleared while it's open. src/state/lifts.stet sees to it that no change goes without
+// one. src/corrections.stet opens a correction's, and src/earlier_ids.stet those for a new hold.
 import ./clearance { Snapshot }
 import ./record_ids { RecordId }
-import ./state { BroughtSignOff, Cause, Lift, Person, Record, State }
+import ./state { Cause, Lift, Person, Record, State }
 
 pub fn open(edit state: State, key: Text, record: Record, cause: Cause, at: Moment) {
   state.last_lift += 1
@@ -16,7 +17,7 @@ pub fn open_if_added_again(edit state: State, key: Text, record: Record, by: Per
 }
 
 // Goes by the records and the holds as they're stored now, so call it after the edit.
-fn drop_undone(edit state: State, numbers: [Int]) {
+pub fn drop_undone(edit state: State, numbers: [Int]) {
   claim identical(state, State { ..old state, lifts: state.lifts })
   claim every number: Int {
     if numbers.has(number)
@@ -35,99 +36,8 @@ fn drop_undone(edit state: State, numbers: [Int]) {
   }
 }
 
-// Call this once a correction has been stored. `old_record` is the record before it, under
-// `old_key`. A hold on the old id is left to src/earlier_ids.stet.
-pub fn note_correction(
-  edit state: State,
-  old_key: Text,
-  old_record: Record,
-  key: Text,
-  record: Record,
-  by: Person,
-  at: Moment,
-) {
-  proved require state.records.row(key) == some(record)
-  claim identical(state, State {
-    ..old state,
-    lifts: state.lifts,
-    last_lift: state.last_lift,
-    brought_sign_offs: state.brought_sign_offs,
-  })
-
-  claim state.brought_sign_offs.differs_only_at((old state).brought_sign_offs, key)
-  claim state.last_lift >= (old state).last_lift
-
-  // The record's lifts follow it, and a lift only ends if it's undone.
-  claim every number: Int {
-    if (old state).lifts.row(number) is some(lift) {
-      if key != old_key and lift.current_key() == old_key {
-        is_kept_or_undone(state, number, Lift { ..lift, moved_to: record.id })
-      } else {
-        is_kept_or_undone(state, number, lift)
-      }
-    }
-  }
-
-  // A lift opens for each protection that's lost, and for nothing else.
-  claim every number: Int {
-    if (old state).lifts.row(number) is none and state.lifts.row(number) is some(lift) {
-      (old state).last_lift < number <= state.last_lift
-        and lift == Lift { key, record, cause: lift.cause, at }
-        and is_loss(state, old_key, old_record, key, record, by, lift.cause)
-    }
-  }
-
-  claim every cause: Cause {
-    if is_loss(state, old_key, old_record, key, record, by, cause) {
-      any number: Int {
-        number > (old state).last_lift
-          and state.lifts.row(number) == some(Lift { key, record, cause, at })
-      }
-    }
-  }
-
-  if key != old_key {
-    follow(edit state, old_key, record.id)
-    if state.latest_sign_off(old_key) is some((number, _)) {
-      state.brought_sign_offs.put(key, BroughtSignOff { number })
-    }
-
-    open_if_added_again(edit state, key, record, by, at)
-  }
-
-  if record.due < old_record.due {
-    open(edit state, key, record, :due_earlier(by, old_record.due), at)
-  }
-
-  drop_undone(edit state, state.lifts_on(key))
-}
-
-pub spec fn is_kept_or_undone(state: State, number: Int, lift: Lift) -> Bool {
-  state.lifts.row(number) == some(lift)
-    or (state.lifts.row(number) is none and state.is_undone_spec(lift))
-}
-
-// Whether correcting `old_record` to `record` takes away protection in this way.
-spec fn is_loss(
-  state: State,
-  old_key: Text,
-  old_record: Record,
-  key: Text,
-  record: Record,
-  by: Person,
-  cause: Cause,
-) -> Bool {
-  match cause {
-    :hold_released(_) | :moved_off_hold(_, _) => false
-    :due_earlier(person, was_due) =>
-      person == by and was_due == old_record.due and record.due < was_due
-    :added_again(person, was_due) =>
-      person == by and key != old_key and state.removals.row(key)?.due == some(was_due)
-  }
-}
-
 // The old id may also have lifts whose own record had already moved on. Those stay with that one.
-fn follow(edit state: State, old_key: Text, id: RecordId) {
+pub fn follow(edit state: State, old_key: Text, id: RecordId) {
   claim identical(state, State { ..old state, lifts: state.lifts })
   claim every number: Int {
     if (old state).lifts.row(number) is some(lift) and lift.current_key() == old_key {
