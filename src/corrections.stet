@@ -128,6 +128,9 @@ pub fn apply(
       and state.owes_no_lift()
   }
 
+  // Each earlier id still belongs to a record.
+  claim if succeeds and (old state).is_valid() { state.are_earlier_ids_owned() }
+
   old_record = error.found(state.records.get(old_key))
   var new_record = old_record, new_key = old_key
   if correction.title is some(title) { new_record.title = title }
@@ -231,10 +234,12 @@ fn update_lifts(edit state: State, change: Change) -> Int? {
         == some(change.lift_for(:moved_off_hold(change.by, change.old_record.id)))
   }
 
+  claim if state.is_held_spec(old_key) { result is not none or state.is_held_spec(new_key) }
+
+  // That's true of any key, but a proof only learns it from the call of `have_same_words` here. It
+  // needs it to see that ids with the same words are named by the same holds.
   claim if new_key != old_key {
-    record_ids.has_wording(old_key)
-      and record_ids.has_wording(new_key)
-      and if state.is_held_spec(old_key) { result is not none or state.is_held_spec(new_key) }
+    record_ids.has_wording(old_key) and record_ids.has_wording(new_key)
   }
 
   Change { old_key, old_record, new_key, new_record, by, at } = change

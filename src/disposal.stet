@@ -218,6 +218,9 @@ fn record_report(edit state: State, tx: Tx, id: Text, unsaved_at: Moment?, now: 
   // So is any record that it may have meant.
   claim if succeeds and (old state).is_valid() { state.owes_no_flag_by_any_id() }
 
+  // A destroyed record is never flagged by the snapshot that cleared it.
+  claim if succeeds and (old state).is_valid() { state.is_history_in_order() }
+
   // The route has turned anyone else away, but the store's rule is proved from this test.
   if not roles.is_robot(tx.user_id) { fail error.forbidden() }
 

@@ -87,6 +87,9 @@ pub State is saved_state.Stored {
 
     // Only the tests that break a rule on purpose skip a proof.
     if not tx.skips_proof {
+      prove if before.is_valid() { after.are_reports_in_place() }
+      prove if before.is_valid() { after.has_report_for_each_flag() }
+      prove if before.is_valid() { after.owes_no_lift() }
       proved require if before.is_valid() { after.is_valid() }
     }
   }

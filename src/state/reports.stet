@@ -116,7 +116,7 @@ spec fn State.are_reports_in_place(self) -> Bool {
 
 // No record was cleared by a snapshot that's still to come. If it was flagged after it had been
 // accepted, that was by a later snapshot than the one that cleared it.
-spec fn State.is_history_in_order(self) -> Bool {
+pub spec fn State.is_history_in_order(self) -> Bool {
   every key: Text {
     if @destructions.row(key) is some(destruction) {
       @mirror.snapshot is some(newest)
