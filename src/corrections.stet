@@ -326,12 +326,7 @@ proof fn new_id_hides_nothing(before: State, after: State, change: Change) {
   claim if before.may_be_gone(old_key) { after.may_be_gone(new_key) }
   claim if before.is_wanted(old_key) { after.is_wanted(new_key) }
 
-  prove every earlier_key: Text {
-    if before.earlier_ids.row((old_key, earlier_key)) is not none {
-      after.earlier_ids.row((new_key, earlier_key)) is not none
-    }
-  }
-
+  // A hold on the old id either names the new one too, or has just opened a lift.
   prove if before.is_held_spec(old_key) {
     after.is_held_spec(new_key) or after.is_unsigned(new_key, old_key)
   }

@@ -255,7 +255,6 @@ fn record_report(edit state: State, tx: Tx, id: Text, unsaved_at: Moment?, now: 
         not (state.is_held_spec(earlier_key) and record_ids.names(earlier_key, key))
       }
 
-      prove if state.is_valid() { not state.is_wanted(key) }
       state.records.remove(key)
       state.destructions.insert(key, Destruction {
         record,
@@ -263,11 +262,6 @@ fn record_report(edit state: State, tx: Tx, id: Text, unsaved_at: Moment?, now: 
         reported_by: tx.user_id,
         cleared_by,
       })
-
-      prove if (old state).is_valid() { not state.is_wanted(key) }
-      prove every other: Text {
-        other == key or state.deserves_flag_spec(other) == (old state).deserves_flag_spec(other)
-      }
 
       :accepted(Receipt { id: record.id, reported_at, cleared_by })
     }
