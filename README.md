@@ -1,15 +1,35 @@
 # Hold Snapshot Gatekeeper
 
-An HTTP service that mirrors legal holds from counsel's system, and clears a record for disposal
-only when the newest snapshot was taken after its due date and doesn't name it. A robot fetches the
-cleared list and reports each destruction, and auditors download the history as CSV. While counsel's
-system is down or answers with garbage, nothing is cleared. A record that loses some of its
-protection waits for a second person to sign that off. NOTES.md has the finer rules.
+A records team has to destroy its records on schedule, except those that are under a legal hold.
+This HTTP service tells them which records may be destroyed today.
+
+It keeps the team's records with their due dates, and pulls a dated *snapshot* of the holds from
+counsel's system each minute. A disposal robot fetches the list of cleared records, and reports each
+one that it destroys. Auditors download the history as CSV.
+
+## The main promises
+*Proved* means that the compiler has shown it for every input. Tests only try some.
+
+| Promise | How it's checked |
+|-|-|
+| A record is cleared only if the newest snapshot was taken after its due date and doesn't name it. | Proved. Which spellings of an id a hold names is only tested. |
+| Nothing is cleared while the last pull is a bad one, as when counsel's system is down or answers with garbage. | Proved. Which answers are garbage, and that pulls keep coming, are only tested. |
+| An older or incomplete snapshot never replaces the stored one. | Proved. |
+| The robot's report is accepted only if the record is cleared at that moment. | Proved. |
+| A reported record that a stored snapshot names, then or later, is flagged for good. | Proved. |
+| A record that's released, moved earlier or added again isn't cleared until that's undone, or signed off by an admin who didn't make the change. Correcting its id doesn't get round that, or round a hold. | Proved. But a record that's removed and added under another id counts as a new one. |
+| The history says which snapshot cleared each record, and that never changes. | Proved of what's stored. The CSV is only tested. |
+| A shutdown, a crash or a power cut leaves a pull, a report or a correction whole or not made. | Only tested. |
+| Each role, and the robot's key, may use only its own routes. | Only tested, though it's proved that only a key reports and only an admin signs. |
+
+The fine points are under [What's proved](#whats-proved) and [What's only
+tested](#whats-only-tested). NOTES.md has the rules that must always hold, and some smaller ones.
 
 ## Running it
-Build it with `stet build`, which writes tmp/main. To try it, a file can stand in for counsel's
-system:
+This example clears a record and has it destroyed. It builds the server, and lets a file stand in
+for counsel's system:
 
+    stet build
     mkdir -p tmp/counsel
     echo '{"taken_at": "2026-12-01T09:00:00Z", "count": 1, "holds": ["HR-7"]}' > tmp/counsel/holds
     python3 -m http.server -b 127.0.0.1 -d tmp/counsel 9000 &
@@ -38,6 +58,9 @@ When counsel releases HR-7, it waits for a sign-off:
     api $ada /sign-offs '{"lifts": [1], "note": "Matter closed"}'
     api $robot /cleared                        # now HR-7
 
+## Settings
+The server reads these from its environment.
+
 | Setting | |
 |-|-|
 | `HOLDS_URL` | The address of counsel's snapshot, in the format above. `count` is the length of `holds`. Required |
@@ -47,8 +70,14 @@ When counsel releases HR-7, it waits for a sign-off:
 | `HOST`, `PORT`, `HOSTS` | Where it listens (127.0.0.1:8080), and the names that it answers to |
 | `DATA` | The folder for its data (data/) |
 
+Back up `DATA` before you start a new build on it, since an earlier one may not open it afterwards.
+
+## Limits
 **Counsel's answer may have no field but `taken_at`, `count` and `holds`.** With any other, even a
 harmless or a null one, it's `garbage`, and clearances stop.
+
+**A snapshot may have a million holds, but only if they fit in 16 MiB.** That takes short ids, of 13
+bytes or less on average. A million like `HR-2019-000123` are `too_large`, and clearances stop.
 
 **A million holds need 1 GB of memory,** on top of the records and the history. That's for the pull
 that replaces them all. 640 MB is enough if they're like `HR-7`, with only single hyphens between
@@ -61,7 +90,15 @@ little, the pull fails as `not_saved`, and clearances stop. The limit is `STET_M
 Other writes wait for that pull, which takes about 5 s, or 10 s for the larger. One that holds the
 earlier ids of 200,000 such smaller records fits in 1 GB.
 
-Back up `DATA` before you start a new build on it, since an earlier one may not open it afterwards.
+**Many held records that are due before the cleared ones slow the list's first page.** With 200,000
+of them, it takes about 0.6 s, and longer with several callers at once.
+
+**If our clock and counsel's are both far ahead for one pull, clearances stop until that date.**
+That snapshot is stored, so every later one is `older`, and no route resets that.
+
+**The CSV can put a `'` inside an id or a title, as well as before it.** That keeps a spreadsheet
+from running the text as a formula, or changing it as a number. So `Box 5,+ annex` comes out as
+`Box 5,'+ annex`, and a search for that id misses it.
 
 ## Routes
 A clerk may do all that an auditor may, and an admin all that a clerk may. The robot may use only
@@ -87,11 +124,13 @@ its own two routes.
 | `POST /logout`, `POST /password` | auditor | Ends the session, or sets `{password, new_password}` |
 | `POST /login`, `GET /healthz` | anyone | Gives a token for `{name, password}`, or says that the server is up |
 
-Lists of records, lifts, flags and reports come in pages. Pass `limit` (up to 1,000), and a reply's
-`next` as `from`. A hold can arrive after the robot has fetched the list, so it should fetch a few
-records at a time, and report each at once. **If a report gets a 400, a 401, a 5xx or no answer, the
-robot should destroy nothing more,** since that report may have left no trace. It should send it
-again once the request, the key or the server has been mended.
+Lists of records, lifts, flags and reports come in pages. Pass `limit`, which is 100 by default and
+up to 1,000, and a reply's `next` as `from`.
+
+A hold can arrive after the robot has fetched the list, so it should fetch a few records at a time,
+and report each at once. **If a report gets a 400, a 401, a 5xx or no answer, the robot should
+destroy nothing more,** since that report may have left no trace. It should send it again once the
+request, the key or the server has been mended.
 
 ## Lifts and sign-offs
 A change that takes protection from a record opens a *lift* on its id, whether or not it's due.
@@ -203,7 +242,7 @@ A record is *cleared* when all of these are true:
   number, or else the caller's account and the old date.
 - Each time that a hold comes to a waiting record's earlier id, a new lift opens, in the name of
   whoever last corrected it from that id, unless its present id has the same words.
- hasn't been used, and only changes to follow its record to a new id.
+- A lift gets a number that hasn't been used, and only changes to follow its record to a new id.
 - A lift stays open until it's undone, or signed by an admin whose account didn't make the change.
   Correcting a released record to an id that's held undoes the release.
 - A newer snapshot ends just the lifts that it undoes, and opens one only on a waiting record that
@@ -237,17 +276,19 @@ robot's report. That isn't proved. The rules in src/state/ that are proved are c
 change too.
 
 ## What's only tested
+Tests check the following, and no proof does.
 - Which spellings of an id have the same key or the same words, which ids and dates are readable,
   and which bodies are garbage.
 - That an unknown id is kept as it was sent and gets 404, and that an earlier build's data opens.
 - That a later date undoes a lift, that other edits open none, and that a release or a correction
-  opens only one for each loss. So are the names on lifts and sign-offs, the record and the time on a
-  person's lift, the limits on a sign-off's request, and which of its errors comes first.
+  opens only one for each loss.
+- The names on lifts and sign-offs, the record and the time on a person's lift, the limits on a
+  sign-off's request, and which of its errors comes first.
 - The limits on a corrected id, which error a refused correction or report gets, and that the
   history has a sign-off from before a correction.
 - The `id` and `was_id` on a flag, and that a corrected id's next `added_again` has the latest date.
 - Which fields a report or a correction ignores.
-, that one which can't be saved is noted and its stop outlasts a restart,
+- That pulls keep coming, that one which can't be saved is noted and its stop outlasts a restart,
   and the settings' ranges.
 - That any record which a clerk can add can be reached by its path.
 - Shutdowns, crashes, power cuts and a failing disk, in the middle of a pull, a report, a correction
