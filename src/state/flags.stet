@@ -3,10 +3,11 @@
 // A record *deserves* a flag once it's both reported and held, by any of the ids that it has had.
 // A flag is *owed* if it's deserved and hasn't been raised. That none is owed is said in two ways,
 // and neither makes the other needless:
-// - `by_any_id` is the whole promise. It's part of `is_valid`, so each change is only proved to
-//   keep it true. Data from an earlier build may not meet it in the first place.
-// - `by_own_id` leaves earlier ids out, and needs nothing of the data before. So a rule checks it
-//   on every change, and `record_pull` proves that a newer snapshot makes it true of any data.
+// - `owes_no_flag_by_any_id` is the whole promise. It's part of `is_valid`, so each change is only
+//   proved to keep it true. Data from an earlier build may not meet it in the first place.
+// - `owes_no_flag_by_own_id` leaves earlier ids out, and needs nothing of the data before. So
+//   `record_pull` proves that a newer snapshot makes it true of any data. A rule also checks each
+//   id that a change touches, by `owes_flag_by_own_id`.
 part of state
 
 // An id that the robot reported turned out to be held. `named_by` is the first snapshot that said
